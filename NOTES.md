@@ -1,0 +1,22 @@
+# Notes
+
+## Open questions about the spec
+- **Should the order of joins matter?** The spec says that the result depends on "the pattern of
+  forks and joins", and I take the order of a revision's joins to be part of that pattern. It decides
+  the order of a list's items, and which side a custom merge gets as `mine`. So a program has to join
+  in an order of its own choosing, and not as its tasks happen to finish.
+- **What if one side adds an element to a set while the other removes it?** The add wins. A removal
+  only undoes the adds that its revision had seen.
+- **What is "the" common ancestor when there are several,** as when two revisions have each joined
+  the same two others? It's the merge of them all, in the order that the joining revision learned of
+  them. Building it may run a custom merge on those ancestors, if both of them wrote the variable.
+
+## Rules that must always hold
+1. Nobody sees my writes until they fork from me or join me, and I see nobody else's until then.
+2. The same edits, forks and joins give the same result, whichever task finishes first.
+3. No change is lost in a join, and none is counted twice, however many joins carry it.
+4. My merge function runs only when both sides wrote the variable, and it's given the value at their
+   latest common ancestor.
+5. A revision that I abandon changes no result.
+6. Finished work doesn't pile up in memory, and shortening the ancestry changes no result.
+7. A join's report names exactly the variables that both sides wrote.
