@@ -1,0 +1,189 @@
+// A hash map that's copied in constant time. A copy shares all of its nodes with the original, and
+// a change replaces only the shared nodes on the path to its key.
+//
+// Each node keeps the sum of its values' fingerprints, so comparing two maps skips every part in
+// which they agree, even if the two built that part separately.
+
+import siphash
+import ./fingerprints { Fingerprint }
+
+const bits_per_level = 4
+const fan_out = 1 << bits_per_level
+const levels = 64 / bits_per_level
+
+// A leaf that grows past this becomes a branch, unless the hash has no bits left to divide it by.
+const leaf_capacity = 8
+
+pub trait Hashed: Equal + Copy + Owned { hash(self) -> u64 uses nothing }
+
+pub Fingerprint is Hashed {
+  fn hash(self) -> u64 { @low_bits() }
+}
+
+pub Text is Hashed {
+  fn hash(self) -> u64 { hash_bytes(self) }
+}
+
+// The key needn't be secret. Hashes that agree in part make a path at most 16 nodes long, and many
+// that agree in all 64 bits are too costly to find.
+pub fn hash_bytes(bytes: [u8]) -> u64 { siphash.siphash13([0; 16], 0, bytes) }
+
+// Two values with the same fingerprint count as the same. Values under different keys must have
+// unrelated fingerprints.
+pub trait Fingerprinted: Copy + Owned { fingerprint(self) -> Fingerprint uses nothing }
+
+pub Fingerprint is Fingerprinted {
+  fn fingerprint(self) -> Fingerprint { self }
+}
+
+pub type Trie<K: Hashed, V: Fingerprinted> { root: Frozen<Node<K, V>>? = none }
+
+// A branch has `fan_out` children and no slots. A leaf has no children. No node is empty.
+type Node<K: Hashed, V: Fingerprinted> {
+  summary: Summary = Summary {},
+  children: List<Trie<K, V>> = [],
+  slots: List<Slot<K, V>> = [],
+}
+
+type Slot<K: Hashed, V: Fingerprinted> { hash: u64, entry: Frozen<Entry<K, V>> }
+type Entry<K: Hashed, V: Fingerprinted> { key: K, item: V }
+
+// What some entries add up to, or how much a change adds to that.
+type Summary { size: Int = 0, fingerprint: Fingerprint = fingerprints.zero }
+
+fn Summary.add(edit self, other: Summary) {
+  @size += other.size
+  @fingerprint = @fingerprint.plus(other.fingerprint)
+}
+
+pub fn Trie.new() -> Trie<K, V> { Trie {} }
+
+pub fn Trie.size(self) -> Int { @root?.summary.size else 0 }
+
+pub fn Trie.get(self, key: K) -> read V? {
+  from self
+
+  @find(0, key.hash(), key)
+}
+
+pub fn Trie.has(self, key: K) -> Bool { @get(key) is not none }
+
+// Lets `change` add, edit or remove the key's value, without copying it unless it's shared.
+pub fn Trie.update(edit self, key: K, change: nonblocking fn(edit V?)) {
+  _ = @update_at(0, key.hash(), key, change)
+}
+
+pub fn Trie.put(edit self, key: K, value: V) {
+  @update(key, (edit held) => { held = value })
+}
+
+pub fn Trie.remove(edit self, key: K) {
+  @update(key, (edit held) => { held = none })
+}
+
+// Visits the entries in no particular order.
+pub fn Trie.each(self, visit: fn(K, V)) {
+  node = @root else return
+  for slot in node.slots { visit(slot.entry.key, slot.entry.item) }
+  for child in node.children { child.each(visit) }
+}
+
+// Visits each key whose value isn't the same in `later`, with its value here and its value there.
+// It takes time for the differences alone, and visits them in no particular order.
+pub fn Trie.each_change(self, later: Trie<K, V>, visit: fn(K, read V?, read V?)) {
+  @each_change_at(0, later, visit)
+}
+
+fn child_index(hash: u64, level: Int) -> Int { Int((hash >> (level * bits_per_level)) % fan_out) }
+
+fn Trie.find(self, level: Int, hash: u64, key: K) -> read V? {
+  from self
+
+  node = try @root
+  if node.children.is_empty() { return node.slots[try node.position(hash, key)].entry.item }
+  node.children[child_index(hash, level)].find(level + 1, hash, key)
+}
+
+fn Node.position(self, hash: u64, key: K) -> Int? {
+  @slots.find_where(slot => slot.hash == hash and slot.entry.key == key)
+}
+
+fn Trie.update_at(
+  edit self,
+  level: Int,
+  hash: u64,
+  key: K,
+  change: nonblocking fn(edit V?),
+) -> Summary {
+  var root = @root.take() else Frozen.of(Node<K, V> {})
+  growth = root.edit_value((edit node) => {
+    added = if node.children.is_empty() {
+      node.update_leaf(hash, key, change)
+    } else {
+      node.children[child_index(hash, level)].update_at(level + 1, hash, key, change)
+    }
+
+    node.summary.add(added)
+    if node.slots.size > leaf_capacity and level < levels { node.divide(level) }
+    added
+  })
+
+  if root.summary.size > 0 { @root = root }
+  growth
+}
+
+fn Node.update_leaf(edit self, hash: u64, key: K, change: nonblocking fn(edit V?)) -> Summary {
+  var growth = Summary {}, held: V? = none, owned_key: K? = none
+  if @position(hash, key) is some(at) {
+    Entry { key: old_key, item } = @slots.swap_remove(at).entry.into_owned()
+    growth = Summary { size: -1, fingerprint: fingerprints.zero.minus(item.fingerprint()) }
+    (held, owned_key) = (item, old_key)
+  }
+
+  change(edit held)
+  if take held is some(item) {
+    growth.add(Summary { size: 1, fingerprint: item.fingerprint() })
+    @slots.push(Slot { hash, entry: Frozen.of(Entry { key: owned_key else key, item }) })
+  }
+
+  growth
+}
+
+// Turns a leaf into a branch.
+fn Node.divide(edit self, level: Int) {
+  var leaves = List.filled(fan_out, Node<K, V> {})
+  for slot in replace(edit @slots, []) {
+    edit leaf = leaves[child_index(slot.hash, level)]
+    leaf.summary.add(Summary { size: 1, fingerprint: slot.entry.item.fingerprint() })
+    leaf.slots.push(slot)
+  }
+
+  for leaf in take leaves {
+    @children.push(if leaf.slots.is_empty() { Trie {} } else { Trie { root: Frozen.of(leaf) } })
+  }
+}
+
+fn Trie.each_change_at(self, level: Int, later: Trie<K, V>, visit: fn(K, read V?, read V?)) {
+  if @root?.summary == later.root?.summary { return }
+
+  if @root is some(old_node)
+      and later.root is some(new_node)
+      and not old_node.children.is_empty()
+      and not new_node.children.is_empty() {
+    for at, child in old_node.children {
+      child.each_change_at(level + 1, new_node.children[at], visit)
+    }
+
+    return
+  }
+
+  // One side is at most a leaf, so nearly all of a larger side is a difference.
+  @each((key, before) => {
+    after = later.find(level, key.hash(), key)
+    if after?.fingerprint() != before.fingerprint() { visit(key, before, after) }
+  })
+
+  later.each((key, after) => {
+    if @find(level, key.hash(), key) is none { visit(key, none, after) }
+  })
+}

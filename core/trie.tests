@@ -1,0 +1,80 @@
+import ./fingerprints { Source }
+
+// A key that chooses its own hash, so that tests reach long paths and full collisions.
+data Probe { number: u8, spread: Spread }
+type Spread = wide | late | colliding
+
+Probe is Hashed {
+  fn hash(self) -> u64 {
+    match @spread {
+      :wide => u64(@number)
+      :late => u64(@number) << 56
+      :colliding => 7
+    }
+  }
+}
+
+// A step acts on a run of keys, so that a few steps fill and empty whole branches.
+data Run { first: u8, count: u8, spread: Spread }
+type Step = put(Run) | remove(Run) | keep_copy
+
+fn Run.keys(self) -> List<Probe> {
+  List.filled_by(Int(@count) % 40, at => Probe { number: u8.wrap(at + @first), spread: @spread })
+}
+
+type Pair { trie: Trie<Probe, Fingerprint>, plain: Map<Probe, Fingerprint> }
+
+fn Pair.expect_agreement(self) {
+  var visited = Map<Probe, Fingerprint>()
+  @trie.each((key, value) => { expect visited.put(key, value) is none })
+  expect visited == @plain and @trie.size() == @plain.size
+  expect @plain.all((key, value) => @trie.get(key) == value)
+}
+
+fn Pair.expect_changes(self, later: Pair) {
+  var changed = Set<Probe>()
+  @trie.each_change(later.trie, (key, before, after) => {
+    expect changed.add(key)
+    expect before == @plain.get(key) and after == later.plain.get(key)
+  })
+
+  keys = @plain.keys() + later.plain.keys()
+  expect changed == Set.of(keys.filter(key => @plain.get(key) != later.plain.get(key)))
+}
+
+test "a trie and its earlier copies agree with plain maps" (steps: List<Step>) {
+  var source = Source.new(), pair = Pair { trie: Trie.new(), plain: Map() }, copies = [pair].list()
+  for step in steps {
+    match step {
+      :put(run) => for key in run.keys() {
+        value = source.next()
+        pair.trie.put(key, value)
+        pair.plain[key] = value
+      }
+      :remove(run) => for key in run.keys() {
+        pair.trie.remove(key)
+        _ = pair.plain.swap_remove(key)
+        expect not pair.trie.has(key)
+      }
+      :keep_copy => copies.push(pair)
+    }
+  }
+
+  pair.expect_agreement()
+  for earlier in copies {
+    earlier.expect_agreement()
+    earlier.expect_changes(pair)
+    pair.expect_changes(earlier)
+  }
+}
+
+test "tries that were built in different orders have no differences" {
+  var source = Source.new(), forward = Trie<Text, Fingerprint>.new(), backward = copy forward
+  values = List.filled_by(500, _ => source.next())
+  for at, value in values { forward.put("{at}", value) }
+  for at, value in reverse values { backward.put("{at}", value) }
+  expect forward.root?.summary == backward.root?.summary
+
+  for at in 0..500 { forward.remove("{at}") }
+  expect forward.root is none and backward.size() == 500
+}
