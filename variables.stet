@@ -1,0 +1,30 @@
+// The kinds of variable. A variable holds no value itself: it's a name, a type and a merge policy,
+// and each revision has its own value for it. So it can be a constant, which every task can use.
+
+part of forkjoin
+
+// A number that starts at 0. A join adds what the other side added.
+pub type Counter { declaration: Declaration }
+
+// A counter's total is too far from 0 to be an Int.
+pub data Overflow { counter: Text }
+
+Overflow is Shown {
+  fn text(self) -> Text { "the counter {@counter} doesn't fit in an Int" }
+}
+
+pub fn Counter.new(name: Str) -> Counter {
+  Counter { declaration: Declaration { name, policy: :counter } }
+}
+
+// Adds an amount, which may be negative.
+pub fn Counter.add(self, edit revision: Revision, amount: Int) {
+  revision.write(@declaration, (edit content) => { content.as_total() += amount })
+}
+
+// Returns the total. If that fails, the total is still kept exactly, and later amounts can bring it
+// back into range.
+pub fn Counter.get(self, revision: Revision) -> Int fails Overflow {
+  content = revision.cells.content(@declaration) else return 0
+  Int.of(content.as_total()) else fail Overflow { counter: @declaration.name }
+}
