@@ -5,15 +5,31 @@ pub module
 
 part variables
 
+import ./core/ancestry { Ancestry }
 import ./core/cells { Cells, Content, Declaration }
 import ./core/fingerprints { Source }
 
-// One task's private view of every variable.
-pub unique type Revision { cells: Cells, source: Source }
+// One task's private view of every variable. It can't be copied, so fork it to get a second one. To
+// abandon it, drop it.
+pub unique type Revision { cells: Cells, ancestry: Ancestry, source: Source }
 
 // Starts a revision in which no variable has been written.
 pub fn Revision.new() -> Revision uses Random.bytes {
-  Revision { cells: Cells.new(), source: Source.new() }
+  Revision { cells: Cells.new(), ancestry: Ancestry.new(), source: Source.new() }
+}
+
+// Returns a revision that starts with this one's values, without copying them. From here on,
+// neither sees the other's writes until it joins the other.
+pub fn Revision.fork(edit self) -> Revision uses nothing {
+  ancestry = @ancestry.fork(@source.next(), @cells)
+  Revision { cells: @cells, ancestry, source: @source.split() }
+}
+
+// Brings in each of the other revision's writes that this one doesn't have yet. Any revision can
+// join any other. To let the other carry on, join a fork of it.
+pub fn Revision.join(edit self, take other: Revision) uses nothing {
+  base = @ancestry.join(other.ancestry)
+  @cells.join(other.cells, base)
 }
 
 fn Revision.write(edit self, declaration: Declaration, change: nonblocking fn(edit Content)) {

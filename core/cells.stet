@@ -44,6 +44,29 @@ pub fn Cells.write(
   })
 }
 
+// Brings in the writes that `theirs` has and `base` lacks. `base` must have just the writes that
+// both sides include.
+pub fn Cells.join(edit self, theirs: Cells, base: Cells) {
+  base.by_name.each_change(theirs.by_name, (name, before, after) => {
+    their_cell = after else panic("a revision has every variable that its ancestor has")
+    @by_name.update(name, (edit held) => {
+      if edit held is some(cell) {
+        cell.join(their_cell, before else Cell.unwritten(their_cell.declaration))
+      } else {
+        held = their_cell
+      }
+    })
+  })
+}
+
+fn Cell.join(edit self, theirs: Cell, base: Cell) {
+  match @declaration.policy {
+    :counter => @content.as_total() += theirs.content.as_total() - base.content.as_total()
+  }
+
+  @writes = @writes.plus(theirs.writes.minus(base.writes))
+}
+
 fn Cell.unwritten(take declaration: Frozen<Declaration>) -> Cell {
   content: Content = match declaration.policy {
     :counter => :total(0)

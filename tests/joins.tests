@@ -1,0 +1,102 @@
+// Each test adds a different power of ten in each revision, so a digit of the total says how many
+// times that revision's change was counted.
+
+import forkjoin { Counter, Revision }
+
+const total = Counter.new("total")
+
+fn fork_and_add(edit parent: Revision, amount: Int) -> Revision {
+  var child = parent.fork()
+  total.add(edit child, amount)
+  child
+}
+
+test "a fork starts with its parent's values, and then each side is private" {
+  var root = Revision.new()
+  total.add(edit root, 1)
+  child = fork_and_add(edit root, 10)
+  total.add(edit root, 100)
+  expect total.get(root) == 101 and total.get(child) == 11
+  root.join(child)
+  expect total.get(root) == 111
+}
+
+test "a grandchild can be joined before or after its parent" {
+  var root = Revision.new()
+  var child = fork_and_add(edit root, 1)
+  grandchild = fork_and_add(edit child, 10)
+  total.add(edit child, 100)
+  total.add(edit root, 1000)
+  if each(true, false) {
+    root.join(child)
+    root.join(grandchild)
+  } else {
+    root.join(grandchild)
+    expect total.get(root) == 1011
+    root.join(child)
+  }
+
+  expect total.get(root) == 1111
+}
+
+test "a revision can join its sibling, and then its parent" {
+  var root = Revision.new()
+  var elder = fork_and_add(edit root, 1)
+  total.add(edit root, 10)
+  younger = fork_and_add(edit root, 100)
+  total.add(edit root, 1000)
+  elder.join(younger)
+  expect total.get(elder) == 111
+  elder.join(root)
+  expect total.get(elder) == 1111
+}
+
+test "joining the same changes again adds nothing" {
+  var root = Revision.new()
+  var worker = fork_and_add(edit root, 1)
+  for _ in 0..3 { root.join(worker.fork()) }
+  total.add(edit worker, 10)
+  root.join(worker)
+  expect total.get(root) == 11
+}
+
+test "two revisions that joined the same two others count those once" {
+  var root = Revision.new()
+  var first = fork_and_add(edit root, 1), second = fork_and_add(edit root, 10)
+  var left = fork_and_add(edit root, 100), right = fork_and_add(edit root, 1000)
+  left.join(first.fork())
+  left.join(second.fork())
+  right.join(second)
+  right.join(first)
+  left.join(right)
+  expect total.get(left) == 1111
+}
+
+test "an abandoned revision's changes arrive only through its own forks" {
+  var root = Revision.new()
+  var abandoned = fork_and_add(edit root, 1)
+  heir = fork_and_add(edit abandoned, 10)
+  total.add(edit abandoned, 100)
+  _ = fork_and_add(edit root, 1000)
+  root.join(heir)
+  expect total.get(root) == 11
+}
+
+test "revisions with no common ancestor share no changes" {
+  var first = Revision.new(), second = Revision.new()
+  total.add(edit first, 1)
+  total.add(edit second, 10)
+  first.join(second.fork())
+  first.join(second)
+  expect total.get(first) == 11
+}
+
+test "a total may pass beyond an Int on the way to its answer" {
+  var root = Revision.new()
+  up = fork_and_add(edit root, Int.max_value())
+  down = fork_and_add(edit root, -Int.max_value())
+  total.add(edit root, Int.max_value())
+  root.join(up)
+  root.join(down)
+  expect total.get(root) == Int.max_value()
+}
