@@ -1,0 +1,121 @@
+// Runs the same steps on the package and on the model, and compares every revision after each.
+
+import forkjoin { Counter, Revision }
+import random
+import ./model { History, Name, Past, Write }
+
+// A step's numbers choose among the revisions that are alive.
+type Step =
+  | write(u8, Write)
+  | fork(u8)
+  | join(u8, u8)
+  | join_a_fork(u8, u8)
+  | swap_forks(u8, u8)
+  | drop(u8)
+  | start_unrelated
+
+type Twin { real: Revision, past: Past }
+type World { history: History, twins: List<Twin> }
+
+fn counter(name: Name) -> Counter { Counter.new("counter {name}") }
+
+fn World.pick(self, choice: u8) -> Int { Int(choice) % @twins.size }
+
+fn World.write(edit self, choice: u8, write: Write) {
+  edit twin = @twins[@pick(choice)]
+  @history.write(edit twin.past, write)
+  match write {
+    :add(name, amount) => counter(name).add(edit twin.real, amount)
+  }
+}
+
+fn World.fork(edit self, choice: u8) -> Twin {
+  edit twin = @twins[@pick(choice)]
+  Twin { real: twin.real.fork(), past: @history.fork(edit twin.past) }
+}
+
+fn World.join(edit self, choice: u8, take other: Twin) {
+  edit twin = @twins[@pick(choice)]
+  Twin { real, past } = take other
+  twin.real.join(real)
+  model.join(edit twin.past, past)
+}
+
+// Takes a revision out of the world, unless it's the last.
+fn World.remove(edit self, choice: u8) -> Twin? {
+  if @twins.size > 1 { @twins.remove(@pick(choice)) } else { none }
+}
+
+fn World.step(edit self, step: Step) {
+  match step {
+    :write(who, write) => @write(who, write)
+    :fork(who) => {
+      child = @fork(who)
+      @twins.push(child)
+    }
+    :join(who, whom) => if @remove(whom) is some(other) { @join(who, other) }
+    :join_a_fork(who, whom) => {
+      other = @fork(whom)
+      @join(who, other)
+    }
+    :swap_forks(one, other) => {
+      from_one = @fork(one)
+      from_other = @fork(other)
+      @join(one, from_other)
+      @join(other, from_one)
+    }
+    :drop(who) => _ = @remove(who)
+    :start_unrelated => @twins.push(Twin { real: Revision.new(), past: [] })
+  }
+}
+
+fn World.expect_agreement(self) {
+  for twin in @twins {
+    for name in Name.all {
+      expect counter(name).get(twin.real) == @history.counter(twin.past, name)
+    }
+  }
+}
+
+// Ends by joining all that's left, so that every revision's ancestry is put to use.
+fn run(steps: [Step]) {
+  var world = World { history: History {}, twins: [] }
+  world.step(:start_unrelated)
+  for step in steps {
+    world.step(step)
+    world.expect_agreement()
+  }
+
+  while world.twins.size > 1 {
+    world.step(:join(0, 1))
+    world.expect_agreement()
+  }
+}
+
+test "any steps give the model's results" (steps: List<Step>) { run(steps) }
+
+fn random_write(edit rng: random.Rng) -> Write {
+  name = Name.all[rng.below(2)]
+  :add(name, i8(rng.below(200) - 100))
+}
+
+fn random_step(edit rng: random.Rng) -> Step {
+  who = u8(rng.below(60))
+  whom = u8(rng.below(60))
+  match rng.below(20) {
+    0..=7 => :write(who, random_write(edit rng))
+    8..=10 => :fork(who)
+    11 => :join(who, whom)
+    12..=16 => :join_a_fork(who, whom)
+    17..=18 => :swap_forks(who, whom)
+    else => :drop(who)
+  }
+}
+
+// Generated lists are mostly short. These are long enough for common ancestors to have several
+// common ancestors of their own.
+test "long tangles of forks and joins give the model's results" (seed: Int) {
+  set_time_limit(120s)
+  var rng = random.new(seed)
+  run([Step.fork(0), :fork(0), :fork(1)].list() + List.filled_by(70, _ => random_step(edit rng)))
+}

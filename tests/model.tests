@@ -1,0 +1,36 @@
+// A slow, plain version of the spec. It keeps every event forever, and a revision is just the list
+// of events that it has seen, in the order that it learned of them. It calls nothing of the
+// package.
+
+pub type Name = a | b
+pub type Write = add(Name, i8)
+
+type Action = write(Write) | fork
+type Event { action: Action, saw: Past }
+
+pub type Past = List<Int>
+pub data History { events: List<Event> = [] }
+
+fn History.record(edit self, edit past: Past, take action: Action) {
+  @events.push(Event { action, saw: past })
+  past.push(@events.size - 1)
+}
+
+pub fn History.write(edit self, edit past: Past, write: Write) { @record(edit past, :write(write)) }
+
+pub fn History.fork(edit self, edit past: Past) -> Past {
+  @record(edit past, :fork)
+  past
+}
+
+pub fn join(edit mine: Past, theirs: Past) {
+  for event in theirs { _ = mine.push_unique(event) }
+}
+
+fn History.writes(self, past: Past) -> List<Write> {
+  past.filter_map(event => if @events[event].action is :write(write) { write } else { none })
+}
+
+pub fn History.counter(self, past: Past, name: Name) -> Int {
+  @writes(past).sum(write => if write is :add(to, amount) and to == name { Int(amount) } else { 0 })
+}
