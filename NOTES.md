@@ -20,3 +20,6 @@
 5. A revision that I abandon changes no result.
 6. Finished work doesn't pile up in memory, and shortening the ancestry changes no result.
 7. A join's report names exactly the variables that both sides wrote.
+
+## Other rules
+- A write counts as one even if it leaves the value as it was, as adding 0 does.

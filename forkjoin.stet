@@ -9,6 +9,10 @@ import ./core/ancestry { Ancestry }
 import ./core/cells { Cells, Content, Declaration }
 import ./core/fingerprints { Source }
 
+// What a join did. `merged` names the variables that both sides had written, and `adopted` those
+// that only the joined revision had. Both are sorted.
+pub type Report = cells.Report
+
 // One task's private view of every variable. It can't be copied, so fork it to get a second one. To
 // abandon it, drop it.
 pub unique type Revision { cells: Cells, ancestry: Ancestry, source: Source }
@@ -27,7 +31,7 @@ pub fn Revision.fork(edit self) -> Revision uses nothing {
 
 // Brings in each of the other revision's writes that this one doesn't have yet. Any revision can
 // join any other. To let the other carry on, join a fork of it.
-pub fn Revision.join(edit self, take other: Revision) uses nothing {
+pub fn Revision.join(edit self, take other: Revision) -> ignorable Report uses nothing {
   base = @ancestry.join(other.ancestry)
   @cells.join(other.cells, base)
 }

@@ -72,6 +72,6 @@ fn Ancestry.common_ancestor(self, mine: Trail, theirs: Trail) -> Snapshot {
 }
 
 fn Snapshot.join(edit self, theirs: Snapshot, base: Snapshot) {
-  @cells.join(theirs.cells, base.cells)
+  _ = @cells.join(theirs.cells, base.cells)
   _ = @trail.join(theirs.trail, base.trail)
 }

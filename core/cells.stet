@@ -18,6 +18,11 @@ Cell is Fingerprinted {
   fn fingerprint(self) -> Fingerprint { @writes }
 }
 
+// The variables that a join brought writes to, each in order of name. Those in `merged` were
+// written on both sides since the common ancestor, and those in `adopted` only by the revision that
+// was joined.
+pub data Report { merged: List<Text> = [], adopted: List<Text> = [] }
+
 pub type Cells { by_name: Trie<Text, Cell> }
 
 pub fn Cells.new() -> Cells { Cells { by_name: Trie.new() } }
@@ -46,18 +51,34 @@ pub fn Cells.write(
 
 // Brings in the writes that `theirs` has and `base` lacks. `base` must have just the writes that
 // both sides include.
-pub fn Cells.join(edit self, theirs: Cells, base: Cells) {
+pub fn Cells.join(edit self, theirs: Cells, base: Cells) -> Report {
+  var report = Report {}
   base.by_name.each_change(theirs.by_name, (name, before, after) => {
     their_cell = after else panic("a revision has every variable that its ancestor has")
     @by_name.update(name, (edit held) => {
-      if edit held is some(cell) {
-        cell.join(their_cell, before else Cell.unwritten(their_cell.declaration))
-      } else {
+      edit cell = held else {
         held = their_cell
+        report.adopted.push(name)
+        return
       }
+
+      base_cell = before else Cell.unwritten(their_cell.declaration)
+      if cell.has_writes_since(base_cell) {
+        report.merged.push(name)
+      } else {
+        report.adopted.push(name)
+      }
+
+      cell.join(their_cell, base_cell)
     })
   })
+
+  report.merged.sort()
+  report.adopted.sort()
+  report
 }
+
+fn Cell.has_writes_since(self, base: Cell) -> Bool { @writes != base.writes }
 
 fn Cell.join(edit self, theirs: Cell, base: Cell) {
   match @declaration.policy {

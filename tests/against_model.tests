@@ -37,7 +37,11 @@ fn World.fork(edit self, choice: u8) -> Twin {
 fn World.join(edit self, choice: u8, take other: Twin) {
   edit twin = @twins[@pick(choice)]
   Twin { real, past } = take other
-  twin.real.join(real)
+  mine = @history.written_apart(twin.past, past)
+  theirs = @history.written_apart(past, twin.past)
+  report = twin.real.join(real)
+  expect report.merged == theirs.filter(name => mine.has(name))
+  expect report.adopted == theirs.filter(name => not mine.has(name))
   model.join(edit twin.past, past)
 }
 

@@ -1,7 +1,7 @@
 // Each test adds a different power of ten in each revision, so a digit of the total says how many
 // times that revision's change was counted.
 
-import forkjoin { Counter, Revision }
+import forkjoin { Counter, Report, Revision }
 
 const total = Counter.new("total")
 
@@ -99,4 +99,21 @@ test "a total may pass beyond an Int on the way to its answer" {
   root.join(up)
   root.join(down)
   expect total.get(root) == Int.max_value()
+}
+
+test "a join reports which variables needed merging" {
+  var root = Revision.new()
+  Counter.new("before the fork").add(edit root, 1)
+  var child = root.fork()
+  for name in ["shared 2", "mine", "shared 1"] { Counter.new(name).add(edit root, 1) }
+  for name in ["shared 1", "theirs", "shared 2"] { Counter.new(name).add(edit child, 1) }
+  expect root.join(child.fork()) == Report { merged: ["shared 1", "shared 2"], adopted: ["theirs"] }
+  expect root.join(child) == Report {}
+}
+
+test "a write counts even if it left the value as it was" {
+  var root = Revision.new()
+  child = fork_and_add(edit root, 0)
+  total.add(edit root, 0)
+  expect root.join(child).merged == ["total"]
 }

@@ -34,3 +34,15 @@ fn History.writes(self, past: Past) -> List<Write> {
 pub fn History.counter(self, past: Past, name: Name) -> Int {
   @writes(past).sum(write => if write is :add(to, amount) and to == name { Int(amount) } else { 0 })
 }
+
+pub fn Write.variable(self) -> Text {
+  match self {
+    :add(name, _) => "counter {name}"
+  }
+}
+
+// The variables of the writes that `past` has seen and `other` hasn't, in order of name.
+pub fn History.written_apart(self, past: Past, other: Past) -> List<Text> {
+  writes = @writes(past.filter(event => not other.has(event)))
+  Set.of(writes.map(write => write.variable())).keys().sorted()
+}
