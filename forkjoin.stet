@@ -5,9 +5,11 @@ pub module
 
 part variables
 
+import bytes { Anywhere, Bytes }
 import ./core/ancestry { Ancestry }
 import ./core/cells { Cells, Content, Declaration }
-import ./core/fingerprints { Source }
+import ./core/encoding
+import ./core/fingerprints { Fingerprint, Source }
 
 // What a join did. `merged` names the variables that both sides had written, and `adopted` those
 // that only the joined revision had. Both are sorted.
@@ -15,25 +17,39 @@ pub type Report = cells.Report
 
 // One task's private view of every variable. It can't be copied, so fork it to get a second one. To
 // abandon it, drop it.
-pub unique type Revision { cells: Cells, ancestry: Ancestry, source: Source }
+pub unique type Revision {
+  cells: Cells,
+  ancestry: Ancestry,
+  source: Source,
+
+  // Names the list items that have been appended since the last fork or join.
+  run_id: Fingerprint,
+}
 
 // Starts a revision in which no variable has been written.
 pub fn Revision.new() -> Revision uses Random.bytes {
-  Revision { cells: Cells.new(), ancestry: Ancestry.new(), source: Source.new() }
+  Revision.start(Cells.new(), Ancestry.new(), Source.new())
 }
 
 // Returns a revision that starts with this one's values, without copying them. From here on,
 // neither sees the other's writes until it joins the other.
 pub fn Revision.fork(edit self) -> Revision uses nothing {
   ancestry = @ancestry.fork(@source.next(), @cells)
-  Revision { cells: @cells, ancestry, source: @source.split() }
+  @run_id = @source.next()
+  Revision.start(@cells, ancestry, @source.split())
 }
 
 // Brings in each of the other revision's writes that this one doesn't have yet. Any revision can
 // join any other. To let the other carry on, join a fork of it.
 pub fn Revision.join(edit self, take other: Revision) -> ignorable Report uses nothing {
   base = @ancestry.join(other.ancestry)
+  @run_id = @source.next()
   @cells.join(other.cells, base)
+}
+
+fn Revision.start(take cells: Cells, take ancestry: Ancestry, take source: Source) -> Revision {
+  run_id = source.next()
+  Revision { cells, ancestry, source, run_id }
 }
 
 fn Revision.write(edit self, declaration: Declaration, change: nonblocking fn(edit Content)) {

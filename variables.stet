@@ -28,3 +28,34 @@ pub fn Counter.get(self, revision: Revision) -> Int fails Overflow {
   content = revision.cells.content(@declaration) else return 0
   Int.of(content.as_total()) else fail Overflow { counter: @declaration.name }
 }
+
+// A list that starts empty and only grows. A join appends the other side's new items, in their
+// order.
+pub type ListVariable<T: Bytes<Anywhere> + Owned> { declaration: Declaration }
+
+pub fn ListVariable.new(name: Str) -> ListVariable<T> {
+  ListVariable { declaration: Declaration { name, policy: :list(encoding.type_code<T>) } }
+}
+
+pub fn ListVariable.append(self, edit revision: Revision, item: T) {
+  run_id = revision.run_id
+  encoded = bytes.encode(item)
+  revision.write(@declaration, (edit content) => content.as_items().append(run_id, encoded))
+}
+
+pub fn ListVariable.size(self, revision: Revision) -> Int {
+  content = revision.cells.content(@declaration) else return 0
+  content.as_items().size
+}
+
+// Returns a copy of all the items.
+pub fn ListVariable.get(self, revision: Revision) -> List<T> {
+  content = revision.cells.content(@declaration) else return []
+  var items = List<T>()
+  content.as_items().each_run(run => {
+    var at = 0
+    while at < run.size { items.push(encoding.decode_next<T>(run, edit at)) }
+  })
+
+  items
+}

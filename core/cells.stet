@@ -1,15 +1,17 @@
 // What a revision holds for each variable that it or an ancestor has written.
 
 import ./fingerprints { Fingerprint }
+import ./lists { Items }
 import ./trie { Fingerprinted, Trie }
 
-pub type Policy = counter
+// A number here is the code of the variable's type.
+pub type Policy = counter | list(u64)
 
 pub data Declaration { name: Text, policy: Policy }
 
 // A total is wider than any amount, so that no order of joins can overflow on the way to its
 // answer.
-pub type Content = total(i128)
+pub type Content = total(i128) | items(Items)
 
 // `writes` is the sum of a fingerprint for each write that the cell includes.
 type Cell { declaration: Frozen<Declaration>, writes: Fingerprint, content: Content }
@@ -31,7 +33,9 @@ pub fn Cells.new() -> Cells { Cells { by_name: Trie.new() } }
 pub fn Cells.content(self, declaration: Declaration) -> read Content? {
   from self
 
-  (try @by_name.get(declaration.name)).content
+  cell = try @by_name.get(declaration.name)
+  cell.check_declared_as(declaration)
+  cell.content
 }
 
 // Records a write, whose `id` must be new.
@@ -43,6 +47,7 @@ pub fn Cells.write(
 ) {
   @by_name.update(declaration.name, (edit held) => {
     var cell = held.take() else Cell.unwritten(Frozen.of(declaration))
+    cell.check_declared_as(declaration)
     cell.writes = cell.writes.plus(id)
     change(edit cell.content)
     held = cell
@@ -81,16 +86,26 @@ pub fn Cells.join(edit self, theirs: Cells, base: Cells) -> Report {
 fn Cell.has_writes_since(self, base: Cell) -> Bool { @writes != base.writes }
 
 fn Cell.join(edit self, theirs: Cell, base: Cell) {
+  @check_declared_as(theirs.declaration.value)
   match @declaration.policy {
     :counter => @content.as_total() += theirs.content.as_total() - base.content.as_total()
+    :list(_) => @content.as_items().join(theirs.content.as_items(), base.content.as_items())
   }
 
   @writes = @writes.plus(theirs.writes.minus(base.writes))
 }
 
+// Only a mistake in the program can fail this, and carrying on would misread the cell.
+fn Cell.check_declared_as(self, declaration: Declaration) {
+  if @declaration.policy != declaration.policy {
+    panic("the variable {declaration.name} is declared in two different ways")
+  }
+}
+
 fn Cell.unwritten(take declaration: Frozen<Declaration>) -> Cell {
   content: Content = match declaration.policy {
     :counter => :total(0)
+    :list(_) => :items(Items.new())
   }
 
   Cell { declaration, writes: fingerprints.zero, content }
@@ -98,6 +113,11 @@ fn Cell.unwritten(take declaration: Frozen<Declaration>) -> Cell {
 
 // A declaration's policy decides which kind of content its cell has.
 pub fn Content.as_total(self) -> edit i128 {
-  :total(total) = edit self
+  :total(total) = edit self else panic("a counter holds a total")
   total
+}
+
+pub fn Content.as_items(self) -> edit Items {
+  :items(items) = edit self else panic("a list holds items")
+  items
 }

@@ -1,6 +1,6 @@
 // Runs the same steps on the package and on the model, and compares every revision after each.
 
-import forkjoin { Counter, Revision }
+import forkjoin { Counter, ListVariable, Revision }
 import random
 import ./model { History, Name, Past, Write }
 
@@ -18,6 +18,7 @@ type Twin { real: Revision, past: Past }
 type World { history: History, twins: List<Twin> }
 
 fn counter(name: Name) -> Counter { Counter.new("counter {name}") }
+fn list(name: Name) -> ListVariable<u8> { ListVariable<u8>.new("list {name}") }
 
 fn World.pick(self, choice: u8) -> Int { Int(choice) % @twins.size }
 
@@ -26,6 +27,7 @@ fn World.write(edit self, choice: u8, write: Write) {
   @history.write(edit twin.past, write)
   match write {
     :add(name, amount) => counter(name).add(edit twin.real, amount)
+    :append(name, item) => list(name).append(edit twin.real, item)
   }
 }
 
@@ -77,6 +79,9 @@ fn World.expect_agreement(self) {
   for twin in @twins {
     for name in Name.all {
       expect counter(name).get(twin.real) == @history.counter(twin.past, name)
+
+      items = @history.list(twin.past, name)
+      expect list(name).get(twin.real) == items and list(name).size(twin.real) == items.size
     }
   }
 }
@@ -100,7 +105,10 @@ test "any steps give the model's results" (steps: List<Step>) { run(steps) }
 
 fn random_write(edit rng: random.Rng) -> Write {
   name = Name.all[rng.below(2)]
-  :add(name, i8(rng.below(200) - 100))
+  match rng.below(2) {
+    0 => :add(name, i8(rng.below(200) - 100))
+    else => :append(name, u8(rng.below(256)))
+  }
 }
 
 fn random_step(edit rng: random.Rng) -> Step {

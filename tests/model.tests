@@ -3,7 +3,7 @@
 // package.
 
 pub type Name = a | b
-pub type Write = add(Name, i8)
+pub type Write = add(Name, i8) | append(Name, u8)
 
 type Action = write(Write) | fork
 type Event { action: Action, saw: Past }
@@ -35,9 +35,15 @@ pub fn History.counter(self, past: Past, name: Name) -> Int {
   @writes(past).sum(write => if write is :add(to, amount) and to == name { Int(amount) } else { 0 })
 }
 
+pub fn History.list(self, past: Past, name: Name) -> List<u8> {
+  @writes(past)
+    .filter_map(write => if write is :append(to, item) and to == name { item } else { none })
+}
+
 pub fn Write.variable(self) -> Text {
   match self {
     :add(name, _) => "counter {name}"
+    :append(name, _) => "list {name}"
   }
 }
 

@@ -1,0 +1,44 @@
+// A name that's declared in two different ways is a bug in the program, which mustn't go unnoticed.
+
+import forkjoin { Counter, ListVariable, Revision }
+import runtime
+import sim
+import tasks
+
+const names = ListVariable<Text>.new("x")
+
+fn with_a_name() -> Revision {
+  var revision = Revision.new()
+  names.append(edit revision, "Ann")
+  revision
+}
+
+fn expect_mismatch(mistake: concurrent fn()) {
+  sim.allow_panics(1)
+  tasks.isolated(() => mistake()) catch _ {
+    expect runtime.last_stop() is some(stop)
+      and stop.message.contains("is declared in two different ways")
+    return
+  }
+
+  expect false
+}
+
+test "a variable can't be read as another type" {
+  expect_mismatch(() => { _ = ListVariable<List<u8>>.new("x").get(with_a_name()) })
+}
+
+test "a variable can't be written as another kind" {
+  expect_mismatch(() => {
+    var revision = with_a_name()
+    Counter.new("x").add(edit revision, 1)
+  })
+}
+
+test "revisions that declared a variable differently can't be joined" {
+  expect_mismatch(() => {
+    var revision = Revision.new()
+    ListVariable<Int>.new("x").append(edit revision, 1)
+    revision.join(with_a_name())
+  })
+}
