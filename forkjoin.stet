@@ -52,6 +52,10 @@ fn Revision.start(take cells: Cells, take ancestry: Ancestry, take source: Sourc
   Revision { cells, ancestry, source, run_id }
 }
 
-fn Revision.write(edit self, declaration: Declaration, change: nonblocking fn(edit Content)) {
+fn Revision.write(
+  edit self,
+  declaration: Declaration,
+  change: nonblocking fn(edit Content, Fingerprint),
+) {
   @cells.write(declaration, @source.next(), change)
 }

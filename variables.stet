@@ -19,7 +19,7 @@ pub fn Counter.new(name: Str) -> Counter {
 
 // Adds an amount, which may be negative.
 pub fn Counter.add(self, edit revision: Revision, amount: Int) {
-  revision.write(@declaration, (edit content) => { content.as_total() += amount })
+  revision.write(@declaration, (edit content, _) => { content.as_total() += amount })
 }
 
 // Returns the total. If that fails, the total is still kept exactly, and later amounts can bring it
@@ -40,7 +40,7 @@ pub fn ListVariable.new(name: Str) -> ListVariable<T> {
 pub fn ListVariable.append(self, edit revision: Revision, item: T) {
   run_id = revision.run_id
   encoded = bytes.encode(item)
-  revision.write(@declaration, (edit content) => content.as_items().append(run_id, encoded))
+  revision.write(@declaration, (edit content, _) => content.as_items().append(run_id, encoded))
 }
 
 pub fn ListVariable.size(self, revision: Revision) -> Int {
@@ -58,4 +58,38 @@ pub fn ListVariable.get(self, revision: Revision) -> List<T> {
   })
 
   items
+}
+
+// A set that starts empty. A join makes the other side's adds and removals. If one side adds an
+// element while the other removes it, it stays.
+pub type SetVariable<T: Bytes<Anywhere> + Key + Owned + Copy> { declaration: Declaration }
+
+pub fn SetVariable.new(name: Str) -> SetVariable<T> {
+  SetVariable { declaration: Declaration { name, policy: :set(encoding.type_code<T>) } }
+}
+
+pub fn SetVariable.add(self, edit revision: Revision, element: T) {
+  encoded = bytes.encode(element)
+  revision.write(@declaration, (edit content, id) => content.as_members().add(encoded, id))
+}
+
+pub fn SetVariable.remove(self, edit revision: Revision, element: T) {
+  encoded = bytes.encode(element)
+  revision.write(@declaration, (edit content, _) => content.as_members().remove(encoded))
+}
+
+pub fn SetVariable.has(self, revision: Revision, element: T) -> Bool {
+  content = revision.cells.content(@declaration) else return false
+  content.as_members().has(bytes.encode(element))
+}
+
+pub fn SetVariable.size(self, revision: Revision) -> Int {
+  content = revision.cells.content(@declaration) else return 0
+  content.as_members().size()
+}
+
+// Returns a copy of all the elements, in an order that depends only on what they are.
+pub fn SetVariable.get(self, revision: Revision) -> Set<T> {
+  content = revision.cells.content(@declaration) else return Set()
+  Set.of(content.as_members().elements().map(element => encoding.decode<T>(element)))
 }

@@ -2,16 +2,17 @@
 
 import ./fingerprints { Fingerprint }
 import ./lists { Items }
+import ./sets { Members }
 import ./trie { Fingerprinted, Trie }
 
 // A number here is the code of the variable's type.
-pub type Policy = counter | list(u64)
+pub type Policy = counter | list(u64) | set(u64)
 
 pub data Declaration { name: Text, policy: Policy }
 
 // A total is wider than any amount, so that no order of joins can overflow on the way to its
 // answer.
-pub type Content = total(i128) | items(Items)
+pub type Content = total(i128) | items(Items) | members(Members)
 
 // `writes` is the sum of a fingerprint for each write that the cell includes.
 type Cell { declaration: Frozen<Declaration>, writes: Fingerprint, content: Content }
@@ -38,18 +39,18 @@ pub fn Cells.content(self, declaration: Declaration) -> read Content? {
   cell.content
 }
 
-// Records a write, whose `id` must be new.
+// Records a write, whose `id` must be new. `change` is given that id too.
 pub fn Cells.write(
   edit self,
   declaration: Declaration,
   id: Fingerprint,
-  change: nonblocking fn(edit Content),
+  change: nonblocking fn(edit Content, Fingerprint),
 ) {
   @by_name.update(declaration.name, (edit held) => {
     var cell = held.take() else Cell.unwritten(Frozen.of(declaration))
     cell.check_declared_as(declaration)
     cell.writes = cell.writes.plus(id)
-    change(edit cell.content)
+    change(edit cell.content, id)
     held = cell
   })
 }
@@ -90,6 +91,7 @@ fn Cell.join(edit self, theirs: Cell, base: Cell) {
   match @declaration.policy {
     :counter => @content.as_total() += theirs.content.as_total() - base.content.as_total()
     :list(_) => @content.as_items().join(theirs.content.as_items(), base.content.as_items())
+    :set(_) => @content.as_members().join(theirs.content.as_members(), base.content.as_members())
   }
 
   @writes = @writes.plus(theirs.writes.minus(base.writes))
@@ -106,6 +108,7 @@ fn Cell.unwritten(take declaration: Frozen<Declaration>) -> Cell {
   content: Content = match declaration.policy {
     :counter => :total(0)
     :list(_) => :items(Items.new())
+    :set(_) => :members(Members.new())
   }
 
   Cell { declaration, writes: fingerprints.zero, content }
@@ -120,4 +123,9 @@ pub fn Content.as_total(self) -> edit i128 {
 pub fn Content.as_items(self) -> edit Items {
   :items(items) = edit self else panic("a list holds items")
   items
+}
+
+pub fn Content.as_members(self) -> edit Members {
+  :members(members) = edit self else panic("a set holds members")
+  members
 }

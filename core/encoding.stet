@@ -20,6 +20,11 @@ fn code_of(layout: format.Layout) -> u64 {
   trie.hash_bytes(shape)
 }
 
+pub fn decode<T: Bytes<Anywhere>>(encoded: [u8]) -> T {
+  var at = 0
+  decode_next<T>(encoded, edit at)
+}
+
 // Reads the value at `at`, and moves `at` past it.
 pub fn decode_next<T: Bytes<Anywhere>>(encoded: [u8], edit at: Int) -> T {
   bytes.try_decode_at<T>(encoded, edit at) else panic("a variable's type must read what it wrote")

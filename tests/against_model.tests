@@ -1,8 +1,8 @@
 // Runs the same steps on the package and on the model, and compares every revision after each.
 
-import forkjoin { Counter, ListVariable, Revision }
+import forkjoin { Counter, ListVariable, Revision, SetVariable }
 import random
-import ./model { History, Name, Past, Write }
+import ./model { Color, History, Name, Past, Write }
 
 // A step's numbers choose among the revisions that are alive.
 type Step =
@@ -19,6 +19,7 @@ type World { history: History, twins: List<Twin> }
 
 fn counter(name: Name) -> Counter { Counter.new("counter {name}") }
 fn list(name: Name) -> ListVariable<u8> { ListVariable<u8>.new("list {name}") }
+fn set(name: Name) -> SetVariable<Color> { SetVariable<Color>.new("set {name}") }
 
 fn World.pick(self, choice: u8) -> Int { Int(choice) % @twins.size }
 
@@ -28,6 +29,8 @@ fn World.write(edit self, choice: u8, write: Write) {
   match write {
     :add(name, amount) => counter(name).add(edit twin.real, amount)
     :append(name, item) => list(name).append(edit twin.real, item)
+    :insert(name, color) => set(name).add(edit twin.real, color)
+    :remove(name, color) => set(name).remove(edit twin.real, color)
   }
 }
 
@@ -82,6 +85,10 @@ fn World.expect_agreement(self) {
 
       items = @history.list(twin.past, name)
       expect list(name).get(twin.real) == items and list(name).size(twin.real) == items.size
+
+      colors = @history.set(twin.past, name)
+      expect set(name).get(twin.real) == colors and set(name).size(twin.real) == colors.size
+      expect Color.all.all(color => set(name).has(twin.real, color) == colors.has(color))
     }
   }
 }
@@ -105,8 +112,11 @@ test "any steps give the model's results" (steps: List<Step>) { run(steps) }
 
 fn random_write(edit rng: random.Rng) -> Write {
   name = Name.all[rng.below(2)]
-  match rng.below(2) {
+  color = Color.all[rng.below(2)]
+  match rng.below(5) {
     0 => :add(name, i8(rng.below(200) - 100))
+    1..=2 => :insert(name, color)
+    3 => :remove(name, color)
     else => :append(name, u8(rng.below(256)))
   }
 }

@@ -2,8 +2,13 @@
 // of events that it has seen, in the order that it learned of them. It calls nothing of the
 // package.
 
+import bytes { Bytes }
+
 pub type Name = a | b
-pub type Write = add(Name, i8) | append(Name, u8)
+pub type Color = red | green | blue
+pub type Write = add(Name, i8) | append(Name, u8) | insert(Name, Color) | remove(Name, Color)
+
+pub Color is Bytes
 
 type Action = write(Write) | fork
 type Event { action: Action, saw: Past }
@@ -40,10 +45,20 @@ pub fn History.list(self, past: Past, name: Name) -> List<u8> {
     .filter_map(write => if write is :append(to, item) and to == name { item } else { none })
 }
 
+// An element is there if it has an add that no removal of it had seen.
+pub fn History.set(self, past: Past, name: Name) -> Set<Color> {
+  Set.of(Color.all.filter(color => {
+    adds = past.filter(event => @events[event].action == :write(:insert(name, color)))
+    removals = past.filter(event => @events[event].action == :write(:remove(name, color)))
+    adds.any(add => not removals.any(removal => @events[removal].saw.has(add)))
+  }))
+}
+
 pub fn Write.variable(self) -> Text {
   match self {
     :add(name, _) => "counter {name}"
     :append(name, _) => "list {name}"
+    :insert(name, _) | :remove(name, _) => "set {name}"
   }
 }
 
