@@ -7,7 +7,7 @@ part variables
 
 import bytes { Anywhere, Bytes }
 import ./core/ancestry { Ancestry }
-import ./core/cells { Cells, Content, Declaration }
+import ./core/cells { Cells, Content, Custom, Declaration }
 import ./core/encoding
 import ./core/fingerprints { Fingerprint, Source }
 

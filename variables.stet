@@ -93,3 +93,54 @@ pub fn SetVariable.get(self, revision: Revision) -> Set<T> {
   content = revision.cells.content(@declaration) else return Set()
   Set.of(content.as_members().elements().map(element => encoding.decode<T>(element)))
 }
+
+// A value with a merge function of your own. If only one side of a join wrote it, that side's value
+// is kept, and the function isn't called.
+pub type CustomVariable<T: Bytes<Anywhere> + Owned> { declaration: Declaration, initial: List<u8> }
+
+// `merge` is given the value at the common ancestor, the joining revision's value and the joined
+// revision's, in that order. It has to be a named function, which may carry arguments.
+pub fn CustomVariable.new(
+  name: Str,
+  initial: T,
+  take merge: fn(T, T, T) -> T,
+) -> CustomVariable<T> {
+  custom = Custom { initial: bytes.encode(initial), merge: merge_encoded<T>(_, _, _, merge) }
+  CustomVariable {
+    initial: custom.initial,
+    declaration: Declaration { name, policy: :custom(encoding.type_code<T>, custom) },
+  }
+}
+
+// Returns a copy of the value.
+pub fn CustomVariable.get(self, revision: Revision) -> T {
+  content = revision.cells.content(@declaration) else return encoding.decode<T>(@initial)
+  encoding.decode<T>(content.bytes())
+}
+
+pub fn CustomVariable.set(self, edit revision: Revision, value: T) {
+  encoded = Frozen.of(bytes.encode(value))
+  revision.write(@declaration, (edit content, _) => { content = :encoded(encoded) })
+}
+
+// Sets the value to what `change` makes of it. If `change` fails, nothing is written.
+pub fn CustomVariable.update<T: Bytes<Anywhere> + Owned, E>(
+  self,
+  edit revision: Revision,
+  change: fn(edit T) fails E,
+) fails E {
+  var value = @get(revision)
+  change(edit value)
+  @set(edit revision, value)
+}
+
+fn merge_encoded<T: Bytes<Anywhere> + Owned>(
+  base: [u8],
+  mine: [u8],
+  theirs: [u8],
+  merge: fn(T, T, T) -> T,
+) -> List<u8> {
+  bytes.encode(
+    merge(encoding.decode<T>(base), encoding.decode<T>(mine), encoding.decode<T>(theirs))
+  )
+}

@@ -6,13 +6,16 @@ import ./sets { Members }
 import ./trie { Fingerprinted, Trie }
 
 // A number here is the code of the variable's type.
-pub type Policy = counter | list(u64) | set(u64)
+pub type Policy = counter | list(u64) | set(u64) | custom(u64, Custom)
+
+// `merge` takes the common ancestor's value, the joining side's and the joined side's.
+pub data Custom { initial: List<u8>, merge: fn([u8], [u8], [u8]) -> List<u8> }
 
 pub data Declaration { name: Text, policy: Policy }
 
 // A total is wider than any amount, so that no order of joins can overflow on the way to its
 // answer.
-pub type Content = total(i128) | items(Items) | members(Members)
+pub type Content = total(i128) | items(Items) | members(Members) | encoded(Frozen<List<u8>>)
 
 // `writes` is the sum of a fingerprint for each write that the cell includes.
 type Cell { declaration: Frozen<Declaration>, writes: Fingerprint, content: Content }
@@ -86,12 +89,19 @@ pub fn Cells.join(edit self, theirs: Cells, base: Cells) -> Report {
 
 fn Cell.has_writes_since(self, base: Cell) -> Bool { @writes != base.writes }
 
+// `theirs` must have writes that `base` lacks.
 fn Cell.join(edit self, theirs: Cell, base: Cell) {
   @check_declared_as(theirs.declaration.value)
   match @declaration.policy {
     :counter => @content.as_total() += theirs.content.as_total() - base.content.as_total()
     :list(_) => @content.as_items().join(theirs.content.as_items(), base.content.as_items())
     :set(_) => @content.as_members().join(theirs.content.as_members(), base.content.as_members())
+    :custom(_, custom) => if @has_writes_since(base) {
+      merged = custom.merge(base.content.bytes(), @content.bytes(), theirs.content.bytes())
+      @content = :encoded(Frozen.of(merged))
+    } else {
+      @content = theirs.content
+    }
   }
 
   @writes = @writes.plus(theirs.writes.minus(base.writes))
@@ -109,6 +119,7 @@ fn Cell.unwritten(take declaration: Frozen<Declaration>) -> Cell {
     :counter => :total(0)
     :list(_) => :items(Items.new())
     :set(_) => :members(Members.new())
+    :custom(_, custom) => :encoded(Frozen.of(custom.initial))
   }
 
   Cell { declaration, writes: fingerprints.zero, content }
@@ -128,4 +139,9 @@ pub fn Content.as_items(self) -> edit Items {
 pub fn Content.as_members(self) -> edit Members {
   :members(members) = edit self else panic("a set holds members")
   members
+}
+
+pub fn Content.bytes(self) -> [u8] {
+  :encoded(encoded) = self else panic("a custom variable holds an encoded value")
+  encoded.value
 }

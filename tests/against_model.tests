@@ -1,6 +1,6 @@
 // Runs the same steps on the package and on the model, and compares every revision after each.
 
-import forkjoin { Counter, ListVariable, Revision, SetVariable }
+import forkjoin { Counter, CustomVariable, ListVariable, Revision, SetVariable }
 import random
 import ./model { Color, History, Name, Past, Write }
 
@@ -21,6 +21,11 @@ fn counter(name: Name) -> Counter { Counter.new("counter {name}") }
 fn list(name: Name) -> ListVariable<u8> { ListVariable<u8>.new("list {name}") }
 fn set(name: Name) -> SetVariable<Color> { SetVariable<Color>.new("set {name}") }
 
+fn add_both(base: Int, mine: Int, theirs: Int) -> Int { mine + theirs - base }
+
+const tally = CustomVariable<Int>.new("tally", 0, add_both)
+const scrambled = CustomVariable<Int>.new("scrambled", 0, model.scramble)
+
 fn World.pick(self, choice: u8) -> Int { Int(choice) % @twins.size }
 
 fn World.write(edit self, choice: u8, write: Write) {
@@ -31,6 +36,8 @@ fn World.write(edit self, choice: u8, write: Write) {
     :append(name, item) => list(name).append(edit twin.real, item)
     :insert(name, color) => set(name).add(edit twin.real, color)
     :remove(name, color) => set(name).remove(edit twin.real, color)
+    :tally(amount) => tally.update(edit twin.real, (edit total) => { total += amount })
+    :assign(value) => scrambled.set(edit twin.real, value)
   }
 }
 
@@ -47,7 +54,7 @@ fn World.join(edit self, choice: u8, take other: Twin) {
   report = twin.real.join(real)
   expect report.merged == theirs.filter(name => mine.has(name))
   expect report.adopted == theirs.filter(name => not mine.has(name))
-  model.join(edit twin.past, past)
+  @history.join(edit twin.past, past)
 }
 
 // Takes a revision out of the world, unless it's the last.
@@ -74,12 +81,14 @@ fn World.step(edit self, step: Step) {
       @join(other, from_one)
     }
     :drop(who) => _ = @remove(who)
-    :start_unrelated => @twins.push(Twin { real: Revision.new(), past: [] })
+    :start_unrelated => @twins.push(Twin { real: Revision.new(), past: Past {} })
   }
 }
 
 fn World.expect_agreement(self) {
   for twin in @twins {
+    expect tally.get(twin.real) == @history.tally(twin.past)
+    expect scrambled.get(twin.real) == twin.past.scrambled
     for name in Name.all {
       expect counter(name).get(twin.real) == @history.counter(twin.past, name)
 
@@ -113,10 +122,12 @@ test "any steps give the model's results" (steps: List<Step>) { run(steps) }
 fn random_write(edit rng: random.Rng) -> Write {
   name = Name.all[rng.below(2)]
   color = Color.all[rng.below(2)]
-  match rng.below(5) {
+  match rng.below(9) {
     0 => :add(name, i8(rng.below(200) - 100))
     1..=2 => :insert(name, color)
     3 => :remove(name, color)
+    4 => :tally(i8(rng.below(200) - 100))
+    5..=7 => :assign(u8(rng.below(256)))
     else => :append(name, u8(rng.below(256)))
   }
 }

@@ -1,6 +1,6 @@
 // A name that's declared in two different ways is a bug in the program, which mustn't go unnoticed.
 
-import forkjoin { Counter, ListVariable, Revision }
+import forkjoin { Counter, CustomVariable, ListVariable, Revision }
 import runtime
 import sim
 import tasks
@@ -40,5 +40,18 @@ test "revisions that declared a variable differently can't be joined" {
     var revision = Revision.new()
     ListVariable<Int>.new("x").append(edit revision, 1)
     revision.join(with_a_name())
+  })
+}
+
+fn keep_mine(_base: Int, mine: Int, _theirs: Int) -> Int { mine }
+fn keep_theirs(_base: Int, _mine: Int, theirs: Int) -> Int { theirs }
+
+test "a custom variable has one initial value and one merge" {
+  other =
+    each(CustomVariable<Int>.new("x", 1, keep_mine), CustomVariable<Int>.new("x", 0, keep_theirs))
+  expect_mismatch(() => {
+    var revision = Revision.new()
+    CustomVariable<Int>.new("x", 0, keep_mine).set(edit revision, 5)
+    _ = other.get(revision)
   })
 }

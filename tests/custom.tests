@@ -1,0 +1,115 @@
+import bytes { Bytes }
+import forkjoin { CustomVariable, Revision }
+
+// Shows exactly what each merge was given.
+fn spell_out(base: Text, mine: Text, theirs: Text) -> Text { "({base}: {mine} + {theirs})" }
+
+const title = CustomVariable<Text>.new("title", "none", spell_out)
+
+fn fork_and_set(edit parent: Revision, value: Str) -> Revision {
+  var child = parent.fork()
+  title.set(edit child, value)
+  child
+}
+
+test "a value starts as its initial one, and can be set or edited" {
+  var root = Revision.new()
+  expect title.get(root) == "none"
+  title.update(edit root, (edit text) => text.add("!"))
+  expect title.get(root) == "none!"
+  title.set(edit root, "new")
+  expect title.get(root) == "new"
+}
+
+data Stop {}
+
+test "an edit that fails writes nothing" {
+  var root = Revision.new(), child = root.fork()
+  expect title.update(edit child, (edit text) => {
+    text.add("!")
+    fail Stop {}
+  }) fails Stop {}
+
+  expect root.join(child).adopted == [] and title.get(root) == "none"
+}
+
+fn forbidden(_base: Int, _mine: Int, _theirs: Int) -> Int { panic("only one side wrote") }
+
+test "the merge doesn't run unless both sides wrote" {
+  number = CustomVariable<Int>.new("number", 0, forbidden)
+  var root = Revision.new()
+  number.set(edit root, 1)
+  var writer = root.fork()
+  (idle, still_idle) = (root.fork(), root.fork())
+  root.join(idle)
+  number.set(edit writer, 2)
+  heir = writer.fork()
+  root.join(writer)
+  expect number.get(root) == 2
+
+  // Both sides have the write of 2, but it's one write, which neither made apart from the other.
+  number.set(edit root, 3)
+  root.join(heir)
+  root.join(still_idle)
+  expect number.get(root) == 3
+}
+
+test "the merge runs if both sides wrote, even the same value" {
+  var root = Revision.new()
+  child = fork_and_set(edit root, "x")
+  title.set(edit root, "x")
+  root.join(child)
+  expect title.get(root) == "(none: x + x)"
+}
+
+test "a grandchild's ancestor is where it left its parent, once that has been joined" {
+  var root = Revision.new()
+  title.set(edit root, "root")
+  var child = fork_and_set(edit root, "child")
+  grandchild = fork_and_set(edit child, "grandchild")
+  title.set(edit child, "later")
+  root.join(child)
+  root.join(grandchild)
+  expect title.get(root) == "(child: later + grandchild)"
+}
+
+test "several latest common ancestors are merged into one" {
+  var left = Revision.new()
+  var right = fork_and_set(edit left, "r")
+  title.set(edit left, "l")
+  from_left = left.fork()
+  left.join(right.fork())
+  right.join(from_left)
+  expect title.get(left) == "(none: l + r)" and title.get(right) == "(none: r + l)"
+
+  // Two sides that have only merged the same writes have nothing new for each other.
+  expect left.join(right.fork()).merged == [] and title.get(left) == "(none: l + r)"
+}
+
+test "a criss-cross merge starts from both ancestors' writes" {
+  var left = Revision.new()
+  var right = fork_and_set(edit left, "r")
+  title.set(edit left, "l")
+  from_left = left.fork()
+  left.join(right.fork())
+  right.join(from_left)
+  title.set(edit left, "L")
+  title.set(edit right, "R")
+  left.join(right)
+  expect title.get(left) == "((none: l + r): L + R)"
+}
+
+data Bid is Bytes { bidder: Text, cents: Int }
+
+fn best_bid(_base: Bid, mine: Bid, theirs: Bid, lowest_wins: Bool) -> Bid {
+  if (theirs.cents < mine.cents) == lowest_wins { theirs } else { mine }
+}
+
+test "a value may be a record, and its merge may carry arguments" {
+  best = CustomVariable<Bid>.new("best", Bid { bidder: "", cents: 99 }, best_bid(_, _, _, true))
+  var root = Revision.new(), child = root.fork()
+  best.set(edit root, Bid { bidder: "Ann", cents: 50 })
+  best.set(edit child, Bid { bidder: "Bo", cents: 40 })
+  root.join(child)
+  expect best.get(root).bidder == "Bo"
+}
