@@ -18,10 +18,26 @@ Checkpoint is Fingerprinted {
   fn fingerprint(self) -> Fingerprint { @fork }
 }
 
-// There's a checkpoint for each fork on the trail.
-pub type Ancestry { trail: Trail, checkpoints: Trie<ForkId, Checkpoint>, next_order: Int = 0 }
+// The merge of the snapshots at the first `joined` of some forks.
+type Blend { forks: List<ForkId>, joined: Int, snapshot: Snapshot }
 
-pub fn Ancestry.new() -> Ancestry { Ancestry { trail: Trail.new(), checkpoints: Trie.new() } }
+Blend is Fingerprinted {
+  fn fingerprint(self) -> Fingerprint { fingerprints.sum(@forks) }
+}
+
+pub type Ancestry {
+  trail: Trail = Trail.new(),
+
+  // There's one for each fork on the trail.
+  checkpoints: Trie<ForkId, Checkpoint> = Trie.new(),
+  next_order: Int = 0,
+
+  // The finished blends, kept so that none is worked out twice. They depend on this revision's
+  // order of checkpoints, so a join doesn't take over the other side's.
+  blends: Trie<Fingerprint, Blend> = Trie.new(),
+}
+
+pub fn Ancestry.new() -> Ancestry { Ancestry {} }
 
 // Records a fork at which the variables hold `cells`, and returns the child's ancestry.
 pub fn Ancestry.fork(edit self, fork: ForkId, cells: Cells) -> Ancestry {
@@ -34,7 +50,7 @@ pub fn Ancestry.fork(edit self, fork: ForkId, cells: Cells) -> Ancestry {
 
 // Adds another revision's past to this one's, and returns the cells of their common ancestor.
 pub fn Ancestry.join(edit self, theirs: Ancestry) -> Cells {
-  base = @common_ancestor(@trail, theirs.trail)
+  base = @common_ancestor(theirs.trail)
   news = @trail.join(theirs.trail, base.trail)
   for fork in theirs.oldest_first(news.filter(fork => not @checkpoints.has(fork))) {
     @remember(fork, theirs.checkpoint(fork).snapshot)
@@ -57,18 +73,52 @@ fn Ancestry.oldest_first(self, forks: [ForkId]) -> List<ForkId> {
   forks.sorted_by(fork => @checkpoint(fork).order)
 }
 
-// Returns a snapshot of just the writes that both trails include. If they have several latest
-// common ancestors, no one of those has them all, so they're merged.
-fn Ancestry.common_ancestor(self, mine: Trail, theirs: Trail) -> Snapshot {
-  forks = @oldest_first(mine.meeting_points(theirs))
-  first = forks.first() else return Snapshot { cells: Cells.new(), trail: Trail.new() }
-  var merged = copy @checkpoint(first).snapshot
-  for fork in forks[1..] {
-    next = @checkpoint(fork).snapshot
-    merged.join(next, @common_ancestor(merged.trail, next.trail))
-  }
+fn Ancestry.latest_common(self, mine: Trail, theirs: Trail) -> List<ForkId> {
+  @oldest_first(mine.meeting_points(theirs))
+}
 
-  merged
+// Returns a snapshot of just the writes that `theirs` and this revision both include.
+//
+// If they have several latest common ancestors, no one of those has all the writes, so they're
+// merged. Each such merge needs a common ancestor of its own, and so on, as far back as revisions
+// have been joining each other's forks. That can be too deep for recursion, so the merges that are
+// waiting for an ancestor are kept in a list.
+fn Ancestry.common_ancestor(edit self, theirs: Trail) -> Snapshot {
+  var waiting = List<Blend>(), wanted = @latest_common(@trail, theirs)
+  loop {
+    if @known_snapshot(wanted) is some(base) {
+      var blend = waiting.pop() else return base
+      blend.snapshot.join(@next_snapshot(blend), base)
+      blend.joined += 1
+      if blend.joined == blend.forks.size {
+        wanted = blend.forks
+        @blends.put(fingerprints.sum(wanted), blend)
+        continue
+      }
+
+      waiting.push(blend)
+    } else {
+      waiting.push(Blend { forks: wanted, joined: 1, snapshot: @checkpoint(wanted[0]).snapshot })
+    }
+
+    newest = waiting[waiting.size - 1]
+    wanted = @latest_common(newest.snapshot.trail, @next_snapshot(newest).trail)
+  }
+}
+
+// Returns none if the forks' snapshots have yet to be merged.
+fn Ancestry.known_snapshot(self, forks: [ForkId]) -> Snapshot? {
+  match forks {
+    [] => Snapshot { cells: Cells.new(), trail: Trail.new() }
+    [fork] => @checkpoint(fork).snapshot
+    else => @blends.get(fingerprints.sum(forks))?.snapshot
+  }
+}
+
+fn Ancestry.next_snapshot(self, blend: Blend) -> read Snapshot {
+  from self
+
+  @checkpoint(blend.forks[blend.joined]).snapshot
 }
 
 fn Snapshot.join(edit self, theirs: Snapshot, base: Snapshot) {

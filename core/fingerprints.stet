@@ -20,6 +20,12 @@ pub fn Fingerprint.minus(self, other: Fingerprint) -> Fingerprint {
   Fingerprint { bits: @bits.wrapping_sub(other.bits) }
 }
 
+pub fn sum(parts: [Fingerprint]) -> Fingerprint {
+  var total = zero
+  for part in parts { total = total.plus(part) }
+  total
+}
+
 pub fn Fingerprint.low_bits(self) -> u64 { @bits.low }
 
 // Makes fingerprints that no other source makes. A copy would repeat them, so it can't be copied.

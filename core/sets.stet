@@ -16,11 +16,7 @@ Element is Hashed {
 type Adds { ids: List<Fingerprint> }
 
 Adds is Fingerprinted {
-  fn fingerprint(self) -> Fingerprint {
-    var sum = fingerprints.zero
-    for id in @ids { sum = sum.plus(id) }
-    sum
-  }
+  fn fingerprint(self) -> Fingerprint { fingerprints.sum(@ids) }
 }
 
 pub type Members { by_element: Trie<Element, Adds> }

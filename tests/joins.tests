@@ -117,3 +117,24 @@ test "a write counts even if it left the value as it was" {
   total.add(edit root, 0)
   expect root.join(child).merged == ["total"]
 }
+
+// Without its saved blends, this would take time that's exponential in the number of rounds.
+test "three revisions can keep joining each other's forks all at once" {
+  var root = Revision.new()
+  var peers = [root.fork(), root.fork(), root.fork()]
+  for round in 1..=300 {
+    var mail = List<(Int, Revision)>()
+    for from_peer, edit peer in peers {
+      total.add(edit peer, 1000.pow(from_peer))
+      for step in 1..=2 { mail.push(((from_peer + step) % 3, peer.fork())) }
+    }
+
+    for (to_peer, letter) in take mail { peers[to_peer].join(letter) }
+    expect peers.all(peer => total.get(peer) == round * 1_001_001)
+  }
+
+  // The root took no part, so it has to work out every round's ancestor for itself.
+  for edit peer in peers { total.add(edit peer, 1_000_000_000) }
+  for edit peer in peers { root.join(peer.fork()) }
+  expect total.get(root) == 3_300_300_300
+}
