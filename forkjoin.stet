@@ -47,6 +47,13 @@ pub fn Revision.join(edit self, take other: Revision) -> ignorable Report uses n
   @cells.join(other.cells, base)
 }
 
+// Returns how many past forks this revision keeps a snapshot of, for later joins.
+pub fn Revision.ancestry_size(self) -> Int { @ancestry.size() }
+
+// Drops the snapshots that no join can need again, which changes no result. Joins do this from time
+// to time, so call it only to free that memory sooner.
+pub fn Revision.shorten(edit self) { @ancestry.shorten() }
+
 fn Revision.start(take cells: Cells, take ancestry: Ancestry, take source: Source) -> Revision {
   run_id = source.next()
   Revision { cells, ancestry, source, run_id }

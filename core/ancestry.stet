@@ -4,9 +4,11 @@
 // Each revision has its own Ancestry, and learns of others only by joining them. Nothing is shared
 // that could change, so no answer can depend on how far another task has got.
 
+part shortening
+
 import ./cells { Cells }
 import ./fingerprints { Fingerprint }
-import ./trails { ForkId, Trail }
+import ./trails { ForkId, Side, Trail }
 import ./trie { Fingerprinted, Trie }
 
 type Snapshot { cells: Cells, trail: Trail }
@@ -35,14 +37,19 @@ pub type Ancestry {
   // The finished blends, kept so that none is worked out twice. They depend on this revision's
   // order of checkpoints, so a join doesn't take over the other side's.
   blends: Trie<Fingerprint, Blend> = Trie.new(),
+
+  // How many forks this revision has had news of since it began or was last shortened.
+  news_since_shortening: Int = 0,
 }
 
 pub fn Ancestry.new() -> Ancestry { Ancestry {} }
 
+pub fn Ancestry.size(self) -> Int { @checkpoints.size() }
+
 // Records a fork at which the variables hold `cells`, and returns the child's ancestry.
 pub fn Ancestry.fork(edit self, fork: ForkId, cells: Cells) -> Ancestry {
   @remember(fork, Snapshot { cells, trail: @trail })
-  var child = copy self
+  var child = Ancestry { ..self, news_since_shortening: 0 }
   child.trail.pass(fork, :child)
   @trail.pass(fork, :parent)
   child
@@ -52,10 +59,19 @@ pub fn Ancestry.fork(edit self, fork: ForkId, cells: Cells) -> Ancestry {
 pub fn Ancestry.join(edit self, theirs: Ancestry) -> Cells {
   base = @common_ancestor(theirs.trail)
   news = @trail.join(theirs.trail, base.trail)
-  for fork in theirs.oldest_first(news.filter(fork => not @checkpoints.has(fork))) {
-    @remember(fork, theirs.checkpoint(fork).snapshot)
+  var learned = List<ForkId>()
+  for fork in news {
+    if @trail.side(fork) is none {
+      @checkpoints.remove(fork)
+    } else if not @checkpoints.has(fork) {
+      learned.push(fork)
+    }
   }
 
+  for fork in theirs.oldest_first(learned) { @remember(fork, theirs.checkpoint(fork).snapshot) }
+
+  @news_since_shortening += news.size
+  if @is_due_for_shortening() { @shorten() }
   base.cells
 }
 

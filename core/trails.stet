@@ -32,22 +32,51 @@ Passage is Fingerprinted {
 
 // `as_child` repeats the forks whose side is `:child`. There are few of those even when a parent
 // has thousands of children, so a search for common ancestors starts from them.
-pub type Trail { passages: Trie<ForkId, Passage>, as_child: Trie<ForkId, ForkId> }
+pub type Trail {
+  passages: Trie<ForkId, Passage> = Trie.new(),
+  as_child: Trie<ForkId, ForkId> = Trie.new(),
+  pub readonly open_forks: Int = 0,
+}
 
-pub fn Trail.new() -> Trail { Trail { passages: Trie.new(), as_child: Trie.new() } }
+pub fn Trail.new() -> Trail { Trail {} }
 
+// Returns none if the fork isn't in this revision's past, or has been forgotten.
 pub fn Trail.side(self, fork: ForkId) -> Side? { @passages.get(fork)?.side }
 
 // Records that this side of the fork has been passed.
 pub fn Trail.pass(edit self, fork: ForkId, side: Side) {
+  @set_side(fork, side.union(@side(fork) else side))
+}
+
+// Only for a fork that no join can need again. Revisions that join this one will forget it too.
+pub fn Trail.forget(edit self, fork: ForkId) { @set_side(fork, none) }
+
+fn Trail.set_side(edit self, fork: ForkId, after: Side?) {
   before = @side(fork)
-  after = side.union(before else side)
-  @passages.put(fork, Passage { fork, side: after })
+  @open_forks += Int(is_open(after)) - Int(is_open(before))
+  if after is some(side) {
+    @passages.put(fork, Passage { fork, side })
+  } else {
+    @passages.remove(fork)
+  }
+
   if after == :child {
     @as_child.put(fork, fork)
   } else if before == :child {
     @as_child.remove(fork)
   }
+}
+
+fn is_open(side: Side?) -> Bool { side is some(:parent | :child) }
+
+// Returns the open forks and their sides, apart from those that `other` has with the same side.
+pub fn Trail.openings_not_on(self, other: Trail) -> List<(ForkId, Side)> {
+  var openings = List<(ForkId, Side)>()
+  other.passages.each_change(@passages, (fork, _, here) => {
+    if here is some(passage) and is_open(passage.side) { openings.push((fork, passage.side)) }
+  })
+
+  openings
 }
 
 // Returns the latest common ancestors of the two trails, in no particular order.
@@ -61,13 +90,15 @@ pub fn Trail.meeting_points(self, other: Trail) -> List<ForkId> {
   forks
 }
 
-// Adds what `theirs` has passed since `base`, the trail of their common ancestor. Returns the forks
-// that this was news of.
+// Adds what `theirs` has passed or forgotten since `base`, the trail of their common ancestor.
+// Returns the forks that this was news of.
 pub fn Trail.join(edit self, theirs: Trail, base: Trail) -> List<ForkId> {
   var news = List<ForkId>()
-  base.passages.each_change(theirs.passages, (fork, _, after) => {
-    passage = after else return
-    @pass(fork, passage.side)
+  base.passages.each_change(theirs.passages, (fork, before, after) => {
+    is_forgotten_here = before is not none and @side(fork) is none
+    if is_forgotten_here { return }
+
+    if after is some(passage) { @pass(fork, passage.side) } else { @forget(fork) }
     news.push(fork)
   })
 

@@ -12,6 +12,7 @@ type Step =
   | join_a_fork(u8, u8)
   | swap_forks(u8, u8)
   | drop(u8)
+  | shorten(u8)
   | start_unrelated
 
 type Twin { real: Revision, past: Past }
@@ -81,6 +82,7 @@ fn World.step(edit self, step: Step) {
       @join(other, from_one)
     }
     :drop(who) => _ = @remove(who)
+    :shorten(who) => @twins[@pick(who)].real.shorten()
     :start_unrelated => @twins.push(Twin { real: Revision.new(), past: Past {} })
   }
 }
@@ -135,12 +137,13 @@ fn random_write(edit rng: random.Rng) -> Write {
 fn random_step(edit rng: random.Rng) -> Step {
   who = u8(rng.below(60))
   whom = u8(rng.below(60))
-  match rng.below(20) {
+  match rng.below(23) {
     0..=7 => :write(who, random_write(edit rng))
     8..=10 => :fork(who)
     11 => :join(who, whom)
     12..=16 => :join_a_fork(who, whom)
     17..=18 => :swap_forks(who, whom)
+    19..=21 => :shorten(who)
     else => :drop(who)
   }
 }

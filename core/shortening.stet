@@ -1,0 +1,56 @@
+// Forgets the forks that no join can need again.
+//
+// An open fork may be the common ancestor of a later join, so it's kept. A closed one never can be,
+// but it's needed to merge two kept checkpoints if one has passed only its parent's side and the
+// other only its child's. A checkpoint that this revision has yet to learn of adds no such need:
+// the way to it leaves this revision's past at an open fork, which has passed the same side.
+
+part of ancestry
+
+// Drops every dead checkpoint.
+pub fn Ancestry.shorten(edit self) {
+  for fork in @dead_forks() { @forget(fork) }
+
+  var stale = List<Fingerprint>()
+  @blends.each((id, blend) => {
+    if blend.forks.any(fork => not @checkpoints.has(fork)) { stale.push(id) }
+  })
+
+  for id in stale { @blends.remove(id) }
+  @news_since_shortening = 0
+}
+
+// Shortening visits every checkpoint, so it waits until joins have done about that much work, or
+// until it can drop them all.
+fn Ancestry.is_due_for_shortening(self) -> Bool {
+  2 * @news_since_shortening >= @size() or @trail.open_forks == 0
+}
+
+fn Ancestry.dead_forks(self) -> List<ForkId> {
+  var forks = List<ForkId>()
+  @checkpoints.each((fork, _) => forks.push(fork))
+  forks = @oldest_first(forks)
+
+  // Only a later checkpoint can keep a fork alive, so one pass from the newest decides them all.
+  oldest_closed = forks.find_where(fork => @trail.side(fork) == :both) else return []
+  var dead = List<ForkId>(), passed_alone = Set<(ForkId, Side)>(), previous = @trail
+  for fork in reverse forks[oldest_closed..] {
+    is_meeting_point = passed_alone.has((fork, :parent)) and passed_alone.has((fork, :child))
+    if @trail.side(fork) == :both and not is_meeting_point {
+      dead.push(fork)
+      continue
+    }
+
+    // Neighboring trails are much alike, and what they share has been noted already.
+    trail = @checkpoint(fork).snapshot.trail
+    for opening in trail.openings_not_on(previous) { passed_alone.add(opening) }
+    previous = trail
+  }
+
+  dead
+}
+
+fn Ancestry.forget(edit self, fork: ForkId) {
+  @trail.forget(fork)
+  @checkpoints.remove(fork)
+}

@@ -1,0 +1,87 @@
+// However long these patterns run, a revision's ancestry stays in proportion to the live revisions.
+
+import forkjoin { Counter, Revision }
+
+const total = Counter.new("total")
+
+fn fork_and_count(edit parent: Revision) -> Revision {
+  var child = parent.fork()
+  total.add(edit child, 1)
+  child
+}
+
+fn count_leaves(edit revision: Revision, depth: Int) {
+  if depth == 0 { return total.add(edit revision, 1) }
+  var child = revision.fork()
+  count_leaves(edit child, depth - 1)
+  count_leaves(edit revision, depth - 1)
+  revision.join(child)
+}
+
+test "nothing is kept once every fork has been joined" {
+  var root = Revision.new()
+  count_leaves(edit root, 8)
+  expect total.get(root) == 256 and root.ancestry_size() == 0
+}
+
+test "a straggler keeps only its own ancestor" {
+  var root = Revision.new()
+  straggler = fork_and_count(edit root)
+  for _ in 0..500 {
+    root.join(fork_and_count(edit root))
+    expect root.ancestry_size() == 1
+  }
+
+  root.join(straggler)
+  expect total.get(root) == 501 and root.ancestry_size() == 0
+}
+
+test "a pipeline that always has tasks running doesn't grow" {
+  var root = Revision.new(), running = Deque<Revision>()
+  for _ in 0..500 {
+    running.push_back(fork_and_count(edit root))
+    if running.size > 8 and running.pop_front() is some(oldest) { root.join(oldest) }
+    expect root.ancestry_size() <= 2 * 8
+  }
+
+  root.shorten()
+  expect total.get(root) == 492 and root.ancestry_size() == 8
+}
+
+test "workers that keep in step with a hub don't grow" {
+  var hub = Revision.new()
+  var workers = List.filled_by(4, _ => hub.fork())
+  answers_at_once = each(true, false)
+  for _ in 0..200 {
+    for edit worker in workers {
+      total.add(edit worker, 1)
+      hub.join(worker.fork())
+      if answers_at_once { worker.join(hub.fork()) }
+    }
+
+    for edit worker in workers {
+      if not answers_at_once { worker.join(hub.fork()) }
+      expect worker.ancestry_size() <= 6 * 4
+    }
+
+    expect hub.ancestry_size() <= 6 * 4
+  }
+
+  expect total.get(hub) == 800
+}
+
+test "a criss-cross is kept while it's needed, and dropped once it's joined" {
+  var left = Revision.new(), right = left.fork()
+  for _ in 0..50 {
+    total.add(edit left, 1)
+    total.add(edit right, 1)
+    from_left = left.fork()
+    left.join(right.fork())
+    right.join(from_left)
+    left.shorten()
+  }
+
+  expect left.ancestry_size() == 1 + 2 * 50
+  left.join(right)
+  expect total.get(left) == 100 and left.ancestry_size() == 0
+}
