@@ -15,8 +15,7 @@ import ./core/fingerprints { Fingerprint, Source }
 // that only the joined revision had. Both are sorted.
 pub type Report = cells.Report
 
-// One task's private view of every variable. It can't be copied, so fork it to get a second one. To
-// abandon it, drop it.
+// One task's private view of every variable. It can't be copied, so fork it to get a second one.
 pub unique type Revision {
   cells: Cells,
   ancestry: Ancestry,
@@ -45,6 +44,12 @@ pub fn Revision.join(edit self, take other: Revision) -> ignorable Report uses n
   base = @ancestry.join(other.ancestry)
   @run_id = @source.next()
   @cells.join(other.cells, base)
+}
+
+// Discards the other revision and its writes. Just dropping it has the same results, but then this
+// revision can't tell that it's gone, and keeps a snapshot in case it's joined.
+pub fn Revision.abandon(edit self, take other: Revision) uses nothing {
+  @ancestry.abandon(other.ancestry)
 }
 
 // Returns how many past forks this revision keeps a snapshot of, for later joins.

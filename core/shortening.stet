@@ -20,6 +20,25 @@ pub fn Ancestry.shorten(edit self) {
   @news_since_shortening = 0
 }
 
+// Forgets the forks whose other side only `abandoned` had passed. If it has opened a fork of its
+// own since the common ancestor, some other revision may carry its past, and so nothing is
+// forgotten.
+pub fn Ancestry.abandon(edit self, abandoned: Ancestry) {
+  [meeting_point] = @trail.meeting_points(abandoned.trail) else return
+  base = copy @checkpoint(meeting_point).snapshot.trail
+  openings = abandoned.trail.openings_not_on(base)
+  if openings.any(((fork, _)) => fork != meeting_point) { return }
+
+  for fork in abandoned.trail.closed_since(base) + [meeting_point] {
+    if @trail.is_open(fork) {
+      @forget(fork)
+      @news_since_shortening += 1
+    }
+  }
+
+  if @is_due_for_shortening() { @shorten() }
+}
+
 // Shortening visits every checkpoint, so it waits until joins have done about that much work, or
 // until it can drop them all.
 fn Ancestry.is_due_for_shortening(self) -> Bool {
@@ -33,6 +52,8 @@ fn Ancestry.dead_forks(self) -> List<ForkId> {
 
   // Only a later checkpoint can keep a fork alive, so one pass from the newest decides them all.
   oldest_closed = forks.find_where(fork => @trail.side(fork) == :both) else return []
+
+  // The forks that are open now are kept anyway, so the first trail is compared with today's.
   var dead = List<ForkId>(), passed_alone = Set<(ForkId, Side)>(), previous = @trail
   for fork in reverse forks[oldest_closed..] {
     is_meeting_point = passed_alone.has((fork, :parent)) and passed_alone.has((fork, :child))

@@ -43,6 +43,8 @@ pub fn Trail.new() -> Trail { Trail {} }
 // Returns none if the fork isn't in this revision's past, or has been forgotten.
 pub fn Trail.side(self, fork: ForkId) -> Side? { @passages.get(fork)?.side }
 
+pub fn Trail.is_open(self, fork: ForkId) -> Bool { is_open(@side(fork)) }
+
 // Records that this side of the fork has been passed.
 pub fn Trail.pass(edit self, fork: ForkId, side: Side) {
   @set_side(fork, side.union(@side(fork) else side))
@@ -77,6 +79,11 @@ pub fn Trail.openings_not_on(self, other: Trail) -> List<(ForkId, Side)> {
   })
 
   openings
+}
+
+// Returns the forks that are open on an ancestor's trail, and closed or forgotten on this one.
+pub fn Trail.closed_since(self, ancestor: Trail) -> List<ForkId> {
+  ancestor.openings_not_on(self).map(((fork, _)) => fork)
 }
 
 // Returns the latest common ancestors of the two trails, in no particular order.

@@ -12,6 +12,7 @@ type Step =
   | join_a_fork(u8, u8)
   | swap_forks(u8, u8)
   | drop(u8)
+  | abandon(u8, u8)
   | shorten(u8)
   | start_unrelated
 
@@ -82,6 +83,9 @@ fn World.step(edit self, step: Step) {
       @join(other, from_one)
     }
     :drop(who) => _ = @remove(who)
+    :abandon(who, whom) => if @remove(whom) is some(other) {
+      @twins[@pick(who)].real.abandon(take other.real)
+    }
     :shorten(who) => @twins[@pick(who)].real.shorten()
     :start_unrelated => @twins.push(Twin { real: Revision.new(), past: Past {} })
   }
@@ -137,13 +141,15 @@ fn random_write(edit rng: random.Rng) -> Write {
 fn random_step(edit rng: random.Rng) -> Step {
   who = u8(rng.below(60))
   whom = u8(rng.below(60))
-  match rng.below(23) {
+  match rng.below(26) {
     0..=7 => :write(who, random_write(edit rng))
     8..=10 => :fork(who)
     11 => :join(who, whom)
     12..=16 => :join_a_fork(who, whom)
     17..=18 => :swap_forks(who, whom)
     19..=21 => :shorten(who)
+    22 => :fork(who)
+    23..=24 => :abandon(who, whom)
     else => :drop(who)
   }
 }

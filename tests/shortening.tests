@@ -85,3 +85,36 @@ test "a criss-cross is kept while it's needed, and dropped once it's joined" {
   left.join(right)
   expect total.get(left) == 100 and left.ancestry_size() == 0
 }
+
+test "attempts that are abandoned leave nothing behind" {
+  catches_up = each(true, false)
+  var root = Revision.new()
+  for _ in 0..100 {
+    var attempt = fork_and_count(edit root)
+    count_leaves(edit attempt, 2)
+    if catches_up { attempt.join(root.fork()) }
+    root.abandon(attempt)
+    expect total.get(root) == 0 and root.ancestry_size() == 0
+  }
+}
+
+test "a relay in which each revision abandons its parent doesn't grow" {
+  var runner = Revision.new()
+  for _ in 0..100 {
+    var next = fork_and_count(edit runner)
+    next.abandon(runner)
+    runner = next
+  }
+
+  expect total.get(runner) == 100 and runner.ancestry_size() == 0
+}
+
+test "an abandoned revision's fork can still be joined" {
+  var root = Revision.new()
+  total.add(edit root, 10)
+  var abandoned = fork_and_count(edit root)
+  heir = fork_and_count(edit abandoned)
+  root.abandon(abandoned)
+  root.join(heir)
+  expect total.get(root) == 12
+}
