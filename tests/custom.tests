@@ -113,3 +113,32 @@ test "a value may be a record, and its merge may carry arguments" {
   root.join(child)
   expect best.get(root).bidder == "Bo"
 }
+
+test "the joining revision's order decides how ancestors are merged, at any depth" {
+  var root = Revision.new()
+  var a = fork_and_set(edit root, "a"), b = fork_and_set(edit root, "b")
+
+  // The root learns of b before a, and both of its ancestors in common with `other` did the
+  // reverse.
+  var x = root.fork(), y = root.fork(), other = root.fork()
+  (a_for_x, a_for_y) = forked_twice(edit a)
+  (b_for_x, b_for_y) = forked_twice(edit b)
+  root.join(b)
+  root.join(a)
+  for letter in take [a_for_x, b_for_x] { x.join(letter) }
+  for letter in take [a_for_y, b_for_y] { y.join(letter) }
+  title.set(edit x, "x")
+  title.set(edit y, "y")
+  root.join(x.fork())
+  root.join(y.fork())
+  other.join(x)
+  other.join(y)
+  title.set(edit root, "R")
+  title.set(edit other, "O")
+  root.join(other)
+  expect title.get(root) == "(((none: b + a): x + y): R + O)"
+}
+
+fn forked_twice(edit revision: Revision) -> (Revision, Revision) {
+  (revision.fork(), revision.fork())
+}

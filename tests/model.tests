@@ -46,9 +46,14 @@ pub fn scramble(base: Int, mine: Int, theirs: Int) -> Int {
 }
 
 pub fn History.join(self, edit mine: Past, theirs: Past) {
+  @join_in_order(edit mine, theirs, copy mine.events)
+}
+
+// `order` is the joining revision's. It orders common ancestors, and their common ancestors too.
+fn History.join_in_order(self, edit mine: Past, theirs: Past, order: [Int]) {
   if @written_apart(theirs, mine).has("scrambled") {
     mine.scrambled = if @written_apart(mine, theirs).has("scrambled") {
-      scramble(@common_ancestor(mine, theirs).scrambled, mine.scrambled, theirs.scrambled)
+      scramble(@common_ancestor(mine, theirs, order).scrambled, mine.scrambled, theirs.scrambled)
     } else {
       theirs.scrambled
     }
@@ -58,13 +63,13 @@ pub fn History.join(self, edit mine: Past, theirs: Past) {
 }
 
 // Joins the common events that no other common event comes after.
-fn History.common_ancestor(self, mine: Past, theirs: Past) -> Past {
-  common = mine.events.filter(event => theirs.events.has(event))
+fn History.common_ancestor(self, mine: Past, theirs: Past, order: [Int]) -> Past {
+  common = order.filter(event => mine.events.has(event) and theirs.events.has(event))
   var ancestor = Past {}
   for event in common {
     if common.any(later => @events[later].saw.events.has(event)) { continue }
     saw = @events[event].saw
-    @join(edit ancestor, Past { ..saw, events: saw.events + [event] })
+    @join_in_order(edit ancestor, Past { ..saw, events: saw.events + [event] }, order)
   }
 
   ancestor
