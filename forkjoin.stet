@@ -46,6 +46,20 @@ pub fn Revision.join(edit self, take other: Revision) -> ignorable Report uses n
   @cells.join(other.cells, base)
 }
 
+// Returns a fork for each of `count` tasks.
+pub fn Revision.fork_many(edit self, count: Size) -> List<Revision> uses nothing {
+  List.filled_by(count, _ => @fork())
+}
+
+// Joins the revisions in the list's order, whichever order their tasks finished in. Returns each
+// join's report.
+pub fn Revision.join_all(edit self, take others: List<Revision>) -> ignorable List<Report>
+    uses nothing {
+  var reports = List<Report>()
+  for other in take others { reports.push(@join(other)) }
+  reports
+}
+
 // Discards the other revision and its writes. Just dropping it has the same results, but then this
 // revision can't tell that it's gone, and keeps a snapshot in case it's joined.
 pub fn Revision.abandon(edit self, take other: Revision) uses nothing {
