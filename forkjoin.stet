@@ -10,6 +10,7 @@ import ./core/ancestry { Ancestry }
 import ./core/cells { Cells, Content, Custom, Declaration }
 import ./core/encoding
 import ./core/fingerprints { Fingerprint, Source }
+import ./core/sets { Handover }
 
 // What a join did. `merged` names the variables that both sides had written, and `adopted` those
 // that only the joined revision had. Both are sorted.
@@ -23,6 +24,9 @@ pub unique type Revision {
 
   // Names the list items that have been appended since the last fork or join.
   run_id: Fingerprint,
+
+  // Names the adds to sets that have been made or joined since the last fork.
+  stretch: Fingerprint,
 }
 
 // Starts a revision in which no variable has been written.
@@ -35,6 +39,7 @@ pub fn Revision.new() -> Revision uses Random.bytes {
 pub fn Revision.fork(edit self) -> Revision uses nothing {
   ancestry = @ancestry.fork(@source.next(), @cells)
   @run_id = @source.next()
+  @stretch = @run_id
   Revision.start(@cells, ancestry, @source.split())
 }
 
@@ -43,7 +48,7 @@ pub fn Revision.fork(edit self) -> Revision uses nothing {
 pub fn Revision.join(edit self, take other: Revision) -> ignorable Report uses nothing {
   base = @ancestry.join(other.ancestry)
   @run_id = @source.next()
-  @cells.join(other.cells, base)
+  @cells.join(other.cells, base, Handover { ended: other.stretch, current: @stretch })
 }
 
 // Returns a fork for each of `count` tasks.
@@ -75,7 +80,7 @@ pub fn Revision.shorten(edit self) { @ancestry.shorten() }
 
 fn Revision.start(take cells: Cells, take ancestry: Ancestry, take source: Source) -> Revision {
   run_id = source.next()
-  Revision { cells, ancestry, source, run_id }
+  Revision { cells, ancestry, source, run_id, stretch: run_id }
 }
 
 fn Revision.write(

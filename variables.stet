@@ -70,7 +70,8 @@ pub fn SetVariable.new(name: Str) -> SetVariable<T> {
 
 pub fn SetVariable.add(self, edit revision: Revision, element: T) {
   encoded = bytes.encode(element)
-  revision.write(@declaration, (edit content, id) => content.as_members().add(encoded, id))
+  stretch = revision.stretch
+  revision.write(@declaration, (edit content, id) => content.as_members().add(encoded, id, stretch))
 }
 
 pub fn SetVariable.remove(self, edit revision: Revision, element: T) {

@@ -138,6 +138,6 @@ fn Ancestry.next_snapshot(self, blend: Blend) -> read Snapshot {
 }
 
 fn Snapshot.join(edit self, theirs: Snapshot, base: Snapshot) {
-  _ = @cells.join(theirs.cells, base.cells)
+  _ = @cells.join(theirs.cells, base.cells, none)
   _ = @trail.join(theirs.trail, base.trail)
 }

@@ -2,7 +2,7 @@
 
 import ./fingerprints { Fingerprint }
 import ./lists { Items }
-import ./sets { Members }
+import ./sets { Handover, Members }
 import ./trie { Fingerprinted, Trie }
 
 // A number here is the code of the variable's type.
@@ -59,8 +59,8 @@ pub fn Cells.write(
 }
 
 // Brings in the writes that `theirs` has and `base` lacks. `base` must have just the writes that
-// both sides include.
-pub fn Cells.join(edit self, theirs: Cells, base: Cells) -> Report {
+// both sides include. There's no `handover` between snapshots, which others may have seen.
+pub fn Cells.join(edit self, theirs: Cells, base: Cells, handover: Handover?) -> Report {
   var report = Report {}
   base.by_name.each_change(theirs.by_name, (name, before, after) => {
     their_cell = after else panic("a revision has every variable that its ancestor has")
@@ -78,7 +78,7 @@ pub fn Cells.join(edit self, theirs: Cells, base: Cells) -> Report {
         report.adopted.push(name)
       }
 
-      cell.join(their_cell, base_cell)
+      cell.join(their_cell, base_cell, handover)
     })
   })
 
@@ -90,12 +90,14 @@ pub fn Cells.join(edit self, theirs: Cells, base: Cells) -> Report {
 fn Cell.has_writes_since(self, base: Cell) -> Bool { @writes != base.writes }
 
 // `theirs` must have writes that `base` lacks.
-fn Cell.join(edit self, theirs: Cell, base: Cell) {
+fn Cell.join(edit self, theirs: Cell, base: Cell, handover: Handover?) {
   @check_declared_as(theirs.declaration.value)
   match @declaration.policy {
     :counter => @content.as_total() += theirs.content.as_total() - base.content.as_total()
     :list(_) => @content.as_items().join(theirs.content.as_items(), base.content.as_items())
-    :set(_) => @content.as_members().join(theirs.content.as_members(), base.content.as_members())
+    :set(_) => {
+      @content.as_members().join(theirs.content.as_members(), base.content.as_members(), handover)
+    }
     :custom(_, custom) => if @has_writes_since(base) {
       merged = custom.merge(base.content.bytes(), @content.bytes(), theirs.content.bytes())
       @content = :encoded(Frozen.of(merged))

@@ -53,3 +53,15 @@ test "the order of the elements doesn't depend on the order of the adds" {
   for name in reverse names { tags.add(edit backward, name) }
   expect tags.get(forward).keys() == tags.get(backward).keys()
 }
+
+test "a removal undoes only the add that it saw, when a parent has joined several" {
+  var root = Revision.new(), first = root.fork(), second = root.fork()
+  tags.add(edit first, "a")
+  tags.add(edit second, "a")
+  root.join(first)
+  var remover = root.fork()
+  root.join(second)
+  tags.remove(edit remover, "a")
+  root.join(remover)
+  expect tags.has(root, "a")
+}
