@@ -51,24 +51,36 @@ fn Ancestry.dead_forks(self) -> List<ForkId> {
   forks = @oldest_first(forks)
 
   // Only a later checkpoint can keep a fork alive, so one pass from the newest decides them all.
-  oldest_closed = forks.find_where(fork => @trail.side(fork) == :both) else return []
-
-  // The forks that are open now are kept anyway, so the first trail is compared with today's.
-  var dead = List<ForkId>(), passed_alone = Set<(ForkId, Side)>(), previous = @trail
+  closed = forks.filter(fork => not @trail.is_open(fork))
+  oldest_closed = forks.find_where(fork => not @trail.is_open(fork)) else return []
+  var dead = List<ForkId>(), passed = Set<(ForkId, Side)>(), previous = @trail
   for fork in reverse forks[oldest_closed..] {
-    is_meeting_point = passed_alone.has((fork, :parent)) and passed_alone.has((fork, :child))
-    if @trail.side(fork) == :both and not is_meeting_point {
+    is_meeting_point = passed.has((fork, :parent)) and passed.has((fork, :child))
+    if not @trail.is_open(fork) and not is_meeting_point {
       dead.push(fork)
       continue
     }
 
-    // Neighboring trails are much alike, and what they share has been noted already.
     trail = @checkpoint(fork).snapshot.trail
-    for opening in trail.openings_not_on(previous) { passed_alone.add(opening) }
+    note_sides(edit passed, closed, trail, previous)
     previous = trail
   }
 
   dead
+}
+
+// Notes which sides of the `closed` forks a trail has passed alone, given that this has been done
+// for `previous`. Neighboring trails are usually much alike, so it reads just where they differ,
+// unless their sizes show that to be more work than looking up each fork.
+fn note_sides(edit passed: Set<(ForkId, Side)>, closed: [ForkId], trail: Trail, previous: Trail) {
+  if (trail.size() - previous.size()).abs() <= closed.size {
+    for opening in trail.openings_not_on(previous) { passed.add(opening) }
+    return
+  }
+
+  for fork in closed {
+    if trail.side(fork) is some(side) { passed.add((fork, side)) }
+  }
 }
 
 fn Ancestry.forget(edit self, fork: ForkId) {

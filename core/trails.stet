@@ -40,6 +40,8 @@ pub type Trail {
 
 pub fn Trail.new() -> Trail { Trail {} }
 
+pub fn Trail.size(self) -> Int { @passages.size() }
+
 // Returns none if the fork isn't in this revision's past, or has been forgotten.
 pub fn Trail.side(self, fork: ForkId) -> Side? { @passages.get(fork)?.side }
 
@@ -71,6 +73,10 @@ fn Trail.set_side(edit self, fork: ForkId, after: Side?) {
 
 fn is_open(side: Side?) -> Bool { side is some(:parent | :child) }
 
+fn are_opposite(one: Side?, other: Side?) -> Bool {
+  is_open(one) and is_open(other) and one != other
+}
+
 // Returns the open forks and their sides, apart from those that `other` has with the same side.
 pub fn Trail.openings_not_on(self, other: Trail) -> List<(ForkId, Side)> {
   var openings = List<(ForkId, Side)>()
@@ -88,13 +94,16 @@ pub fn Trail.closed_since(self, ancestor: Trail) -> List<ForkId> {
 
 // Returns the latest common ancestors of the two trails, in no particular order.
 pub fn Trail.meeting_points(self, other: Trail) -> List<ForkId> {
+  // If one revision is nested far deeper, it's quicker to try each fork of the shorter trail.
+  shorter = if @size() <= other.size() { self } else { other }
   var forks = List<ForkId>()
-  @as_child.each_change(other.as_child, (fork, here, _) => {
-    opposite = if here is none { @side(fork) } else { other.side(fork) }
-    if opposite == :parent { forks.push(fork) }
-  })
+  if (@as_child.size() - other.as_child.size()).abs() > shorter.size() {
+    shorter.passages.each((fork, _) => forks.push(fork))
+  } else {
+    @as_child.each_change(other.as_child, (fork, _, _) => forks.push(fork))
+  }
 
-  forks
+  forks.filter(fork => are_opposite(@side(fork), other.side(fork)))
 }
 
 // Adds what `theirs` has passed or forgotten since `base`, the trail of their common ancestor.
