@@ -93,20 +93,26 @@ fn Cell.has_writes_since(self, base: Cell) -> Bool { @writes != base.writes }
 fn Cell.join(edit self, theirs: Cell, base: Cell, handover: Handover?) {
   @check_declared_as(theirs.declaration.value)
   match @declaration.policy {
-    :counter => @content.as_total() += theirs.content.as_total() - base.content.as_total()
+    :counter => @content =
+      :total(joined_total(base.content.as_total(), @content.as_total(), theirs.content.as_total()))
     :list(_) => @content.as_items().join(theirs.content.as_items(), base.content.as_items())
     :set(_) => {
       @content.as_members().join(theirs.content.as_members(), base.content.as_members(), handover)
     }
-    :custom(_, custom) => if @has_writes_since(base) {
-      merged = custom.merge(base.content.bytes(), @content.bytes(), theirs.content.bytes())
-      @content = :encoded(Frozen.of(merged))
-    } else {
-      @content = theirs.content
-    }
+    :custom(_, custom) => @content = custom.joined(base, self, theirs)
   }
 
   @writes = @writes.plus(theirs.writes.minus(base.writes))
+}
+
+pub fn joined_total(base: i128, mine: i128, theirs: i128) -> i128 { mine + (theirs - base) }
+
+fn Custom.joined(self, base: Cell, mine: Cell, theirs: Cell) -> Content {
+  // If this side hasn't written, the other side's value is taken as it is, whatever the merge does.
+  claim if mine.writes == base.writes { identical(result, theirs.content) }
+
+  if not mine.has_writes_since(base) { return theirs.content }
+  :encoded(Frozen.of(@merge(base.content.bytes(), mine.content.bytes(), theirs.content.bytes())))
 }
 
 // Only a mistake in the program can fail this, and carrying on would misread the cell.
