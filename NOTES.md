@@ -18,8 +18,16 @@
 4. My merge function runs only when both sides wrote the variable, and it's given the value at their
    latest common ancestor.
 5. A revision that I abandon changes no result.
-6. Finished work doesn't pile up in memory, and shortening the ancestry changes no result.
+6. Ancestry that no join could need doesn't pile up, and shortening it changes no result.
 7. A join's report names exactly the variables that both sides wrote.
 
 ## Other rules
 - A write counts as one even if it leaves the value as it was, as adding 0 does.
+- A join isn't a write. If both sides have merged the same writes of a custom variable, in different
+  orders, the joining side keeps its value and the merge doesn't run.
+- Revisions from two calls of `Revision.new` can be joined. Their ancestor is the initial values.
+- A counter's total is kept exactly while it's outside an Int's range, so a join never fails on it.
+- If the closure of a custom variable's `update` fails, nothing is written.
+- A set's elements are returned in an order that depends only on what they are. It isn't their
+  sorted order.
+- An abandoned revision's earlier forks keep the writes that it had made by then.
