@@ -111,6 +111,7 @@ pub fn Trail.meeting_points(self, other: Trail) -> List<ForkId> {
 pub fn Trail.join(edit self, theirs: Trail, base: Trail) -> List<ForkId> {
   var news = List<ForkId>()
   base.passages.each_change(theirs.passages, (fork, before, after) => {
+    // A fork that's dead stays dead, whatever else the other side has learned of it.
     is_forgotten_here = before is not none and @side(fork) is none
     if is_forgotten_here { return }
 

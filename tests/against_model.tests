@@ -161,3 +161,16 @@ test "long tangles of forks and joins give the model's results" (seed: Int) {
   var rng = random.new(seed)
   run([Step.fork(0), :fork(0), :fork(1)].list() + List.filled_by(70, _ => random_step(edit rng)))
 }
+
+// Among all the other writes, adds and removals of one element seldom meet.
+test "tangles that contend for one element give the model's results" (seed: Int) {
+  set_time_limit(120s)
+  var rng = random.new(seed), steps = List<Step>()
+  for _ in 0..70 {
+    step = random_step(edit rng)
+    write: Write = if rng.below(2) == 0 { :insert(:a, :red) } else { :remove(:a, :red) }
+    steps.push(if step is :write(who, _) { :write(who, write) } else { step })
+  }
+
+  run(steps)
+}

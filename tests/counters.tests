@@ -22,6 +22,7 @@ test "a total that's too large to read isn't lost" {
   hits.add(edit revision, Int.max_value())
   hits.add(edit revision, 2)
   expect hits.get(revision) fails Overflow { counter: "hits" }
+  expect "{Overflow { counter: "hits" }}" == "the counter hits doesn't fit in an Int"
   hits.add(edit revision, -3)
   expect hits.get(revision) == Int.max_value() - 1
 }

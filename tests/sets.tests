@@ -65,3 +65,14 @@ test "a removal undoes only the add that it saw, when a parent has joined severa
   root.join(remover)
   expect tags.has(root, "a")
 }
+
+test "an add that a fork has seen doesn't stand in for one that it hasn't" {
+  var root = Revision.new(), adder = root.fork()
+  tags.add(edit root, "a")
+  var remover = root.fork()
+  tags.add(edit adder, "a")
+  tags.remove(edit remover, "a")
+  root.join(adder)
+  root.join(remover)
+  expect tags.has(root, "a")
+}
