@@ -1,15 +1,7 @@
 # Notes
 
 ## Open questions about the spec
-- **Should the order of joins matter?** The spec says that the result depends on "the pattern of
-  forks and joins", and I take the order of a revision's joins to be part of that pattern. It decides
-  the order of a list's items, and which side a custom merge gets as `mine`. So a program has to join
-  in an order of its own choosing, and not as its tasks happen to finish.
-- **What if one side adds an element to a set while the other removes it?** The add wins. A removal
-  only undoes the adds that its revision had seen.
-- **What is "the" common ancestor when there are several,** as when two revisions have each joined
-  the same two others? It's the merge of them all, in the order that the joining revision learned of
-  them. Building it may run a custom merge on those ancestors, if both of them wrote the variable.
+None.
 
 ## Rules that must always hold
 1. Nobody sees my writes until they fork from me or join me, and I see nobody else's until then.
@@ -20,6 +12,12 @@
 5. A revision that I abandon changes no result.
 6. Ancestry that no join could need doesn't pile up, and shortening it changes no result.
 7. A join's report names exactly the variables that both sides wrote.
+8. The order of a revision's joins is part of "the pattern of forks and joins". It decides the order
+   of a list's items, and which side a custom merge gets as `mine`.
+9. An add to a set wins over a removal that hadn't seen it. A removal only undoes the adds that its
+   revision had seen.
+10. Several latest common ancestors are merged into one, in the order that the joining revision
+    learned of them. That may run a custom merge on those ancestors, if both wrote the variable.
 
 ## Other rules
 - A write counts as one even if it leaves the value as it was, as adding 0 does.
