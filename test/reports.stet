@@ -2,6 +2,7 @@
 // this has to be a script.
 
 import forkjoin { Counter, Revision }
+import random
 
 const total = Counter.new("total")
 
@@ -22,6 +23,81 @@ fn two_workers_report_quickly() -> Bool {
   reported == 64_000 and total.get(root) == 64_000 and root.ancestry_size() == 0 and time < 10s
 }
 
+// How a worker makes the addition that it then reports.
+type Habit = works_alone | joins_a_subtask | abandons_an_attempt
+
+// A team is a list of workers, and each reports to one before it. The first is the root, which
+// reports to nobody.
+data Worker { boss: Int, habit: Habit, hears_back: Bool }
+
+fn random_team(edit rng: random.Rng) -> List<Worker> {
+  List.filled_by(3 + rng.below(5), at => Worker {
+    boss: rng.below(max(at, 1)),
+    habit: Habit.all[rng.below(Habit.all.size)],
+    hears_back: rng.below(4) == 0,
+  })
+}
+
+fn add_one(edit revision: Revision, habit: Habit) {
+  match habit {
+    :works_alone => total.add(edit revision, 1)
+    :joins_a_subtask => {
+      var subtask = revision.fork()
+      total.add(edit subtask, 1)
+      revision.join(subtask)
+    }
+    :abandons_an_attempt => {
+      var attempt = revision.fork()
+      helper = attempt.fork()
+      revision.abandon(attempt)
+      revision.abandon(helper)
+      total.add(edit revision, 1)
+    }
+  }
+}
+
+// The workers report in a random order.
+fn time_reports(team: [Worker], reports: Int) -> Duration {
+  start = Clock.monotonic()
+  var rng = random.new(reports), root = Revision.new()
+  var revisions = root.fork_many(team.size - 1)
+  revisions.insert(0, root)
+  for _ in 0..reports {
+    at = 1 + rng.below(team.size - 1)
+    add_one(edit revisions[at], team[at].habit)
+    report = revisions[at].fork()
+    revisions[team[at].boss].join(report)
+    if team[at].hears_back {
+      answer = revisions[team[at].boss].fork()
+      revisions[at].join(answer)
+    }
+  }
+
+  var last = revisions.remove(0)
+  last.join_all(revisions)
+  if total.get(last) != reports { panic("each report is counted once") }
+  Clock.monotonic() - start
+}
+
+// 16 times the reports would take 256 times as long if each cost as much as the run so far. Larger
+// runs also miss the processor's cache, so the limit is well over 16. A busy machine can spoil one
+// measurement, so there are three tries.
+fn keeps_its_pace(team: [Worker]) -> Bool {
+  var short = time_reports(team, 500)
+  for _ in 0..3 {
+    short = min(short, time_reports(team, 500))
+    long = time_reports(team, 16 * 500)
+    Console.print("a team of {team.size}: {short.ms()} ms, and then {long.ms()} ms")
+    if long < short * 64 { return true }
+  }
+
+  Console.print("this team keeps getting slower: {team}")
+  false
+}
+
 fn main() -> u8 {
-  if two_workers_report_quickly() { 0 } else { 1 }
+  var rng = random.new(1)
+  teams = List.filled_by(12, _ => random_team(edit rng))
+  slow_teams = teams.count(team => not keeps_its_pace(team))
+  if slow_teams == 0 and two_workers_report_quickly() { 0 } else { 1 }
 }
