@@ -8,7 +8,7 @@ part shortening
 
 import ./cells { Cells }
 import ./fingerprints { Fingerprint }
-import ./trails { ForkId, Side, Trail }
+import ./trails { ForkId, Search, Trail }
 import ./trie { Fingerprinted, Trie }
 
 type Snapshot { cells: Cells, trail: Trail }

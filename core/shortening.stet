@@ -46,41 +46,27 @@ fn Ancestry.is_due_for_shortening(self) -> Bool {
 }
 
 fn Ancestry.dead_forks(self) -> List<ForkId> {
-  var forks = List<ForkId>()
-  @checkpoints.each((fork, _) => forks.push(fork))
-  forks = @oldest_first(forks)
+  var open = List<ForkId>(), closed = List<ForkId>()
+  @trail.each((fork, side) => if side == :both { closed.push(fork) } else { open.push(fork) })
+  if open.is_empty() or closed.is_empty() { return closed }
 
-  // Only a later checkpoint can keep a fork alive, so one pass from the newest decides them all.
-  closed = forks.filter(fork => not @trail.is_open(fork))
-  oldest_closed = forks.find_where(fork => not @trail.is_open(fork)) else return []
-  var dead = List<ForkId>(), passed = Set<(ForkId, Side)>(), previous = @trail
-  for fork in reverse forks[oldest_closed..] {
-    is_meeting_point = passed.has((fork, :parent)) and passed.has((fork, :child))
-    if not @trail.is_open(fork) and not is_meeting_point {
-      dead.push(fork)
-      continue
+  // A trail has passed few forks as the child alone, so that's a quick way to rule out most.
+  var first_look = Search.new(:child, closed), candidates = List<ForkId>()
+  @checkpoints.each((_, past) => candidates.append(first_look.find_on(past.snapshot.trail)))
+
+  // The newest trails come first, since they find the most and leave less to look for.
+  var as_parent = Search.new(:parent, candidates), as_child = Search.new(:child, candidates)
+  var unsearched = @oldest_first(open), found_once = Set<ForkId>(), needed = Set<ForkId>()
+  while unsearched.pop() is some(kept) {
+    trail = @checkpoint(kept).snapshot.trail
+    for fork in as_parent.find_on(trail) + as_child.find_on(trail) {
+      if found_once.add(fork) { continue }
+      needed.add(fork)
+      unsearched.push(fork)
     }
-
-    trail = @checkpoint(fork).snapshot.trail
-    note_sides(edit passed, closed, trail, previous)
-    previous = trail
   }
 
-  dead
-}
-
-// Notes which sides of the `closed` forks a trail has passed alone, given that this has been done
-// for `previous`. Neighboring trails are usually much alike, so it reads just where they differ,
-// unless their sizes show that to be more work than looking up each fork.
-fn note_sides(edit passed: Set<(ForkId, Side)>, closed: [ForkId], trail: Trail, previous: Trail) {
-  if (trail.size() - previous.size()).abs() <= closed.size {
-    for opening in trail.openings_not_on(previous) { passed.add(opening) }
-    return
-  }
-
-  for fork in closed {
-    if trail.side(fork) is some(side) { passed.add((fork, side)) }
-  }
+  closed.filter(fork => not needed.has(fork))
 }
 
 fn Ancestry.forget(edit self, fork: ForkId) {

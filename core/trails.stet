@@ -7,7 +7,7 @@
 // is such a fork.
 
 import ./fingerprints { Fingerprint }
-import ./trie { Fingerprinted, Trie }
+import ./trie { Fingerprinted, Searched, Trie }
 
 pub type ForkId = Fingerprint
 
@@ -46,6 +46,11 @@ pub fn Trail.size(self) -> Int { @passages.size() }
 pub fn Trail.side(self, fork: ForkId) -> Side? { @passages.get(fork)?.side }
 
 pub fn Trail.is_open(self, fork: ForkId) -> Bool { is_open(@side(fork)) }
+
+// Visits the forks in no particular order.
+pub fn Trail.each(self, visit: fn(ForkId, Side)) {
+  @passages.each((fork, passage) => visit(fork, passage.side))
+}
 
 // Records that this side of the fork has been passed.
 pub fn Trail.pass(edit self, fork: ForkId, side: Side) {
@@ -120,4 +125,37 @@ pub fn Trail.join(edit self, theirs: Trail, base: Trail) -> List<ForkId> {
   })
 
   news
+}
+
+// Looks through many trails for some forks that they've passed on one side alone.
+//
+// Two trails can be long and differ throughout, as those of two workers do, so it never compares
+// them. It reads only where a fork that it still wants could be, and reads a shared part just once.
+pub type Search {
+  side: Side,
+  wanted: Trie<ForkId, ForkId>,
+  passages: Searched<ForkId, Passage> = Searched.new(),
+  as_child: Searched<ForkId, ForkId> = Searched.new(),
+}
+
+pub fn Search.new(side: Side, forks: [ForkId]) -> Search {
+  var wanted = Trie<ForkId, ForkId>.new()
+  for fork in forks { wanted.put(fork, fork) }
+  Search { side, wanted }
+}
+
+// Returns the forks that this trail is the first to have.
+pub fn Search.find_on(edit self, trail: Trail) -> List<ForkId> {
+  var found = List<ForkId>()
+  side = @side
+  if side == :child {
+    trail.as_child.search(@wanted, edit @as_child, (fork, _) => found.push(fork))
+  } else {
+    trail.passages.search(@wanted, edit @passages, (fork, passage) => {
+      if passage.side == side { found.push(fork) }
+    })
+  }
+
+  for fork in found { @wanted.remove(fork) }
+  found
 }

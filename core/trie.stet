@@ -94,6 +94,25 @@ pub fn Trie.each_change(self, later: Trie<K, V>, visit: fn(K, read V?, read V?))
   @each_change_at(0, later, visit)
 }
 
+// The parts of maps that `search` has been through, by their fingerprints. Most of a map is usually
+// in the one before it, and comparing with `latest` is quicker than looking in `parts`.
+pub type Searched<K: Hashed, V: Fingerprinted> { parts: Set<Fingerprint>, latest: Trie<K, V> }
+
+pub fn Searched.new() -> Searched<K, V> { Searched { parts: Set(), latest: Trie.new() } }
+
+// Visits the entries whose keys `wanted` has too, for a caller that tries many maps with much in
+// common. It skips what's been `searched`, so `wanted` mustn't gain keys between calls. It takes
+// time for `wanted` or for the new parts, whichever is smaller.
+pub fn Trie.search<K: Hashed, V: Fingerprinted, W: Fingerprinted>(
+  self,
+  wanted: Trie<K, W>,
+  edit searched: Searched<K, V>,
+  visit: fn(K, V),
+) {
+  @search_at(0, wanted, searched.latest, edit searched.parts, visit)
+  searched.latest = self
+}
+
 fn child_index(hash: u64, level: Int) -> Int { Int((hash >> (level * bits_per_level)) % fan_out) }
 
 fn Trie.find(self, level: Int, hash: u64, key: K) -> read V? {
@@ -186,4 +205,37 @@ fn Trie.each_change_at(self, level: Int, later: Trie<K, V>, visit: fn(K, read V?
   later.each((key, after) => {
     if @find(level, key.hash(), key) is none { visit(key, none, after) }
   })
+}
+
+fn Trie.search_at<K: Hashed, V: Fingerprinted, W: Fingerprinted>(
+  self,
+  level: Int,
+  wanted: Trie<K, W>,
+  latest: Trie<K, V>,
+  edit searched: Set<Fingerprint>,
+  visit: fn(K, V),
+) {
+  guide = wanted.root else return
+  node = @root else return
+  if latest.root?.summary == node.summary or searched.has(node.summary.fingerprint) { return }
+
+  if node.children.is_empty() {
+    for slot in node.slots {
+      key = slot.entry.key
+      if wanted.find(level, slot.hash, key) is not none { visit(key, slot.entry.item) }
+    }
+  } else if guide.children.is_empty() {
+    for slot in guide.slots {
+      key = slot.entry.key
+      if @find(level, slot.hash, key) is some(item) { visit(key, item) }
+    }
+  } else {
+    for at, child in node.children {
+      beside = latest.root?.children.get(at) else Trie.new()
+      child.search_at(level + 1, guide.children[at], beside, edit searched, visit)
+    }
+  }
+
+  // This has to come last, since an only child has the same fingerprint as its parent.
+  searched.add(node.summary.fingerprint)
 }

@@ -42,6 +42,25 @@ fn Pair.expect_changes(self, later: Pair) {
   expect changed == Set.of(keys.filter(key => @plain.get(key) != later.plain.get(key)))
 }
 
+// Searching the copies one after another finds each value that any of them has for a key of this.
+fn Pair.expect_search(self, copies: [Pair]) {
+  var searched = Searched<Probe, Fingerprint>.new()
+  var found = Set<Fingerprint>()
+  var expected = Set<Fingerprint>()
+  for other in copies {
+    other.trie.search(@trie, edit searched, (key, value) => {
+      expect other.plain.get(key) == value
+      found.add(value)
+    })
+
+    for key, value in other.plain {
+      if @plain.has(key) { expected.add(value) }
+    }
+
+    expect found == expected
+  }
+}
+
 test "a trie and its earlier copies agree with plain maps" (steps: List<Step>) {
   var source = Source.new(), pair = Pair { trie: Trie.new(), plain: Map() }, copies = [pair].list()
   for step in steps {
@@ -66,6 +85,17 @@ test "a trie and its earlier copies agree with plain maps" (steps: List<Step>) {
     earlier.expect_changes(pair)
     pair.expect_changes(earlier)
   }
+
+  for wanted in [pair, copies[copies.size / 2]] { wanted.expect_search(copies + [pair]) }
+}
+
+test "a search reaches the keys below a branch that has only one child" {
+  var source = Source.new(), trie = Trie<Probe, Fingerprint>.new()
+  for key in Run { first: 0, count: 20, spread: :late }.keys() { trie.put(key, source.next()) }
+
+  var searched = Searched<Probe, Fingerprint>.new(), found = 0
+  trie.search(trie, edit searched, (_, _) => { found += 1 })
+  expect found == 20
 }
 
 test "tries that were built in different orders have no differences" {
