@@ -17,7 +17,7 @@ type Step =
   | start_unrelated
 
 type Twin { real: Revision, past: Past }
-type World { history: History, twins: List<Twin> }
+type World { history: History, twins: List<Twin>, has_dropped_one: Bool = false }
 
 fn counter(name: Name) -> Counter { Counter.new("counter {name}") }
 fn list(name: Name) -> ListVariable<u8> { ListVariable<u8>.new("list {name}") }
@@ -82,7 +82,7 @@ fn World.step(edit self, step: Step) {
       @join(one, from_other)
       @join(other, from_one)
     }
-    :drop(who) => _ = @remove(who)
+    :drop(who) => if @remove(who) is not none { @has_dropped_one = true }
     :abandon(who, whom) => if @remove(whom) is some(other) {
       @twins[@pick(who)].real.abandon(take other.real)
     }
@@ -92,6 +92,7 @@ fn World.step(edit self, step: Step) {
 }
 
 fn World.expect_agreement(self) {
+  if @twins is [last] and not @has_dropped_one { expect last.real.ancestry_size() == 0 }
   for twin in @twins {
     expect tally.get(twin.real) == @history.tally(twin.past)
     expect scrambled.get(twin.real) == twin.past.scrambled
@@ -170,6 +171,26 @@ test "tangles that contend for one element give the model's results" (seed: Int)
     step = random_step(edit rng)
     write: Write = if rng.below(2) == 0 { :insert(:a, :red) } else { :remove(:a, :red) }
     steps.push(if step is :write(who, _) { :write(who, write) } else { step })
+  }
+
+  run(steps)
+}
+
+// A snapshot that was wrongly let go only shows if a join needs it later, so these abandon and
+// shorten often. They drop no revision, so the one that's left must keep no ancestry.
+test "tangles with many abandoned revisions give the model's results" (seed: Int) {
+  set_time_limit(120s)
+  var rng = random.new(seed), steps = List<Step>()
+  for _ in 0..60 {
+    (who, whom) = (u8(rng.below(60)), u8(rng.below(60)))
+    step: Step = match rng.below(8) {
+      0..=1 => :fork(who)
+      2 => :abandon(who, whom)
+      3 => :shorten(who)
+      else => random_step(edit rng)
+    }
+
+    steps.push(if step is :drop(_) { :abandon(who, whom) } else { step })
   }
 
   run(steps)
