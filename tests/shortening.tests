@@ -118,3 +118,15 @@ test "an abandoned revision's fork can still be joined" {
   root.join(heir)
   expect total.get(root) == 12
 }
+
+test "a relay in which each revision joins its parent doesn't grow beside slow tasks" {
+  var runner = Revision.new()
+  slow = runner.fork_many(4)
+  for _ in 0..100 {
+    var next = fork_and_count(edit runner)
+    next.join(runner)
+    runner = next
+  }
+
+  expect total.get(runner) == 100 and runner.ancestry_size() <= 2 * slow.size
+}
