@@ -38,7 +38,9 @@ pub type Ancestry {
   // order of checkpoints, so a join doesn't take over the other side's.
   blends: Trie<Fingerprint, Blend> = Trie.new(),
 
-  // How many forks this revision has had news of since it began or was last shortened.
+  // How many forks this revision has had news of since it began or was last shortened. A child
+  // starts at 0, so that one count doesn't pay for many shortenings. But it's taken over from a
+  // revision that ends, or a line of short-lived revisions would never shorten.
   news_since_shortening: Int = 0,
 }
 
@@ -70,7 +72,7 @@ pub fn Ancestry.join(edit self, theirs: Ancestry) -> Cells {
 
   for fork in theirs.oldest_first(learned) { @remember(fork, theirs.checkpoint(fork).snapshot) }
 
-  @news_since_shortening += news.size
+  @news_since_shortening += news.size + theirs.news_since_shortening
   if @is_due_for_shortening() { @shorten() }
   base.cells
 }
