@@ -1,20 +1,22 @@
 // Keeps a snapshot of the variables at each fork in a revision's past, and works out from those
 // what they held at its common ancestor with another revision.
 //
-// Each revision has its own Ancestry, and learns of others only by joining them. Nothing is shared
-// that could change, so no answer can depend on how far another task has got.
+// Each revision has its own Ancestry, and learns of others only by joining or abandoning them.
+// Nothing is shared that could change, so no answer can depend on how far another task has got.
 
-part shortening
+part abandoning, shortening
 
 import ./cells { Cells }
 import ./fingerprints { Fingerprint }
-import ./trails { ForkId, Search, Trail }
+import ./trails { ForkId, Search, Side, Trail }
 import ./trie { Fingerprinted, Trie }
 
 type Snapshot { cells: Cells, trail: Trail }
 
-// `order` rises as this revision learns of forks, so an ancestor comes before its descendants.
-type Checkpoint { fork: ForkId, order: Int, snapshot: Snapshot }
+// What a revision had when it forked. `cells` is none if this revision has only heard of the fork.
+// Among those that have cells, `order` rises as this revision takes in their writes, so an ancestor
+// comes before its descendants.
+type Checkpoint { fork: ForkId, order: Int, cells: Cells?, trail: Trail, heard: Trail? }
 
 Checkpoint is Fingerprinted {
   fn fingerprint(self) -> Fingerprint { @fork }
@@ -28,9 +30,14 @@ Blend is Fingerprinted {
 }
 
 pub type Ancestry {
+  // The past whose writes this revision has. Only this decides values and reports.
   trail: Trail = Trail.new(),
 
-  // There's one for each fork on the trail.
+  // The trail that it would have if every abandoning in its past had been a join, which decides
+  // what can be forgotten. It's none while it would be the same as `trail`.
+  heard: Trail? = none,
+
+  // There's one for each fork that this revision has heard of and not forgotten.
   checkpoints: Trie<ForkId, Checkpoint> = Trie.new(),
   next_order: Int = 0,
 
@@ -46,44 +53,65 @@ pub type Ancestry {
 
 pub fn Ancestry.new() -> Ancestry { Ancestry {} }
 
-pub fn Ancestry.size(self) -> Int { @checkpoints.size() }
+// Counts the checkpoints that have cells.
+pub fn Ancestry.size(self) -> Int { @trail.size() }
 
 // Records a fork at which the variables hold `cells`, and returns the child's ancestry.
 pub fn Ancestry.fork(edit self, fork: ForkId, cells: Cells) -> Ancestry {
-  @remember(fork, Snapshot { cells, trail: @trail })
+  @remember(Checkpoint { fork, order: @next_order, cells, trail: @trail, heard: @heard })
   var child = Ancestry { ..self, news_since_shortening: 0 }
-  child.trail.pass(fork, :child)
-  @trail.pass(fork, :parent)
+  child.pass(fork, :child)
+  @pass(fork, :parent)
   child
 }
 
 // Adds another revision's past to this one's, and returns the cells of their common ancestor.
 pub fn Ancestry.join(edit self, theirs: Ancestry) -> Cells {
-  base = @common_ancestor(theirs.trail)
-  news = @trail.join(theirs.trail, base.trail)
+  meeting_points = @latest_common(@trail, theirs.trail)
+  base = @common_ancestor(meeting_points)
+
+  // If none of these has heard more than its trail says, joining the trails tells all.
+  has_heard_more = @heard is not none
+    or theirs.heard is not none
+    or meeting_points.any(fork => @checkpoint(fork).heard is not none)
+  heard_news = if has_heard_more { @hear_from(theirs).size } else { 0 }
+
+  news = @trail.join(theirs.trail, [base.trail])
   var learned = List<ForkId>()
   for fork in news {
-    if @trail.side(fork) is none {
-      @checkpoints.remove(fork)
-    } else if not @checkpoints.has(fork) {
+    if not @heard_trail().has(fork) {
+      @forget(fork)
+    } else if @checkpoints.get(fork)?.cells is none {
       learned.push(fork)
     }
   }
 
-  for fork in theirs.oldest_first(learned) { @remember(fork, theirs.checkpoint(fork).snapshot) }
+  for fork in theirs.oldest_first(learned) { @remember(theirs.checkpoint(fork)) }
 
-  @news_since_shortening += news.size + theirs.news_since_shortening
-  if @is_due_for_shortening() { @shorten() }
+  @tidy(max(news.size, heard_news) + theirs.news_since_shortening)
   base.cells
 }
 
-fn Ancestry.remember(edit self, fork: ForkId, take snapshot: Snapshot) {
-  @checkpoints.put(fork, Checkpoint { fork, order: @next_order, snapshot })
+fn Ancestry.pass(edit self, fork: ForkId, side: Side) {
+  @trail.pass(fork, side)
+  if edit @heard is some(heard) { heard.pass(fork, side) }
+}
+
+// Keeps a checkpoint, as the newest in this revision's order.
+fn Ancestry.remember(edit self, take checkpoint: Checkpoint) {
+  checkpoint.order = @next_order
+  @checkpoints.put(checkpoint.fork, checkpoint)
   @next_order += 1
 }
 
 fn Ancestry.checkpoint(self, fork: ForkId) -> read Checkpoint {
   @checkpoints.get(fork) else panic("a fork that's still needed keeps its checkpoint")
+}
+
+fn Ancestry.snapshot(self, fork: ForkId) -> Snapshot {
+  checkpoint = @checkpoint(fork)
+  cells = checkpoint.cells else panic("a common ancestor is on the trail, so it has its cells")
+  Snapshot { cells, trail: checkpoint.trail }
 }
 
 // Ids are random, so forks are put in this order before anything depends on their order.
@@ -95,14 +123,14 @@ fn Ancestry.latest_common(self, mine: Trail, theirs: Trail) -> List<ForkId> {
   @oldest_first(mine.meeting_points(theirs))
 }
 
-// Returns a snapshot of just the writes that `theirs` and this revision both include.
+// Returns a snapshot of just the writes that two revisions with these meeting points both include.
 //
 // If they have several latest common ancestors, no one of those has all the writes, so they're
 // merged. Each such merge needs a common ancestor of its own, and so on, as far back as revisions
 // have been joining each other's forks. That can be too deep for recursion, so the merges that are
 // waiting for an ancestor are kept in a list.
-fn Ancestry.common_ancestor(edit self, theirs: Trail) -> Snapshot {
-  var waiting = List<Blend>(), wanted = @latest_common(@trail, theirs)
+fn Ancestry.common_ancestor(edit self, meeting_points: [ForkId]) -> Snapshot {
+  var waiting = List<Blend>(), wanted = copy meeting_points
   loop {
     if @known_snapshot(wanted) is some(base) {
       var blend = waiting.pop() else return base
@@ -116,7 +144,7 @@ fn Ancestry.common_ancestor(edit self, theirs: Trail) -> Snapshot {
 
       waiting.push(blend)
     } else {
-      waiting.push(Blend { forks: wanted, joined: 1, snapshot: @checkpoint(wanted[0]).snapshot })
+      waiting.push(Blend { forks: wanted, joined: 1, snapshot: @snapshot(wanted[0]) })
     }
 
     newest = waiting[waiting.size - 1]
@@ -128,18 +156,14 @@ fn Ancestry.common_ancestor(edit self, theirs: Trail) -> Snapshot {
 fn Ancestry.known_snapshot(self, forks: [ForkId]) -> Snapshot? {
   match forks {
     [] => Snapshot { cells: Cells.new(), trail: Trail.new() }
-    [fork] => @checkpoint(fork).snapshot
+    [fork] => @snapshot(fork)
     else => @blends.get(fingerprints.sum(forks))?.snapshot
   }
 }
 
-fn Ancestry.next_snapshot(self, blend: Blend) -> read Snapshot {
-  from self
-
-  @checkpoint(blend.forks[blend.joined]).snapshot
-}
+fn Ancestry.next_snapshot(self, blend: Blend) -> Snapshot { @snapshot(blend.forks[blend.joined]) }
 
 fn Snapshot.join(edit self, theirs: Snapshot, base: Snapshot) {
   _ = @cells.join(theirs.cells, base.cells, none)
-  _ = @trail.join(theirs.trail, base.trail)
+  _ = @trail.join(theirs.trail, [base.trail])
 }

@@ -1,9 +1,11 @@
 // Forgets the forks that no join can need again.
 //
-// An open fork may be the common ancestor of a later join, so it's kept. A closed one never can be,
-// but it's needed to merge two kept checkpoints if one has passed only its parent's side and the
-// other only its child's. A checkpoint that this revision has yet to learn of adds no such need:
-// the way to it leaves this revision's past at an open fork, which has passed the same side.
+// Open and closed here go by all that this revision has heard. Every other revision that's still
+// alive descends from an open fork, which may be the common ancestor of a later join, so it's kept.
+// A closed one is needed only if, of this revision's trail and those of the kept checkpoints, one
+// has passed only its parent's side and another only its child's. A checkpoint that this revision
+// has yet to hear of adds no such need: the way to it leaves what this revision has heard at an
+// open fork, which has passed the same side.
 
 part of ancestry
 
@@ -20,49 +22,37 @@ pub fn Ancestry.shorten(edit self) {
   @news_since_shortening = 0
 }
 
-// Forgets the forks whose other side only `abandoned` had passed. If it has opened a fork of its
-// own since the common ancestor, some other revision may carry its past, and so nothing is
-// forgotten.
-pub fn Ancestry.abandon(edit self, abandoned: Ancestry) {
-  [meeting_point] = @trail.meeting_points(abandoned.trail) else return
-  base = copy @checkpoint(meeting_point).snapshot.trail
-  openings = abandoned.trail.openings_not_on(base)
-  if openings.any(((fork, _)) => fork != meeting_point) { return }
-
-  for fork in abandoned.trail.closed_since(base) + [meeting_point] {
-    if @trail.is_open(fork) {
-      @forget(fork)
-      @news_since_shortening += 1
-    }
+// Ends a join or an abandoning. Shortening visits every checkpoint, so it waits until those have
+// done about that much work, or until it can drop them all.
+fn Ancestry.tidy(edit self, news: Int) {
+  @news_since_shortening += news
+  if 2 * @news_since_shortening >= @checkpoints.size() or @heard_trail().open_forks == 0 {
+    @shorten()
   }
 
-  if @is_due_for_shortening() { @shorten() }
-}
-
-// Shortening visits every checkpoint, so it waits until joins have done about that much work, or
-// until it can drop them all.
-fn Ancestry.is_due_for_shortening(self) -> Bool {
-  2 * @news_since_shortening >= @size() or @trail.open_forks == 0
+  if @heard is some(heard) and heard.is_same_as(@trail) { @heard = none }
 }
 
 fn Ancestry.dead_forks(self) -> List<ForkId> {
   var open = List<ForkId>(), closed = List<ForkId>()
-  @trail.each((fork, side) => if side == :both { closed.push(fork) } else { open.push(fork) })
+  heard = @heard_trail()
+  heard.each((fork, side) => if side == :both { closed.push(fork) } else { open.push(fork) })
   if open.is_empty() or closed.is_empty() { return closed }
 
   // A trail has passed few forks as the child alone, so that's a quick way to rule out most.
-  var first_look = Search.new(:child, closed), candidates = List<ForkId>()
-  @checkpoints.each((_, past) => candidates.append(first_look.find_on(past.snapshot.trail)))
+  var first_look = Search.new(:child, closed), candidates = first_look.find_on(@trail)
+  @checkpoints.each((_, past) => candidates.append(first_look.find_on(past.trail)))
+  if candidates.is_empty() { return closed }
 
   // The newest trails come first, since they find the most and leave less to look for.
   var as_parent = Search.new(:parent, candidates), as_child = Search.new(:child, candidates)
-  var unsearched = @oldest_first(open), found_once = Set<ForkId>(), needed = Set<ForkId>()
-  while unsearched.pop() is some(kept) {
-    trail = @checkpoint(kept).snapshot.trail
+  var unsearched = @oldest_first(open).map(fork => @checkpoint(fork).trail) + [@trail]
+  var found_once = Set<ForkId>(), needed = Set<ForkId>()
+  while unsearched.pop() is some(trail) {
     for fork in as_parent.find_on(trail) + as_child.find_on(trail) {
       if found_once.add(fork) { continue }
       needed.add(fork)
-      unsearched.push(fork)
+      unsearched.push(@checkpoint(fork).trail)
     }
   }
 
@@ -71,5 +61,6 @@ fn Ancestry.dead_forks(self) -> List<ForkId> {
 
 fn Ancestry.forget(edit self, fork: ForkId) {
   @trail.forget(fork)
+  if edit @heard is some(heard) { heard.forget(fork) }
   @checkpoints.remove(fork)
 }

@@ -45,6 +45,10 @@ pub fn Trail.size(self) -> Int { @passages.size() }
 // Returns none if the fork isn't in this revision's past, or has been forgotten.
 pub fn Trail.side(self, fork: ForkId) -> Side? { @passages.get(fork)?.side }
 
+pub fn Trail.has(self, fork: ForkId) -> Bool { @passages.has(fork) }
+
+pub fn Trail.is_same_as(self, other: Trail) -> Bool { @passages.is_same_as(other.passages) }
+
 pub fn Trail.is_open(self, fork: ForkId) -> Bool { is_open(@side(fork)) }
 
 // Visits the forks in no particular order.
@@ -82,21 +86,6 @@ fn are_opposite(one: Side?, other: Side?) -> Bool {
   is_open(one) and is_open(other) and one != other
 }
 
-// Returns the open forks and their sides, apart from those that `other` has with the same side.
-pub fn Trail.openings_not_on(self, other: Trail) -> List<(ForkId, Side)> {
-  var openings = List<(ForkId, Side)>()
-  other.passages.each_change(@passages, (fork, _, here) => {
-    if here is some(passage) and is_open(passage.side) { openings.push((fork, passage.side)) }
-  })
-
-  openings
-}
-
-// Returns the forks that are open on an ancestor's trail, and closed or forgotten on this one.
-pub fn Trail.closed_since(self, ancestor: Trail) -> List<ForkId> {
-  ancestor.openings_not_on(self).map(((fork, _)) => fork)
-}
-
 // Returns the latest common ancestors of the two trails, in no particular order.
 pub fn Trail.meeting_points(self, other: Trail) -> List<ForkId> {
   // If one revision is nested far deeper, it's quicker to try each fork of the shorter trail.
@@ -111,18 +100,54 @@ pub fn Trail.meeting_points(self, other: Trail) -> List<ForkId> {
   forks.filter(fork => are_opposite(@side(fork), other.side(fork)))
 }
 
-// Adds what `theirs` has passed or forgotten since `base`, the trail of their common ancestor.
-// Returns the forks that this was news of.
-pub fn Trail.join(edit self, theirs: Trail, base: Trail) -> List<ForkId> {
-  var news = List<ForkId>()
-  base.passages.each_change(theirs.passages, (fork, before, after) => {
-    // A fork that's dead stays dead, whatever else the other side has learned of it.
-    is_forgotten_here = before is not none and @side(fork) is none
-    if is_forgotten_here { return }
+type TooMany {}
 
-    if after is some(passage) { @pass(fork, passage.side) } else { @forget(fork) }
-    news.push(fork)
-  })
+// The same as `meeting_points`, but quick even if this trail has passed thousands of forks as the
+// child alone, as it has after many tasks' helpers have ended. Given some forks that both trails
+// have, `trail_at_newest` returns the trail at the newest, and each meeting point is a change
+// since.
+pub fn Trail.meeting_points_by_shortcut(
+  self,
+  other: Trail,
+  trail_at_newest: fn([ForkId]) -> Trail?,
+) -> List<ForkId> {
+  if @as_child.size() <= 2 * other.as_child.size() { return @meeting_points(other) }
+
+  var shared = List<ForkId>(), forks = List<ForkId>()
+  other.as_child.each((fork, _) => if @has(fork) { shared.push(fork) })
+  ancestor = trail_at_newest(shared) else return @meeting_points(other)
+
+  // The shortcut is given up once it's no shorter.
+  limit = min(@as_child.size(), other.size())
+  ancestor.passages.each_change(other.passages, (fork, _, _) => {
+    if forks.size == limit { fail TooMany {} }
+    forks.push(fork)
+  }) catch TooMany(_) {
+    return @meeting_points(other)
+  }
+
+  forks.filter(fork => are_opposite(@side(fork), other.side(fork)))
+}
+
+// Adds what `theirs` has passed or forgotten since `bases`, which between them must be the whole
+// past that the two share. Returns the forks whose side this changed.
+pub fn Trail.join(edit self, theirs: Trail, bases: [Trail]) -> List<ForkId> {
+  require not bases.is_empty()
+
+  var news = List<ForkId>()
+  for base in bases {
+    base.passages.each_change(theirs.passages, (fork, _, after) => {
+      // A fork that's dead stays dead, whatever else the other side has learned of it.
+      here = @side(fork)
+      is_forgotten_here = here is none and bases.any(shared => shared.has(fork))
+      if is_forgotten_here { return }
+
+      joined = after.map(passage => passage.side.union(here else passage.side))
+      if joined == here { return }
+      @set_side(fork, joined)
+      news.push(fork)
+    })
+  }
 
   news
 }

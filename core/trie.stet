@@ -68,6 +68,8 @@ pub fn Trie.get(self, key: K) -> read V? {
 
 pub fn Trie.has(self, key: K) -> Bool { @get(key) is not none }
 
+pub fn Trie.is_same_as(self, other: Trie<K, V>) -> Bool { @root?.summary == other.root?.summary }
+
 // Lets `change` add, edit or remove the key's value, without copying it unless it's shared.
 pub fn Trie.update(edit self, key: K, change: nonblocking fn(edit V?)) {
   _ = @update_at(0, key.hash(), key, change)
@@ -82,7 +84,7 @@ pub fn Trie.remove(edit self, key: K) {
 }
 
 // Visits the entries in no particular order.
-pub fn Trie.each(self, visit: fn(K, V)) {
+pub fn Trie.each<K: Hashed, V: Fingerprinted, E>(self, visit: fn(K, V) fails E) fails E {
   node = @root else return
   for slot in node.slots { visit(slot.entry.key, slot.entry.item) }
   for child in node.children { child.each(visit) }
@@ -90,7 +92,11 @@ pub fn Trie.each(self, visit: fn(K, V)) {
 
 // Visits each key whose value isn't the same in `later`, with its value here and its value there.
 // It takes time for the differences alone, and visits them in no particular order.
-pub fn Trie.each_change(self, later: Trie<K, V>, visit: fn(K, read V?, read V?)) {
+pub fn Trie.each_change<K: Hashed, V: Fingerprinted, E>(
+  self,
+  later: Trie<K, V>,
+  visit: fn(K, read V?, read V?) fails E,
+) fails E {
   @each_change_at(0, later, visit)
 }
 
@@ -182,8 +188,13 @@ fn Node.divide(edit self, level: Int) {
   }
 }
 
-fn Trie.each_change_at(self, level: Int, later: Trie<K, V>, visit: fn(K, read V?, read V?)) {
-  if @root?.summary == later.root?.summary { return }
+fn Trie.each_change_at<K: Hashed, V: Fingerprinted, E>(
+  self,
+  level: Int,
+  later: Trie<K, V>,
+  visit: fn(K, read V?, read V?) fails E,
+) fails E {
+  if @is_same_as(later) { return }
 
   if @root is some(old_node)
       and later.root is some(new_node)

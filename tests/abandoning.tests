@@ -90,3 +90,42 @@ test "a helper can be joined after its task and its sibling were abandoned" {
   expect root.join(first) == Report { merged: ["total"] }
   expect total.get(root) == 131 and root.ancestry_size() == 0
 }
+
+test "abandoning a lone task frees its snapshot at once, however many others are alive" {
+  var root = Revision.new()
+  var tasks = root.fork_many(20)
+  while tasks.pop() is some(task) {
+    root.abandon(task)
+    expect root.ancestry_size() == tasks.size
+  }
+}
+
+test "the helpers of an abandoned task share its one snapshot" {
+  var root = Revision.new()
+  var task = fork_and_add(edit root, 1)
+  helpers = List.filled_by(20, _ => fork_and_add(edit task, 10))
+  root.abandon(task)
+  expect root.ancestry_size() == 1
+  root.join_all(helpers)
+  expect total.get(root) == 201 and root.ancestry_size() == 0
+}
+
+test "a worker's reports tell which tasks it has abandoned" {
+  var root = Revision.new(), worker = root.fork()
+  for _ in 0..200 {
+    worker.abandon(fork_and_add(edit root, 1))
+    root.join(worker.fork())
+    expect root.ancestry_size() <= 8 and worker.ancestry_size() <= 8
+  }
+
+  expect total.get(root) == 0
+}
+
+test "a helper that its task dropped costs a snapshot, and changes no result" {
+  var root = Revision.new()
+  var task = fork_and_add(edit root, 1)
+  _ = fork_and_add(edit task, 10)
+  root.join(task)
+  root.shorten()
+  expect total.get(root) == 1 and root.ancestry_size() == 1
+}

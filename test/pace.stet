@@ -1,5 +1,5 @@
-// Checks that progress reports don't get slower as a run goes on. A test's clock is simulated, so
-// this has to be a script.
+// Checks that progress reports and cancellations don't get slower as a run goes on. A test's clock
+// is simulated, so this has to be a script.
 
 import forkjoin { Counter, Revision }
 import random
@@ -79,25 +79,47 @@ fn time_reports(team: [Worker], reports: Int) -> Duration {
   Clock.monotonic() - start
 }
 
-// 16 times the reports would take 256 times as long if each cost as much as the run so far. Larger
+// Each task has a helper, and all the helpers or all the tasks are abandoned first.
+fn time_canceling(count: Size, are_helpers_first: Bool) -> Duration {
+  start = Clock.monotonic()
+  var root = Revision.new()
+  var first = root.fork_many(count), second = List<Revision>()
+  for edit task in first { second.push(task.fork()) }
+  if are_helpers_first { swap(edit first, edit second) }
+  for revision in take first { root.abandon(revision) }
+  for revision in take second { root.abandon(revision) }
+  if root.ancestry_size() != 0 { panic("the revision that's left keeps no snapshots") }
+  Clock.monotonic() - start
+}
+
+// 16 times the steps would take 256 times as long if each cost as much as the run so far. Larger
 // runs also miss the processor's cache, so the limit is well over 16. A busy machine can spoil one
 // measurement, so there are three tries.
-fn keeps_its_pace(team: [Worker]) -> Bool {
-  var short = time_reports(team, 500)
+fn keeps_its_pace<E>(title: Str, time: fn(Size) -> Duration fails E) -> Bool fails E {
+  var short = time(2000)
   for _ in 0..3 {
-    short = min(short, time_reports(team, 500))
-    long = time_reports(team, 16 * 500)
-    Console.print("a team of {team.size}: {short.ms()} ms, and then {long.ms()} ms")
+    short = min(short, time(2000))
+    long = time(16 * 2000)
+    Console.print("{short.ms()} ms, and then {long.ms()} ms")
     if long < short * 64 { return true }
   }
 
-  Console.print("this team keeps getting slower: {team}")
+  Console.print("this keeps getting slower: {title}")
   false
 }
 
 fn main() -> u8 {
   var rng = random.new(1)
-  teams = List.filled_by(12, _ => random_team(edit rng))
-  slow_teams = teams.count(team => not keeps_its_pace(team))
-  if slow_teams == 0 and two_workers_report_quickly() { 0 } else { 1 }
+  var results = [
+    two_workers_report_quickly(),
+    keeps_its_pace("abandoning helpers first", count => time_canceling(count, true)),
+    keeps_its_pace("abandoning tasks first", count => time_canceling(count, false)),
+  ].list()
+
+  for _ in 0..12 {
+    team = random_team(edit rng)
+    results.push(keeps_its_pace("{team}", reports => time_reports(team, reports)))
+  }
+
+  if results.all(is_right => is_right) { 0 } else { 1 }
 }
