@@ -16,7 +16,7 @@ pub fn Ancestry.abandon(edit self, abandoned: Ancestry) {
     for fork in news { @forget(fork) }
   }
 
-  @tidy(news.size + abandoned.news_since_shortening)
+  @tidy(news, abandoned)
 }
 
 // Adds all that the other revision has heard to `heard`. Returns the forks that this was news of.

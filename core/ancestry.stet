@@ -45,10 +45,10 @@ pub type Ancestry {
   // order of checkpoints, so a join doesn't take over the other side's.
   blends: Trie<Fingerprint, Blend> = Trie.new(),
 
-  // How many forks this revision has had news of since it began or was last shortened. A child
+  // How many forks this revision has heard the end of since it began or was last shortened. A child
   // starts at 0, so that one count doesn't pay for many shortenings. But it's taken over from a
   // revision that ends, or a line of short-lived revisions would never shorten.
-  news_since_shortening: Int = 0,
+  closings_since_shortening: Int = 0,
 }
 
 pub fn Ancestry.new() -> Ancestry { Ancestry {} }
@@ -59,7 +59,7 @@ pub fn Ancestry.size(self) -> Int { @trail.size() }
 // Records a fork at which the variables hold `cells`, and returns the child's ancestry.
 pub fn Ancestry.fork(edit self, fork: ForkId, cells: Cells) -> Ancestry {
   @remember(Checkpoint { fork, order: @next_order, cells, trail: @trail, heard: @heard })
-  var child = Ancestry { ..self, news_since_shortening: 0 }
+  var child = Ancestry { ..self, closings_since_shortening: 0 }
   child.pass(fork, :child)
   @pass(fork, :parent)
   child
@@ -74,7 +74,7 @@ pub fn Ancestry.join(edit self, theirs: Ancestry) -> Cells {
   has_heard_more = @heard is not none
     or theirs.heard is not none
     or meeting_points.any(fork => @checkpoint(fork).heard is not none)
-  heard_news = if has_heard_more { @hear_from(theirs).size } else { 0 }
+  heard_news = if has_heard_more { @hear_from(theirs) } else { [] }
 
   news = @trail.join(theirs.trail, [base.trail])
   var learned = List<ForkId>()
@@ -88,7 +88,7 @@ pub fn Ancestry.join(edit self, theirs: Ancestry) -> Cells {
 
   for fork in theirs.oldest_first(learned) { @remember(theirs.checkpoint(fork)) }
 
-  @tidy(max(news.size, heard_news) + theirs.news_since_shortening)
+  @tidy(if has_heard_more { heard_news } else { news }, theirs)
   base.cells
 }
 

@@ -19,14 +19,16 @@ pub fn Ancestry.shorten(edit self) {
   })
 
   for id in stale { @blends.remove(id) }
-  @news_since_shortening = 0
+  @closings_since_shortening = 0
 }
 
 // Ends a join or an abandoning. Shortening visits every checkpoint, so it waits until those have
 // done about that much work, or until it can drop them all.
-fn Ancestry.tidy(edit self, news: Int) {
-  @news_since_shortening += news
-  if 2 * @news_since_shortening >= @checkpoints.size() or @heard_trail().open_forks == 0 {
+fn Ancestry.tidy(edit self, news: [ForkId], ended: Ancestry) {
+  // A fork that has just been opened can't make anything dead.
+  closings = news.count(fork => not @heard_trail().is_open(fork))
+  @closings_since_shortening += closings + ended.closings_since_shortening
+  if 2 * @closings_since_shortening >= @checkpoints.size() or @heard_trail().open_forks == 0 {
     @shorten()
   }
 
