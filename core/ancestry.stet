@@ -67,13 +67,10 @@ pub fn Ancestry.fork(edit self, fork: ForkId, cells: Cells) -> Ancestry {
 
 // Adds another revision's past to this one's, and returns the cells of their common ancestor.
 pub fn Ancestry.join(edit self, theirs: Ancestry) -> Cells {
-  meeting_points = @latest_common(@trail, theirs.trail)
-  base = @common_ancestor(meeting_points)
+  base = @common_ancestor(theirs.trail)
 
-  // If none of these has heard more than its trail says, joining the trails tells all.
-  has_heard_more = @heard is not none
-    or theirs.heard is not none
-    or meeting_points.any(fork => @checkpoint(fork).heard is not none)
+  // If neither has heard more than its trail says, joining the trails tells all.
+  has_heard_more = @heard is not none or theirs.heard is not none
   heard_news = if has_heard_more { @hear_from(theirs) } else { [] }
 
   news = @trail.join(theirs.trail, [base.trail])
@@ -123,14 +120,14 @@ fn Ancestry.latest_common(self, mine: Trail, theirs: Trail) -> List<ForkId> {
   @oldest_first(mine.meeting_points(theirs))
 }
 
-// Returns a snapshot of just the writes that two revisions with these meeting points both include.
+// Returns a snapshot of just the writes that `theirs` and this revision both include.
 //
 // If they have several latest common ancestors, no one of those has all the writes, so they're
 // merged. Each such merge needs a common ancestor of its own, and so on, as far back as revisions
 // have been joining each other's forks. That can be too deep for recursion, so the merges that are
 // waiting for an ancestor are kept in a list.
-fn Ancestry.common_ancestor(edit self, meeting_points: [ForkId]) -> Snapshot {
-  var waiting = List<Blend>(), wanted = copy meeting_points
+fn Ancestry.common_ancestor(edit self, theirs: Trail) -> Snapshot {
+  var waiting = List<Blend>(), wanted = @latest_common(@trail, theirs)
   loop {
     if @known_snapshot(wanted) is some(base) {
       var blend = waiting.pop() else return base
