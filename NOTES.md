@@ -9,8 +9,10 @@ None.
 3. No change is lost in a join, and none is counted twice, however many joins carry it.
 4. My merge function runs only when both sides wrote the variable, and it's given the value at their
    latest common ancestor.
-5. A revision that I abandon changes no result.
-6. Ancestry that no join could need doesn't pile up, and shortening it changes no result.
+5. A revision that I abandon changes no result, and its forks can be joined at any later time.
+6. Ancestry that no join could need doesn't pile up, whether its revisions were joined or abandoned,
+   and shortening it changes no result. When every other revision has been joined or abandoned, the
+   one that's left keeps no snapshots, without being asked to shorten.
 7. A join's report names exactly the variables that both sides wrote.
 8. The order of a revision's joins is part of "the pattern of forks and joins". It decides the order
    of a list's items, and which side a custom merge gets as `mine`.
@@ -18,6 +20,7 @@ None.
    revision had seen.
 10. Several latest common ancestors are merged into one, in the order that the joining revision
     learned of them. That may run a custom merge on those ancestors, if both wrote the variable.
+11. For a fixed number of workers, progress reports take time roughly in proportion to their number.
 
 ## Other rules
 - A write counts as one even if it leaves the value as it was, as adding 0 does.
@@ -29,3 +32,7 @@ None.
 - A set's elements are returned in an order that depends only on what they are. It isn't their
   sorted order.
 - An abandoned revision's earlier forks keep the writes that it had made by then.
+- A revision hears that another has ended by forking from, joining or abandoning one that has heard.
+  Until then it keeps that one's snapshot.
+- While an abandoned revision's forks are alive, whoever abandoned it keeps a note of each. A note
+  holds no values, and `ancestry_size` doesn't count it.

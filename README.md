@@ -70,25 +70,37 @@ contains itself or skips a field is refused when you build.
 | `Revision.new()` | Starts a revision in which nothing has been written. |
 | `fork()`, `fork_many(count)` | Makes revisions that start with this one's values. |
 | `join(other)`, `join_all(others)` | Brings in the writes that this revision lacks, and uses `other` up. The `Report` names the variables that were `merged`, since both sides wrote them, and those that were `adopted` from `other` alone. |
-| `abandon(other)` | Discards `other`. So does dropping it, but that leaves a snapshot in this one. |
-| `ancestry_size()`, `shorten()` | Counts the snapshots that are kept for later joins, and drops the dead ones now. Joins also do that from time to time. |
+| `abandon(other)` | Discards `other` and its writes. Its forks can still be joined. Dropping it has the same results, but may leave snapshots behind (see Costs). |
+| `ancestry_size()`, `shorten()` | Counts the snapshots that are kept for later joins, and drops the dead ones now. `join` and `abandon` also do that from time to time. |
 
-Any revision can join any other, such as its grandchild, its sibling or its parent. To take a task's
-changes so far and let it carry on, write `main.join(worker.fork())`. A change counts once, however
-many joins carry it.
+Any revision can join or abandon any other, such as its grandchild, its sibling or its parent. To
+take a task's changes so far and let it carry on, write `main.join(worker.fork())`. A change counts
+once, however many joins carry it.
 
 ## Costs
 A fork copies no values. Revisions share their storage, and each holds only the parts that it has
 written. A join takes time for what the other side changed, and not for the size of the state.
 Forking, one write and joining took under 1 µs in a small revision, and a task that wrote five
-variables took about 25 µs in one with 100,000 of them. test/large.stet times large patterns.
+variables took about 25 µs in one with 100,000 of them. For a fixed number of workers, progress
+reports take time roughly in proportion to their number: 64,000 from two workers took about 1 s.
+test/large.stet and test/pace.stet time large patterns.
 
-Once every fork has been joined, no ancestry is kept. Until then, four patterns cost more:
+Once every other revision has been joined or abandoned, by whichever revision and in whatever order,
+the one that's left keeps no snapshots. A task that stays alive doesn't keep the snapshots of work
+that it took no part in.
+
+**Abandon a revision that you don't want, and don't just drop it.** A dropped revision can't be known
+to be gone, so its snapshot may be kept for good. That goes for a helper that its task drops, too:
+whoever joins or abandons the task takes over that cost. So have a task join or abandon its helpers,
+or hand them to a revision that will.
+
+While revisions are alive, four patterns cost more:
 - A worker whose forks are joined elsewhere keeps a snapshot for each, until it hears back by
   `worker.join(main.fork())`.
 - Two revisions that swap forks at the same moment keep two snapshots for each swap, until one joins
   the other. If they take turns, as in `a.join(b.fork())` and then `b.join(a.fork())`, they don't.
-- Joining n tasks' forks before joining those tasks takes time in n². It took 4 s for 10,000.
+- Joining n tasks' forks takes time in n², unless those tasks have been joined first. It took 4 s
+  for 10,000.
 - So does joining n tasks that each added the same element to a set and then forked. It took 0.6 s
   for 10,000.
 
@@ -103,8 +115,10 @@ These steps of a join are proved, given the right common ancestor:
 
 All else is only tested. That includes finding the ancestor, telling which side wrote a variable,
 when a custom merge runs, lists, reports, abandoning and shortening. The main test compares random
-tangles of forks and joins with a plain model that keeps all history (tests/model.tests). Others run
-tasks that finish in random orders, and 50,000 tasks on real threads.
+tangles of forks and joins with a plain model that keeps all history (tests/model.tests). Others
+repeat random rounds of joins and abandonings and count the snapshots that are left, time the reports
+of random teams of workers, run tasks that finish in random orders, and run 50,000 tasks on real
+threads.
 
 Forks and writes are told apart by random 128-bit numbers, so the package also relies on those not
 colliding, as a program does with UUIDs.

@@ -65,8 +65,9 @@ pub fn Revision.join_all(edit self, take others: List<Revision>) -> ignorable Li
   reports
 }
 
-// Discards the other revision and its writes. Just dropping it has the same results, but then this
-// revision can't tell that it's gone, and keeps a snapshot in case it's joined.
+// Discards the other revision and its writes. Any revision can abandon any other, and the other's
+// forks can still be joined. Just dropping it has the same results, but then no revision can tell
+// that it's gone, and a snapshot is kept in case it's joined.
 pub fn Revision.abandon(edit self, take other: Revision) uses nothing {
   @ancestry.abandon(other.ancestry)
 }
@@ -74,8 +75,8 @@ pub fn Revision.abandon(edit self, take other: Revision) uses nothing {
 // Returns how many past forks this revision keeps a snapshot of, for later joins.
 pub fn Revision.ancestry_size(self) -> Int { @ancestry.size() }
 
-// Drops the snapshots that no join can need again, which changes no result. Joins do this from time
-// to time, so call it only to free that memory sooner.
+// Drops the snapshots that no join can need again, which changes no result. Joining and abandoning
+// do this from time to time, so call it only to free that memory sooner.
 pub fn Revision.shorten(edit self) { @ancestry.shorten() }
 
 fn Revision.start(take cells: Cells, take ancestry: Ancestry, take source: Source) -> Revision {
