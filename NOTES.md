@@ -28,6 +28,7 @@ None.
   orders, the joining side keeps its value and the merge doesn't run.
 - Revisions from two calls of `Revision.new` can be joined. Their ancestor is the initial values.
 - A counter's total is kept exactly while it's outside an Int's range, so a join never fails on it.
+- Two merges that both carry a NaN count as the same declaration, since they can't be compared.
 - If the closure of a custom variable's `update` fails, nothing is written.
 - A set's elements are returned in an order that depends only on what they are. It isn't their
   sorted order.

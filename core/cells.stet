@@ -117,10 +117,20 @@ fn Custom.joined(self, base: Cell, mine: Cell, theirs: Cell) -> Content {
 
 // Only a mistake in the program can fail this, and carrying on would misread the cell.
 fn Cell.check_declared_as(self, declaration: Declaration) {
-  if @declaration.policy != declaration.policy {
+  if @declaration.policy.conflicts_with(declaration.policy) {
     panic("the variable {declaration.name} is declared in two different ways")
   }
 }
+
+// A merge that carries a NaN isn't equal even to itself, so two of those can't be told apart.
+fn Policy.conflicts_with(self, other: Policy) -> Bool {
+  if self == other { return false }
+  :custom(code, mine) = self else return true
+  :custom(other_code, theirs) = other else return true
+  code != other_code or mine.initial != theirs.initial or not (mine.has_nan() and theirs.has_nan())
+}
+
+fn Custom.has_nan(self) -> Bool { @merge != @merge }
 
 fn Cell.unwritten(take declaration: Frozen<Declaration>) -> Cell {
   content: Content = match declaration.policy {

@@ -114,6 +114,19 @@ test "a value may be a record, and its merge may carry arguments" {
   expect best.get(root).bidder == "Bo"
 }
 
+fn larger_reading(_base: F64, mine: F64, theirs: F64, if_tied: F64) -> F64 {
+  if mine > theirs { mine } else if theirs > mine { theirs } else { if_tied }
+}
+
+test "a merge may carry a NaN" {
+  peak = CustomVariable<F64>.new("peak", 0.0, larger_reading(_, _, _, 0.0 / 0.0))
+  var root = Revision.new(), child = root.fork()
+  peak.set(edit root, 1.5)
+  peak.set(edit child, 2.5)
+  root.join(child)
+  expect peak.get(root) == 2.5
+}
+
 test "the joining revision's order decides how ancestors are merged, at any depth" {
   var root = Revision.new()
   var a = fork_and_set(edit root, "a"), b = fork_and_set(edit root, "b")

@@ -55,3 +55,14 @@ test "a custom variable has one initial value and one merge" {
     _ = other.get(revision)
   })
 }
+
+fn weighted(_base: Int, mine: Int, _theirs: Int, _weight: F64) -> Int { mine }
+
+test "a merge that carries a NaN doesn't hide a mistake" {
+  (initial, weight) = each((1, 0.0 / 0.0), (0, 0.5))
+  expect_mismatch(() => {
+    var revision = Revision.new()
+    CustomVariable<Int>.new("x", initial, weighted(_, _, _, weight)).set(edit revision, 5)
+    _ = CustomVariable<Int>.new("x", 0, weighted(_, _, _, 0.0 / 0.0)).get(revision)
+  })
+}
