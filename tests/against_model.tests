@@ -25,6 +25,15 @@ fn set(name: Name) -> SetVariable<Color> { SetVariable<Color>.new("set {name}") 
 
 fn add_both(base: Int, mine: Int, theirs: Int) -> Int { mine + theirs - base }
 
+// Each value lists the writes behind it. So this can tell for itself that a call was needless, or
+// was given the wrong ancestor, even if its answer is thrown away.
+fn countersign(base: Set<Int>, mine: Set<Int>, theirs: Set<Int>) -> Set<Int> {
+  if mine.has_all(theirs) or theirs.has_all(mine) { panic("a merge runs only if both sides wrote") }
+  if base != mine.intersection(theirs) { panic("an ancestor has just the writes that both have") }
+  mine.union(theirs)
+}
+
+const signatures = CustomVariable<Set<Int>>.new("signatures", Set(), countersign)
 const tally = CustomVariable<Int>.new("tally", 0, add_both)
 const scrambled = CustomVariable<Int>.new("scrambled", 0, model.scramble)
 
@@ -32,6 +41,7 @@ fn World.pick(self, choice: u8) -> Int { Int(choice) % @twins.size }
 
 fn World.write(edit self, choice: u8, write: Write) {
   edit twin = @twins[@pick(choice)]
+  event = @history.events.size
   @history.write(edit twin.past, write)
   match write {
     :add(name, amount) => counter(name).add(edit twin.real, amount)
@@ -40,6 +50,7 @@ fn World.write(edit self, choice: u8, write: Write) {
     :remove(name, color) => set(name).remove(edit twin.real, color)
     :tally(amount) => tally.update(edit twin.real, (edit total) => { total += amount })
     :assign(value) => scrambled.set(edit twin.real, value)
+    :sign => signatures.update(edit twin.real, (edit signed) => signed.extend([event]))
   }
 }
 
@@ -96,6 +107,7 @@ fn World.expect_agreement(self) {
   for twin in @twins {
     expect tally.get(twin.real) == @history.tally(twin.past)
     expect scrambled.get(twin.real) == twin.past.scrambled
+    expect signatures.get(twin.real) == @history.signatures(twin.past)
     for name in Name.all {
       expect counter(name).get(twin.real) == @history.counter(twin.past, name)
 
@@ -129,12 +141,13 @@ test "any steps give the model's results" (steps: List<Step>) { run(steps) }
 fn random_write(edit rng: random.Rng) -> Write {
   name = Name.all[rng.below(2)]
   color = Color.all[rng.below(2)]
-  match rng.below(9) {
+  match rng.below(10) {
     0 => :add(name, i8(rng.below(200) - 100))
     1..=2 => :insert(name, color)
     3 => :remove(name, color)
     4 => :tally(i8(rng.below(200) - 100))
     5..=7 => :assign(u8(rng.below(256)))
+    8 => :sign
     else => :append(name, u8(rng.below(256)))
   }
 }
@@ -171,6 +184,22 @@ test "tangles that contend for one element give the model's results" (seed: Int)
     step = random_step(edit rng)
     write: Write = if rng.below(2) == 0 { :insert(:a, :red) } else { :remove(:a, :red) }
     steps.push(if step is :write(who, _) { :write(who, write) } else { step })
+  }
+
+  run(steps)
+}
+
+// With few writes, many joins have news from one side or neither, and so do merges of ancestors.
+test "no tangle calls a merge needlessly" (seed: Int) {
+  set_time_limit(120s)
+  var rng = random.new(seed), steps = List<Step>()
+  rarity = 1 + rng.below(3)
+  for _ in 0..70 {
+    step = random_step(edit rng)
+    match step {
+      :write(who, _) => if rng.below(rarity) == 0 { steps.push(:write(who, :sign)) }
+      else => steps.push(step)
+    }
   }
 
   run(steps)

@@ -14,6 +14,7 @@ pub type Write =
   | remove(Name, Color)
   | tally(i8)
   | assign(u8)
+  | sign
 
 pub Color is Bytes
 
@@ -89,6 +90,11 @@ pub fn History.tally(self, past: Past) -> Int {
   @writes(past.events).sum(write => if write is :tally(amount) { Int(amount) } else { 0 })
 }
 
+// A signature is the number of the event that wrote it.
+pub fn History.signatures(self, past: Past) -> Set<Int> {
+  Set.of(past.events.filter(event => @events[event].action == :write(:sign)))
+}
+
 pub fn History.list(self, past: Past, name: Name) -> List<u8> {
   @writes(past.events)
     .filter_map(write => if write is :append(to, item) and to == name { item } else { none })
@@ -110,6 +116,7 @@ pub fn Write.variable(self) -> Text {
     :insert(name, _) | :remove(name, _) => "set {name}"
     :tally(_) => "tally"
     :assign(_) => "scrambled"
+    :sign => "signatures"
   }
 }
 
