@@ -1,0 +1,115 @@
+// Checks that what a fork or a join costs doesn't grow with the state. A trie gets a level or two
+// deeper between the sizes here, so the limits allow for that.
+
+import forkjoin { Counter, CustomVariable, ListVariable, Revision, SetVariable }
+import ./work { steps_of }
+
+fn keep_mine(_base: Text, mine: Text, _theirs: Text) -> Text { mine }
+
+const total = Counter.new("total")
+const log = ListVariable<Text>.new("log")
+const seen = SetVariable<Int>.new("seen")
+const essay = CustomVariable<Text>.new("essay", "", keep_mine)
+
+// Values are long, so that even a plain copy of their bytes shows in the count.
+const line = "x".repeat(1000)
+
+const small = 50
+const large = 5000
+
+// The ways for a state to be large.
+type Bulk = variables | elements | items | joined_items | custom_value
+
+fn fill(edit revision: Revision, bulk: Bulk, size: Size) {
+  match bulk {
+    :variables => for at in 0..size { Counter.new("counter {at}").add(edit revision, 1) }
+    :elements => for at in 0..size { seen.add(edit revision, at) }
+    :items => for _ in 0..size { log.append(edit revision, line) }
+    :joined_items => for _ in 0..size {
+      var task = revision.fork()
+      log.append(edit task, line)
+      revision.join(task)
+    }
+    :custom_value => essay.set(edit revision, line.repeat(size))
+  }
+}
+
+fn filled(bulk: Bulk, size: Size) -> Revision {
+  var revision = Revision.new()
+  fill(edit revision, bulk, size)
+  revision
+}
+
+fn write_a_little(edit revision: Revision, number: Int) {
+  total.add(edit revision, 1)
+  log.append(edit revision, "{number}")
+  seen.add(edit revision, -1 - number)
+  seen.remove(edit revision, number)
+}
+
+fn steps_to_fork(take root: Revision) -> Int {
+  steps_of(() => { _ = root.fork_many(10) })
+}
+
+test "a fork copies no values" {
+  bulk = each(Bulk.all)
+  expect 10 * steps_to_fork(filled(bulk, large)) < 11 * steps_to_fork(Revision.new())
+}
+
+// The writes are counted too, since a fork could otherwise leave its copying to them.
+fn steps_for_tasks(take root: Revision) -> Int {
+  steps_of(
+    () => for round in 0..10 {
+      var task = root.fork()
+      write_a_little(edit task, 2 * round)
+      write_a_little(edit root, 2 * round + 1)
+      root.join(task)
+    }
+  )
+}
+
+test "a small task costs about the same in a large state" {
+  bulk = each(Bulk.all)
+  expect steps_for_tasks(filled(bulk, large)) < 2 * steps_for_tasks(filled(bulk, small))
+}
+
+fn steps_to_join_late(bulk: Bulk, size: Size) -> Int {
+  var root = Revision.new()
+  write_a_little(edit root, 0)
+  var tasks = root.fork_many(10)
+  for at, edit task in tasks { write_a_little(edit task, 1 + at) }
+  fill(edit root, bulk, size)
+  steps_of(() => { root.join_all(replace(edit tasks, [])) })
+}
+
+test "a join doesn't pay for what the joining side has written since the fork" {
+  bulk = each(Bulk.all)
+  expect steps_to_join_late(bulk, large) < 2 * steps_to_join_late(bulk, small)
+}
+
+fn steps_to_report_again(bulk: Bulk, size: Size) -> Int {
+  var root = Revision.new(), worker = root.fork()
+  fill(edit worker, bulk, size)
+  root.join(worker.fork())
+  steps_of(
+    () => for round in 0..10 {
+      write_a_little(edit worker, round)
+      root.join(worker.fork())
+    }
+  )
+}
+
+test "a join doesn't pay again for what an earlier one brought" {
+  bulk = each(Bulk.all)
+  expect steps_to_report_again(bulk, large) < 2 * steps_to_report_again(bulk, small)
+}
+
+fn steps_per_adder(count: Size) -> Int {
+  var root = Revision.new(), tasks = root.fork_many(count)
+  for edit task in tasks { seen.add(edit task, 0) }
+  steps_of(() => { root.join_all(replace(edit tasks, [])) }) / count
+}
+
+test "an element that many tasks add doesn't slow their joins" {
+  expect steps_per_adder(1000) < 2 * steps_per_adder(small)
+}

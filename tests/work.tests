@@ -1,0 +1,14 @@
+// Measures work by the test runner's count of steps, which includes copying and comparing. Unlike a
+// time, it doesn't depend on the machine or its load.
+
+import runtime
+
+pub fn steps_of<E>(work: fn() fails E) -> Int fails E {
+  start = steps_so_far()
+  work()
+  steps_so_far() - start
+}
+
+fn steps_so_far() -> Int {
+  runtime.read(:test_steps) else panic("a test counts its steps")
+}
