@@ -1,6 +1,8 @@
-// Runs large patterns of forks and joins on real threads, checks their results and times them.
+// Runs large patterns of forks and joins on real threads, checks their results, and checks that
+// their time grows roughly in proportion to their size.
 
 import forkjoin { Counter, CustomVariable, ListVariable, Revision, SetVariable }
+import ./timing
 
 fn add_both(base: Int, mine: Int, theirs: Int) -> Int { mine + theirs - base }
 
@@ -114,24 +116,38 @@ fn criss_cross(rounds: Int) -> Bool {
   has_each_job_once(root, 2 * rounds) and root.ancestry_size() == 0
 }
 
-fn timed<E>(title: Str, run: fn() -> Bool fails E) -> Bool fails E {
+table Pattern | jobs: Size | title: Str {
+  fan_out     | 100_000    | "2 rounds of 50,000 tasks"
+  tree        | 32_768     | "a tree of 32,768 tasks"
+  chain       | 20_000     | "a chain of 20,000 tasks"
+  pipeline    | 100_000    | "a pipeline of 100,000 tasks"
+  hub         | 8192       | "16 workers and a hub, for 512 rounds"
+  criss_cross | 40_000     | "20,000 criss-cross rounds"
+}
+
+// Returns whether the result was right.
+fn Pattern.run(self, jobs: Size) -> Bool {
+  match self {
+    :fan_out => fan_out(jobs / 2, 2)
+    :tree => tree(jobs)
+    :chain => chain(jobs)
+    :pipeline => pipeline(jobs)
+    :hub => hub(16, jobs / 16)
+    :criss_cross => criss_cross(jobs / 2)
+  }
+}
+
+fn Pattern.time(self, jobs: Size) -> Duration {
   start = Clock.monotonic()
-  is_right = run()
-  Console.print(
-    "{title}: {if is_right { "ok" } else { "WRONG" }}, {(Clock.monotonic() - start).ms()} ms"
-  )
-  is_right
+  if not @run(jobs) { panic("{@title} gave a wrong result for {jobs} jobs") }
+  Clock.monotonic() - start
+}
+
+// The chain's ratio is about 45 on a quiet machine. large.tests has a tighter limit, on steps.
+fn Pattern.keeps_its_pace(self) -> Bool {
+  timing.keeps_its_pace(@title, @jobs, 100, jobs => @time(jobs))
 }
 
 fn main() -> u8 {
-  results = [
-    timed("2 rounds of 50,000 tasks", () => fan_out(50_000, 2)),
-    timed("a tree of 32,768 tasks", () => tree(1 << 15)),
-    timed("a chain of 20,000 tasks", () => chain(20_000)),
-    timed("a pipeline of 100,000 tasks", () => pipeline(100_000)),
-    timed("16 workers and a hub, for 500 rounds", () => hub(16, 500)),
-    timed("20,000 criss-cross rounds", () => criss_cross(20_000)),
-  ]
-
-  if results.all(is_right => is_right) { 0 } else { 1 }
+  if Pattern.all.all(pattern => pattern.keeps_its_pace()) { 0 } else { 1 }
 }

@@ -3,6 +3,7 @@
 
 import forkjoin { Counter, Revision }
 import random
+import ./timing
 
 const total = Counter.new("total")
 
@@ -92,20 +93,8 @@ fn time_canceling(count: Size, are_helpers_first: Bool) -> Duration {
   Clock.monotonic() - start
 }
 
-// 16 times the steps would take 256 times as long if each cost as much as the run so far. Larger
-// runs also miss the processor's cache, so the limit is well over 16. A busy machine can spoil one
-// measurement, so there are three tries.
 fn keeps_its_pace<E>(title: Str, time: fn(Size) -> Duration fails E) -> Bool fails E {
-  var short = time(2000)
-  for _ in 0..3 {
-    short = min(short, time(2000))
-    long = time(16 * 2000)
-    Console.print("{short.ms()} ms, and then {long.ms()} ms")
-    if long < short * 64 { return true }
-  }
-
-  Console.print("this keeps getting slower: {title}")
-  false
+  timing.keeps_its_pace(title, 32_000, 64, time)
 }
 
 fn main() -> u8 {
