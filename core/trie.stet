@@ -4,6 +4,8 @@
 // Each node keeps the sum of its values' fingerprints, so comparing two maps skips every part in
 // which they agree, even if the two built that part separately.
 
+part proofs/trie
+
 import siphash
 import ./fingerprints { Fingerprint }
 
@@ -36,12 +38,15 @@ pub Fingerprint is Fingerprinted {
   fn fingerprint(self) -> Fingerprint { self }
 }
 
-pub type Trie<K: Hashed, V: Fingerprinted> { root: Frozen<Node<K, V>>? = none }
+pub type Trie<K: Hashed, V: Fingerprinted> { top: Subtrie<K, V> = Subtrie {} }
+  claim @top.is_valid(0)
+
+type Subtrie<K: Hashed, V: Fingerprinted> { root: Frozen<Node<K, V>>? = none }
 
 // A branch has `fan_out` children and no slots. A leaf has no children. No node is empty.
 type Node<K: Hashed, V: Fingerprinted> {
   summary: Summary = Summary {},
-  children: List<Trie<K, V>> = [],
+  children: List<Subtrie<K, V>> = [],
   slots: List<Slot<K, V>> = [],
 }
 
@@ -56,38 +61,61 @@ fn Summary.add(edit self, other: Summary) {
   @fingerprint = @fingerprint.plus(other.fingerprint)
 }
 
-pub fn Trie.new() -> Trie<K, V> { Trie {} }
+// The key's value, for claims.
+pub spec fn Trie.at(self, key: K) -> V? { @top.at(0, key) }
 
-pub fn Trie.size(self) -> Int { @root?.summary.size else 0 }
+pub fn Trie.new() -> Trie<K, V> {
+  claim result.size() == 0 and every key: K { result.at(key) is none }
+
+  Trie {}
+}
+
+pub fn Trie.size(self) -> Int { @top.size() }
 
 pub fn Trie.get(self, key: K) -> read V? {
   from self
 
-  @find(0, key.hash(), key)
+  claim identical(result, @at(key))
+
+  @top.find(0, key.hash(), key)
 }
 
 pub fn Trie.has(self, key: K) -> Bool { @get(key) is not none }
 
-pub fn Trie.is_same_as(self, other: Trie<K, V>) -> Bool { @root?.summary == other.root?.summary }
+pub fn Trie.is_same_as(self, other: Trie<K, V>) -> Bool { @top.is_same_as(other.top) }
 
 // Lets `change` add, edit or remove the key's value, without copying it unless it's shared.
 pub fn Trie.update(edit self, key: K, change: nonblocking fn(edit V?)) {
-  _ = @update_at(0, key.hash(), key, change)
+  claim changed((old self).at(key), change) returns _
+  claim identical(@at(key), changed((old self).at(key), change))
+  claim every other: K { other == key or identical(@at(other), (old self).at(other)) }
+  claim @size()
+    == (old self).size() + Int(@at(key) is not none) - Int((old self).at(key) is not none)
+
+  _ = @top.update_at(0, key.hash(), key, change)
+}
+
+// A claim can't call `change` itself, since that edits its argument.
+pub fn changed<V: Fingerprinted>(take held: V?, change: nonblocking fn(edit V?)) -> V? {
+  change(edit held)
+  held
 }
 
 pub fn Trie.put(edit self, key: K, value: V) {
+  claim identical(@at(key), value)
+
   @update(key, (edit held) => { held = value })
 }
 
 pub fn Trie.remove(edit self, key: K) {
+  claim @at(key) is none
+
   @update(key, (edit held) => { held = none })
 }
 
 // Visits the entries in no particular order.
 pub fn Trie.each<K: Hashed, V: Fingerprinted, E>(self, visit: fn(K, V) fails E) fails E {
-  node = @root else return
-  for slot in node.slots { visit(slot.entry.key, slot.entry.item) }
-  for child in node.children { child.each(visit) }
+  @top.each(visit)
 }
 
 // Visits each key whose value isn't the same in `later`, with its value here and its value there.
@@ -97,7 +125,7 @@ pub fn Trie.each_change<K: Hashed, V: Fingerprinted, E>(
   later: Trie<K, V>,
   visit: fn(K, read V?, read V?) fails E,
 ) fails E {
-  @each_change_at(0, later, visit)
+  @top.each_change_at(0, later.top, visit)
 }
 
 // The parts of maps that `search` has been through, by their fingerprints. Most of a map is usually
@@ -115,83 +143,182 @@ pub fn Trie.search<K: Hashed, V: Fingerprinted, W: Fingerprinted>(
   edit searched: Searched<K, V>,
   visit: fn(K, V),
 ) {
-  @search_at(0, wanted, searched.latest, edit searched.parts, visit)
+  @top.search_at(0, wanted.top, searched.latest.top, edit searched.parts, visit)
   searched.latest = self
 }
 
 fn child_index(hash: u64, level: Int) -> Int { Int((hash >> (level * bits_per_level)) % fan_out) }
 
-fn Trie.find(self, level: Int, hash: u64, key: K) -> read V? {
+fn Subtrie.size(self) -> Int { @root?.summary.size else 0 }
+
+fn Subtrie.is_same_as(self, other: Subtrie<K, V>) -> Bool { @root?.summary == other.root?.summary }
+
+fn Subtrie.find(self, level: Int, hash: u64, key: K) -> read V? {
   from self
 
+  claim if @is_valid(level) and hash == key.hash() { identical(result, @at(level, key)) }
+
   node = try @root
-  if node.children.is_empty() { return node.slots[try node.position(hash, key)].entry.item }
+  if node.children.is_empty() {
+    return node.slots[try position(node.slots, hash, key)].entry.item
+  }
+
   node.children[child_index(hash, level)].find(level + 1, hash, key)
 }
 
-fn Node.position(self, hash: u64, key: K) -> Int? {
-  @slots.find_where(slot => slot.hash == hash and slot.entry.key == key)
+fn position<K: Hashed, V: Fingerprinted>(slots: [Slot<K, V>], hash: u64, key: K) -> Int? {
+  slots.find_where(slot => slot.hash == hash and slot.entry.key == key)
 }
 
-fn Trie.update_at(
+fn Subtrie.update_at(
   edit self,
   level: Int,
   hash: u64,
   key: K,
   change: nonblocking fn(edit V?),
 ) -> Summary {
-  var root = @root.take() else Frozen.of(Node<K, V> {})
-  growth = root.edit_value((edit node) => {
-    added = if node.children.is_empty() {
-      node.update_leaf(hash, key, change)
-    } else {
-      node.children[child_index(hash, level)].update_at(level + 1, hash, key, change)
-    }
+  proved require @is_valid(level) and hash == key.hash()
+  claim @is_update_of(old self, level, key, result.size)
+  claim changed((old self).at(level, key), change) returns _
+  claim identical(@at(level, key), changed((old self).at(level, key), change))
 
-    node.summary.add(added)
-    if node.slots.size > leaf_capacity and level < levels { node.divide(level) }
-    added
+  var root = @root.take() else Frozen.of(Node<K, V> {})
+  spec before = root.value
+  proof root_is_valid(old self, before, level, key)
+  growth = root.edit_value((edit node) => if node.children.is_empty() {
+    node.update_leaf(level, hash, key, change)
+  } else {
+    node.update_branch(level, hash, key, change)
   })
 
+  spec after = root.value
   if root.summary.size > 0 { @root = root }
+  proof root_is_updated(old self, self, before, after, level, key, growth.size)
   growth
 }
 
-fn Node.update_leaf(edit self, hash: u64, key: K, change: nonblocking fn(edit V?)) -> Summary {
-  var growth = Summary {}, held: V? = none, owned_key: K? = none
-  if @position(hash, key) is some(at) {
-    Entry { key: old_key, item } = @slots.swap_remove(at).entry.into_owned()
-    growth = Summary { size: -1, fingerprint: fingerprints.zero.minus(item.fingerprint()) }
-    (held, owned_key) = (item, old_key)
+fn Node.update_branch(
+  edit self,
+  level: Int,
+  hash: u64,
+  key: K,
+  change: nonblocking fn(edit V?),
+) -> Summary {
+  proved require @is_valid(level) and hash == key.hash() and not @children.is_empty()
+  claim @is_update_of(old self, level, key, result.size)
+  claim changed((old self).at(level, key), change) returns _
+  claim identical(@at(level, key), changed((old self).at(level, key), change))
+
+  proof child_is_valid(self, level, key)
+  at = child_index(hash, level)
+  prove at == branch_of(key, level)
+  growth = @children[at].update_at(level + 1, hash, key, change)
+  @summary.add(growth)
+  proof branch_is_updated(old self, self, level, key, growth.size)
+  growth
+}
+
+fn Node.update_leaf(
+  edit self,
+  level: Int,
+  hash: u64,
+  key: K,
+  change: nonblocking fn(edit V?),
+) -> Summary {
+  proved require @is_valid(level) and hash == key.hash() and @children.is_empty()
+  claim @is_update_of(old self, level, key, result.size)
+  claim changed((old self).at(level, key), change) returns _
+  claim identical(@at(level, key), changed((old self).at(level, key), change))
+
+  var growth = Summary {}
+  (held, owned_key) = remove_entry(edit @slots, hash, key, edit growth)
+  if take changed(held, change) is some(item) {
+    add_entry(edit @slots, hash, Entry { key: owned_key else key, item }, edit growth)
   }
 
-  change(edit held)
-  if take held is some(item) {
-    growth.add(Summary { size: 1, fingerprint: item.fingerprint() })
-    @slots.push(Slot { hash, entry: Frozen.of(Entry { key: owned_key else key, item }) })
+  @summary.add(growth)
+  proof leaf_is_updated(old self, self, level, key, growth.size)
+  spec whole = self
+  if @slots.size > leaf_capacity and level < levels {
+    @divide(level)
+    proof division_changes_nothing(old self, whole, self, level, key, growth.size)
   }
 
   growth
+}
+
+// Returns the key that was stored too, which saves copying it if the entry is put back.
+fn remove_entry<K: Hashed, V: Fingerprinted>(
+  edit slots: List<Slot<K, V>>,
+  hash: u64,
+  key: K,
+  edit growth: Summary,
+) -> (V?, K?) {
+  proved require are_valid(slots) and hash == key.hash()
+  claim are_update_of(slots, old slots, key, growth.size - old growth.size) and are_valid(slots)
+  claim item_in(slots, key) is none and identical(result.0, item_in(old slots, key))
+  claim (result.1 else key) == key
+
+  at = position(slots, hash, key) else return (none, none)
+  Entry { key: owned_key, item } = slots.swap_remove(at).entry.into_owned()
+  growth.add(Summary { size: -1, fingerprint: fingerprints.zero.minus(item.fingerprint()) })
+  (item, owned_key)
+}
+
+fn add_entry<K: Hashed, V: Fingerprinted>(
+  edit slots: List<Slot<K, V>>,
+  hash: u64,
+  take entry: Entry<K, V>,
+  edit growth: Summary,
+) {
+  proved require are_valid(slots) and hash == entry.key.hash() and item_in(slots, entry.key) is none
+  claim are_update_of(slots, old slots, entry.key, growth.size - old growth.size)
+    and identical(item_in(slots, entry.key), entry.item)
+
+  growth.add(Summary { size: 1, fingerprint: entry.item.fingerprint() })
+  slots.push(Slot { hash, entry: Frozen.of(entry) })
 }
 
 // Turns a leaf into a branch.
 fn Node.divide(edit self, level: Int) {
+  proved require @is_valid(level) and @children.is_empty() and level < levels
+  claim @is_valid(level) and @summary == old @summary
+  claim every key: K { identical(@at(level, key), (old self).at(level, key)) }
+
   var leaves = List.filled(fan_out, Node<K, V> {})
-  for slot in replace(edit @slots, []) {
+  for done, slot in replace(edit @slots, []) {
+    invariant leaves.size == fan_out
+    invariant every at, leaf in leaves {
+      leaf.is_leaf_of(share_of((old @slots)[..done], level, at))
+    }
+
     edit leaf = leaves[child_index(slot.hash, level)]
     leaf.summary.add(Summary { size: 1, fingerprint: slot.entry.item.fingerprint() })
     leaf.slots.push(slot)
   }
 
-  for leaf in take leaves {
-    @children.push(if leaf.slots.is_empty() { Trie {} } else { Trie { root: Frozen.of(leaf) } })
+  for done, leaf in take leaves {
+    invariant @children.size == done
+    invariant every at, child in @children { child.is_leaf_of(share_of(old @slots, level, at)) }
+
+    @children.push(
+      if leaf.slots.is_empty() { Subtrie {} } else { Subtrie { root: Frozen.of(leaf) } }
+    )
   }
+
+  proof leaf_is_divided(old self, self, level)
 }
 
-fn Trie.each_change_at<K: Hashed, V: Fingerprinted, E>(
+fn Subtrie.each<K: Hashed, V: Fingerprinted, E>(self, visit: fn(K, V) fails E) fails E {
+  node = @root else return
+  for slot in node.slots { visit(slot.entry.key, slot.entry.item) }
+  for child in node.children { child.each(visit) }
+}
+
+fn Subtrie.each_change_at<K: Hashed, V: Fingerprinted, E>(
   self,
   level: Int,
-  later: Trie<K, V>,
+  later: Subtrie<K, V>,
   visit: fn(K, read V?, read V?) fails E,
 ) fails E {
   if @is_same_as(later) { return }
@@ -218,11 +345,11 @@ fn Trie.each_change_at<K: Hashed, V: Fingerprinted, E>(
   })
 }
 
-fn Trie.search_at<K: Hashed, V: Fingerprinted, W: Fingerprinted>(
+fn Subtrie.search_at<K: Hashed, V: Fingerprinted, W: Fingerprinted>(
   self,
   level: Int,
-  wanted: Trie<K, W>,
-  latest: Trie<K, V>,
+  wanted: Subtrie<K, W>,
+  latest: Subtrie<K, V>,
   edit searched: Set<Fingerprint>,
   visit: fn(K, V),
 ) {
@@ -242,7 +369,7 @@ fn Trie.search_at<K: Hashed, V: Fingerprinted, W: Fingerprinted>(
     }
   } else {
     for at, child in node.children {
-      beside = latest.root?.children.get(at) else Trie.new()
+      beside = latest.root?.children.get(at) else Subtrie {}
       child.search_at(level + 1, guide.children[at], beside, edit searched, visit)
     }
   }

@@ -103,8 +103,8 @@ test "tries that were built in different orders have no differences" {
   values = List.filled_by(500, _ => source.next())
   for at, value in values { forward.put("{at}", value) }
   for at, value in reverse values { backward.put("{at}", value) }
-  expect forward.root?.summary == backward.root?.summary
+  expect forward.top.root?.summary == backward.top.root?.summary
 
   for at in 0..500 { forward.remove("{at}") }
-  expect forward.root is none and backward.size() == 500
+  expect forward.top.root is none and backward.size() == 500
 }

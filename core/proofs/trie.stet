@@ -1,0 +1,265 @@
+// What a trie's nodes mean, and what's always true of them.
+
+part of trie
+
+spec fn Subtrie.at(self, level: Int, key: K) -> V? {
+  node = try @root
+  node.at(level, key)
+}
+
+spec fn Node.at(self, level: Int, key: K) -> V? {
+  if @children.is_empty() { return item_in(@slots, key) }
+  child = try @children.get(branch_of(key, level))
+  child.at(level + 1, key)
+}
+
+spec fn branch_of<K: Hashed>(key: K, level: Int) -> Int {
+  opaque
+
+  claim 0 <= result < fan_out
+
+  if 0 <= level < levels { child_index(key.hash(), level) } else { 0 }
+}
+
+spec fn item_in<K: Hashed, V: Fingerprinted>(slots: [Slot<K, V>], key: K) -> V? {
+  opaque
+  at = try slots.find_where(slot => slot.entry.key == key)
+  slots[at].entry.item
+}
+
+spec fn Subtrie.is_valid(self, level: Int) -> Bool {
+  opaque
+  0 <= level <= levels and if @root is some(node) { node.is_valid(level) and node.summary.size > 0 }
+}
+
+spec fn Node.is_valid(self, level: Int) -> Bool {
+  opaque
+  if @children.is_empty() {
+    return level >= 0 and are_valid(@slots) and @summary.size == @slots.size
+  }
+
+  0 <= level < levels
+    and @slots.is_empty()
+    and @children.size == fan_out
+    and @summary.size == @children.sum(child => child.size())
+    and every at, child in @children {
+      child.is_valid(level + 1) and every key: K {
+        if child.at(level + 1, key) is not none { branch_of(key, level) == at }
+      }
+    }
+}
+
+spec fn are_valid<K: Hashed, V: Fingerprinted>(slots: [Slot<K, V>]) -> Bool {
+  opaque
+  every at, slot in slots {
+    slot.hash == slot.entry.key.hash()
+      and every earlier in 0..at { slots[earlier].entry.key != slot.entry.key }
+  }
+}
+
+// Only the key's value has changed, and that has made the size grow by `growth`.
+spec fn Subtrie.is_update_of(self, before: Subtrie<K, V>, level: Int, key: K, growth: Int) -> Bool {
+  opaque
+  @is_valid(level)
+    and @size() == before.size() + growth
+    and growth == Int(@at(level, key) is not none) - Int(before.at(level, key) is not none)
+    and every other: K {
+      other == key or identical(@at(level, other), before.at(level, other))
+    }
+}
+
+spec fn Node.is_update_of(self, before: Node<K, V>, level: Int, key: K, growth: Int) -> Bool {
+  opaque
+  @is_valid(level)
+    and @summary.size == before.summary.size + growth
+    and growth == Int(@at(level, key) is not none) - Int(before.at(level, key) is not none)
+    and every other: K {
+      other == key or identical(@at(level, other), before.at(level, other))
+    }
+}
+
+spec fn are_update_of<K: Hashed, V: Fingerprinted>(
+  slots: [Slot<K, V>],
+  before: [Slot<K, V>],
+  key: K,
+  growth: Int,
+) -> Bool {
+  opaque
+  are_valid(slots)
+    and slots.size == before.size + growth
+    and growth == Int(item_in(slots, key) is not none) - Int(item_in(before, key) is not none)
+    and every other: K {
+      other == key or identical(item_in(slots, other), item_in(before, other))
+    }
+}
+
+proof fn root_is_valid<K: Hashed, V: Fingerprinted>(
+  trie: Subtrie<K, V>,
+  node: Node<K, V>,
+  level: Int,
+  key: K,
+) {
+  require trie.is_valid(level)
+  require if trie.root is some(root) { identical(root.value, node) } else { node.is_leaf_of([]) }
+  claim node.is_valid(level) and identical(node.at(level, key), trie.at(level, key))
+}
+
+proof fn child_is_valid<K: Hashed, V: Fingerprinted>(node: Node<K, V>, level: Int, key: K) {
+  require node.is_valid(level) and not node.children.is_empty()
+  claim 0 <= level < levels and node.children.size == fan_out and node.slots.is_empty()
+  claim node.children[branch_of(key, level)].is_valid(level + 1)
+  claim identical(node.children[branch_of(key, level)].at(level + 1, key), node.at(level, key))
+}
+
+proof fn leaf_is_updated<K: Hashed, V: Fingerprinted>(
+  before: Node<K, V>,
+  after: Node<K, V>,
+  level: Int,
+  key: K,
+  growth: Int,
+) {
+  require before.is_valid(level) and before.children.is_empty() and after.children.is_empty()
+  require after.summary.size == before.summary.size + growth
+  require are_update_of(after.slots, before.slots, key, growth)
+  claim after.is_update_of(before, level, key, growth) and after.is_valid(level)
+}
+
+proof fn branch_is_updated<K: Hashed, V: Fingerprinted>(
+  before: Node<K, V>,
+  after: Node<K, V>,
+  level: Int,
+  key: K,
+  growth: Int,
+) {
+  at = branch_of(key, level)
+
+  require before.is_valid(level)
+    and before.children.size == fan_out
+    and after.children.size == fan_out
+  require after.summary.size == before.summary.size + growth and after.slots.is_empty()
+  require identical(after.children, before.children.with_item_at(at, after.children[at]))
+  require after.children[at].is_update_of(before.children[at], level + 1, key, growth)
+
+  claim after.is_update_of(before, level, key, growth)
+  claim identical(after.at(level, key), after.children[at].at(level + 1, key))
+}
+
+proof fn division_changes_nothing<K: Hashed, V: Fingerprinted>(
+  before: Node<K, V>,
+  whole: Node<K, V>,
+  divided: Node<K, V>,
+  level: Int,
+  key: K,
+  growth: Int,
+) {
+  require whole.is_update_of(before, level, key, growth)
+  require divided.is_valid(level) and divided.summary == whole.summary
+  require every other: K { identical(divided.at(level, other), whole.at(level, other)) }
+  claim divided.is_update_of(before, level, key, growth)
+}
+
+proof fn root_is_updated<K: Hashed, V: Fingerprinted>(
+  before: Subtrie<K, V>,
+  after: Subtrie<K, V>,
+  old_root: Node<K, V>,
+  new_root: Node<K, V>,
+  level: Int,
+  key: K,
+  growth: Int,
+) {
+  require before.is_valid(level) and new_root.is_update_of(old_root, level, key, growth)
+  require if before.root is some(root) {
+    identical(root.value, old_root)
+  } else {
+    old_root.is_leaf_of([])
+  }
+
+  require if after.root is some(root) {
+    identical(root.value, new_root) and new_root.summary.size > 0
+  } else {
+    new_root.summary.size <= 0
+  }
+
+  claim after.is_update_of(before, level, key, growth)
+  claim identical(after.at(level, key), new_root.at(level, key))
+
+  size_counts_each_key(new_root, level)
+}
+
+proof fn size_counts_each_key<K: Hashed, V: Fingerprinted>(node: Node<K, V>, level: Int) {
+  require node.is_valid(level)
+  claim node.summary.size >= 0
+  claim every key: K {
+    if node.at(level, key) is not none { node.summary.size > 0 }
+  }
+
+  prove every child in node.children { child.size() >= 0 }
+}
+
+spec fn share_of<K: Hashed, V: Fingerprinted>(
+  slots: [Slot<K, V>],
+  level: Int,
+  branch: Int,
+) -> [Slot<K, V>] {
+  slots.filter(slot => branch_of(slot.entry.key, level) == branch)
+}
+
+spec fn Node.is_leaf_of(self, slots: [Slot<K, V>]) -> Bool {
+  @children.is_empty() and identical(@slots, slots) and @summary.size == slots.size
+}
+
+spec fn Subtrie.is_leaf_of(self, slots: [Slot<K, V>]) -> Bool {
+  if @root is some(node) { node.is_leaf_of(slots) and slots.size > 0 } else { slots.size == 0 }
+}
+
+proof fn share_is_valid<K: Hashed, V: Fingerprinted>(slots: [Slot<K, V>], level: Int, branch: Int) {
+  share = share_of(slots, level, branch)
+
+  require are_valid(slots)
+
+  claim are_valid(share)
+  claim every key: K {
+    identical(
+      item_in(share, key),
+      if branch_of(key, level) == branch { item_in(slots, key) } else { none },
+    )
+  }
+}
+
+proof fn shares_add_up<K: Hashed, V: Fingerprinted>(
+  slots: [Slot<K, V>],
+  level: Int,
+  children: [Subtrie<K, V>],
+) {
+  require every at, child in children { child.size() == share_of(slots, level, at).size }
+  claim children.sum(child => child.size())
+    == slots.count(slot => branch_of(slot.entry.key, level) < children.size)
+
+  if children.size > 0 { shares_add_up(slots, level, children[..children.size - 1]) }
+}
+
+proof fn leaf_is_divided<K: Hashed, V: Fingerprinted>(
+  leaf: Node<K, V>,
+  branch: Node<K, V>,
+  level: Int,
+) {
+  require leaf.is_valid(level) and leaf.children.is_empty() and level < levels
+  require branch.summary == leaf.summary
+    and branch.slots.is_empty()
+    and branch.children.size == fan_out
+  require every at, child in branch.children { child.is_leaf_of(share_of(leaf.slots, level, at)) }
+  claim branch.is_valid(level)
+  claim every key: K { identical(branch.at(level, key), leaf.at(level, key)) }
+
+  shares_add_up(leaf.slots, level, branch.children)
+  prove every at, child in branch.children {
+    child.is_valid(level + 1) and every key: K {
+      identical(
+        child.at(level + 1, key),
+        if branch_of(key, level) == at { item_in(leaf.slots, key) } else { none },
+      )
+    }
+  } by {
+    share_is_valid(leaf.slots, level, at)
+  }
+}
