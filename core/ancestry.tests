@@ -8,10 +8,11 @@ type Step = fork(u8) | join(u8, u8) | abandon(u8, u8) | shorten(u8)
 fn Ancestry.expect_no_strays(self) {
   expect @checkpoints.size() == @heard_trail().size()
   var with_cells = 0
-  @checkpoints.each((fork, checkpoint) => {
+  for entry in @checkpoints.entries() {
+    (fork, checkpoint) = (entry.key, entry.item)
     expect @heard_trail().has(fork) and @trail.has(fork) == (checkpoint.cells is not none)
     with_cells += Int(checkpoint.cells is not none)
-  })
+  }
 
   expect with_cells == @size()
 }

@@ -3,7 +3,7 @@
 import ./fingerprints { Fingerprint }
 import ./lists { Items }
 import ./sets { Handover, Members }
-import ./trie { Fingerprinted, Trie }
+import ./trie { Change, Fingerprinted, Trie }
 
 // A number here is the code of the variable's type.
 pub type Policy = counter | list(u64) | set(u64) | custom(u64, Custom)
@@ -62,7 +62,7 @@ pub fn Cells.write(
 // both sides include. There's no `handover` between snapshots, which others may have seen.
 pub fn Cells.join(edit self, theirs: Cells, base: Cells, handover: Handover?) -> Report {
   var report = Report {}
-  base.by_name.each_change(theirs.by_name, (name, before, after) => {
+  for Change { key: name, before, after } in base.by_name.changes(theirs.by_name) {
     their_cell = after else panic("a revision has every variable that its ancestor has")
     @by_name.update(name, (edit held) => {
       edit cell = held else {
@@ -80,7 +80,7 @@ pub fn Cells.join(edit self, theirs: Cells, base: Cells, handover: Handover?) ->
 
       cell.join(their_cell, base_cell, handover)
     })
-  })
+  }
 
   report.merged.sort()
   report.adopted.sort()

@@ -34,9 +34,9 @@ pub fn Items.append(edit self, run_id: Fingerprint, item: [u8]) {
 // Appends the items that `theirs` has and `base` lacks, in their order.
 pub fn Items.join(edit self, theirs: Items, base: Items) {
   var added = List<Run>()
-  base.runs.each_change(theirs.runs, (_, _, after) => {
-    added.push(after else panic("a list has every item that its ancestor has"))
-  })
+  for change in base.runs.changes(theirs.runs) {
+    added.push(change.after else panic("a list has every item that its ancestor has"))
+  }
 
   added.sort_by_int(run => run.position)
   for run in added {
@@ -47,8 +47,7 @@ pub fn Items.join(edit self, theirs: Items, base: Items) {
 
 // Visits each run in order, as its items' bytes laid end to end.
 pub fn Items.each_run(self, visit: fn([u8])) {
-  var runs = List<Run>()
-  @runs.each((_, run) => runs.push(run))
-  runs.sort_by_int(run => run.position)
-  for run in runs { visit(run.items.value) }
+  var runs = @runs.entries()
+  runs.sort_by_int(run => run.item.position)
+  for run in runs { visit(run.item.items.value) }
 }

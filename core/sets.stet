@@ -4,7 +4,7 @@
 // it has seen. So an add is never lost to a removal that was made without knowing of it.
 
 import ./fingerprints { Fingerprint }
-import ./trie { Fingerprinted, Hashed, Trie }
+import ./trie { Change, Fingerprinted, Hashed, Trie }
 
 type Element { bytes: List<u8> }
 
@@ -43,21 +43,20 @@ pub fn Members.remove(edit self, element: [u8]) { @by_element.remove(Element { b
 
 // Returns the elements in order of their bytes, which doesn't depend on how the set was built.
 pub fn Members.elements(self) -> List<List<u8>> {
-  var elements = List<List<u8>>()
-  @by_element.each((element, _) => elements.push(element.bytes))
+  var elements = @by_element.entries().map(entry => copy entry.key.bytes)
   elements.sort()
   elements
 }
 
 // Makes the adds and removals that `theirs` has made since `base`.
 pub fn Members.join(edit self, theirs: Members, base: Members, handover: Handover?) {
-  base.by_element.each_change(theirs.by_element, (element, before, after) => {
+  for Change { key: element, before, after } in base.by_element.changes(theirs.by_element) {
     @by_element.update(element, (edit held) => {
       var adds = surviving_adds(adds_of(before), adds_of(held), adds_of(after))
       if handover is some(stretches) { combine_unseen(edit adds, stretches) }
       held = if adds.is_empty() { none } else { Member { adds } }
     })
-  })
+  }
 }
 
 fn adds_of(member: read Member?) -> [Add] {

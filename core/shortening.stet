@@ -14,9 +14,9 @@ pub fn Ancestry.shorten(edit self) {
   for fork in @dead_forks() { @forget(fork) }
 
   var stale = List<Fingerprint>()
-  @blends.each((id, blend) => {
-    if blend.forks.any(fork => not @checkpoints.has(fork)) { stale.push(id) }
-  })
+  for blend in @blends.entries() {
+    if blend.item.forks.any(fork => not @checkpoints.has(fork)) { stale.push(blend.key) }
+  }
 
   for id in stale { @blends.remove(id) }
   @closings_since_shortening = 0
@@ -36,14 +36,12 @@ fn Ancestry.tidy(edit self, news: [ForkId], ended: Ancestry) {
 }
 
 fn Ancestry.dead_forks(self) -> List<ForkId> {
-  var open = List<ForkId>(), closed = List<ForkId>()
-  heard = @heard_trail()
-  heard.each((fork, side) => if side == :both { closed.push(fork) } else { open.push(fork) })
+  (open, closed) = @heard_trail().open_and_closed()
   if open.is_empty() or closed.is_empty() { return closed }
 
   // A trail has passed few forks as the child alone, so that's a quick way to rule out most.
   var first_look = Search.new(:child, closed), candidates = first_look.find_on(@trail)
-  @checkpoints.each((_, past) => candidates.append(first_look.find_on(past.trail)))
+  for past in @checkpoints.entries() { candidates.append(first_look.find_on(past.item.trail)) }
   if candidates.is_empty() { return closed }
 
   // The newest trails come first, since they find the most and leave less to look for.

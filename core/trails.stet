@@ -7,7 +7,7 @@
 // is such a fork.
 
 import ./fingerprints { Fingerprint }
-import ./trie { Fingerprinted, Searched, Trie }
+import ./trie { Change, Fingerprinted, Searched, Trie }
 
 pub type ForkId = Fingerprint
 
@@ -51,9 +51,14 @@ pub fn Trail.is_same_as(self, other: Trail) -> Bool { @passages.is_same_as(other
 
 pub fn Trail.is_open(self, fork: ForkId) -> Bool { is_open(@side(fork)) }
 
-// Visits the forks in no particular order.
-pub fn Trail.each(self, visit: fn(ForkId, Side)) {
-  @passages.each((fork, passage) => visit(fork, passage.side))
+// Returns the open forks and the closed ones, each in no particular order.
+pub fn Trail.open_and_closed(self) -> (List<ForkId>, List<ForkId>) {
+  var open = List<ForkId>(), closed = List<ForkId>()
+  for entry in @passages.entries() {
+    if entry.item.side == :both { closed.push(entry.key) } else { open.push(entry.key) }
+  }
+
+  (open, closed)
 }
 
 // Records that this side of the fork has been passed.
@@ -90,17 +95,14 @@ fn are_opposite(one: Side?, other: Side?) -> Bool {
 pub fn Trail.meeting_points(self, other: Trail) -> List<ForkId> {
   // If one revision is nested far deeper, it's quicker to try each fork of the shorter trail.
   shorter = if @size() <= other.size() { self } else { other }
-  var forks = List<ForkId>()
-  if (@as_child.size() - other.as_child.size()).abs() > shorter.size() {
-    shorter.passages.each((fork, _) => forks.push(fork))
+  forks = if (@as_child.size() - other.as_child.size()).abs() > shorter.size() {
+    shorter.passages.entries().map(entry => entry.item.fork)
   } else {
-    @as_child.each_change(other.as_child, (fork, _, _) => forks.push(fork))
+    @as_child.changes(other.as_child).map(change => copy change.key)
   }
 
   forks.filter(fork => are_opposite(@side(fork), other.side(fork)))
 }
-
-type TooMany {}
 
 // The same as `meeting_points`, but quick even if this trail has passed thousands of forks as the
 // child alone, as it has after many tasks' helpers have ended. Given some forks that both trails
@@ -113,20 +115,18 @@ pub fn Trail.meeting_points_by_shortcut(
 ) -> List<ForkId> {
   if @as_child.size() <= 2 * other.as_child.size() { return @meeting_points(other) }
 
-  var shared = List<ForkId>(), forks = List<ForkId>()
-  other.as_child.each((fork, _) => if @has(fork) { shared.push(fork) })
+  var shared = List<ForkId>()
+  for entry in other.as_child.entries() {
+    if @has(entry.key) { shared.push(entry.key) }
+  }
+
   ancestor = trail_at_newest(shared) else return @meeting_points(other)
 
   // The shortcut is given up once it's no shorter.
   limit = min(@as_child.size(), other.size())
-  ancestor.passages.each_change(other.passages, (fork, _, _) => {
-    if forks.size == limit { fail TooMany {} }
-    forks.push(fork)
-  }) catch TooMany(_) {
-    return @meeting_points(other)
-  }
-
-  forks.filter(fork => are_opposite(@side(fork), other.side(fork)))
+  changes =
+    ancestor.passages.changes_up_to(other.passages, limit) else return @meeting_points(other)
+  changes.map(change => copy change.key).filter(fork => are_opposite(@side(fork), other.side(fork)))
 }
 
 // Adds what `theirs` has passed or forgotten since `bases`, which between them must be the whole
@@ -136,17 +136,17 @@ pub fn Trail.join(edit self, theirs: Trail, bases: [Trail]) -> List<ForkId> {
 
   var news = List<ForkId>()
   for base in bases {
-    base.passages.each_change(theirs.passages, (fork, _, after) => {
+    for Change { key: fork, after, .. } in base.passages.changes(theirs.passages) {
       // A fork that's dead stays dead, whatever else the other side has learned of it.
       here = @side(fork)
       is_forgotten_here = here is none and bases.any(shared => shared.has(fork))
-      if is_forgotten_here { return }
+      if is_forgotten_here { continue }
 
       joined = after.map(passage => passage.side.union(here else passage.side))
-      if joined == here { return }
+      if joined == here { continue }
       @set_side(fork, joined)
       news.push(fork)
-    })
+    }
   }
 
   news

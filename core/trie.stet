@@ -53,6 +53,9 @@ type Node<K: Hashed, V: Fingerprinted> {
 type Slot<K: Hashed, V: Fingerprinted> { hash: u64, entry: Frozen<Entry<K, V>> }
 type Entry<K: Hashed, V: Fingerprinted> { key: K, item: V }
 
+pub type Found<K: Hashed, V: Fingerprinted> { hash: u64, pub key: read K, pub item: read V }
+pub data Change<K: Hashed, V: Fingerprinted> { key: read K, before: read V?, after: read V? }
+
 // What some entries add up to, or how much a change adds to that.
 type Summary { size: Int = 0, fingerprint: Fingerprint = fingerprints.zero }
 
@@ -62,7 +65,10 @@ fn Summary.add(edit self, other: Summary) {
 }
 
 // The key's value, for claims.
-pub spec fn Trie.at(self, key: K) -> V? { @top.at(0, key) }
+pub spec fn Trie.at(self, key: K) -> V? {
+  opaque
+  @top.at(0, key)
+}
 
 pub fn Trie.new() -> Trie<K, V> {
   claim result.size() == 0 and every key: K { result.at(key) is none }
@@ -113,19 +119,61 @@ pub fn Trie.remove(edit self, key: K) {
   @update(key, (edit held) => { held = none })
 }
 
-// Visits the entries in no particular order.
-pub fn Trie.each<K: Hashed, V: Fingerprinted, E>(self, visit: fn(K, V) fails E) fails E {
-  @top.each(visit)
+// Returns the entries in no particular order.
+pub fn Trie.entries(self) -> List<Found<K, V>> {
+  claim every entry in result { identical(@at(entry.key), entry.item) }
+  claim every key: K { times_found(result, key) == Int(@at(key) is not none) }
+
+  @top.entries(0)
 }
 
-// Visits each key whose value isn't the same in `later`, with its value here and its value there.
-// It takes time for the differences alone, and visits them in no particular order.
-pub fn Trie.each_change<K: Hashed, V: Fingerprinted, E>(
-  self,
-  later: Trie<K, V>,
-  visit: fn(K, read V?, read V?) fails E,
-) fails E {
-  @top.each_change_at(0, later.top, visit)
+// Returns each key whose value isn't the same in `later`, in no particular order. It takes time for
+// the differences alone.
+pub fn Trie.changes(self, later: Trie<K, V>) -> List<Change<K, V>> {
+  claim @changes_are(later, result)
+
+  @changes_up_to(later, Int.max_value()) else panic("no list is that long")
+}
+
+// Gives up once it has found about `limit` changes.
+pub fn Trie.changes_up_to(self, later: Trie<K, V>, limit: Int) -> List<Change<K, V>>? {
+  claim if result is some(changes) { @changes_are(later, changes) }
+
+  var found = List<Change<K, V>>()
+  @top.list_changes(0, later.top, limit, edit found) catch TooMany(_) { return none }
+  found
+}
+
+// The list has each change that shows, once, with the right values.
+pub spec fn Trie.changes_are(self, later: Trie<K, V>, changes: [Change<K, V>]) -> Bool {
+  every change in changes { change.is_between(@at(change.key), later.at(change.key)) }
+    and every key: K { times_listed(changes, key) == Int(@shows_change(later, key)) }
+}
+
+// A change shows if the two values' fingerprints differ, unless some part around the key has the
+// same size and the same sum of fingerprints in both tries. Only a collision can hide one that way.
+pub spec fn Trie.shows_change(self, later: Trie<K, V>, key: K) -> Bool {
+  opaque
+
+  claim if result { differ(@at(key), later.at(key)) }
+
+  @top.shows_change(0, later.top, key)
+}
+
+spec fn Change.is_between(self, before: V?, after: V?) -> Bool {
+  identical(@before, before) and identical(@after, after) and differ(before, after)
+}
+
+spec fn differ<V: Fingerprinted>(one: V?, other: V?) -> Bool {
+  one?.fingerprint() != other?.fingerprint()
+}
+
+pub spec fn times_found<K: Hashed, V: Fingerprinted>(entries: [Found<K, V>], key: K) -> Int {
+  entries.count(entry => entry.key == key)
+}
+
+pub spec fn times_listed<K: Hashed, V: Fingerprinted>(changes: [Change<K, V>], key: K) -> Int {
+  changes.count(change => change.key == key)
 }
 
 // The parts of maps that `search` has been through, by their fingerprints. Most of a map is usually
@@ -309,40 +357,164 @@ fn Node.divide(edit self, level: Int) {
   proof leaf_is_divided(old self, self, level)
 }
 
-fn Subtrie.each<K: Hashed, V: Fingerprinted, E>(self, visit: fn(K, V) fails E) fails E {
-  node = @root else return
-  for slot in node.slots { visit(slot.entry.key, slot.entry.item) }
-  for child in node.children { child.each(visit) }
+fn Subtrie.entries(self, level: Int) -> List<Found<K, V>> {
+  proved require @is_valid(level)
+  claim every entry in result { @holds(level, entry) }
+  claim every key: K { times_found(result, key) == Int(@at(level, key) is not none) }
+
+  var found = List<Found<K, V>>()
+  found.reserve(@size())
+  @list_entries(level, edit found)
+  found
 }
 
-fn Subtrie.each_change_at<K: Hashed, V: Fingerprinted, E>(
+fn Subtrie.list_entries(self, level: Int, edit found: List<Found<K, V>>) {
+  from self
+
+  spec start = old found.size
+  proved require @is_valid(level)
+  claim grew_from(found, old found)
+  claim every at in start..found.size { @holds(level, found[at]) }
+  claim every key: K {
+    times_found(found, key) == times_found(old found, key) + Int(@at(level, key) is not none)
+  }
+
+  node = @root else return
+  if node.children.is_empty() {
+    proof slots_are_entries(node.slots)
+    for done, slot in node.slots {
+      invariant grew_from(found, old found)
+      invariant every at in start..found.size { @holds(level, found[at]) }
+      invariant every key: K {
+        times_found(found, key)
+          == times_found(old found, key) + node.slots[..done].count(seen => seen.entry.key == key)
+      }
+
+      found.push(Found { hash: slot.hash, key: slot.entry.key, item: slot.entry.item })
+    }
+
+    return
+  }
+
+  for done, child in node.children {
+    invariant grew_from(found, old found)
+    invariant every at in start..found.size { @holds(level, found[at]) }
+    invariant every key: K {
+      times_found(found, key)
+        == times_found(old found, key)
+          + Int(@at(level, key) is not none and branch_of(key, level) < done)
+    }
+
+    proof child_has_its_share(self, child, level, done)
+    child.list_entries(level + 1, edit found)
+  }
+}
+
+type TooMany {}
+
+fn Subtrie.list_changes(
   self,
   level: Int,
   later: Subtrie<K, V>,
-  visit: fn(K, read V?, read V?) fails E,
-) fails E {
+  limit: Int,
+  edit found: List<Change<K, V>>,
+) {
+  from self, later
+
+  spec start = old found.size
+  proved require @is_valid(level) and later.is_valid(level)
+  claim if succeeds { grew_from(found, old found) }
+  claim if succeeds {
+    every at in start..found.size { @has_change(level, later, found[at]) }
+  }
+
+  claim if succeeds {
+    every key: K {
+      times_listed(found, key)
+        == times_listed(old found, key) + Int(@shows_change(level, later, key))
+    }
+  }
+
   if @is_same_as(later) { return }
 
   if @root is some(old_node)
       and later.root is some(new_node)
       and not old_node.children.is_empty()
       and not new_node.children.is_empty() {
-    for at, child in old_node.children {
-      child.each_change_at(level + 1, new_node.children[at], visit)
+    for done, child in old_node.children {
+      invariant grew_from(found, old found)
+      invariant every at in start..found.size { @has_change(level, later, found[at]) }
+      invariant every key: K {
+        times_listed(found, key)
+          == times_listed(old found, key)
+            + Int(@shows_change(level, later, key) and branch_of(key, level) < done)
+      }
+
+      proof child_has_its_share(self, child, level, done)
+      proof child_has_its_share(later, new_node.children[done], level, done)
+      prove every key: K {
+        child.shows_change(level + 1, new_node.children[done], key)
+          == (@shows_change(level, later, key) and branch_of(key, level) == done)
+      }
+
+      child.list_changes(level + 1, new_node.children[done], limit, edit found)
     }
 
     return
   }
 
   // One side is at most a leaf, so nearly all of a larger side is a difference.
-  @each((key, before) => {
-    after = later.find(level, key.hash(), key)
-    if after?.fingerprint() != before.fingerprint() { visit(key, before, after) }
-  })
+  if found.size + (@size() - later.size()).abs() > limit { fail TooMany {} }
+  @compare_entries(level, later, edit found)
+}
 
-  later.each((key, after) => {
-    if @find(level, key.hash(), key) is none { visit(key, none, after) }
-  })
+fn Subtrie.compare_entries(self, level: Int, later: Subtrie<K, V>, edit found: List<Change<K, V>>) {
+  from self, later
+
+  spec start = old found.size
+  proved require @is_valid(level) and later.is_valid(level)
+  claim grew_from(found, old found)
+  claim every at in start..found.size { @has_change(level, later, found[at]) }
+  claim every key: K {
+    times_listed(found, key)
+      == times_listed(old found, key) + Int(differ(@at(level, key), later.at(level, key)))
+  }
+
+  old_entries = @entries(level)
+  for done, entry in old_entries {
+    invariant grew_from(found, old found)
+    invariant every at in start..found.size { @has_change(level, later, found[at]) }
+    invariant every key: K {
+      times_listed(found, key)
+        == times_listed(old found, key)
+          + if differ(@at(level, key), later.at(level, key)) {
+            times_found(old_entries[..done], key)
+          } else {
+            0
+          }
+    }
+
+    after = later.find(level, entry.hash, entry.key)
+    if after?.fingerprint() != entry.item.fingerprint() {
+      found.push(Change { key: entry.key, before: entry.item, after })
+    }
+  }
+
+  spec edits = found
+  new_entries = later.entries(level)
+  for done, entry in new_entries {
+    invariant grew_from(found, old found)
+    invariant every at in start..found.size { @has_change(level, later, found[at]) }
+    invariant every key: K {
+      times_listed(found, key)
+        == times_listed(edits, key)
+          + if @at(level, key) is none { times_found(new_entries[..done], key) } else { 0 }
+    }
+
+    if @find(level, entry.hash, entry.key) is none {
+      found.push(Change { key: entry.key, before: none, after: entry.item })
+    }
+  }
 }
 
 fn Subtrie.search_at<K: Hashed, V: Fingerprinted, W: Fingerprinted>(

@@ -26,17 +26,17 @@ type Pair { trie: Trie<Probe, Fingerprint>, plain: Map<Probe, Fingerprint> }
 
 fn Pair.expect_agreement(self) {
   var visited = Map<Probe, Fingerprint>()
-  @trie.each((key, value) => { expect visited.put(key, value) is none })
+  for entry in @trie.entries() { expect visited.put(entry.key, entry.item) is none }
   expect visited == @plain and @trie.size() == @plain.size
   expect @plain.all((key, value) => @trie.get(key) == value)
 }
 
 fn Pair.expect_changes(self, later: Pair) {
   var changed = Set<Probe>()
-  @trie.each_change(later.trie, (key, before, after) => {
+  for Change { key, before, after } in @trie.changes(later.trie) {
     expect changed.add(key)
     expect before == @plain.get(key) and after == later.plain.get(key)
-  })
+  }
 
   keys = @plain.keys() + later.plain.keys()
   expect changed == Set.of(keys.filter(key => @plain.get(key) != later.plain.get(key)))
@@ -107,4 +107,10 @@ test "tries that were built in different orders have no differences" {
 
   for at in 0..500 { forward.remove("{at}") }
   expect forward.top.root is none and backward.size() == 500
+}
+
+test "a search for changes gives up only if there are too many" {
+  var source = Source.new(), empty = Trie<Text, Fingerprint>.new(), full = copy empty
+  for at in 0..100 { full.put("{at}", source.next()) }
+  expect empty.changes_up_to(full, 100)?.size == 100 and empty.changes_up_to(full, 99) is none
 }

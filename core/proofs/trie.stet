@@ -263,3 +263,56 @@ proof fn leaf_is_divided<K: Hashed, V: Fingerprinted>(
     share_is_valid(leaf.slots, level, at)
   }
 }
+
+spec fn grew_from<T: Exact>(items: [T], before: [T]) -> Bool {
+  items.size >= before.size and every at in 0..before.size { identical(items[at], before[at]) }
+}
+
+spec fn Subtrie.holds(self, level: Int, entry: Found<K, V>) -> Bool {
+  entry.hash == entry.key.hash() and identical(@at(level, entry.key), entry.item)
+}
+
+spec fn Subtrie.has_change(self, level: Int, later: Subtrie<K, V>, change: Change<K, V>) -> Bool {
+  change.is_between(@at(level, change.key), later.at(level, change.key))
+}
+
+spec fn Subtrie.shows_change(self, level: Int, later: Subtrie<K, V>, key: K) -> Bool {
+  differ(@at(level, key), later.at(level, key)) and not @looks_the_same(level, later, key)
+}
+
+// Whether the two have the same summary anywhere on their way to the key.
+spec fn Subtrie.looks_the_same(self, level: Int, other: Subtrie<K, V>, key: K) -> Bool {
+  if @root?.summary == other.root?.summary { return true }
+  node = @root else return false
+  child = node.children.get(branch_of(key, level)) else return false
+  beside = other.root?.children.get(branch_of(key, level)) else return false
+  child.looks_the_same(level + 1, beside, key)
+}
+
+proof fn slots_are_entries<K: Hashed, V: Fingerprinted>(slots: [Slot<K, V>]) {
+  require are_valid(slots)
+  claim every slot in slots {
+    slot.hash == slot.entry.key.hash()
+      and identical(item_in(slots, slot.entry.key), slot.entry.item)
+  }
+
+  claim every key: K {
+    slots.count(slot => slot.entry.key == key) == Int(item_in(slots, key) is not none)
+  }
+}
+
+proof fn child_has_its_share<K: Hashed, V: Fingerprinted>(
+  parent: Subtrie<K, V>,
+  child: Subtrie<K, V>,
+  level: Int,
+  branch: Int,
+) {
+  require parent.is_valid(level) and identical(parent.root?.children.get(branch), child)
+  claim child.is_valid(level + 1)
+  claim every key: K {
+    identical(
+      child.at(level + 1, key),
+      if branch_of(key, level) == branch { parent.at(level, key) } else { none },
+    )
+  }
+}
