@@ -12,11 +12,38 @@ pub type Fingerprint { bits: U128 }
 // The fingerprint of an empty set.
 pub const zero = Fingerprint { bits: u128.zero }
 
+pub spec fn Fingerprint.number(self) -> Int {
+  opaque
+
+  claim 0 <= result < 1 << 128 and (result == 0) == (self == zero)
+
+  @bits.value()
+}
+
+// A sum keeps only its low 128 bits.
+pub spec fn wrapped(number: Int) -> Int {
+  opaque
+
+  claim if number == 0 { result == 0 }
+
+  number.floor_mod(1 << 128)
+}
+
+pub proof fn parts_may_wrap(one: Int, other: Int) {
+  claim wrapped(wrapped(one) + other) == wrapped(one + other)
+  claim wrapped(one + wrapped(other)) == wrapped(one + other)
+  claim wrapped(wrapped(one) + wrapped(other)) == wrapped(one + other)
+}
+
 pub fn Fingerprint.plus(self, other: Fingerprint) -> Fingerprint {
+  claim result.number() == wrapped(@number() + other.number())
+
   Fingerprint { bits: @bits.wrapping_add(other.bits) }
 }
 
 pub fn Fingerprint.minus(self, other: Fingerprint) -> Fingerprint {
+  claim result.number() == wrapped(@number() - other.number())
+
   Fingerprint { bits: @bits.wrapping_sub(other.bits) }
 }
 

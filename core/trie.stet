@@ -7,7 +7,7 @@
 part proofs/trie
 
 import siphash
-import ./fingerprints { Fingerprint }
+import ./fingerprints { Fingerprint, parts_may_wrap, wrapped }
 
 const bits_per_level = 4
 const fan_out = 1 << bits_per_level
@@ -226,7 +226,7 @@ fn Subtrie.update_at(
   change: nonblocking fn(edit V?),
 ) -> Summary {
   proved require @is_valid(level) and hash == key.hash()
-  claim @is_update_of(old self, level, key, result.size)
+  claim @is_update_of(old self, level, key, result)
   claim changed((old self).at(level, key), change) returns _
   claim identical(@at(level, key), changed((old self).at(level, key), change))
 
@@ -241,7 +241,7 @@ fn Subtrie.update_at(
 
   spec after = root.value
   if root.summary.size > 0 { @root = root }
-  proof root_is_updated(old self, self, before, after, level, key, growth.size)
+  proof root_is_updated(old self, self, before, after, level, key, growth)
   growth
 }
 
@@ -253,7 +253,7 @@ fn Node.update_branch(
   change: nonblocking fn(edit V?),
 ) -> Summary {
   proved require @is_valid(level) and hash == key.hash() and not @children.is_empty()
-  claim @is_update_of(old self, level, key, result.size)
+  claim @is_update_of(old self, level, key, result)
   claim changed((old self).at(level, key), change) returns _
   claim identical(@at(level, key), changed((old self).at(level, key), change))
 
@@ -262,7 +262,7 @@ fn Node.update_branch(
   prove at == branch_of(key, level)
   growth = @children[at].update_at(level + 1, hash, key, change)
   @summary.add(growth)
-  proof branch_is_updated(old self, self, level, key, growth.size)
+  proof branch_is_updated(old self, self, level, key, growth)
   growth
 }
 
@@ -274,7 +274,7 @@ fn Node.update_leaf(
   change: nonblocking fn(edit V?),
 ) -> Summary {
   proved require @is_valid(level) and hash == key.hash() and @children.is_empty()
-  claim @is_update_of(old self, level, key, result.size)
+  claim @is_update_of(old self, level, key, result)
   claim changed((old self).at(level, key), change) returns _
   claim identical(@at(level, key), changed((old self).at(level, key), change))
 
@@ -285,11 +285,11 @@ fn Node.update_leaf(
   }
 
   @summary.add(growth)
-  proof leaf_is_updated(old self, self, level, key, growth.size)
+  proof leaf_is_updated(old self, self, level, key, growth)
   spec whole = self
   if @slots.size > leaf_capacity and level < levels {
     @divide(level)
-    proof division_changes_nothing(old self, whole, self, level, key, growth.size)
+    proof division_changes_nothing(old self, whole, self, level, key, growth)
   }
 
   growth
@@ -303,6 +303,7 @@ fn remove_entry<K: Hashed, V: Fingerprinted>(
   edit growth: Summary,
 ) -> (V?, K?) {
   proved require are_valid(slots) and hash == key.hash()
+  claim growth.sum() == wrapped((old growth).sum() + sum_of(slots) - sum_of(old slots))
   claim are_update_of(slots, old slots, key, growth.size - old growth.size) and are_valid(slots)
   claim item_in(slots, key) is none and identical(result.0, item_in(old slots, key))
   claim (result.1 else key) == key
@@ -310,6 +311,7 @@ fn remove_entry<K: Hashed, V: Fingerprinted>(
   at = position(slots, hash, key) else return (none, none)
   Entry { key: owned_key, item } = slots.swap_remove(at).entry.into_owned()
   growth.add(Summary { size: -1, fingerprint: fingerprints.zero.minus(item.fingerprint()) })
+  proof parts_may_wrap((old growth).sum(), -item.fingerprint().number())
   (item, owned_key)
 }
 
@@ -320,6 +322,7 @@ fn add_entry<K: Hashed, V: Fingerprinted>(
   edit growth: Summary,
 ) {
   proved require are_valid(slots) and hash == entry.key.hash() and item_in(slots, entry.key) is none
+  claim growth.sum() == wrapped((old growth).sum() + sum_of(slots) - sum_of(old slots))
   claim are_update_of(slots, old slots, entry.key, growth.size - old growth.size)
     and identical(item_in(slots, entry.key), entry.item)
 
@@ -333,18 +336,7 @@ fn Node.divide(edit self, level: Int) {
   claim @is_valid(level) and @summary == old @summary
   claim every key: K { identical(@at(level, key), (old self).at(level, key)) }
 
-  var leaves = List.filled(fan_out, Node<K, V> {})
-  for done, slot in replace(edit @slots, []) {
-    invariant leaves.size == fan_out
-    invariant every at, leaf in leaves {
-      leaf.is_leaf_of(share_of((old @slots)[..done], level, at))
-    }
-
-    edit leaf = leaves[child_index(slot.hash, level)]
-    leaf.summary.add(Summary { size: 1, fingerprint: slot.entry.item.fingerprint() })
-    leaf.slots.push(slot)
-  }
-
+  leaves = share_out(replace(edit @slots, []), level)
   for done, leaf in take leaves {
     invariant @children.size == done
     invariant every at, child in @children { child.is_leaf_of(share_of(old @slots, level, at)) }
@@ -355,6 +347,36 @@ fn Node.divide(edit self, level: Int) {
   }
 
   proof leaf_is_divided(old self, self, level)
+}
+
+fn share_out<K: Hashed, V: Fingerprinted>(
+  take slots: List<Slot<K, V>>,
+  level: Int,
+) -> List<Node<K, V>> {
+  proved require 0 <= level < levels and every slot in slots { slot.hash == slot.entry.key.hash() }
+  claim are_shares(result, slots, level)
+
+  var leaves = List.filled(fan_out, Node<K, V> {})
+  for done, slot in take slots {
+    invariant leaves.size == fan_out and are_shares(leaves, (old slots)[..done], level)
+
+    spec before = leaves
+    at = child_index(slot.hash, level)
+    prove at == branch_of(slot.entry.key, level)
+    leaves[at].adopt(slot)
+    proof slot_is_shared(before, leaves, (old slots)[..done], (old slots)[done], level)
+    prove identical((old slots)[..done] + [(old slots)[done]], (old slots)[..done + 1])
+  }
+
+  leaves
+}
+
+fn Node.adopt(edit self, take slot: Slot<K, V>) {
+  claim if (old self).is_leaf_of(old @slots) { @is_leaf_of(old @slots + [slot]) }
+
+  proof parts_may_wrap(sum_of(@slots), slot.entry.item.fingerprint().number())
+  @summary.add(Summary { size: 1, fingerprint: slot.entry.item.fingerprint() })
+  @slots.push(slot)
 }
 
 fn Subtrie.entries(self, level: Int) -> List<Found<K, V>> {

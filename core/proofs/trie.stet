@@ -35,18 +35,35 @@ spec fn Subtrie.is_valid(self, level: Int) -> Bool {
 spec fn Node.is_valid(self, level: Int) -> Bool {
   opaque
   if @children.is_empty() {
-    return level >= 0 and are_valid(@slots) and @summary.size == @slots.size
+    return level >= 0 and are_valid(@slots) and @summary.counts(@slots)
   }
 
   0 <= level < levels
     and @slots.is_empty()
     and @children.size == fan_out
     and @summary.size == @children.sum(child => child.size())
+    and @summary.sum() == wrapped(@children.sum(child => child.sum()))
     and every at, child in @children {
       child.is_valid(level + 1) and every key: K {
         if child.at(level + 1, key) is not none { branch_of(key, level) == at }
       }
     }
+}
+
+spec fn Subtrie.summary(self) -> Summary { @root?.summary else Summary {} }
+spec fn Subtrie.sum(self) -> Int { @summary().sum() }
+spec fn Summary.sum(self) -> Int { @fingerprint.number() }
+
+spec fn Summary.counts<K: Hashed, V: Fingerprinted>(self, slots: [Slot<K, V>]) -> Bool {
+  @size == slots.size and @sum() == wrapped(sum_of(slots))
+}
+
+spec fn Summary.is_sum_of(self, one: Summary, other: Summary) -> Bool {
+  @size == one.size + other.size and @sum() == wrapped(one.sum() + other.sum())
+}
+
+spec fn sum_of<K: Hashed, V: Fingerprinted>(slots: [Slot<K, V>]) -> Int {
+  slots.sum(slot => slot.entry.item.fingerprint().number())
 }
 
 spec fn are_valid<K: Hashed, V: Fingerprinted>(slots: [Slot<K, V>]) -> Bool {
@@ -57,22 +74,28 @@ spec fn are_valid<K: Hashed, V: Fingerprinted>(slots: [Slot<K, V>]) -> Bool {
   }
 }
 
-// Only the key's value has changed, and that has made the size grow by `growth`.
-spec fn Subtrie.is_update_of(self, before: Subtrie<K, V>, level: Int, key: K, growth: Int) -> Bool {
+// Only the key's value has changed, and that has added `growth` to the summary.
+spec fn Subtrie.is_update_of(
+  self,
+  before: Subtrie<K, V>,
+  level: Int,
+  key: K,
+  growth: Summary,
+) -> Bool {
   opaque
   @is_valid(level)
-    and @size() == before.size() + growth
-    and growth == Int(@at(level, key) is not none) - Int(before.at(level, key) is not none)
+    and @summary().is_sum_of(before.summary(), growth)
+    and growth.size == Int(@at(level, key) is not none) - Int(before.at(level, key) is not none)
     and every other: K {
       other == key or identical(@at(level, other), before.at(level, other))
     }
 }
 
-spec fn Node.is_update_of(self, before: Node<K, V>, level: Int, key: K, growth: Int) -> Bool {
+spec fn Node.is_update_of(self, before: Node<K, V>, level: Int, key: K, growth: Summary) -> Bool {
   opaque
   @is_valid(level)
-    and @summary.size == before.summary.size + growth
-    and growth == Int(@at(level, key) is not none) - Int(before.at(level, key) is not none)
+    and @summary.is_sum_of(before.summary, growth)
+    and growth.size == Int(@at(level, key) is not none) - Int(before.at(level, key) is not none)
     and every other: K {
       other == key or identical(@at(level, other), before.at(level, other))
     }
@@ -116,12 +139,15 @@ proof fn leaf_is_updated<K: Hashed, V: Fingerprinted>(
   after: Node<K, V>,
   level: Int,
   key: K,
-  growth: Int,
+  growth: Summary,
 ) {
   require before.is_valid(level) and before.children.is_empty() and after.children.is_empty()
-  require after.summary.size == before.summary.size + growth
-  require are_update_of(after.slots, before.slots, key, growth)
+  require after.summary.is_sum_of(before.summary, growth)
+  require are_update_of(after.slots, before.slots, key, growth.size)
+  require growth.sum() == wrapped(sum_of(after.slots) - sum_of(before.slots))
   claim after.is_update_of(before, level, key, growth) and after.is_valid(level)
+
+  parts_may_wrap(sum_of(before.slots), sum_of(after.slots) - sum_of(before.slots))
 }
 
 proof fn branch_is_updated<K: Hashed, V: Fingerprinted>(
@@ -129,19 +155,27 @@ proof fn branch_is_updated<K: Hashed, V: Fingerprinted>(
   after: Node<K, V>,
   level: Int,
   key: K,
-  growth: Int,
+  growth: Summary,
 ) {
   at = branch_of(key, level)
 
   require before.is_valid(level)
     and before.children.size == fan_out
     and after.children.size == fan_out
-  require after.summary.size == before.summary.size + growth and after.slots.is_empty()
+  require after.summary.is_sum_of(before.summary, growth) and after.slots.is_empty()
   require identical(after.children, before.children.with_item_at(at, after.children[at]))
   require after.children[at].is_update_of(before.children[at], level + 1, key, growth)
 
   claim after.is_update_of(before, level, key, growth)
   claim identical(after.at(level, key), after.children[at].at(level + 1, key))
+
+  total = before.children.sum(child => child.sum())
+  share = before.children[at].sum()
+  parts_may_wrap(total, growth.sum())
+  parts_may_wrap(total - share, share + growth.sum())
+  prove after.children.sum(child => child.sum()) == total - share + after.children[at].sum()
+  prove after.summary.sum() == wrapped(after.children.sum(child => child.sum()))
+  prove after.is_valid(level)
 }
 
 proof fn division_changes_nothing<K: Hashed, V: Fingerprinted>(
@@ -150,7 +184,7 @@ proof fn division_changes_nothing<K: Hashed, V: Fingerprinted>(
   divided: Node<K, V>,
   level: Int,
   key: K,
-  growth: Int,
+  growth: Summary,
 ) {
   require whole.is_update_of(before, level, key, growth)
   require divided.is_valid(level) and divided.summary == whole.summary
@@ -165,7 +199,7 @@ proof fn root_is_updated<K: Hashed, V: Fingerprinted>(
   new_root: Node<K, V>,
   level: Int,
   key: K,
-  growth: Int,
+  growth: Summary,
 ) {
   require before.is_valid(level) and new_root.is_update_of(old_root, level, key, growth)
   require if before.root is some(root) {
@@ -188,12 +222,15 @@ proof fn root_is_updated<K: Hashed, V: Fingerprinted>(
 
 proof fn size_counts_each_key<K: Hashed, V: Fingerprinted>(node: Node<K, V>, level: Int) {
   require node.is_valid(level)
-  claim node.summary.size >= 0
+  claim node.summary.size > 0 or (node.summary.size == 0 and node.summary.sum() == 0)
   claim every key: K {
     if node.at(level, key) is not none { node.summary.size > 0 }
   }
 
-  prove every child in node.children { child.size() >= 0 }
+  prove every child in node.children { child.size() > 0 or child.root is none }
+  prove if node.summary.size <= 0 {
+    every child in node.children { child.root is none and child.sum() == 0 }
+  }
 }
 
 spec fn share_of<K: Hashed, V: Fingerprinted>(
@@ -205,11 +242,50 @@ spec fn share_of<K: Hashed, V: Fingerprinted>(
 }
 
 spec fn Node.is_leaf_of(self, slots: [Slot<K, V>]) -> Bool {
-  @children.is_empty() and identical(@slots, slots) and @summary.size == slots.size
+  @children.is_empty() and identical(@slots, slots) and @summary.counts(slots)
 }
 
 spec fn Subtrie.is_leaf_of(self, slots: [Slot<K, V>]) -> Bool {
   if @root is some(node) { node.is_leaf_of(slots) and slots.size > 0 } else { slots.size == 0 }
+}
+
+spec fn are_shares<K: Hashed, V: Fingerprinted>(
+  leaves: [Node<K, V>],
+  slots: [Slot<K, V>],
+  level: Int,
+) -> Bool {
+  opaque
+  leaves.size == fan_out
+    and every at, leaf in leaves { leaf.is_leaf_of(share_of(slots, level, at)) }
+}
+
+proof fn slot_is_shared<K: Hashed, V: Fingerprinted>(
+  before: [Node<K, V>],
+  after: [Node<K, V>],
+  slots: [Slot<K, V>],
+  slot: Slot<K, V>,
+  level: Int,
+) {
+  at = branch_of(slot.entry.key, level)
+
+  require are_shares(before, slots, level) and before.size == fan_out and after.size == fan_out
+  require identical(after, before.with_item_at(at, after[at]))
+  require if before[at].is_leaf_of(before[at].slots) {
+    after[at].is_leaf_of(before[at].slots + [slot])
+  }
+
+  claim are_shares(after, slots + [slot], level)
+
+  prove every branch, leaf in after {
+    leaf.is_leaf_of(share_of(slots + [slot], level, branch))
+  } by {
+    share = share_of(slots, level, branch)
+    prove before[branch].is_leaf_of(share)
+    prove identical(
+      share_of(slots + [slot], level, branch),
+      if branch == at { share + [slot] } else { share },
+    )
+  }
 }
 
 proof fn share_is_valid<K: Hashed, V: Fingerprinted>(slots: [Slot<K, V>], level: Int, branch: Int) {
@@ -231,11 +307,32 @@ proof fn shares_add_up<K: Hashed, V: Fingerprinted>(
   level: Int,
   children: [Subtrie<K, V>],
 ) {
-  require every at, child in children { child.size() == share_of(slots, level, at).size }
+  require every at, child in children { child.summary().counts(share_of(slots, level, at)) }
   claim children.sum(child => child.size())
     == slots.count(slot => branch_of(slot.entry.key, level) < children.size)
+  claim wrapped(children.sum(child => child.sum()))
+    == wrapped(sum_of(shares_below(slots, level, children.size)))
 
-  if children.size > 0 { shares_add_up(slots, level, children[..children.size - 1]) }
+  if children.size > 0 {
+    shares_add_up(slots, level, children[..children.size - 1])
+    last = children.size - 1
+    one_more_share(slots, level, last)
+    parts_may_wrap(children[..last].sum(child => child.sum()), children[last].sum())
+    parts_may_wrap(sum_of(shares_below(slots, level, last)), sum_of(share_of(slots, level, last)))
+  }
+}
+
+spec fn shares_below<K: Hashed, V: Fingerprinted>(
+  slots: [Slot<K, V>],
+  level: Int,
+  branch: Int,
+) -> [Slot<K, V>] {
+  slots.filter(slot => branch_of(slot.entry.key, level) < branch)
+}
+
+proof fn one_more_share<K: Hashed, V: Fingerprinted>(slots: [Slot<K, V>], level: Int, branch: Int) {
+  claim sum_of(shares_below(slots, level, branch + 1))
+    == sum_of(shares_below(slots, level, branch)) + sum_of(share_of(slots, level, branch))
 }
 
 proof fn leaf_is_divided<K: Hashed, V: Fingerprinted>(
