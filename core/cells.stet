@@ -1,9 +1,9 @@
 // What a revision holds for each variable that it or an ancestor has written.
 
-import ./fingerprints { Fingerprint }
+import ./fingerprints { Fingerprint, wrapped }
 import ./lists { Items }
 import ./sets { Handover, Members }
-import ./trie { Change, Fingerprinted, Trie }
+import ./trie { Change, Fingerprinted, Trie, times_listed }
 
 // A number here is the code of the variable's type.
 pub type Policy = counter | list(u64) | set(u64) | custom(u64, Custom)
@@ -61,25 +61,96 @@ pub fn Cells.write(
 // Brings in the writes that `theirs` has and `base` lacks. `base` must have just the writes that
 // both sides include. There's no `handover` between snapshots, which others may have seen.
 pub fn Cells.join(edit self, theirs: Cells, base: Cells, handover: Handover?) -> Report {
-  var report = Report {}
-  for Change { key: name, before, after } in base.by_name.changes(theirs.by_name) {
-    their_cell = after else panic("a revision has every variable that its ancestor has")
-    @by_name.update(name, (edit held) => {
-      edit cell = held else {
-        held = their_cell
-        report.adopted.push(name)
-        return
-      }
+  claim @are_join_of(base, old self, theirs, handover)
+  claim is_report_of(result, base, old self, theirs)
 
-      base_cell = before else Cell.unwritten(their_cell.declaration)
-      if cell.has_writes_since(base_cell) {
-        report.merged.push(name)
+  changes = base.by_name.changes(theirs.by_name)
+  report = @report_on(changes)
+  for done, change in changes {
+    invariant every name: Text {
+      if times_listed(changes[..done], name) > 0 {
+        is_joined(@at(name), base.at(name), (old self).at(name), theirs.at(name), handover)
       } else {
-        report.adopted.push(name)
+        identical(@at(name), (old self).at(name))
       }
+    }
 
-      cell.join(their_cell, base_cell, handover)
-    })
+    prove times_listed(changes[..done], change.key) == 0
+    @by_name.update(
+      change.key,
+      (edit held) => join_variable(edit held, change.after, change.before, handover),
+    )
+  }
+
+  report
+}
+
+spec fn Cells.at(self, name: Text) -> Cell? { @by_name.at(name) }
+
+// A variable that their side hasn't written is left exactly as it was.
+pub spec fn Cells.are_join_of(
+  self,
+  base: Cells,
+  mine: Cells,
+  theirs: Cells,
+  handover: Handover?,
+) -> Bool {
+  opaque
+  every name: Text {
+    if base.by_name.shows_change(theirs.by_name, name) {
+      is_joined(@at(name), base.at(name), mine.at(name), theirs.at(name), handover)
+    } else {
+      identical(@at(name), mine.at(name))
+    }
+  }
+}
+
+// Each variable that their side wrote is named once: as merged if this side wrote it too, and
+// otherwise as adopted. No other variable is named.
+pub spec fn is_report_of(report: Report, base: Cells, mine: Cells, theirs: Cells) -> Bool {
+  opaque
+  report.merged.is_sorted() and report.adopted.is_sorted() and every name: Text {
+    they_wrote = base.by_name.shows_change(theirs.by_name, name)
+    i_wrote = mine.at(name)?.writes != base.at(name)?.writes
+    report.merged.count_of(name) == Int(they_wrote and i_wrote)
+      and report.adopted.count_of(name) == Int(they_wrote and not i_wrote)
+  }
+}
+
+fn Cells.report_on(self, changes: [Change<Text, Cell>]) -> Report {
+  claim result.merged.is_sorted() and result.adopted.is_sorted()
+  claim every name: Text {
+    result.merged.count_of(name) + result.adopted.count_of(name) == times_listed(changes, name)
+  }
+
+  claim every change in changes {
+    if @at(change.key)?.writes != change.before?.writes {
+      result.merged.has(change.key)
+    } else {
+      result.adopted.has(change.key)
+    }
+  }
+
+  var report = Report {}
+  for done, change in changes {
+    invariant every name: Text {
+      report.merged.count_of(name) + report.adopted.count_of(name)
+        == times_listed(changes[..done], name)
+    }
+
+    invariant every seen in changes[..done] {
+      if @at(seen.key)?.writes != seen.before?.writes {
+        report.merged.has(seen.key)
+      } else {
+        report.adopted.has(seen.key)
+      }
+    }
+
+    if @by_name.get(change.key)?.writes != change.before?.writes {
+      report.merged.push(change.key)
+    } else {
+      report.adopted.push(change.key)
+    }
   }
 
   report.merged.sort()
@@ -87,10 +158,36 @@ pub fn Cells.join(edit self, theirs: Cells, base: Cells, handover: Handover?) ->
   report
 }
 
-fn Cell.has_writes_since(self, base: Cell) -> Bool { @writes != base.writes }
+// A side has no cell if it has never written the variable.
+fn join_variable(edit mine: Cell?, theirs: read Cell?, base: read Cell?, handover: Handover?) {
+  claim is_joined(mine, base, old mine, theirs, handover)
 
-// `theirs` must have writes that `base` lacks.
+  their_cell = theirs else panic("a revision has every variable that its ancestor has")
+  edit cell = mine else {
+    mine = their_cell
+    return
+  }
+
+  cell.join(their_cell, base else Cell.unwritten(their_cell.declaration), handover)
+}
+
+spec fn is_joined(
+  joined: Cell?,
+  base: Cell?,
+  mine: Cell?,
+  theirs: Cell?,
+  handover: Handover?,
+) -> Bool {
+  opaque
+  cell = joined else return false
+  their_cell = theirs else return false
+  my_cell = mine else return identical(cell, their_cell)
+  cell.is_join_of(base else Cell.unwritten(their_cell.declaration), my_cell, their_cell, handover)
+}
+
 fn Cell.join(edit self, theirs: Cell, base: Cell, handover: Handover?) {
+  claim @is_join_of(base, old self, theirs, handover)
+
   @check_declared_as(theirs.declaration.value)
   match @declaration.policy {
     :counter => @content =
@@ -102,18 +199,62 @@ fn Cell.join(edit self, theirs: Cell, base: Cell, handover: Handover?) {
     :custom(_, custom) => @content = custom.joined(base, self, theirs)
   }
 
+  proof fingerprints.parts_may_wrap(@writes.number(), theirs.writes.number() - base.writes.number())
   @writes = @writes.plus(theirs.writes.minus(base.writes))
 }
 
 pub fn joined_total(base: i128, mine: i128, theirs: i128) -> i128 { mine + (theirs - base) }
 
+spec fn Cell.is_join_of(self, base: Cell, mine: Cell, theirs: Cell, handover: Handover?) -> Bool {
+  opaque
+  if @writes.number()
+      != wrapped(mine.writes.number() + theirs.writes.number() - base.writes.number()) {
+    return false
+  }
+
+  if not identical(@declaration, mine.declaration) { return false }
+
+  if @declaration.policy is :custom(_, custom) {
+    return custom.would_give(@content, base, mine, theirs)
+  }
+
+  match (@content, base.content, mine.content, theirs.content) {
+    (:total(joined), :total(start), :total(my_total), :total(their_total)) =>
+      joined == start + (my_total - start) + (their_total - start)
+    (:items(joined), :items(start), :items(my_items), :items(their_items)) =>
+      joined.is_join_of(start, my_items, their_items)
+    (:members(joined), :members(start), :members(my_set), :members(their_set)) =>
+      joined.is_join_of(start, my_set, their_set, handover)
+    else => false
+  }
+}
+
+// Unless both sides have written, one side's value is taken as it is, whatever the merge does.
+spec fn Custom.would_give(self, joined: Content, base: Cell, mine: Cell, theirs: Cell) -> Bool {
+  if mine.writes == base.writes { return identical(joined, theirs.content) }
+  if theirs.writes == base.writes { return identical(joined, mine.content) }
+  (joined, base.content, mine.content, theirs.content)
+      is (:encoded(merged), :encoded(start), :encoded(my_value), :encoded(their_value))
+    and merged.value == @merge(start.value, my_value.value, their_value.value)
+}
+
 fn Custom.joined(self, base: Cell, mine: Cell, theirs: Cell) -> Content {
-  // If this side hasn't written, the other side's value is taken as it is, whatever the merge does.
-  claim if mine.writes == base.writes { identical(result, theirs.content) }
+  claim @would_give(result, base, mine, theirs)
+  claim Custom.merged.calls.size == Int(mine.writes != base.writes and theirs.writes != base.writes)
 
   if not mine.has_writes_since(base) { return theirs.content }
+  if not theirs.has_writes_since(base) { return mine.content }
+  @merged(base, mine, theirs)
+}
+
+// This is the only place where a user's merge function is called.
+fn Custom.merged(self, base: Cell, mine: Cell, theirs: Cell) -> Content {
+  proved require mine.writes != base.writes and theirs.writes != base.writes
+
   :encoded(Frozen.of(@merge(base.content.bytes(), mine.content.bytes(), theirs.content.bytes())))
 }
+
+fn Cell.has_writes_since(self, base: Cell) -> Bool { @writes != base.writes }
 
 // Only a mistake in the program can fail this, and carrying on would misread the cell.
 fn Cell.check_declared_as(self, declaration: Declaration) {
