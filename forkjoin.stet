@@ -37,6 +37,8 @@ pub fn Revision.new() -> Revision uses Random.bytes {
 // Returns a revision that starts with this one's values, without copying them. From here on,
 // neither sees the other's writes until it joins the other.
 pub fn Revision.fork(edit self) -> Revision uses nothing {
+  claim identical(@cells, old @cells) and identical(result.cells, old @cells)
+
   ancestry = @ancestry.fork(@source.next(), @cells)
   @run_id = @source.next()
   @stretch = @run_id
@@ -46,6 +48,8 @@ pub fn Revision.fork(edit self) -> Revision uses nothing {
 // Brings in each of the other revision's writes that this one doesn't have yet. Any revision can
 // join any other. To let the other carry on, join a fork of it.
 pub fn Revision.join(edit self, take other: Revision) -> ignorable Report uses nothing {
+  claim @is_join_of(old self, other, result)
+
   base = @ancestry.join(other.ancestry)
   @run_id = @source.next()
   @cells.join(other.cells, base, Handover { ended: other.stretch, current: @stretch })
@@ -69,6 +73,8 @@ pub fn Revision.join_all(edit self, take others: List<Revision>) -> ignorable Li
 // forks can still be joined. Just dropping it has the same results, but then no revision can tell
 // that it's gone, and a snapshot is kept in case it's joined.
 pub fn Revision.abandon(edit self, take other: Revision) uses nothing {
+  claim identical(self, Revision { ..old self, ancestry: @ancestry })
+
   @ancestry.abandon(other.ancestry)
 }
 
@@ -77,7 +83,20 @@ pub fn Revision.ancestry_size(self) -> Int { @ancestry.size() }
 
 // Drops the snapshots that no join can need again, which changes no result. Joining and abandoning
 // do this from time to time, so call it only to free that memory sooner.
-pub fn Revision.shorten(edit self) { @ancestry.shorten() }
+pub fn Revision.shorten(edit self) {
+  claim identical(self, Revision { ..old self, ancestry: @ancestry })
+
+  @ancestry.shorten()
+}
+
+// Each variable is joined by its policy, and reported, against the ancestor that was found.
+spec fn Revision.is_join_of(self, mine: Revision, theirs: Revision, report: Report) -> Bool {
+  base = mine.ancestry.common_cells(theirs.ancestry)
+  handover = Handover { ended: theirs.stretch, current: mine.stretch }
+  @cells.are_join_of(base, mine.cells, theirs.cells, handover)
+    and @cells.add_up(base, mine.cells, theirs.cells)
+    and cells.is_report_of(report, base, mine.cells, theirs.cells)
+}
 
 fn Revision.start(take cells: Cells, take ancestry: Ancestry, take source: Source) -> Revision {
   run_id = source.next()

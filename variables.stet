@@ -19,14 +19,23 @@ pub fn Counter.new(name: Str) -> Counter {
 
 // Adds an amount, which may be negative.
 pub fn Counter.add(self, edit revision: Revision, amount: Int) {
+  claim @total_in(revision) == @total_in(old revision) + amount
+
   revision.write(@declaration, (edit content, _) => { content.as_total() += amount })
 }
 
 // Returns the total. If that fails, the total is still kept exactly, and later amounts can bring it
 // back into range.
 pub fn Counter.get(self, revision: Revision) -> Int fails Overflow {
+  claim succeeds == (Int.min_value() <= @total_in(revision) <= Int.max_value())
+  claim if succeeds { result == @total_in(revision) }
+
   content = revision.cells.content(@declaration) else return 0
   Int.of(content.as_total()) else fail Overflow { counter: @declaration.name }
+}
+
+spec fn Counter.total_in(self, revision: Revision) -> Int {
+  revision.cells.total(@declaration.name)
 }
 
 // A list that starts empty and only grows. A join appends the other side's new items, in their

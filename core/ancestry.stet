@@ -89,6 +89,9 @@ pub fn Ancestry.join(edit self, theirs: Ancestry) -> Cells {
   base.cells
 }
 
+// What `join` would return. This is for claims, which can't make a call that edits.
+pub fn Ancestry.common_cells(take self, theirs: Ancestry) -> Cells { @join(theirs) }
+
 fn Ancestry.pass(edit self, fork: ForkId, side: Side) {
   @trail.pass(fork, side)
   if edit @heard is some(heard) { heard.pass(fork, side) }

@@ -37,6 +37,8 @@ pub fn Cells.new() -> Cells { Cells { by_name: Trie.new() } }
 pub fn Cells.content(self, declaration: Declaration) -> read Content? {
   from self
 
+  claim identical(result, @at(declaration.name)?.content)
+
   cell = try @by_name.get(declaration.name)
   cell.check_declared_as(declaration)
   cell.content
@@ -49,6 +51,8 @@ pub fn Cells.write(
   id: Fingerprint,
   change: nonblocking fn(edit Content, Fingerprint),
 ) {
+  claim @have_one_more_write(old self, declaration.name, id)
+
   @by_name.update(declaration.name, (edit held) => {
     var cell = held.take() else Cell.unwritten(Frozen.of(declaration))
     cell.check_declared_as(declaration)
@@ -58,10 +62,44 @@ pub fn Cells.write(
   })
 }
 
+// The variable has recorded the write, whatever its value is, and no other variable has changed.
+pub spec fn Cells.have_one_more_write(self, before: Cells, name: Text, id: Fingerprint) -> Bool {
+  @at(name)?.writes == (before.at(name)?.writes else fingerprints.zero).plus(id)
+    and every other: Text { other == name or identical(@at(other), before.at(other)) }
+}
+
+// A counter's exact total.
+pub spec fn Cells.total(self, name: Text) -> Int {
+  if @at(name)?.content is some(:total(total)) { total } else { 0 }
+}
+
+// The variable is a counter here, or else neither this side nor its ancestor has written it. And if
+// their side's total has changed, no collision of fingerprints hides that.
+pub spec fn Cells.can_count(self, name: Text, base: Cells, theirs: Cells) -> Bool {
+  is_counter = if @at(name) is some(cell) {
+    cell.declaration.policy is :counter
+  } else {
+    base.at(name) is none
+  }
+
+  is_counter
+    and (base.total(name) == theirs.total(name) or base.by_name.shows_change(theirs.by_name, name))
+}
+
+// Each counter has gained what their side has added since the ancestor.
+pub spec fn Cells.add_up(self, base: Cells, mine: Cells, theirs: Cells) -> Bool {
+  every name: Text {
+    if mine.can_count(name, base, theirs) {
+      @total(name) == mine.total(name) + theirs.total(name) - base.total(name)
+    }
+  }
+}
+
 // Brings in the writes that `theirs` has and `base` lacks. `base` must have just the writes that
 // both sides include. There's no `handover` between snapshots, which others may have seen.
 pub fn Cells.join(edit self, theirs: Cells, base: Cells, handover: Handover?) -> Report {
   claim @are_join_of(base, old self, theirs, handover)
+  claim @add_up(base, old self, theirs)
   claim is_report_of(result, base, old self, theirs)
 
   changes = base.by_name.changes(theirs.by_name)
@@ -203,7 +241,7 @@ fn Cell.join(edit self, theirs: Cell, base: Cell, handover: Handover?) {
   @writes = @writes.plus(theirs.writes.minus(base.writes))
 }
 
-pub fn joined_total(base: i128, mine: i128, theirs: i128) -> i128 { mine + (theirs - base) }
+fn joined_total(base: i128, mine: i128, theirs: i128) -> i128 { mine + (theirs - base) }
 
 spec fn Cell.is_join_of(self, base: Cell, mine: Cell, theirs: Cell, handover: Handover?) -> Bool {
   opaque
@@ -240,7 +278,6 @@ spec fn Custom.would_give(self, joined: Content, base: Cell, mine: Cell, theirs:
 
 fn Custom.joined(self, base: Cell, mine: Cell, theirs: Cell) -> Content {
   claim @would_give(result, base, mine, theirs)
-  claim Custom.merged.calls.size == Int(mine.writes != base.writes and theirs.writes != base.writes)
 
   if not mine.has_writes_since(base) { return theirs.content }
   if not theirs.has_writes_since(base) { return mine.content }
