@@ -7,7 +7,7 @@
 // is such a fork.
 
 import ./fingerprints { Fingerprint }
-import ./trie { Change, Fingerprinted, Searched, Trie }
+import ./trie { Change, Fingerprinted, Searched, Trie, times_found, times_listed }
 
 pub type ForkId = Fingerprint
 
@@ -37,13 +37,33 @@ pub type Trail {
   as_child: Trie<ForkId, ForkId> = Trie.new(),
   pub readonly open_forks: Int = 0,
 }
+  claim are_in_step(@passages, @as_child)
 
-pub fn Trail.new() -> Trail { Trail {} }
+spec fn are_in_step(passages: Trie<ForkId, Passage>, as_child: Trie<ForkId, ForkId>) -> Bool {
+  opaque
+  every fork: ForkId {
+    (passages.at(fork)?.fork else fork) == fork
+      and as_child.at(fork) == if passages.at(fork)?.side == :child { fork } else { none }
+  }
+}
+
+// The same as `side`, for claims.
+pub spec fn Trail.passed(self, fork: ForkId) -> Side? { @passages.at(fork)?.side }
+
+pub fn Trail.new() -> Trail {
+  claim every fork: ForkId { result.passed(fork) is none }
+
+  Trail {}
+}
 
 pub fn Trail.size(self) -> Int { @passages.size() }
 
 // Returns none if the fork isn't in this revision's past, or has been forgotten.
-pub fn Trail.side(self, fork: ForkId) -> Side? { @passages.get(fork)?.side }
+pub fn Trail.side(self, fork: ForkId) -> Side? {
+  claim result == @passed(fork)
+
+  @passages.get(fork)?.side
+}
 
 pub fn Trail.has(self, fork: ForkId) -> Bool { @passages.has(fork) }
 
@@ -53,8 +73,21 @@ pub fn Trail.is_open(self, fork: ForkId) -> Bool { is_open(@side(fork)) }
 
 // Returns the open forks and the closed ones, each in no particular order.
 pub fn Trail.open_and_closed(self) -> (List<ForkId>, List<ForkId>) {
+  claim every fork: ForkId {
+    result.0.has(fork) == (@passed(fork) is some(:parent | :child))
+  }
+
+  claim every fork: ForkId { result.1.has(fork) == (@passed(fork) == :both) }
+
   var open = List<ForkId>(), closed = List<ForkId>()
-  for entry in @passages.entries() {
+  entries = @passages.entries()
+  for done, entry in entries {
+    invariant every fork: ForkId {
+      is_done = times_found(entries[..done], fork) > 0
+      open.has(fork) == (is_done and @passed(fork) != :both)
+        and closed.has(fork) == (is_done and @passed(fork) == :both)
+    }
+
     if entry.item.side == :both { closed.push(entry.key) } else { open.push(entry.key) }
   }
 
@@ -63,13 +96,31 @@ pub fn Trail.open_and_closed(self) -> (List<ForkId>, List<ForkId>) {
 
 // Records that this side of the fork has been passed.
 pub fn Trail.pass(edit self, fork: ForkId, side: Side) {
+  claim @is_like(old self, fork) and @passed(fork) == together((old self).passed(fork), side)
+
   @set_side(fork, side.union(@side(fork) else side))
 }
 
 // Only for a fork that no join can need again. Revisions that join this one will forget it too.
-pub fn Trail.forget(edit self, fork: ForkId) { @set_side(fork, none) }
+pub fn Trail.forget(edit self, fork: ForkId) {
+  claim @is_like(old self, fork) and @passed(fork) is none
+
+  @set_side(fork, none)
+}
+
+// The two agree on every fork but this one.
+pub spec fn Trail.is_like(self, other: Trail, apart_from: ForkId) -> Bool {
+  every fork: ForkId { fork == apart_from or @passed(fork) == other.passed(fork) }
+}
+
+// The sides that either has passed.
+pub spec fn together(one: Side?, other: Side?) -> Side? {
+  if one is none { other } else if other is none or other == one { one } else { :both }
+}
 
 fn Trail.set_side(edit self, fork: ForkId, after: Side?) {
+  claim @is_like(old self, fork) and @passed(fork) == after
+
   before = @side(fork)
   @open_forks += Int(is_open(after)) - Int(is_open(before))
   if after is some(side) {
@@ -93,15 +144,53 @@ fn are_opposite(one: Side?, other: Side?) -> Bool {
 
 // Returns the latest common ancestors of the two trails, in no particular order.
 pub fn Trail.meeting_points(self, other: Trail) -> List<ForkId> {
-  // If one revision is nested far deeper, it's quicker to try each fork of the shorter trail.
-  shorter = if @size() <= other.size() { self } else { other }
-  forks = if (@as_child.size() - other.as_child.size()).abs() > shorter.size() {
-    shorter.passages.entries().map(entry => entry.item.fork)
-  } else {
-    @as_child.changes(other.as_child).map(change => copy change.key)
+  claim @meeting_points_are(other, result)
+
+  var forks = List<ForkId>()
+  candidates = @possible_meeting_points(other)
+  for done, candidate in candidates {
+    invariant every fork: ForkId {
+      forks.count_of(fork)
+        == if @parts_from(other, fork) { candidates[..done].count_of(fork) } else { 0 }
+    }
+
+    if are_opposite(@side(candidate), other.side(candidate)) { forks.push(candidate) }
   }
 
-  forks.filter(fork => are_opposite(@side(fork), other.side(fork)))
+  forks
+}
+
+fn Trail.possible_meeting_points(self, other: Trail) -> List<ForkId> {
+  claim every fork: ForkId { result.count_of(fork) <= 1 }
+  claim every fork: ForkId {
+    if @parts_from(other, fork) and not @collides_at(other, fork) { result.count_of(fork) == 1 }
+  }
+
+  // If one revision is nested far deeper, it's quicker to try each fork of the shorter trail.
+  shorter = if @size() <= other.size() { self } else { other }
+  if (@as_child.size() - other.as_child.size()).abs() > shorter.size() {
+    shorter.passages.keys()
+  } else {
+    @as_child.changed_keys(other.as_child)
+  }
+}
+
+// The list has just the forks at which the two went opposite ways, each once. One can only be
+// missing if a collision of fingerprints hides it.
+pub spec fn Trail.meeting_points_are(self, other: Trail, forks: [ForkId]) -> Bool {
+  every fork: ForkId {
+    forks.count_of(fork) == Int(@parts_from(other, fork))
+      or (@collides_at(other, fork) and not forks.has(fork))
+  }
+}
+
+pub spec fn Trail.parts_from(self, other: Trail, fork: ForkId) -> Bool {
+  (@passed(fork), other.passed(fork)) is (some(:parent), some(:child))
+    | (some(:child), some(:parent))
+}
+
+pub spec fn Trail.collides_at(self, other: Trail, fork: ForkId) -> Bool {
+  @as_child.at(fork) != other.as_child.at(fork) and not @as_child.shows_change(other.as_child, fork)
 }
 
 // The same as `meeting_points`, but quick even if this trail has passed thousands of forks as the
@@ -115,11 +204,7 @@ pub fn Trail.meeting_points_by_shortcut(
 ) -> List<ForkId> {
   if @as_child.size() <= 2 * other.as_child.size() { return @meeting_points(other) }
 
-  var shared = List<ForkId>()
-  for entry in other.as_child.entries() {
-    if @has(entry.key) { shared.push(entry.key) }
-  }
-
+  shared = other.as_child.keys().filter(fork => @has(fork))
   ancestor = trail_at_newest(shared) else return @meeting_points(other)
 
   // The shortcut is given up once it's no shorter.
@@ -133,23 +218,103 @@ pub fn Trail.meeting_points_by_shortcut(
 // past that the two share. Returns the forks whose side this changed.
 pub fn Trail.join(edit self, theirs: Trail, bases: [Trail]) -> List<ForkId> {
   require not bases.is_empty()
+  claim @is_join_of(bases, old self, theirs)
+  claim every fork: ForkId {
+    result.has(fork) == (@passed(fork) != (old self).passed(fork))
+  }
 
   var news = List<ForkId>()
-  for base in bases {
-    for Change { key: fork, after, .. } in base.passages.changes(theirs.passages) {
-      // A fork that's dead stays dead, whatever else the other side has learned of it.
-      here = @side(fork)
-      is_forgotten_here = here is none and bases.any(shared => shared.has(fork))
-      if is_forgotten_here { continue }
-
-      joined = after.map(passage => passage.side.union(here else passage.side))
-      if joined == here { continue }
-      @set_side(fork, joined)
-      news.push(fork)
+  for done, base in bases {
+    invariant every fork: ForkId { news.has(fork) == (@passed(fork) != (old self).passed(fork)) }
+    invariant every fork: ForkId {
+      @passed(fork)
+        == if theirs.has_news(bases[..done], fork) {
+          joined_side((old self).passed(fork), theirs, bases, fork)
+        } else {
+          (old self).passed(fork)
+        }
     }
+
+    @take_changes(theirs, base, bases, edit news)
   }
 
   news
+}
+
+fn Trail.take_changes(
+  edit self,
+  theirs: Trail,
+  base: Trail,
+  bases: [Trail],
+  edit news: List<ForkId>,
+) {
+  claim every fork: ForkId {
+    news.has(fork) == ((old news).has(fork) or @passed(fork) != (old self).passed(fork))
+  }
+
+  claim every fork: ForkId {
+    @passed(fork)
+      == if base.shows_change(theirs, fork) {
+        joined_side((old self).passed(fork), theirs, bases, fork)
+      } else {
+        (old self).passed(fork)
+      }
+  }
+
+  changes = base.passages.changes(theirs.passages)
+  for done, Change { key: fork, after, .. } in changes {
+    invariant every other: ForkId {
+      news.has(other) == ((old news).has(other) or @passed(other) != (old self).passed(other))
+    }
+
+    invariant every other: ForkId {
+      @passed(other)
+        == if times_listed(changes[..done], other) > 0 {
+          joined_side((old self).passed(other), theirs, bases, other)
+        } else {
+          (old self).passed(other)
+        }
+    }
+
+    // A fork that's dead stays dead, whatever else the other side has learned of it.
+    here = @side(fork)
+    is_forgotten_here = here is none and bases.any(shared => shared.has(fork))
+    if is_forgotten_here { continue }
+
+    joined = after.map(passage => passage.side.union(here else passage.side))
+    if joined == here { continue }
+    @set_side(fork, joined)
+    news.push(fork)
+  }
+}
+
+pub spec fn Trail.is_join_of(self, bases: [Trail], mine: Trail, theirs: Trail) -> Bool {
+  every fork: ForkId {
+    @passed(fork)
+      == if theirs.has_news(bases, fork) {
+        joined_side(mine.passed(fork), theirs, bases, fork)
+      } else {
+        mine.passed(fork)
+      }
+  }
+}
+
+pub spec fn Trail.shows_change(self, later: Trail, fork: ForkId) -> Bool {
+  @passages.shows_change(later.passages, fork)
+}
+
+spec fn Trail.has_news(self, bases: [Trail], fork: ForkId) -> Bool {
+  any base in bases { base.shows_change(self, fork) }
+}
+
+// A fork stays forgotten if either side has forgotten it.
+spec fn joined_side(mine: Side?, theirs: Trail, bases: [Trail], fork: ForkId) -> Side? {
+  was_shared = any base in bases { base.passed(fork) is not none }
+  if theirs.passed(fork) is none or (mine is none and was_shared) {
+    none
+  } else {
+    together(mine, theirs.passed(fork))
+  }
 }
 
 // Looks through many trails for some forks that they've passed on one side alone.

@@ -135,6 +135,18 @@ pub fn Trie.changes(self, later: Trie<K, V>) -> List<Change<K, V>> {
   @changes_up_to(later, Int.max_value()) else panic("no list is that long")
 }
 
+pub fn Trie.keys(self) -> List<K> {
+  claim every key: K { result.count_of(key) == Int(@at(key) is not none) }
+
+  @entries().map(entry => copy entry.key)
+}
+
+pub fn Trie.changed_keys(self, later: Trie<K, V>) -> List<K> {
+  claim every key: K { result.count_of(key) == Int(@shows_change(later, key)) }
+
+  @changes(later).map(change => copy change.key)
+}
+
 // Gives up once it has found about `limit` changes.
 pub fn Trie.changes_up_to(self, later: Trie<K, V>, limit: Int) -> List<Change<K, V>>? {
   claim if result is some(changes) { @changes_are(later, changes) }
