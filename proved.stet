@@ -1,6 +1,9 @@
 // This file is only here for its proofs. The package's users can't import it.
 
+part histories
+
 import ./core/cells { Cells }
+import ./core/trails { ForkId, Side, Trail }
 
 // An amount that was added to a counter, and which sides of a join have seen it.
 pub data Change { amount: Int, is_mine: Bool, is_theirs: Bool }
