@@ -3,7 +3,7 @@
 part histories
 
 import ./core/cells { Cells }
-import ./core/trails { ForkId, Side, Trail }
+import ./core/trails { ForkId, Side, Trail, together }
 
 // An amount that was added to a counter, and which sides of a join have seen it.
 pub data Change { amount: Int, is_mine: Bool, is_theirs: Bool }
@@ -29,4 +29,21 @@ pub proof fn counts_each_change_once(
     == changes.sum(change => if change.is_mine or change.is_theirs { change.amount } else { 0 })
 
   prove joined.total(name) == mine.total(name) + theirs.total(name) - base.total(name)
+}
+
+// A join records each side of a fork that either revision has passed, unless one has forgotten it.
+// `is_join_of` is what `Trail.join` claims.
+pub proof fn joins_the_trails(
+  fork: ForkId,
+  joined: Trail,
+  base: Trail,
+  mine: Trail,
+  theirs: Trail,
+) {
+  require joined.is_join_of([base], mine, theirs)
+  require together(base.passed(fork), mine.passed(fork)) == mine.passed(fork)
+  require together(base.passed(fork), theirs.passed(fork)) == theirs.passed(fork)
+  require base.passed(fork) == theirs.passed(fork) or base.shows_change(theirs, fork)
+
+  claim joined.passed(fork) == together(mine.passed(fork), theirs.passed(fork))
 }

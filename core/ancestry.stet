@@ -58,6 +58,9 @@ pub fn Ancestry.size(self) -> Int { @trail.size() }
 
 // Records a fork at which the variables hold `cells`, and returns the child's ancestry.
 pub fn Ancestry.fork(edit self, fork: ForkId, cells: Cells) -> Ancestry {
+  claim @has_forked(old self, fork, :parent, cells)
+    and result.has_forked(old self, fork, :child, cells)
+
   @remember(Checkpoint { fork, order: @next_order, cells, trail: @trail, heard: @heard })
   var child = Ancestry { ..self, closings_since_shortening: 0 }
   child.pass(fork, :child)
@@ -65,8 +68,29 @@ pub fn Ancestry.fork(edit self, fork: ForkId, cells: Cells) -> Ancestry {
   child
 }
 
+// It has passed this side of the fork and kept a snapshot of it, and knows the same of all others.
+spec fn Ancestry.has_forked(
+  self,
+  before: Ancestry,
+  fork: ForkId,
+  side: Side,
+  cells: Cells,
+) -> Bool {
+  @trail.passed(fork) == trails.together(before.trail.passed(fork), side)
+    and identical(@checkpoints.at(fork)?.cells, cells)
+    and identical(@checkpoints.at(fork)?.trail, before.trail)
+    and every other: ForkId { other == fork or @has_kept(other, before) }
+}
+
+spec fn Ancestry.has_kept(self, fork: ForkId, before: Ancestry) -> Bool {
+  @trail.passed(fork) == before.trail.passed(fork)
+    and identical(@checkpoints.at(fork), before.checkpoints.at(fork))
+}
+
 // Adds another revision's past to this one's, and returns the cells of their common ancestor.
 pub fn Ancestry.join(edit self, theirs: Ancestry) -> Cells {
+  claim (old self).may_share(result, theirs.trail)
+
   base = @common_ancestor(theirs.trail)
 
   // If neither has heard more than its trail says, joining the trails tells all.
@@ -87,6 +111,19 @@ pub fn Ancestry.join(edit self, theirs: Ancestry) -> Cells {
 
   @tidy(if has_heard_more { heard_news } else { news }, theirs)
   base.cells
+}
+
+// With no meeting point, the two share no writes, and with one, they share its snapshot. This says
+// nothing of how several are merged.
+spec fn Ancestry.may_share(self, cells: Cells, theirs: Trail) -> Bool {
+  opaque
+  if every fork: ForkId { not @trail.parts_from(theirs, fork) } {
+    return identical(cells, Cells.new())
+  }
+
+  every fork: ForkId {
+    if @trail.meets_only_at(theirs, fork) { identical(@checkpoints.at(fork)?.cells, cells) }
+  }
 }
 
 // What `join` would return. This is for claims, which can't make a call that edits.
@@ -120,17 +157,30 @@ fn Ancestry.oldest_first(self, forks: [ForkId]) -> List<ForkId> {
 }
 
 fn Ancestry.latest_common(self, mine: Trail, theirs: Trail) -> List<ForkId> {
+  claim mine.meeting_points_are(theirs, result)
+
   @oldest_first(mine.meeting_points(theirs))
 }
 
 // Returns a snapshot of just the writes that `theirs` and this revision both include.
-//
-// If they have several latest common ancestors, no one of those has all the writes, so they're
+fn Ancestry.common_ancestor(edit self, theirs: Trail) -> Snapshot {
+  claim (old self).may_share(result.cells, theirs)
+
+  forks = @latest_common(@trail, theirs)
+  prove every fork in forks { @trail.parts_from(theirs, fork) }
+  prove every fork: ForkId {
+    if @trail.meets_only_at(theirs, fork) { forks.size == 1 and forks[0] == fork }
+  }
+
+  @known_snapshot(forks) else @merge_snapshots(forks)
+}
+
+// If there are several latest common ancestors, no one of those has all the writes, so they're
 // merged. Each such merge needs a common ancestor of its own, and so on, as far back as revisions
 // have been joining each other's forks. That can be too deep for recursion, so the merges that are
 // waiting for an ancestor are kept in a list.
-fn Ancestry.common_ancestor(edit self, theirs: Trail) -> Snapshot {
-  var waiting = List<Blend>(), wanted = @latest_common(@trail, theirs)
+fn Ancestry.merge_snapshots(edit self, take forks: List<ForkId>) -> Snapshot {
+  var waiting = List<Blend>(), wanted = forks
   loop {
     if @known_snapshot(wanted) is some(base) {
       var blend = waiting.pop() else return base

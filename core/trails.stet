@@ -189,6 +189,11 @@ pub spec fn Trail.parts_from(self, other: Trail, fork: ForkId) -> Bool {
     | (some(:child), some(:parent))
 }
 
+pub spec fn Trail.meets_only_at(self, other: Trail, only: ForkId) -> Bool {
+  not @collides_at(other, only)
+    and every fork: ForkId { @parts_from(other, fork) == (fork == only) }
+}
+
 pub spec fn Trail.collides_at(self, other: Trail, fork: ForkId) -> Bool {
   @as_child.at(fork) != other.as_child.at(fork) and not @as_child.shows_change(other.as_child, fork)
 }
