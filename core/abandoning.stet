@@ -9,18 +9,34 @@ part of ancestry
 
 // Takes in what the abandoned revision knew of forks, and none of its writes.
 pub fn Ancestry.abandon(edit self, abandoned: Ancestry) {
+  // So no later join can take the abandoned revision's writes for ones that are here already.
+  claim @has_only_forgotten(old self)
+
+  // An open fork is kept if the abandoned revision has no news of it.
+  claim every fork: ForkId {
+    side = (old self).heard_side(fork)
+    if side != :both and side == abandoned.heard_side(fork) { @has_kept(fork, old self) }
+  }
+
   news = @hear_from(abandoned)
 
   // Unless it leaves a new fork open, nobody can bring the sides that it alone had passed.
-  if not news.any(fork => @heard_trail().is_open(fork)) {
-    for fork in news { @forget(fork) }
-  }
+  if not news.any(fork => @heard_trail().is_open(fork)) { @forget_all(news) }
 
   @tidy(news, abandoned)
 }
 
 // Adds all that the other revision has heard to `heard`. Returns the forks that this was news of.
 fn Ancestry.hear_from(edit self, theirs: Ancestry) -> List<ForkId> {
+  claim @has_only_forgotten(old self)
+  claim every fork: ForkId {
+    if (old self).heard_side(fork) == theirs.heard_side(fork) {
+      not result.has(fork)
+        and @has_kept(fork, old self)
+        and @heard_side(fork) == theirs.heard_side(fork)
+    }
+  }
+
   var heard = @heard.take() else @trail
   meeting_points = heard.meeting_points_by_shortcut(theirs.heard_trail(), shared => {
     newest = try shared.max_by(fork => theirs.checkpoint(fork).order)
@@ -33,9 +49,19 @@ fn Ancestry.hear_from(edit self, theirs: Ancestry) -> List<ForkId> {
   if bases.is_empty() { bases.push(Trail.new()) }
   news = heard.join(theirs.heard_trail(), bases)
   @heard = heard
+  @update_checkpoints(news, theirs)
+  news
+}
+
+// Forgets the forks that have left `heard`, and makes a note of each that's new there.
+fn Ancestry.update_checkpoints(edit self, news: [ForkId], theirs: Ancestry) {
+  claim @has_only_heard(news, old self)
 
   var learned = List<ForkId>()
   for fork in news {
+    invariant @has_only_heard(news, old self)
+    invariant every note in learned { news.has(note) and @may_note(note, old self) }
+
     if not @heard_trail().has(fork) {
       @forget(fork)
     } else if not @checkpoints.has(fork) {
@@ -45,11 +71,26 @@ fn Ancestry.hear_from(edit self, theirs: Ancestry) -> List<ForkId> {
 
   // A revision that could bring these forks' writes has their cells too.
   for fork in theirs.oldest_first(learned) {
+    invariant @has_only_heard(news, old self)
+    invariant every note in learned { @may_note(note, old self) }
+
+    prove learned.has(fork)
     @remember(Checkpoint { ..theirs.checkpoint(fork), cells: none })
   }
-
-  news
 }
+
+spec fn Ancestry.has_only_heard(self, news: [ForkId], before: Ancestry) -> Bool {
+  @has_only_forgotten(before) and every fork: ForkId {
+    news.has(fork) or (@has_kept(fork, before) and @heard_side(fork) == before.heard_side(fork))
+  }
+}
+
+// A note of this fork wouldn't replace a snapshot that's in use.
+spec fn Ancestry.may_note(self, fork: ForkId, before: Ancestry) -> Bool {
+  @trail.passed(fork) is none or before.checkpoints.at(fork) is none
+}
+
+spec fn Ancestry.heard_side(self, fork: ForkId) -> Side? { (@heard else @trail).passed(fork) }
 
 fn Ancestry.heard_trail(self) -> read Trail { @heard else @trail }
 

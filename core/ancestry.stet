@@ -50,6 +50,12 @@ pub type Ancestry {
   // revision that ends, or a line of short-lived revisions would never shorten.
   closings_since_shortening: Int = 0,
 }
+  claim are_filed(@checkpoints)
+
+// Each checkpoint is under the id of its own fork.
+spec fn are_filed(checkpoints: Trie<ForkId, Checkpoint>) -> Bool {
+  every fork: ForkId { (checkpoints.at(fork)?.fork else fork) == fork }
+}
 
 pub fn Ancestry.new() -> Ancestry { Ancestry {} }
 

@@ -11,7 +11,9 @@ part of ancestry
 
 // Drops every dead checkpoint.
 pub fn Ancestry.shorten(edit self) {
-  for fork in @dead_forks() { @forget(fork) }
+  claim @has_only_forgotten(old self) and @keeps_open_forks(old self)
+
+  @forget_all(@dead_forks())
 
   var stale = List<Fingerprint>()
   for blend in @blends.entries() {
@@ -22,9 +24,25 @@ pub fn Ancestry.shorten(edit self) {
   @closings_since_shortening = 0
 }
 
+// Nothing is new on the trail, and each fork that's still on it has the snapshot that it had.
+spec fn Ancestry.has_only_forgotten(self, before: Ancestry) -> Bool {
+  every fork: ForkId {
+    if @trail.passed(fork) is not none {
+      @trail.passed(fork) == before.trail.passed(fork)
+        and (before.checkpoints.at(fork) is none or @has_kept(fork, before))
+    }
+  }
+}
+
+spec fn Ancestry.keeps_open_forks(self, before: Ancestry) -> Bool {
+  every fork: ForkId { before.heard_side(fork) == :both or @has_kept(fork, before) }
+}
+
 // Ends a join or an abandoning. Shortening visits every checkpoint, so it waits until those have
 // done about that much work, or until it can drop them all.
 fn Ancestry.tidy(edit self, news: [ForkId], ended: Ancestry) {
+  claim @has_only_forgotten(old self) and @keeps_open_forks(old self)
+
   // A fork that has just been opened can't make anything dead.
   closings = news.count(fork => not @heard_trail().is_open(fork))
   @closings_since_shortening += closings + ended.closings_since_shortening
@@ -36,6 +54,13 @@ fn Ancestry.tidy(edit self, news: [ForkId], ended: Ancestry) {
 }
 
 fn Ancestry.dead_forks(self) -> List<ForkId> {
+  claim every fork in result { @heard_side(fork) == :both }
+
+  // Once no fork is open, none is needed.
+  claim if every fork: ForkId { @heard_side(fork) is none | some(:both) } {
+    every fork: ForkId { result.has(fork) or @heard_side(fork) is none }
+  }
+
   (open, closed) = @heard_trail().open_and_closed()
   if open.is_empty() or closed.is_empty() { return closed }
 
@@ -59,7 +84,29 @@ fn Ancestry.dead_forks(self) -> List<ForkId> {
   closed.filter(fork => not needed.has(fork))
 }
 
+fn Ancestry.forget_all(edit self, forks: [ForkId]) {
+  claim @has_forgotten(forks, old self)
+
+  for done, fork in forks {
+    invariant @has_forgotten(forks[..done], old self)
+
+    @forget(fork)
+  }
+}
+
+spec fn Ancestry.has_forgotten(self, forks: [ForkId], before: Ancestry) -> Bool {
+  every fork: ForkId {
+    if forks.has(fork) {
+      @trail.passed(fork) is none and @heard_side(fork) is none and @checkpoints.at(fork) is none
+    } else {
+      @has_kept(fork, before) and @heard_side(fork) == before.heard_side(fork)
+    }
+  }
+}
+
 fn Ancestry.forget(edit self, fork: ForkId) {
+  claim @has_forgotten([fork], old self)
+
   @trail.forget(fork)
   if edit @heard is some(heard) { heard.forget(fork) }
   @checkpoints.remove(fork)
