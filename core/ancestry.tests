@@ -1,5 +1,6 @@
-// `size` counts only the checkpoints that have cells, so these look at the rest.
+// These look at what the package's calls don't show, such as the checkpoints that have no cells.
 
+import random
 import ./fingerprints { Source }
 
 // A step's numbers choose among the revisions that are alive.
@@ -52,5 +53,46 @@ test "two revisions that keep abandoning each other's forks don't hear of more a
     left.abandon(right.fork(source.next(), Cells.new()))
     right.abandon(from_left)
     expect left.checkpoints.size() <= 8 and right.checkpoints.size() <= 8
+  }
+}
+
+// The rule at the top of shortening.stet, with none of its searches or shortcuts.
+fn Ancestry.needed_forks(self) -> Set<ForkId> {
+  forks = @checkpoints.keys()
+  var needed = forks.filter(fork => @heard_trail().side(fork) != :both)
+  loop {
+    pasts = needed.map(fork => @checkpoint(fork).trail) + [@trail]
+    more = forks.filter(fork => {
+      sides = pasts.filter_map(past => past.side(fork))
+      sides.has(:parent) and sides.has(:child) and not needed.has(fork)
+    })
+
+    if more.is_empty() { return Set.of(needed) }
+    needed.append(more)
+  }
+}
+
+fn Ancestry.expect_exact_shortening(take self) {
+  needed = @needed_forks()
+  @shorten()
+  expect Set.of(@checkpoints.keys()) == needed
+  expect @heard_trail().open_forks == @heard_trail().open_and_closed().0.size
+}
+
+test "shortening keeps just the forks that its rule calls needed" (seed: Int) {
+  set_time_limit(120s)
+  var rng = random.new(seed), source = Source.new(), alive = [Ancestry.new()].list()
+  (crowd, abandoning_odds) = (2 + rng.below(6), rng.below(4))
+  for _ in 0..120 {
+    (who, whom) = (u8(rng.below(256)), u8(rng.below(256)))
+    ending: Step = if rng.below(6) < abandoning_odds {
+      :abandon(who, whom)
+    } else {
+      :join(who, whom)
+    }
+
+    step: Step = if alive.size <= crowd + rng.below(3) { :fork(who) } else { ending }
+    take_step(edit alive, edit source, step)
+    alive[Int(who) % alive.size].expect_exact_shortening()
   }
 }
