@@ -102,7 +102,7 @@ pub fn Trie.update(edit self, key: K, change: nonblocking fn(edit V?)) {
 }
 
 // A claim can't call `change` itself, since that edits its argument.
-pub fn changed<V: Fingerprinted>(take held: V?, change: nonblocking fn(edit V?)) -> V? {
+pub inline fn changed<V: Fingerprinted>(take held: V?, change: nonblocking fn(edit V?)) -> V? {
   change(edit held)
   held
 }
@@ -308,7 +308,7 @@ fn Node.update_leaf(
 }
 
 // Returns the key that was stored too, which saves copying it if the entry is put back.
-fn remove_entry<K: Hashed, V: Fingerprinted>(
+inline fn remove_entry<K: Hashed, V: Fingerprinted>(
   edit slots: List<Slot<K, V>>,
   hash: u64,
   key: K,
@@ -327,7 +327,7 @@ fn remove_entry<K: Hashed, V: Fingerprinted>(
   (item, owned_key)
 }
 
-fn add_entry<K: Hashed, V: Fingerprinted>(
+inline fn add_entry<K: Hashed, V: Fingerprinted>(
   edit slots: List<Slot<K, V>>,
   hash: u64,
   take entry: Entry<K, V>,
@@ -491,6 +491,8 @@ fn Subtrie.list_changes(
           == (@shows_change(level, later, key) and branch_of(key, level) == done)
       }
 
+      // Most children are the same, and this saves a call for each of those.
+      if child.is_same_as(new_node.children[done]) { continue }
       child.list_changes(level + 1, new_node.children[done], limit, edit found)
     }
 
@@ -499,56 +501,82 @@ fn Subtrie.list_changes(
 
   // One side is at most a leaf, so nearly all of a larger side is a difference.
   if found.size + (@size() - later.size()).abs() > limit { fail TooMany {} }
-  @compare_entries(level, later, edit found)
+  @compare_entries(level, Comparison { other: later, level, is_other_later: true }, edit found)
+  later.compare_entries(level, Comparison { other: self, level, is_other_later: false }, edit found)
 }
 
-fn Subtrie.compare_entries(self, level: Int, later: Subtrie<K, V>, edit found: List<Change<K, V>>) {
-  from self, later
+// A later trie is searched for edits and removals, and an earlier one for what it lacks.
+type Comparison<K: Hashed, V: Fingerprinted> {
+  other: read Subtrie<K, V>,
+  level: Int,
+  is_other_later: Bool,
+}
+
+fn Subtrie.compare_entries(
+  self,
+  level: Int,
+  comparison: Comparison<K, V>,
+  edit found: List<Change<K, V>>,
+) {
+  from self, comparison
 
   spec start = old found.size
-  proved require @is_valid(level) and later.is_valid(level)
+  proved require @is_valid(level) and comparison.other.is_valid(comparison.level)
   claim grew_from(found, old found)
-  claim every at in start..found.size { @has_change(level, later, found[at]) }
+  claim every at in start..found.size { comparison.gives(found[at], @at(level, found[at].key)) }
   claim every key: K {
     times_listed(found, key)
-      == times_listed(old found, key) + Int(differ(@at(level, key), later.at(level, key)))
+      == times_listed(old found, key) + Int(comparison.finds(key, @at(level, key)))
   }
 
-  old_entries = @entries(level)
-  for done, entry in old_entries {
+  node = @root else return
+  if node.children.is_empty() {
+    proof slots_are_entries(node.slots)
+    for done, slot in node.slots {
+      invariant grew_from(found, old found)
+      invariant every at in start..found.size {
+        comparison.gives(found[at], @at(level, found[at].key))
+      }
+
+      invariant every key: K {
+        seen = node.slots[..done].count(earlier => earlier.entry.key == key)
+        times_listed(found, key)
+          == times_listed(old found, key)
+            + if comparison.finds(key, @at(level, key)) { seen } else { 0 }
+      }
+
+      if comparison.change_to(slot) is some(change) { found.push(change) }
+    }
+
+    return
+  }
+
+  for done, child in node.children {
     invariant grew_from(found, old found)
-    invariant every at in start..found.size { @has_change(level, later, found[at]) }
+    invariant every at in start..found.size {
+      comparison.gives(found[at], @at(level, found[at].key))
+    }
+
     invariant every key: K {
       times_listed(found, key)
         == times_listed(old found, key)
-          + if differ(@at(level, key), later.at(level, key)) {
-            times_found(old_entries[..done], key)
-          } else {
-            0
-          }
+          + Int(comparison.finds(key, @at(level, key)) and branch_of(key, level) < done)
     }
 
-    after = later.find(level, entry.hash, entry.key)
-    if after?.fingerprint() != entry.item.fingerprint() {
-      found.push(Change { key: entry.key, before: entry.item, after })
-    }
+    proof child_has_its_share(self, child, level, done)
+    child.compare_entries(level + 1, comparison, edit found)
+  }
+}
+
+inline fn Comparison.change_to(self, slot: Slot<K, V>) -> Change<K, V>? {
+  there = @other.find(@level, slot.hash, slot.entry.key)
+  if not @is_other_later {
+    if there is not none { return none }
+    return Change { key: slot.entry.key, before: none, after: slot.entry.item }
   }
 
-  spec edits = found
-  new_entries = later.entries(level)
-  for done, entry in new_entries {
-    invariant grew_from(found, old found)
-    invariant every at in start..found.size { @has_change(level, later, found[at]) }
-    invariant every key: K {
-      times_listed(found, key)
-        == times_listed(edits, key)
-          + if @at(level, key) is none { times_found(new_entries[..done], key) } else { 0 }
-    }
-
-    if @find(level, entry.hash, entry.key) is none {
-      found.push(Change { key: entry.key, before: none, after: entry.item })
-    }
-  }
+  if there?.fingerprint() == slot.entry.item.fingerprint() { return none }
+  Change { key: slot.entry.key, before: slot.entry.item, after: there }
 }
 
 fn Subtrie.search_at<K: Hashed, V: Fingerprinted, W: Fingerprinted>(

@@ -373,6 +373,21 @@ spec fn Subtrie.has_change(self, level: Int, later: Subtrie<K, V>, change: Chang
   change.is_between(@at(level, change.key), later.at(level, change.key))
 }
 
+spec fn Comparison.finds(self, key: K, here: V?) -> Bool {
+  there = @other.at(@level, key)
+  here is not none and if @is_other_later { differ(here, there) } else { there is none }
+}
+
+spec fn Comparison.gives(self, change: Change<K, V>, here: V?) -> Bool {
+  there = @other.at(@level, change.key)
+  here is not none
+    and if @is_other_later {
+      change.is_between(here, there)
+    } else {
+      change.is_between(there, here)
+    }
+}
+
 spec fn Subtrie.shows_change(self, level: Int, later: Subtrie<K, V>, key: K) -> Bool {
   differ(@at(level, key), later.at(level, key)) and not @looks_the_same(level, later, key)
 }
