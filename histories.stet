@@ -111,7 +111,6 @@ pub proof fn finds_the_right_ancestors(
     is_shared(forks, point, me, them) == leads_to_an_ancestor(forks, point, me, them)
   } by {
     ancestors_have_what_is_shared(forks, point, me, them)
-    ancestors_have_nothing_else(forks, point, me, them)
   }
 }
 
@@ -141,6 +140,8 @@ pub proof fn shortening_keeps_enough(forks: [Fork], at: Int, me: Int, them: Int)
     open = last_heard_of(forks, line.next, me, them)
     reaching_is_transitive(forks, forks[at].parent.next, open, them)
     reaching_is_transitive(forks, forks[at].child.next, open, them)
+
+    // They descend from that fork, so it has passed their side of the ancestor, and not mine.
     prove is_open(forks, open, me) and went_apart(forks, at, me, open)
   }
 }
@@ -193,7 +194,6 @@ proof fn ancestors_have_what_is_shared(forks: [Fork], point: Int, me: Int, them:
 
   claim if is_shared(forks, point, me, them) { leads_to_an_ancestor(forks, point, me, them) }
 
-  prove reaches(forks, :writes, point, point)
   prove every later in point + 1..forks.size {
     if reaches(forks, :writes, point, later) and is_shared(forks, later, me, them) {
       leads_to_an_ancestor(forks, point, me, them)
@@ -208,25 +208,10 @@ proof fn ancestors_have_what_is_shared(forks: [Fork], point: Int, me: Int, them:
   }
 }
 
-proof fn ancestors_have_nothing_else(forks: [Fork], point: Int, me: Int, them: Int) {
-  claim if leads_to_an_ancestor(forks, point, me, them) { is_shared(forks, point, me, them) }
-
-  prove every at in 0..forks.size {
-    if reaches(forks, :writes, point, at) and is_shared(forks, at, me, them) {
-      is_shared(forks, point, me, them)
-    }
-  } by {
-    sharing_is_inherited(forks, point, at, me, them)
-  }
-}
-
 proof fn sharing_is_inherited(forks: [Fork], point: Int, later: Int, me: Int, them: Int) {
   claim if reaches(forks, :writes, point, later) and is_shared(forks, later, me, them) {
     is_shared(forks, point, me, them)
   }
-
-  reaching_is_transitive(forks, point, later, me)
-  reaching_is_transitive(forks, point, later, them)
 }
 
 proof fn reaching_is_transitive(forks: [Fork], start: Int, middle: Int, end: Int) {

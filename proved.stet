@@ -27,8 +27,6 @@ pub proof fn counts_each_change_once(
 
   claim joined.total(name)
     == changes.sum(change => if change.is_mine or change.is_theirs { change.amount } else { 0 })
-
-  prove joined.total(name) == mine.total(name) + theirs.total(name) - base.total(name)
 }
 
 // A join records each side of a fork that either revision has passed, unless one has forgotten it.

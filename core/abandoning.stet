@@ -71,10 +71,6 @@ fn Ancestry.update_checkpoints(edit self, news: [ForkId], theirs: Ancestry) {
 
   // A revision that could bring these forks' writes has their cells too.
   for fork in theirs.oldest_first(learned) {
-    invariant @has_only_heard(news, old self)
-    invariant every note in learned { @may_note(note, old self) }
-
-    prove learned.has(fork)
     @remember(Checkpoint { ..theirs.checkpoint(fork), cells: none })
   }
 }

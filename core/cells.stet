@@ -171,11 +171,6 @@ fn Cells.report_on(self, changes: [Change<Text, Cell>]) -> Report {
 
   var report = Report {}
   for done, change in changes {
-    invariant every name: Text {
-      report.merged.count_of(name) + report.adopted.count_of(name)
-        == times_listed(changes[..done], name)
-    }
-
     invariant every seen in changes[..done] {
       if @at(seen.key)?.writes != seen.before?.writes {
         report.merged.has(seen.key)

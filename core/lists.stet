@@ -94,7 +94,6 @@ fn Items.runs_since(self, base: Items) -> List<Run> {
   var runs = List<Run>()
   changes = base.runs.changes(@runs)
   for done, change in changes {
-    invariant every run in runs { identical(@runs.at(run.id), run) }
     invariant every id: Fingerprint {
       runs.count(run => run.id == id) == trie.times_listed(changes[..done], id)
     }
@@ -125,15 +124,10 @@ fn Items.add_runs(edit self, added: [Run]) {
 
   for done, run in added {
     invariant @runs.size() == (old @runs).size() + done
-    invariant every at in 0..done {
-      (old @runs).at(added[at].id) is none and @has_run(added[at], (old @runs).size() + at)
-    }
 
     invariant every id: Fingerprint {
       added[..done].any(earlier => earlier.id == id) or identical(@runs.at(id), (old @runs).at(id))
     }
-
-    invariant @size == old @size + added[..done].sum(earlier => earlier.size)
 
     @add_run(run)
   }

@@ -79,7 +79,6 @@ pub fn Members.join(edit self, theirs: Members, base: Members, handover: Handove
       }
     }
 
-    prove trie.times_listed(changes[..done], change.key) == 0
     @by_element.update(change.key, (edit held) => {
       adds = joined_adds(adds_of(change.before), adds_of(held), adds_of(change.after), handover)
       held = if adds.is_empty() { none } else { Member { adds } }

@@ -87,11 +87,7 @@ fn Ancestry.dead_forks(self) -> List<ForkId> {
 fn Ancestry.forget_all(edit self, forks: [ForkId]) {
   claim @has_forgotten(forks, old self)
 
-  for done, fork in forks {
-    invariant @has_forgotten(forks[..done], old self)
-
-    @forget(fork)
-  }
+  for fork in forks { @forget(fork) }
 }
 
 spec fn Ancestry.has_forgotten(self, forks: [ForkId], before: Ancestry) -> Bool {

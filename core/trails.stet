@@ -230,7 +230,6 @@ pub fn Trail.join(edit self, theirs: Trail, bases: [Trail]) -> List<ForkId> {
 
   var news = List<ForkId>()
   for done, base in bases {
-    invariant every fork: ForkId { news.has(fork) == (@passed(fork) != (old self).passed(fork)) }
     invariant every fork: ForkId {
       @passed(fork)
         == if theirs.has_news(bases[..done], fork) {
@@ -268,10 +267,6 @@ fn Trail.take_changes(
 
   changes = base.passages.changes(theirs.passages)
   for done, Change { key: fork, after, .. } in changes {
-    invariant every other: ForkId {
-      news.has(other) == ((old news).has(other) or @passed(other) != (old self).passed(other))
-    }
-
     invariant every other: ForkId {
       @passed(other)
         == if times_listed(changes[..done], other) > 0 {

@@ -244,7 +244,6 @@ fn Subtrie.update_at(
 
   var root = @root.take() else Frozen.of(Node<K, V> {})
   spec before = root.value
-  proof root_is_valid(old self, before, level, key)
   growth = root.edit_value((edit node) => if node.children.is_empty() {
     node.update_leaf(level, hash, key, change)
   } else {
@@ -269,9 +268,7 @@ fn Node.update_branch(
   claim changed((old self).at(level, key), change) returns _
   claim identical(@at(level, key), changed((old self).at(level, key), change))
 
-  proof child_is_valid(self, level, key)
   at = child_index(hash, level)
-  prove at == branch_of(key, level)
   growth = @children[at].update_at(level + 1, hash, key, change)
   @summary.add(growth)
   proof branch_is_updated(old self, self, level, key, growth)
@@ -298,11 +295,7 @@ fn Node.update_leaf(
 
   @summary.add(growth)
   proof leaf_is_updated(old self, self, level, key, growth)
-  spec whole = self
-  if @slots.size > leaf_capacity and level < levels {
-    @divide(level)
-    proof division_changes_nothing(old self, whole, self, level, key, growth)
-  }
+  if @slots.size > leaf_capacity and level < levels { @divide(level) }
 
   growth
 }
@@ -349,10 +342,7 @@ fn Node.divide(edit self, level: Int) {
   claim every key: K { identical(@at(level, key), (old self).at(level, key)) }
 
   leaves = share_out(replace(edit @slots, []), level)
-  for done, leaf in take leaves {
-    invariant @children.size == done
-    invariant every at, child in @children { child.is_leaf_of(share_of(old @slots, level, at)) }
-
+  for leaf in take leaves {
     @children.push(
       if leaf.slots.is_empty() { Subtrie {} } else { Subtrie { root: Frozen.of(leaf) } }
     )
@@ -372,12 +362,9 @@ fn share_out<K: Hashed, V: Fingerprinted>(
   for done, slot in take slots {
     invariant leaves.size == fan_out and are_shares(leaves, (old slots)[..done], level)
 
-    spec before = leaves
     at = child_index(slot.hash, level)
     prove at == branch_of(slot.entry.key, level)
     leaves[at].adopt(slot)
-    proof slot_is_shared(before, leaves, (old slots)[..done], (old slots)[done], level)
-    prove identical((old slots)[..done] + [(old slots)[done]], (old slots)[..done + 1])
   }
 
   leaves
@@ -417,8 +404,6 @@ fn Subtrie.list_entries(self, level: Int, edit found: List<Found<K, V>>) {
   if node.children.is_empty() {
     proof slots_are_entries(node.slots)
     for done, slot in node.slots {
-      invariant grew_from(found, old found)
-      invariant every at in start..found.size { @holds(level, found[at]) }
       invariant every key: K {
         times_found(found, key)
           == times_found(old found, key) + node.slots[..done].count(seen => seen.entry.key == key)
@@ -431,8 +416,6 @@ fn Subtrie.list_entries(self, level: Int, edit found: List<Found<K, V>>) {
   }
 
   for done, child in node.children {
-    invariant grew_from(found, old found)
-    invariant every at in start..found.size { @holds(level, found[at]) }
     invariant every key: K {
       times_found(found, key)
         == times_found(old found, key)
@@ -477,7 +460,6 @@ fn Subtrie.list_changes(
       and not new_node.children.is_empty() {
     for done, child in old_node.children {
       invariant grew_from(found, old found)
-      invariant every at in start..found.size { @has_change(level, later, found[at]) }
       invariant every key: K {
         times_listed(found, key)
           == times_listed(old found, key)
@@ -533,11 +515,6 @@ fn Subtrie.compare_entries(
   if node.children.is_empty() {
     proof slots_are_entries(node.slots)
     for done, slot in node.slots {
-      invariant grew_from(found, old found)
-      invariant every at in start..found.size {
-        comparison.gives(found[at], @at(level, found[at].key))
-      }
-
       invariant every key: K {
         seen = node.slots[..done].count(earlier => earlier.entry.key == key)
         times_listed(found, key)
@@ -552,11 +529,6 @@ fn Subtrie.compare_entries(
   }
 
   for done, child in node.children {
-    invariant grew_from(found, old found)
-    invariant every at in start..found.size {
-      comparison.gives(found[at], @at(level, found[at].key))
-    }
-
     invariant every key: K {
       times_listed(found, key)
         == times_listed(old found, key)

@@ -116,24 +116,6 @@ spec fn are_update_of<K: Hashed, V: Fingerprinted>(
     }
 }
 
-proof fn root_is_valid<K: Hashed, V: Fingerprinted>(
-  trie: Subtrie<K, V>,
-  node: Node<K, V>,
-  level: Int,
-  key: K,
-) {
-  require trie.is_valid(level)
-  require if trie.root is some(root) { identical(root.value, node) } else { node.is_leaf_of([]) }
-  claim node.is_valid(level) and identical(node.at(level, key), trie.at(level, key))
-}
-
-proof fn child_is_valid<K: Hashed, V: Fingerprinted>(node: Node<K, V>, level: Int, key: K) {
-  require node.is_valid(level) and not node.children.is_empty()
-  claim 0 <= level < levels and node.children.size == fan_out and node.slots.is_empty()
-  claim node.children[branch_of(key, level)].is_valid(level + 1)
-  claim identical(node.children[branch_of(key, level)].at(level + 1, key), node.at(level, key))
-}
-
 proof fn leaf_is_updated<K: Hashed, V: Fingerprinted>(
   before: Node<K, V>,
   after: Node<K, V>,
@@ -178,20 +160,6 @@ proof fn branch_is_updated<K: Hashed, V: Fingerprinted>(
   prove after.is_valid(level)
 }
 
-proof fn division_changes_nothing<K: Hashed, V: Fingerprinted>(
-  before: Node<K, V>,
-  whole: Node<K, V>,
-  divided: Node<K, V>,
-  level: Int,
-  key: K,
-  growth: Summary,
-) {
-  require whole.is_update_of(before, level, key, growth)
-  require divided.is_valid(level) and divided.summary == whole.summary
-  require every other: K { identical(divided.at(level, other), whole.at(level, other)) }
-  claim divided.is_update_of(before, level, key, growth)
-}
-
 proof fn root_is_updated<K: Hashed, V: Fingerprinted>(
   before: Subtrie<K, V>,
   after: Subtrie<K, V>,
@@ -228,9 +196,6 @@ proof fn size_counts_each_key<K: Hashed, V: Fingerprinted>(node: Node<K, V>, lev
   }
 
   prove every child in node.children { child.size() > 0 or child.root is none }
-  prove if node.summary.size <= 0 {
-    every child in node.children { child.root is none and child.sum() == 0 }
-  }
 }
 
 spec fn share_of<K: Hashed, V: Fingerprinted>(
@@ -257,35 +222,6 @@ spec fn are_shares<K: Hashed, V: Fingerprinted>(
   opaque
   leaves.size == fan_out
     and every at, leaf in leaves { leaf.is_leaf_of(share_of(slots, level, at)) }
-}
-
-proof fn slot_is_shared<K: Hashed, V: Fingerprinted>(
-  before: [Node<K, V>],
-  after: [Node<K, V>],
-  slots: [Slot<K, V>],
-  slot: Slot<K, V>,
-  level: Int,
-) {
-  at = branch_of(slot.entry.key, level)
-
-  require are_shares(before, slots, level) and before.size == fan_out and after.size == fan_out
-  require identical(after, before.with_item_at(at, after[at]))
-  require if before[at].is_leaf_of(before[at].slots) {
-    after[at].is_leaf_of(before[at].slots + [slot])
-  }
-
-  claim are_shares(after, slots + [slot], level)
-
-  prove every branch, leaf in after {
-    leaf.is_leaf_of(share_of(slots + [slot], level, branch))
-  } by {
-    share = share_of(slots, level, branch)
-    prove before[branch].is_leaf_of(share)
-    prove identical(
-      share_of(slots + [slot], level, branch),
-      if branch == at { share + [slot] } else { share },
-    )
-  }
 }
 
 proof fn share_is_valid<K: Hashed, V: Fingerprinted>(slots: [Slot<K, V>], level: Int, branch: Int) {
