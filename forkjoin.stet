@@ -38,6 +38,7 @@ pub fn Revision.new() -> Revision uses Random.bytes {
 // neither sees the other's writes until it joins the other.
 pub fn Revision.fork(edit self) -> Revision uses nothing {
   claim identical(@cells, old @cells) and identical(result.cells, old @cells)
+  claim @has_forked(old self, result)
 
   ancestry = @ancestry.fork(@source.next(), @cells)
   @run_id = @source.next()
@@ -74,6 +75,7 @@ pub fn Revision.join_all(edit self, take others: List<Revision>) -> ignorable Li
 // that it's gone, and a snapshot is kept in case it's joined.
 pub fn Revision.abandon(edit self, take other: Revision) uses nothing {
   claim identical(self, Revision { ..old self, ancestry: @ancestry })
+  claim @ancestry.has_only_forgotten(old @ancestry)
 
   @ancestry.abandon(other.ancestry)
 }
@@ -85,8 +87,17 @@ pub fn Revision.ancestry_size(self) -> Int { @ancestry.size() }
 // do this from time to time, so call it only to free that memory sooner.
 pub fn Revision.shorten(edit self) {
   claim identical(self, Revision { ..old self, ancestry: @ancestry })
+  claim @ancestry.has_only_forgotten(old @ancestry) and @ancestry.keeps_open_forks(old @ancestry)
 
   @ancestry.shorten()
+}
+
+// The two have passed opposite sides of one fork, and each keeps a snapshot of the values there.
+spec fn Revision.has_forked(self, before: Revision, child: Revision) -> Bool {
+  any fork: Fingerprint {
+    @ancestry.has_forked(before.ancestry, fork, :parent, before.cells)
+      and child.ancestry.has_forked(before.ancestry, fork, :child, before.cells)
+  }
 }
 
 // Each variable is joined by its policy, and reported, against the ancestor that was found.

@@ -75,7 +75,7 @@ pub fn Ancestry.fork(edit self, fork: ForkId, cells: Cells) -> Ancestry {
 }
 
 // It has passed this side of the fork and kept a snapshot of it, and knows the same of all others.
-spec fn Ancestry.has_forked(
+pub spec fn Ancestry.has_forked(
   self,
   before: Ancestry,
   fork: ForkId,

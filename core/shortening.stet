@@ -25,7 +25,7 @@ pub fn Ancestry.shorten(edit self) {
 }
 
 // Nothing is new on the trail, and each fork that's still on it has the snapshot that it had.
-spec fn Ancestry.has_only_forgotten(self, before: Ancestry) -> Bool {
+pub spec fn Ancestry.has_only_forgotten(self, before: Ancestry) -> Bool {
   every fork: ForkId {
     if @trail.passed(fork) is not none {
       @trail.passed(fork) == before.trail.passed(fork)
@@ -34,7 +34,7 @@ spec fn Ancestry.has_only_forgotten(self, before: Ancestry) -> Bool {
   }
 }
 
-spec fn Ancestry.keeps_open_forks(self, before: Ancestry) -> Bool {
+pub spec fn Ancestry.keeps_open_forks(self, before: Ancestry) -> Bool {
   every fork: ForkId { before.heard_side(fork) == :both or @has_kept(fork, before) }
 }
 
