@@ -61,8 +61,8 @@ A variable is known by its name, so you can also declare one as you go, as in
 `Counter.new("hits/{page}")`. Using one name with two kinds, shapes of type, initial values or merge
 functions is a panic.
 
-Values are stored as bytes, so a type of your own needs a line such as `Order is Bytes`. One that
-contains itself or skips a field is refused when you build.
+Values are stored as bytes, so a type of your own needs a line such as `Order is Bytes`. Code that
+writes one that contains itself or skips a field is refused when you build.
 
 ## Revisions
 | Call | What it does |
@@ -106,19 +106,56 @@ While revisions are alive, four patterns cost more:
 
 ## What's proved, and what's tested
 The compiler checks that forking, joining and your merge functions use no clock, random numbers or
-other port, and that a revision isn't used after it's been joined.
+other port, and that a revision isn't used after it's been joined or abandoned. test/refusals.sh
+tries such merges and uses, and the types that are refused.
 
-These steps of a join are proved, given the right common ancestor:
-- A counter's formula counts each change that either side has exactly once.
-- Of the adds of a set's element, a new one survives, and an older one does unless a side undid it.
-- A custom variable that the joining side hasn't written takes the other side's value as it is.
+Forks and writes are told apart by random 128-bit numbers, and a side counts as having written when
+the sum of its writes' numbers differs from the ancestor's. So the package and its proofs rely on
+those not colliding, as a program does with UUIDs. That each fork, write and batch of list items gets
+a new one is only tested.
 
-All else is only tested. That includes finding the ancestor, telling which side wrote a variable,
-when a custom merge runs, lists, reports, abandoning and shortening. The main test compares random
-tangles of forks and joins with a plain model that keeps all history (tests/model.tests). Others
-repeat random rounds of joins and abandonings and count the snapshots that are left, time the reports
-of random teams of workers, run tasks that finish in random orders, and run 50,000 tasks on real
-threads.
+**What a join does with the ancestor that it found is proved,** for every variable:
 
-Forks and writes are told apart by random 128-bit numbers, so the package also relies on those not
-colliding, as a program does with UUIDs.
+| | Proved | Only tested |
+|-|-|-|
+| Any variable | One that the other side hasn't written is left exactly as it was. | Turning values into bytes and back. |
+| The report | It names each variable that the other side wrote, once, and no other. That's under `merged` if this side wrote it too, and otherwise under `adopted`. Both are sorted. | |
+| Counters | `add` and `get` are exact. If the ancestor has the changes that both sides have, each change is counted once. | |
+| Sets | A new add survives, and an older one does unless a side undid it. An element stays just if one of its adds survives. Combining adds loses no element, and leaves alone those that aren't marked as unseen. | That an add is marked as unseen only while no other revision has seen it. Reading a set. |
+| Lists | This side's items stay as they were. The other side's new ones all come after them, in their order. | Reading a list, its `size`, and that an append after a join goes last. |
+| Custom values | If one side wrote, its value is kept as it is. If both did, the value is the merge's answer for the ancestor's value, mine and theirs. The function that calls your merge runs only if both sides wrote, even when ancestors are merged. | That nothing else calls your merge. |
+
+**Finding that ancestor is proved in steps:**
+- A fork starts with its parent's values and leaves them alone. Both sides record the fork, and keep
+  a snapshot of those values.
+- In any history of forks, joins and abandonings, the forks that a join finds are exactly the latest
+  common ancestors, and between them those have just the writes that both sides have. That's given
+  that both revisions' records of their forks are right, and still have those ancestors.
+- With one such ancestor, the join uses its snapshot. With none, it uses an empty one.
+- Abandoning and shortening change no variable. They add nothing to the record of whose writes this
+  revision has, and alter no snapshot that's still on that record.
+- Shortening keeps each fork until this revision has heard from both of its sides. Its rule for the
+  rest is enough to keep this revision's latest common ancestors with every other that's alive.
+
+**That those steps fit together over a whole run is only tested.** So the rules that a change counts
+once, and that abandoning and shortening change no later result, still rest on tests for these:
+- that the records and snapshots are still right after any number of joins and abandonings
+- merging several latest common ancestors into one, and keeping the older snapshots which that needs
+- that shortening's search follows its rule, and that abandoning drops no snapshot that's needed
+
+It's also only tested that dead snapshots do get dropped, and so is everything under Costs.
+
+| Test | What it does |
+|-|-|
+| tests/against_model.tests | Compares random tangles of forks and joins with a plain model that keeps all history. One of its merges panics if it's called needlessly, or with the wrong ancestor. |
+| core/ancestry.tests, tests/leftovers.tests | Compare shortening with a plain version of its rule, and count the snapshots that random rounds leave. |
+| tests/tasks.tests | Runs tasks that finish in random orders. |
+| tests/costs.tests | Counts the steps of forks and joins in states that are large in five different ways. |
+| test/large.stet, test/pace.stet | Run 50,000 tasks on real threads, other large patterns, and random teams of workers. They fail if time grows far faster than the work, and their .tests files put tighter limits on steps. |
+
+Two things are checked as the program runs, and panic: that a name is declared in only one way, and
+that a join doesn't bring a list's items a second time.
+
+The proofs cover calls that return, for the types that this project uses. If a claim of your own
+depends on this package, your prover repeats some of them for your types, which took about 40 s the
+first time.

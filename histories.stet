@@ -6,7 +6,7 @@
 
 part of proved
 
-// The point that a side of a fork leads to next, and whether it's abandoned on the way.
+// The later point that a side of a fork leads to next, and whether it's abandoned on the way.
 pub data Line { next: Int, is_abandoned: Bool }
 
 pub data Fork { id: ForkId, parent: Line, child: Line }

@@ -1,5 +1,5 @@
 // Measures work by the test runner's count of steps, which includes copying and comparing. Unlike a
-// time, it doesn't depend on the machine or its load.
+// time, it doesn't depend on the machine or its load. Stet may drop this metric in a later version.
 
 import runtime
 
