@@ -123,7 +123,7 @@ a new one is only tested.
 | Counters | `add` and `get` are exact. If the ancestor has the changes that both sides have, each change is counted once. | |
 | Sets | A new add survives, and an older one does unless a side undid it. An element stays just if one of its adds survives. Combining adds loses no element, and leaves alone those that aren't marked as unseen. | That an add is marked as unseen only while no other revision has seen it. Reading a set. |
 | Lists | This side's items stay as they were. The other side's new ones all come after them, in their order. | Reading a list, its `size`, and that an append after a join goes last. |
-| Custom values | If one side wrote, its value is kept as it is. If both did, the value is the merge's answer for the ancestor's value, mine and theirs. The function that calls your merge runs only if both sides wrote, even when ancestors are merged. | That nothing else calls your merge. |
+| Custom values | If one side wrote, its value is kept as it is. If both did, the value is the merge's answer for the ancestor's value, mine and theirs. The function that calls your merge runs only if both sides wrote, even when ancestors are merged. | That nothing else calls your merge, and that the three values reach it in that order once they're decoded. |
 
 **Finding that ancestor is proved in steps:**
 - A fork starts with its parent's values and leaves them alone. Both sides record the fork, and keep
