@@ -20,3 +20,27 @@ test "a report costs about the same in a run that's 16 times as long" {
   team = random_team(edit rng)
   expect_steady_pace(reports => time_reports(team, reports))
 }
+
+// Each worker's news reaches the root directly, and again in the supervisor's next report.
+fn report_by_two_routes(rounds: Size) {
+  var root = Revision.new(), supervisor = root.fork()
+  var workers = root.fork_many(2)
+  for _ in 0..rounds {
+    for edit worker in workers {
+      total.add(edit worker, 1)
+      late = worker.fork()
+      root.join(worker.fork())
+      root.join(supervisor.fork())
+      supervisor.join(late)
+    }
+  }
+
+  expect total.get(root) == 2 * rounds
+}
+
+test "reports keep their pace when they reach the root through a supervisor too" {
+  set_time_limit(120s)
+  short = steps_of(() => report_by_two_routes(50))
+  long = steps_of(() => report_by_two_routes(16 * 50))
+  expect long < 2 * 16 * short
+}
