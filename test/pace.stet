@@ -1,11 +1,16 @@
 // Checks that progress reports and cancellations don't get slower as a run goes on. A test's clock
 // is simulated, so this has to be a script.
 
-import forkjoin { Counter, Revision }
+import forkjoin { Counter, CustomVariable, ListVariable, Revision, SetVariable }
 import random
 import ./timing
 
+fn add_both(base: Int, mine: Int, theirs: Int) -> Int { mine + theirs - base }
+
 const total = Counter.new("total")
+const tally = CustomVariable<Int>.new("tally", 0, add_both)
+const log = ListVariable<Int>.new("log")
+const seen = SetVariable<Int>.new("seen")
 
 fn two_workers_report_quickly() -> Bool {
   start = Clock.monotonic()
@@ -27,16 +32,38 @@ fn two_workers_report_quickly() -> Bool {
 // How a worker makes the addition that it then reports.
 type Habit = works_alone | joins_a_subtask | abandons_an_attempt
 
-// A team is a list of workers, and each reports to one before it. The first is the root, which
-// reports to nobody.
-data Worker { boss: Int, habit: Habit, hears_back: Bool }
+// A team is a list of workers, and each reports to some of those before it. The first is the root,
+// which reports to nobody.
+data Worker { bosses: List<Int>, habit: Habit, hears_back: Bool, keeps_records: Bool = false }
 
 fn random_team(edit rng: random.Rng) -> List<Worker> {
   List.filled_by(3 + rng.below(5), at => Worker {
-    boss: rng.below(max(at, 1)),
+    bosses: [rng.below(max(at, 1))],
     habit: Habit.all[rng.below(Habit.all.size)],
     hears_back: rng.below(4) == 0,
   })
+}
+
+// Here the same news can arrive by several routes, and most workers write every kind of variable.
+fn random_tangled_team(edit rng: random.Rng) -> List<Worker> {
+  var team = random_team(edit rng)
+  for at, edit worker in team {
+    for boss in 0..at {
+      if rng.below(3) > 0 { _ = worker.bosses.push_unique(boss) }
+    }
+
+    worker.keeps_records = rng.below(4) > 0
+  }
+
+  team
+}
+
+// Each of these but the tally makes the state grow with the number of reports.
+fn record(edit revision: Revision, job: Int) {
+  tally.update(edit revision, (edit sum) => { sum += 1 })
+  log.append(edit revision, job)
+  seen.add(edit revision, job)
+  CustomVariable<Int>.new("job {job}", 0, add_both).set(edit revision, 1)
 }
 
 fn add_one(edit revision: Revision, habit: Habit) {
@@ -63,13 +90,21 @@ fn time_reports(team: [Worker], reports: Int) -> Duration {
   var rng = random.new(reports), root = Revision.new()
   var revisions = root.fork_many(team.size - 1)
   revisions.insert(0, root)
-  for _ in 0..reports {
+  var records = 0
+  for job in 0..reports {
     at = 1 + rng.below(team.size - 1)
-    add_one(edit revisions[at], team[at].habit)
+    worker = team[at]
+    add_one(edit revisions[at], worker.habit)
+    if worker.keeps_records {
+      record(edit revisions[at], job)
+      records += 1
+    }
+
+    boss = worker.bosses[rng.below(worker.bosses.size)]
     report = revisions[at].fork()
-    revisions[team[at].boss].join(report)
-    if team[at].hears_back {
-      answer = revisions[team[at].boss].fork()
+    revisions[boss].join(report)
+    if worker.hears_back {
+      answer = revisions[boss].fork()
       revisions[at].join(answer)
     }
   }
@@ -77,6 +112,10 @@ fn time_reports(team: [Worker], reports: Int) -> Duration {
   var last = revisions.remove(0)
   last.join_all(revisions)
   if total.get(last) != reports { panic("each report is counted once") }
+  if [tally.get(last), log.size(last), seen.size(last)].any(count => count != records) {
+    panic("each record is kept once")
+  }
+
   Clock.monotonic() - start
 }
 
@@ -108,6 +147,13 @@ fn main() -> u8 {
   for _ in 0..12 {
     team = random_team(edit rng)
     results.push(keeps_its_pace("{team}", reports => time_reports(team, reports)))
+  }
+
+  for _ in 0..3 {
+    team = random_tangled_team(edit rng)
+    results.push(
+      timing.keeps_its_pace("{team}", 16_000, 64, reports => time_reports(team, reports))
+    )
   }
 
   if results.all(is_right => is_right) { 0 } else { 1 }

@@ -21,6 +21,13 @@ test "a report costs about the same in a run that's 16 times as long" {
   expect_steady_pace(reports => time_reports(team, reports))
 }
 
+test "a report costs about the same in a longer run, by however many routes its news arrives" {
+  set_time_limit(120s)
+  var rng = random.new(each(0..12))
+  team = random_tangled_team(edit rng)
+  expect_steady_pace(reports => time_reports(team, reports))
+}
+
 // Each worker's news reaches the root directly, and again in the supervisor's next report.
 fn report_by_two_routes(rounds: Size) {
   var root = Revision.new(), supervisor = root.fork()
