@@ -19,8 +19,10 @@ None.
 9. An add to a set wins over a removal that hadn't seen it. A removal only undoes the adds that its
    revision had seen.
 10. Several latest common ancestors are merged into one, in the order that the joining revision
-    learned of them. That may run a custom merge on those ancestors, if both wrote the variable.
-11. For a fixed number of workers, progress reports take time roughly in proportion to their number.
+    learned of them. That may run a custom merge on those ancestors, if both wrote the variable, and
+    both sides of the join have written it since.
+11. For a fixed number of workers, progress reports take time roughly in proportion to their number,
+    by however many routes their news arrives.
 
 ## Other rules
 - A write counts as one even if it leaves the value as it was, as adding 0 does.

@@ -51,7 +51,7 @@ pub fn Revision.fork(edit self) -> Revision uses nothing {
 pub fn Revision.join(edit self, take other: Revision) -> ignorable Report uses nothing {
   claim @is_join_of(old self, other, result)
 
-  base = @ancestry.join(other.ancestry)
+  base = @ancestry.join(other.ancestry, @cells, other.cells)
   @run_id = @source.next()
   @cells.join(other.cells, base, Handover { ended: other.stretch, current: @stretch })
 }
@@ -102,7 +102,7 @@ spec fn Revision.has_forked(self, before: Revision, child: Revision) -> Bool {
 
 // Each variable is joined by its policy, and reported, against the ancestor that was found.
 spec fn Revision.is_join_of(self, mine: Revision, theirs: Revision, report: Report) -> Bool {
-  base = mine.ancestry.common_cells(theirs.ancestry)
+  base = mine.ancestry.common_cells(theirs.ancestry, mine.cells, theirs.cells)
   handover = Handover { ended: theirs.stretch, current: mine.stretch }
   @cells.are_join_of(base, mine.cells, theirs.cells, handover)
     and @cells.add_up(base, mine.cells, theirs.cells)

@@ -43,14 +43,34 @@ fn Ancestry.hear_from(edit self, theirs: Ancestry) -> List<ForkId> {
     copy theirs.checkpoint(newest).heard_trail()
   })
 
-  // These trails aren't blended, as the cells' are. That would need their own ancestors to be kept,
-  // which would pile up for two revisions that keep abandoning each other's forks.
-  var bases = meeting_points.map(fork => copy @checkpoint(fork).heard_trail())
-  if bases.is_empty() { bases.push(Trail.new()) }
-  news = heard.join(theirs.heard_trail(), bases)
+  news = heard.join(theirs.heard_trail(), @heard_at(meeting_points, theirs.heard_trail()))
   @heard = heard
   @update_checkpoints(news, theirs)
   news
+}
+
+// Returns trails that between them have all that was heard at these ancestors of `theirs`.
+//
+// An ancestor's trail may differ from `theirs` throughout, so it's added to the closest one where
+// that can be done. It takes an ancestor of those two, which shortening may not have kept: they
+// would pile up for two revisions that keep abandoning each other's forks.
+fn Ancestry.heard_at(self, forks: [ForkId], theirs: Trail) -> List<Trail> {
+  var others = forks.map(fork => copy @checkpoint(fork).heard_trail())
+  if others.is_empty() { return [Trail.new()] }
+  if others.size == 1 { return others }
+
+  var bases = [others.swap_remove(theirs.find_closest(others))].list()
+  for other in take others {
+    earlier = bases[0].meeting_points(other)
+      .filter_map(fork => @checkpoints.get(fork).map(kept => copy kept.heard_trail()))
+    if earlier.is_empty() {
+      bases.push(other)
+    } else {
+      _ = bases[0].join(other, [earlier[other.find_closest(earlier)]])
+    }
+  }
+
+  bases
 }
 
 // Forgets the forks that have left `heard`, and makes a note of each that's new there.

@@ -4,7 +4,7 @@
 // Each revision has its own Ancestry, and learns of others only by joining or abandoning them.
 // Nothing is shared that could change, so no answer can depend on how far another task has got.
 
-part abandoning, shortening
+part abandoning, blending, shortening
 
 import ./cells { Cells }
 import ./fingerprints { Fingerprint }
@@ -13,6 +13,8 @@ import ./trie { Fingerprinted, Trie }
 
 type Snapshot { cells: Cells, trail: Trail }
 
+fn Snapshot.empty() -> Snapshot { Snapshot { cells: Cells.new(), trail: Trail.new() } }
+
 // What a revision had when it forked. `cells` is none if this revision has only heard of the fork.
 // Among those that have cells, `order` rises as this revision takes in their writes, so an ancestor
 // comes before its descendants.
@@ -20,13 +22,6 @@ type Checkpoint { fork: ForkId, order: Int, cells: Cells?, trail: Trail, heard: 
 
 Checkpoint is Fingerprinted {
   fn fingerprint(self) -> Fingerprint { @fork }
-}
-
-// The merge of the snapshots at the first `joined` of some forks.
-type Blend { forks: List<ForkId>, joined: Int, snapshot: Snapshot }
-
-Blend is Fingerprinted {
-  fn fingerprint(self) -> Fingerprint { fingerprints.sum(@forks) }
 }
 
 pub type Ancestry {
@@ -41,9 +36,10 @@ pub type Ancestry {
   checkpoints: Trie<ForkId, Checkpoint> = Trie.new(),
   next_order: Int = 0,
 
-  // The finished blends, kept so that none is worked out twice. They depend on this revision's
-  // order of checkpoints, so a join doesn't take over the other side's.
+  // These are kept so that none is worked out twice. A recipe depends on this revision's order of
+  // checkpoints, so a join doesn't take over the other side's.
   blends: Trie<Fingerprint, Blend> = Trie.new(),
+  recipes: Trie<Fingerprint, Recipe> = Trie.new(),
 
   // How many forks this revision has heard the end of since it began or was last shortened. A child
   // starts at 0, so that one count doesn't pay for many shortenings. But it's taken over from a
@@ -93,11 +89,12 @@ spec fn Ancestry.has_kept(self, fork: ForkId, before: Ancestry) -> Bool {
     and identical(@checkpoints.at(fork), before.checkpoints.at(fork))
 }
 
-// Adds another revision's past to this one's, and returns the cells of their common ancestor.
-pub fn Ancestry.join(edit self, theirs: Ancestry) -> Cells {
+// Adds another revision's past to this one's, and returns the cells of their common ancestor. Those
+// may lack the value of a custom variable, unless both sides' cells have written it since.
+pub fn Ancestry.join(edit self, theirs: Ancestry, my_cells: Cells, their_cells: Cells) -> Cells {
   claim (old self).may_share(result, theirs.trail)
 
-  base = @common_ancestor(theirs.trail)
+  base = @common_ancestor(theirs.trail, my_cells, their_cells)
 
   // If neither has heard more than its trail says, joining the trails tells all.
   has_heard_more = @heard is not none or theirs.heard is not none
@@ -133,7 +130,14 @@ spec fn Ancestry.may_share(self, cells: Cells, theirs: Trail) -> Bool {
 }
 
 // What `join` would return. This is for claims, which can't make a call that edits.
-pub fn Ancestry.common_cells(take self, theirs: Ancestry) -> Cells { @join(theirs) }
+pub fn Ancestry.common_cells(
+  take self,
+  theirs: Ancestry,
+  my_cells: Cells,
+  their_cells: Cells,
+) -> Cells {
+  @join(theirs, my_cells, their_cells)
+}
 
 fn Ancestry.pass(edit self, fork: ForkId, side: Side) {
   @trail.pass(fork, side)
@@ -151,10 +155,12 @@ fn Ancestry.checkpoint(self, fork: ForkId) -> read Checkpoint {
   @checkpoints.get(fork) else panic("a fork that's still needed keeps its checkpoint")
 }
 
+fn Ancestry.cells_at(self, fork: ForkId) -> read Cells {
+  @checkpoint(fork).cells else panic("a common ancestor is on the trail, so it has its cells")
+}
+
 fn Ancestry.snapshot(self, fork: ForkId) -> Snapshot {
-  checkpoint = @checkpoint(fork)
-  cells = checkpoint.cells else panic("a common ancestor is on the trail, so it has its cells")
-  Snapshot { cells, trail: checkpoint.trail }
+  Snapshot { cells: @cells_at(fork), trail: @checkpoint(fork).trail }
 }
 
 // Ids are random, so forks are put in this order before anything depends on their order.
@@ -169,7 +175,12 @@ fn Ancestry.latest_common(self, mine: Trail, theirs: Trail) -> List<ForkId> {
 }
 
 // Returns a snapshot of just the writes that `theirs` and this revision both include.
-fn Ancestry.common_ancestor(edit self, theirs: Trail) -> Snapshot {
+fn Ancestry.common_ancestor(
+  edit self,
+  theirs: Trail,
+  my_cells: Cells,
+  their_cells: Cells,
+) -> Snapshot {
   claim (old self).may_share(result.cells, theirs)
 
   forks = @latest_common(@trail, theirs)
@@ -178,48 +189,13 @@ fn Ancestry.common_ancestor(edit self, theirs: Trail) -> Snapshot {
     if @trail.meets_only_at(theirs, fork) { forks.size == 1 and forks[0] == fork }
   }
 
-  @known_snapshot(forks) else @merge_snapshots(forks)
-}
+  if forks.is_empty() { return Snapshot.empty() }
+  if forks.size == 1 { return @snapshot(forks[0]) }
 
-// If there are several latest common ancestors, no one of those has all the writes, so they're
-// merged. Each such merge needs a common ancestor of its own, and so on, as far back as revisions
-// have been joining each other's forks. That can be too deep for recursion, so the merges that are
-// waiting for an ancestor are kept in a list.
-fn Ancestry.merge_snapshots(edit self, take forks: List<ForkId>) -> Snapshot {
-  var waiting = List<Blend>(), wanted = forks
-  loop {
-    if @known_snapshot(wanted) is some(base) {
-      var blend = waiting.pop() else return base
-      blend.snapshot.join(@next_snapshot(blend), base)
-      blend.joined += 1
-      if blend.joined == blend.forks.size {
-        wanted = blend.forks
-        @blends.put(fingerprints.sum(wanted), blend)
-        continue
-      }
-
-      waiting.push(blend)
-    } else {
-      waiting.push(Blend { forks: wanted, joined: 1, snapshot: @snapshot(wanted[0]) })
-    }
-
-    newest = waiting[waiting.size - 1]
-    wanted = @latest_common(newest.snapshot.trail, @next_snapshot(newest).trail)
+  var base = @blend(forks, theirs)
+  for name in base.cells.customs_written_by_both(my_cells, their_cells) {
+    base.cells.copy_variable(name, @merge_custom(forks, name))
   }
-}
 
-// Returns none if the forks' snapshots have yet to be merged.
-fn Ancestry.known_snapshot(self, forks: [ForkId]) -> Snapshot? {
-  match forks {
-    [] => Snapshot { cells: Cells.new(), trail: Trail.new() }
-    [fork] => @snapshot(fork)
-    else => @blends.get(fingerprints.sum(forks))?.snapshot
-  }
-}
-
-fn Ancestry.next_snapshot(self, blend: Blend) -> Snapshot { @snapshot(blend.forks[blend.joined]) }
-
-fn Snapshot.join(edit self, theirs: Snapshot, base: Snapshot) {
-  _ = @cells.join(theirs.cells, base.cells, none)
-  _ = @trail.join(theirs.trail, [base.trail])
+  base
 }

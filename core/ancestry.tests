@@ -1,6 +1,7 @@
 // These look at what the package's calls don't show, such as the checkpoints that have no cells.
 
 import random
+import ./cells { Custom, Declaration }
 import ./fingerprints { Source }
 
 // A step's numbers choose among the revisions that are alive.
@@ -27,7 +28,11 @@ fn take_step(edit alive: List<Ancestry>, edit source: Source, step: Step) {
     :join(who, whom) | :abandon(who, whom) => if alive.size > 1 {
       other = alive.remove(Int(whom) % alive.size)
       edit ancestry = alive[Int(who) % alive.size]
-      if step is :join(_, _) { _ = ancestry.join(other) } else { ancestry.abandon(other) }
+      if step is :join(_, _) {
+        _ = ancestry.join(other, Cells.new(), Cells.new())
+      } else {
+        ancestry.abandon(other)
+      }
     }
     :shorten(who) => alive[Int(who) % alive.size].shorten()
   }
@@ -54,6 +59,38 @@ test "two revisions that keep abandoning each other's forks don't hear of more a
     right.abandon(from_left)
     expect left.checkpoints.size() <= 8 and right.checkpoints.size() <= 8
   }
+}
+
+fn keep_mine(_base: [u8], mine: [u8], _theirs: [u8]) -> List<u8> { mine }
+
+fn write_custom(edit written: Cells, edit source: Source) {
+  custom = Custom { initial: [], merge: keep_mine }
+  written.write(
+    Declaration { name: "x", policy: :custom(0, custom) },
+    source.next(),
+    (edit _, _) => {},
+  )
+}
+
+fn join(edit ancestry: Ancestry, edit mine: Cells, other: Ancestry, theirs: Cells) {
+  base = ancestry.join(other, mine, theirs)
+  _ = mine.join(theirs, base, none)
+}
+
+test "merged ancestors are dropped with their forks" {
+  var source = Source.new(), left_cells = Cells.new(), right_cells = Cells.new()
+  var left = Ancestry.new(), right = left.fork(source.next(), left_cells)
+  for _ in 0..3 {
+    write_custom(edit left_cells, edit source)
+    write_custom(edit right_cells, edit source)
+    (from_left, sent) = (left.fork(source.next(), left_cells), copy left_cells)
+    join(edit left, edit left_cells, right.fork(source.next(), right_cells), right_cells)
+    join(edit right, edit right_cells, from_left, sent)
+  }
+
+  expect left.blends.size() == 2 and left.recipes.size() == 2
+  join(edit left, edit left_cells, right, right_cells)
+  expect left.blends.size() == 0 and left.recipes.size() == 0
 }
 
 // The rule at the top of shortening.stet, with none of its searches or shortcuts.

@@ -14,8 +14,13 @@ pub data Custom { initial: List<u8>, merge: fn([u8], [u8], [u8]) -> List<u8> }
 pub data Declaration { name: Text, policy: Policy }
 
 // A total is wider than any amount, so that no order of joins can overflow on the way to its
-// answer.
-pub type Content = total(i128) | items(Items) | members(Members) | encoded(Frozen<List<u8>>)
+// answer. Only `join_without_merging` leaves a custom value `unmerged`.
+pub type Content =
+  | total(i128)
+  | items(Items)
+  | members(Members)
+  | encoded(Frozen<List<u8>>)
+  | unmerged
 
 // `writes` is the sum of a fingerprint for each write that the cell includes.
 type Cell { declaration: Frozen<Declaration>, writes: Fingerprint, content: Content }
@@ -121,6 +126,48 @@ pub fn Cells.join(edit self, theirs: Cells, base: Cells, handover: Handover?) ->
   }
 
   report
+}
+
+// Like `join` between snapshots, but calls no merge function. A custom variable gains the other
+// side's writes, and loses its value.
+pub fn Cells.join_without_merging(edit self, theirs: Cells, base: Cells) {
+  for change in base.by_name.changes(theirs.by_name) {
+    @by_name.update(change.key, (edit held) => {
+      if edit held is some(cell) and cell.is_custom() {
+        added = theirs.writes(change.key).minus(base.writes(change.key))
+        cell.writes = cell.writes.plus(added)
+        cell.content = :unmerged
+      } else {
+        join_variable(edit held, change.after, change.before, none)
+      }
+    })
+  }
+}
+
+// Returns the variables whose merges a join from this ancestor would call, in no particular order.
+pub fn Cells.customs_written_by_both(self, mine: Cells, theirs: Cells) -> List<Text> {
+  @by_name.changed_keys(theirs.by_name).filter(
+    name => mine.by_name.get(name) is some(cell)
+      and cell.is_custom()
+      and cell.writes != @writes(name)
+  )
+}
+
+// This is zero for a variable that has never been written.
+pub fn Cells.writes(self, name: Text) -> Fingerprint {
+  @by_name.get(name)?.writes else fingerprints.zero
+}
+
+// Returns cells that have no other variable.
+pub fn Cells.only(self, name: Text) -> Cells {
+  var cells = Cells.new()
+  cells.copy_variable(name, self)
+  cells
+}
+
+// Does nothing if `source` has never written the variable.
+pub fn Cells.copy_variable(edit self, name: Text, source: Cells) {
+  if source.by_name.get(name) is some(cell) { @by_name.put(name, cell) }
 }
 
 spec fn Cells.at(self, name: Text) -> Cell? { @by_name.at(name) }
@@ -285,6 +332,8 @@ fn Custom.merged(self, base: Cell, mine: Cell, theirs: Cell) -> Content {
 
   :encoded(Frozen.of(@merge(base.content.bytes(), mine.content.bytes(), theirs.content.bytes())))
 }
+
+fn Cell.is_custom(self) -> Bool { @declaration.policy is :custom(_, _) }
 
 fn Cell.has_writes_since(self, base: Cell) -> Bool { @writes != base.writes }
 

@@ -14,13 +14,7 @@ pub fn Ancestry.shorten(edit self) {
   claim @has_only_forgotten(old self) and @keeps_open_forks(old self)
 
   @forget_all(@dead_forks())
-
-  var stale = List<Fingerprint>()
-  for blend in @blends.entries() {
-    if blend.item.forks.any(fork => not @checkpoints.has(fork)) { stale.push(blend.key) }
-  }
-
-  for id in stale { @blends.remove(id) }
+  @drop_stale_merges()
   @closings_since_shortening = 0
 }
 

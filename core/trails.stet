@@ -219,6 +219,41 @@ pub fn Trail.meeting_points_by_shortcut(
   changes.map(change => copy change.key).filter(fork => are_opposite(@side(fork), other.side(fork)))
 }
 
+// For each trail after the first, returns its meeting points with all those before it taken
+// together. That's quicker than joining them, if they're long and differ throughout.
+pub fn meeting_points_in_turn(trails: [Trail]) -> List<List<ForkId>> {
+  (first, later) = (trails[0], trails[1..])
+  var found = List.filled(later.size, List<ForkId>())
+  for fork in Set.of(later.flat_map(trail => first.as_child.changed_keys(trail.as_child))) {
+    var passed = first.side(fork)
+    for at, trail in later {
+      side = trail.side(fork) else continue
+      if are_opposite(passed, side) { found[at].push(fork) }
+      passed = side.union(passed else side)
+      if passed == :both { break }
+    }
+  }
+
+  found
+}
+
+// Returns the position of a trail that differs from this one about as little as any does. For each
+// of them, it takes time for that smallest difference alone.
+pub fn Trail.find_closest(self, trails: [Trail]) -> Int {
+  require not trails.is_empty()
+
+  var limit = 8
+  loop {
+    if trails.find_where(trail => @is_within(trail, limit)) is some(at) { return at }
+    limit *= 8
+  }
+}
+
+fn Trail.is_within(self, other: Trail, limit: Int) -> Bool {
+  (@size() - other.size()).abs() <= limit
+    and @passages.changes_up_to(other.passages, limit) is not none
+}
+
 // Adds what `theirs` has passed or forgotten since `bases`, which between them must be the whole
 // past that the two share. Returns the forks whose side this changed.
 pub fn Trail.join(edit self, theirs: Trail, bases: [Trail]) -> List<ForkId> {

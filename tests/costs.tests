@@ -113,3 +113,23 @@ fn steps_per_adder(count: Size) -> Int {
 test "an element that many tasks add doesn't slow their joins" {
   expect steps_per_adder(1000) < 2 * steps_per_adder(small)
 }
+
+fn steps_per_swap(rounds: Size) -> Int {
+  var left = Revision.new(), right = left.fork()
+  steps = steps_of(
+    () => for round in 0..rounds {
+      minutes = CustomVariable<Text>.new("minutes {round}", "", keep_mine)
+      minutes.set(edit left, "left")
+      minutes.set(edit right, "right")
+      from_left = left.fork()
+      left.join(right.fork())
+      right.join(from_left)
+    }
+  )
+
+  steps / rounds
+}
+
+test "merging a new custom variable doesn't pay for the swaps before it" {
+  expect steps_per_swap(800) < 2 * steps_per_swap(small)
+}

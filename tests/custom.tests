@@ -99,6 +99,22 @@ test "a criss-cross merge starts from both ancestors' writes" {
   expect title.get(left) == "((none: l + r): L + R)"
 }
 
+fn refuse_a_then_b(_base: Text, mine: Text, theirs: Text) -> Text {
+  if mine == "a" and theirs == "b" { panic("only a merge of the ancestors gets these") }
+  mine + theirs
+}
+
+test "ancestors aren't merged for a variable that just one side has written since" {
+  word = CustomVariable<Text>.new("word", "", refuse_a_then_b)
+  var root = Revision.new(), a = root.fork(), b = root.fork(), other = root.fork()
+  word.set(edit root, "r")
+  word.set(edit a, "a")
+  word.set(edit b, "b")
+  root.join_all([a.fork(), b.fork()])
+  other.join_all([b, a])
+  expect root.join(other).merged == [] and word.get(root) == "rab"
+}
+
 data Bid is Bytes { bidder: Text, cents: Int }
 
 fn best_bid(_base: Bid, mine: Bid, theirs: Bid, lowest_wins: Bool) -> Bid {
