@@ -112,18 +112,19 @@ tries such merges and uses, and the types that are refused.
 Forks and writes are told apart by random 128-bit numbers, and a side counts as having written when
 the sum of its writes' numbers differs from the ancestor's. So the package and its proofs rely on
 those not colliding, as a program does with UUIDs. That each fork, write and batch of list items gets
-a new one is only tested.
+a new one is only tested. So is that each change alters the fingerprint by which a join notices it:
+the proofs below are about the changes that a join notices.
 
 **What a join does with the ancestor that it found is proved,** for every variable:
 
 | | Proved | Only tested |
 |-|-|-|
-| Any variable | One that the other side hasn't written is left exactly as it was. | Turning values into bytes and back. |
+| Any variable | One that the other side hasn't written is left exactly as it was. | Turning values into bytes and back. That a call which writes a set, a list or a custom value stores what it was given. |
 | The report | It names each variable that the other side wrote, once, and no other. That's under `merged` if this side wrote it too, and otherwise under `adopted`. Both are sorted. | |
 | Counters | `add` and `get` are exact. If the ancestor has the changes that both sides have, each change is counted once. | |
 | Sets | A new add survives, and an older one does unless a side undid it. An element stays just if one of its adds survives. Combining adds loses no element, and leaves alone those that aren't marked as unseen. | That an add is marked as unseen only while no other revision has seen it. Reading a set. |
 | Lists | This side's items stay as they were. The other side's new ones all come after them, in their order. | Reading a list, its `size`, and that an append after a join goes last. |
-| Custom values | If one side wrote, its value is kept as it is. If both did, the value is the merge's answer for the ancestor's value, mine and theirs. The function that calls your merge runs only if both sides wrote, even when ancestors are merged. | That nothing else calls your merge, and that the three values reach it in that order once they're decoded. |
+| Custom values | If one side wrote, its value is kept as it is. If both did, the value is the merge's answer for the ancestor's value, mine and theirs. The function that calls your merge runs only if both sides wrote, even when ancestors are merged. | Reading one. That nothing else calls your merge, and that the three values reach it in that order once they're decoded. |
 
 **Finding that ancestor is proved in steps:**
 - A fork starts with its parent's values and leaves them alone. Both sides record the fork, and keep
