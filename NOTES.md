@@ -1,7 +1,16 @@
 # Notes
 
 ## Open questions about the spec
-None.
+1. Are the patterns that README.md lists under Costs acceptable? They're kept as they are. The worst
+   are many peers that join each other's forks, and the three that take time in n². Curing them
+   would take a different record of ancestry, or keeping more of it.
+2. Should each use of a custom variable check that its name is declared in only one way? It does, so
+   a merge that carries a large table slows every read and write. Checking only the type would be
+   quick, but two merges with one name would then go unnoticed.
+3. Should a merge that carries a NaN be refused? It's allowed, and two such merges count as the same,
+   even if they're different functions. The joining side's then runs, with no warning.
+4. Should two initial values count as the same if they're Sets or Maps that differ only in order?
+   They don't, since `get` would show the difference, so using both with one name is a panic.
 
 ## Rules that must always hold
 1. Nobody sees my writes until they fork from me or join me, and I see nobody else's until then.

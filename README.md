@@ -87,14 +87,19 @@ test/large.stet and test/pace.stet time large patterns.
 
 Once every other revision has been joined or abandoned, by whichever revision and in whatever order,
 the one that's left keeps no snapshots. A task that stays alive doesn't keep the snapshots of work
-that it took no part in.
+that began after it was forked. It does start with those that its parent had, and keeps them until it
+hears back.
+
+Each read, write and join of a custom variable compares its declaration, which includes the initial
+value and any arguments that its merge carries. So keep those small: with a map of 10,000 entries,
+10,000 writes took 0.8 s. A merge can read a large constant at no such cost.
 
 **Abandon a revision that you don't want, and don't just drop it.** A dropped revision can't be known
 to be gone, so its snapshot may be kept for good. That goes for a helper that its task drops, too:
 whoever joins or abandons the task takes over that cost. So have a task join or abandon its helpers,
 or hand them to a revision that will.
 
-While revisions are alive, four patterns cost more:
+While revisions are alive, these patterns cost more:
 - A worker whose forks are joined elsewhere keeps a snapshot for each, until it hears back by
   `worker.join(main.fork())`.
 - Two revisions that swap forks at the same moment keep two snapshots for each swap, until one joins
@@ -103,6 +108,10 @@ While revisions are alive, four patterns cost more:
   for 10,000.
 - So does joining n tasks that each added the same element to a set and then forked. It took 0.6 s
   for 10,000.
+- So does abandoning n forks of one worker, if news of that worker also reaches one revision by a
+  second route. It took 3 s for 4,000. It doesn't happen if the forks are joined.
+- When many peers join each other's forks, each join has many ancestors to merge. With 16 that all
+  swap forks at once, a round took over 1 s. Have them report to one hub and hear back from it.
 
 ## What's proved, and what's tested
 The compiler checks that forking, joining and your merge functions use no clock, random numbers or
@@ -152,7 +161,7 @@ It's also only tested that dead snapshots do get dropped, and so is everything u
 | core/ancestry.tests, tests/leftovers.tests | Compare shortening with a plain version of its rule, and count the snapshots that random rounds leave. |
 | tests/tasks.tests | Runs tasks that finish in random orders. |
 | tests/costs.tests | Counts the steps of forks and joins in states that are large in five different ways. |
-| test/large.stet, test/pace.stet | Run 50,000 tasks on real threads, other large patterns, and random teams of workers. They fail if time grows far faster than the work, and their .tests files put tighter limits on steps. |
+| test/large.stet, test/pace.stet | Run 50,000 tasks on real threads, other large patterns, and random teams of workers with one boss or several. They fail if time grows far faster than the work, and their .tests files put tighter limits on steps. |
 
 Two things are checked as the program runs, and panic: that a name is declared in only one way, and
 that a join doesn't bring a list's items a second time.
