@@ -87,8 +87,8 @@ test/large.stet and test/pace.stet time large patterns.
 
 Once every other revision has been joined or abandoned, by whichever revision and in whatever order,
 the one that's left keeps no snapshots. A task that stays alive doesn't keep the snapshots of work
-that began after it was forked. It does start with those that its parent had, and keeps them until it
-hears back.
+that began after it was forked, unless it takes part. It does start with those that its parent had,
+and keeps them until it hears back.
 
 Each read, write and join of a custom variable compares its declaration, which includes the initial
 value and any arguments that its merge carries. So keep those small: with a map of 10,000 entries,
