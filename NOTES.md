@@ -1,16 +1,7 @@
 # Notes
 
 ## Open questions about the spec
-1. Are the patterns that README.md lists under Costs acceptable? They're kept as they are. The worst
-   are many peers that join each other's forks, and the three that take time in n². Curing them
-   would take a different record of ancestry, or keeping more of it.
-2. Should each use of a custom variable check that its name is declared in only one way? It does, so
-   a merge that carries a large table slows every read and write. Checking only the type would be
-   quick, but two merges with one name would then go unnoticed.
-3. Should a merge that carries a NaN be refused? It's allowed, and two such merges count as the same,
-   even if they're different functions. The joining side's then runs, with no warning.
-4. Should two initial values count as the same if they're Sets or Maps that differ only in order?
-   They don't, since `get` would show the difference, so using both with one name is a panic.
+None.
 
 ## Rules that must always hold
 1. Nobody sees my writes until they fork from me or join me, and I see nobody else's until then.
@@ -39,7 +30,6 @@
   orders, the joining side keeps its value and the merge doesn't run.
 - Revisions from two calls of `Revision.new` can be joined. Their ancestor is the initial values.
 - A counter's total is kept exactly while it's outside an Int's range, so a join never fails on it.
-- Two merges that both carry a NaN count as the same declaration, since they can't be compared.
 - If the closure of a custom variable's `update` fails, nothing is written.
 - A set's elements are returned in an order that depends only on what they are. It isn't their
   sorted order.

@@ -59,7 +59,9 @@ the order of a list's items, and which side a custom merge sees as `mine`.
 
 A variable is known by its name, so you can also declare one as you go, as in
 `Counter.new("hits/{page}")`. Using one name with two kinds, shapes of type, initial values or merge
-functions is a panic.
+functions is a panic, and each use checks for that. Initial Sets or Maps that differ only in order
+count as two values. The one exception is two merge functions that both carry a NaN: they can't be
+told apart, so there's no panic, and the joining side's runs.
 
 Values are stored as bytes, so a type of your own needs a line such as `Order is Bytes`. Code that
 writes one that contains itself or skips a field is refused when you build.

@@ -66,3 +66,25 @@ test "a merge that carries a NaN doesn't hide a mistake" {
     _ = CustomVariable<Int>.new("x", 0, weighted(_, _, _, 0.0 / 0.0)).get(revision)
   })
 }
+
+fn outweighed(_base: Int, _mine: Int, theirs: Int, _weight: F64) -> Int { theirs }
+
+test "two merges that both carry a NaN pass as one, and the joining side's runs" {
+  first = CustomVariable<Int>.new("x", 0, weighted(_, _, _, 0.0 / 0.0))
+  second = CustomVariable<Int>.new("x", 0, outweighed(_, _, _, 0.0 / 0.0))
+  var root = Revision.new(), child = root.fork()
+  first.set(edit root, 1)
+  second.set(edit child, 2)
+  root.join(child)
+  expect first.get(root) == 1
+}
+
+fn unite(_base: Set<Int>, mine: Set<Int>, theirs: Set<Int>) -> Set<Int> { mine.union(theirs) }
+
+test "initial Sets that differ only in order are two declarations" {
+  expect_mismatch(() => {
+    var revision = Revision.new()
+    CustomVariable<Set<Int>>.new("s", Set.of([1, 2]), unite).set(edit revision, Set.of([3]))
+    _ = CustomVariable<Set<Int>>.new("s", Set.of([2, 1]), unite).get(revision)
+  })
+}
