@@ -51,3 +51,30 @@ test "reports keep their pace when they reach the root through a supervisor too"
   long = steps_of(() => report_by_two_routes(16 * 50))
   expect long < 2 * 16 * short
 }
+
+// The root joins the reports of the first round and of every second one, and abandons the rest.
+fn abandon_half_of_the_reports(rounds: Size) {
+  var root = Revision.new(), workers = root.fork_many(8)
+  for round in 0..rounds {
+    for edit worker in workers {
+      total.add(edit worker, 1)
+      if round % 2 == 0 { root.join(worker.fork()) } else { root.abandon(worker.fork()) }
+    }
+  }
+
+  expect total.get(root) == 8 * (rounds - 1)
+  root.join_all(workers)
+  expect total.get(root) == 8 * rounds and root.ancestry_size() == 0
+}
+
+test "reports keep their pace when the root abandons some of them" {
+  set_time_limit(120s)
+  short = steps_of(() => abandon_half_of_the_reports(50))
+  long = steps_of(() => abandon_half_of_the_reports(16 * 50))
+  expect long < 2 * 16 * short
+}
+
+test "8 workers report for 8,000 rounds to a root that abandons half of the reports" {
+  set_time_limit(120s)
+  abandon_half_of_the_reports(8000)
+}
