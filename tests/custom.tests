@@ -171,3 +171,28 @@ test "the joining revision's order decides how ancestors are merged, at any dept
 fn forked_twice(edit revision: Revision) -> (Revision, Revision) {
   (revision.fork(), revision.fork())
 }
+
+fn abbreviate(base: Text, mine: Text, theirs: Text) -> Text { "({base}:{mine}+{theirs})" }
+
+test "peers that have swapped forks merge their ancestors in the joining peer's order" {
+  text = CustomVariable<Text>.new("text", "-", abbreviate)
+  var root = Revision.new(), first = root.fork(), second = root.fork(), third = root.fork()
+  text.set(edit first, "a")
+  text.set(edit second, "b")
+  text.set(edit third, "c")
+
+  (a_for_second, a_for_third) = forked_twice(edit first)
+  (b_for_first, b_for_third) = forked_twice(edit second)
+  (c_for_first, c_for_second) = forked_twice(edit third)
+  first.join_all([b_for_first, c_for_first])
+  second.join_all([a_for_second, c_for_second])
+  third.join_all([a_for_third, b_for_third])
+  expect text.get(first) == "(-:(-:a+b)+c)"
+  expect text.get(second) == "(-:(-:b+a)+c)"
+  expect text.get(third) == "(-:(-:c+a)+b)"
+
+  text.set(edit second, "x")
+  text.set(edit third, "y")
+  second.join(third)
+  expect text.get(second) == "((-:(-:b+a)+c):x+y)"
+}
