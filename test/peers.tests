@@ -15,3 +15,81 @@ test "twice as many peers that gossip don't take tens of times the steps" {
   set_time_limit(120s)
   expect steps_to_gossip(24, 30) < 10 * steps_to_gossip(12, 30)
 }
+
+// What a peer does with a fork of its own in each round.
+type Habit = works_alone | joins_a_subtask | abandons_an_attempt
+
+// In a round, each peer joins a fork of `sources` others.
+data Network {
+  sources: Int,
+  keeps_its_sources: Bool,
+  forks_at_once: Bool,
+  keeps_records: Bool,
+  habit: Habit,
+}
+
+fn random_network(edit rng: random.Rng) -> Network {
+  Network {
+    sources: 1 + rng.below(3),
+    keeps_its_sources: rng.below(3) == 0,
+    forks_at_once: rng.below(2) == 0,
+    keeps_records: rng.below(2) == 0,
+    habit: Habit.all[rng.below(Habit.all.size)],
+  }
+}
+
+fn Network.do_job(self, edit peer: Revision, job: Int) {
+  total.add(edit peer, 1)
+  if @keeps_records {
+    log.append(edit peer, job)
+    seen.add(edit peer, job)
+  }
+
+  match @habit {
+    :works_alone => {}
+    :joins_a_subtask => peer.join(peer.fork())
+    :abandons_an_attempt => peer.abandon(peer.fork())
+  }
+}
+
+fn Network.exchange(self, edit peers: List<Revision>, round: Int) {
+  var rng = random.new(if @keeps_its_sources { 0 } else { round })
+  var inboxes = List.filled_by(peers.size, _ => List<Revision>())
+  for taker in 0..peers.size {
+    for _ in 0..@sources {
+      maker = (taker + 1 + rng.below(peers.size - 1)) % peers.size
+      news = peers[maker].fork()
+      if @forks_at_once { inboxes[taker].push(news) } else { peers[taker].join(news) }
+    }
+  }
+
+  for taker, inbox in take inboxes { peers[taker].join_all(inbox) }
+}
+
+// Every peer may have to hear of every job, so that's the work that a run's steps are divided by.
+fn Network.steps_per_news(self, count: Size, length: Size) -> Int {
+  jobs = count * length
+  steps = steps_of(() => {
+    var root = Revision.new(), peers = root.fork_many(count)
+    for round in 0..length {
+      for at, edit peer in peers { @do_job(edit peer, round * count + at) }
+      @exchange(edit peers, round)
+    }
+
+    expect finish(edit root, peers, jobs)
+    if @keeps_records { expect log.size(root) == jobs and seen.size(root) == jobs }
+  })
+
+  steps / (count * jobs)
+}
+
+// Among few peers, many joins have just one ancestor and much is forgotten. So the first limit is
+// wider.
+test "news costs a peer about the same among more peers, and in a longer run" {
+  set_time_limit(120s)
+  var rng = random.new(each(0..10))
+  network = random_network(edit rng)
+  small = network.steps_per_news(8, 20)
+  expect network.steps_per_news(20, 20) < 3 * small
+  expect network.steps_per_news(8, 160) < 2 * small
+}
