@@ -22,7 +22,10 @@ None.
     learned of them. That may run a custom merge on those ancestors, if both wrote the variable, and
     both sides of the join have written it since.
 11. For a fixed number of workers, progress reports take time roughly in proportion to their number,
-    by however many routes their news arrives.
+    by however many routes their news arrives. That goes for a root that abandons some of them too,
+    unless their news also takes a second route.
+12. For a fixed number of peers that join each other's forks, a long run's time and memory grow
+    roughly in proportion to its rounds, whether they write counters, sets or lists.
 
 ## Other rules
 - A write counts as one even if it leaves the value as it was, as adding 0 does.

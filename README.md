@@ -85,7 +85,12 @@ written. A join takes time for what the other side changed, and not for the size
 Forking, one write and joining took under 1 µs in a small revision, and a task that wrote five
 variables took about 25 µs in one with 100,000 of them. For a fixed number of workers, progress
 reports take time roughly in proportion to their number: 64,000 from two workers took about 1 s.
-test/large.stet and test/pace.stet time large patterns.
+The scripts in test/ time large patterns.
+
+Peers can join each other's forks without a hub. Such a join also takes time for the recent writes
+that both sides have. For a fixed number of peers, time and memory grow roughly in proportion to the
+rounds. Sixteen that all swap forks at once took 3 s and 130 MB for 40 rounds, with a counter, a set
+and a list. Thirty-two that each join a fork of one random peer took 1 s and 25 MB, with a counter.
 
 Once every other revision has been joined or abandoned, by whichever revision and in whatever order,
 the one that's left keeps no snapshots. A task that stays alive doesn't keep the snapshots of work
@@ -105,15 +110,20 @@ While revisions are alive, these patterns cost more:
 - A worker whose forks are joined elsewhere keeps a snapshot for each, until it hears back by
   `worker.join(main.fork())`.
 - Two revisions that swap forks at the same moment keep two snapshots for each swap, until one joins
-  the other. If they take turns, as in `a.join(b.fork())` and then `b.join(a.fork())`, they don't.
+  the other. If they take turns, as in `a.join(b.fork())` and then `b.join(a.fork())`, they don't. Among
+  many peers, each keeps a snapshot for most of the forks that any of them has made.
 - Joining n tasks' forks takes time in n², unless those tasks have been joined first. It took 4 s
   for 10,000.
 - So does joining n tasks that each added the same element to a set and then forked. It took 0.6 s
   for 10,000.
 - So does abandoning n forks of one worker, if news of that worker also reaches one revision by a
   second route. It took 3 s for 4,000. It doesn't happen if the forks are joined.
-- When many peers join each other's forks, each join has many ancestors to merge. With 16 that all
-  swap forks at once, a round took over 1 s. Have them report to one hub and hear back from it.
+- Peers that keep writing the same custom variable have to merge its values at many ancestors. Forty
+  rounds took 14 s and 380 MB for the 16 above, and 16 s and 240 MB for the 32. Eighty took 34 s and
+  790 MB, and 44 s and 630 MB. That was for an Int, and each merged value is kept, so a large one
+  takes more. Through a hub, that cost doesn't arise.
+- Peers that abandon some of each other's forks are slower too. With a quarter abandoned, the 16
+  took 28 s and 170 MB for 40 rounds.
 
 ## What's proved, and what's tested
 The compiler checks that forking, joining and your merge functions use no clock, random numbers or
@@ -160,10 +170,11 @@ It's also only tested that dead snapshots do get dropped, and so is everything u
 | Test | What it does |
 |-|-|
 | tests/against_model.tests | Compares random tangles of forks and joins with a plain model that keeps all history. One of its merges panics if it's called needlessly, or with the wrong ancestor. |
-| core/ancestry.tests, tests/leftovers.tests | Compare shortening with a plain version of its rule, and count the snapshots that random rounds leave. |
+| core/ancestry.tests, tests/leftovers.tests | Compare shortening with a plain version of its rule, check the links between forks, and count the snapshots that random rounds leave. |
 | tests/tasks.tests | Runs tasks that finish in random orders. |
 | tests/costs.tests | Counts the steps of forks and joins in states that are large in five different ways. |
 | test/large.stet, test/pace.stet | Run 50,000 tasks on real threads, other large patterns, and random teams of workers with one boss or several. They fail if time grows far faster than the work, and their .tests files put tighter limits on steps. |
+| test/peers.stet | Limits the time and memory of 16 and 32 peers. Its .tests file counts the steps of random networks of peers. |
 
 Two things are checked as the program runs, and panic: that a name is declared in only one way, and
 that a join doesn't bring a list's items a second time.

@@ -89,9 +89,9 @@ fn Ancestry.update_checkpoints(edit self, news: [ForkId], theirs: Ancestry) {
     }
   }
 
-  // A revision that could bring these forks' writes has their cells too.
+  // A revision that could bring these forks' writes has their cells and origins too.
   for fork in theirs.oldest_first(learned) {
-    @remember(Checkpoint { ..theirs.checkpoint(fork), cells: none })
+    @remember(Checkpoint { ..theirs.checkpoint(fork), cells: none, origin: Origin {} })
   }
 }
 

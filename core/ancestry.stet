@@ -4,13 +4,14 @@
 // Each revision has its own Ancestry, and learns of others only by joining or abandoning them.
 // Nothing is shared that could change, so no answer can depend on how far another task has got.
 
-part abandoning, blending, shortening
+part abandoning, blending, origins, shortening
 
 import ./cells { Cells }
 import ./fingerprints { Fingerprint }
 import ./trails { ForkId, Search, Side, Trail }
 import ./trie { Fingerprinted, Trie }
 
+// What a join compares both sides' cells and trails with.
 type Snapshot { cells: Cells, trail: Trail }
 
 fn Snapshot.empty() -> Snapshot { Snapshot { cells: Cells.new(), trail: Trail.new() } }
@@ -18,7 +19,14 @@ fn Snapshot.empty() -> Snapshot { Snapshot { cells: Cells.new(), trail: Trail.ne
 // What a revision had when it forked. `cells` is none if this revision has only heard of the fork.
 // Among those that have cells, `order` rises as this revision takes in their writes, so an ancestor
 // comes before its descendants.
-type Checkpoint { fork: ForkId, order: Int, cells: Cells?, trail: Trail, heard: Trail? }
+type Checkpoint {
+  fork: ForkId,
+  order: Int,
+  cells: Cells?,
+  trail: Trail,
+  heard: Trail?,
+  origin: Origin,
+}
 
 Checkpoint is Fingerprinted {
   fn fingerprint(self) -> Fingerprint { @fork }
@@ -36,9 +44,13 @@ pub type Ancestry {
   checkpoints: Trie<ForkId, Checkpoint> = Trie.new(),
   next_order: Int = 0,
 
+  // The origin of this revision's next fork.
+  origin: Origin = Origin {},
+  bypasses: Trie<ForkId, Bypass> = Trie.new(),
+
   // These are kept so that none is worked out twice. A recipe depends on this revision's order of
   // checkpoints, so a join doesn't take over the other side's.
-  blends: Trie<Fingerprint, Blend> = Trie.new(),
+  latest_blend: Frozen<Blend>? = none,
   recipes: Trie<Fingerprint, Recipe> = Trie.new(),
 
   // How many forks this revision has heard the end of since it began or was last shortened. A child
@@ -63,7 +75,8 @@ pub fn Ancestry.fork(edit self, fork: ForkId, cells: Cells) -> Ancestry {
   claim @has_forked(old self, fork, :parent, cells)
     and result.has_forked(old self, fork, :child, cells)
 
-  @remember(Checkpoint { fork, order: @next_order, cells, trail: @trail, heard: @heard })
+  origin = replace(edit @origin, Origin { parents: Frozen.of([fork]) })
+  @remember(Checkpoint { fork, order: @next_order, cells, trail: @trail, heard: @heard, origin })
   var child = Ancestry { ..self, closings_since_shortening: 0 }
   child.pass(fork, :child)
   @pass(fork, :parent)
@@ -86,7 +99,16 @@ pub spec fn Ancestry.has_forked(
 
 spec fn Ancestry.has_kept(self, fork: ForkId, before: Ancestry) -> Bool {
   @trail.passed(fork) == before.trail.passed(fork)
-    and identical(@checkpoints.at(fork), before.checkpoints.at(fork))
+    and are_alike(@checkpoints.at(fork), before.checkpoints.at(fork))
+}
+
+// They differ at most in their origins.
+spec fn are_alike(one: Checkpoint?, other: Checkpoint?) -> Bool {
+  one?.fork == other?.fork
+    and one?.order == other?.order
+    and identical(one?.cells, other?.cells)
+    and identical(one?.trail, other?.trail)
+    and identical(one?.heard, other?.heard)
 }
 
 // Adds another revision's past to this one's, and returns the cells of their common ancestor. Those
@@ -94,7 +116,7 @@ spec fn Ancestry.has_kept(self, fork: ForkId, before: Ancestry) -> Bool {
 pub fn Ancestry.join(edit self, theirs: Ancestry, my_cells: Cells, their_cells: Cells) -> Cells {
   claim (old self).may_share(result, theirs.trail)
 
-  base = @common_ancestor(theirs.trail, my_cells, their_cells)
+  base = @common_ancestor(theirs, my_cells, their_cells)
 
   // If neither has heard more than its trail says, joining the trails tells all.
   has_heard_more = @heard is not none or theirs.heard is not none
@@ -110,10 +132,21 @@ pub fn Ancestry.join(edit self, theirs: Ancestry, my_cells: Cells, their_cells: 
     }
   }
 
-  for fork in theirs.oldest_first(learned) { @remember(theirs.checkpoint(fork)) }
-
+  @take_over(learned, theirs)
   @tidy(if has_heard_more { heard_news } else { news }, theirs)
   base.cells
+}
+
+// Keeps the other revision's checkpoints of these forks, and comes from its parents too.
+fn Ancestry.take_over(edit self, forks: [ForkId], theirs: Ancestry) {
+  var skipped = Set<ForkId>()
+  for fork in theirs.oldest_first(forks) {
+    checkpoint = theirs.checkpoint(fork)
+    origin = theirs.relinked(checkpoint.origin, @trail, edit skipped)
+    @remember(Checkpoint { ..checkpoint, origin })
+  }
+
+  @origin.join(theirs.relinked(theirs.origin, @trail, edit skipped))
 }
 
 // With no meeting point, the two share no writes, and with one, they share its snapshot. This says
@@ -165,7 +198,9 @@ fn Ancestry.snapshot(self, fork: ForkId) -> Snapshot {
 
 // Ids are random, so forks are put in this order before anything depends on their order.
 fn Ancestry.oldest_first(self, forks: [ForkId]) -> List<ForkId> {
-  forks.sorted_by(fork => @checkpoint(fork).order)
+  var keyed = forks.map(fork => (@checkpoint(fork).order, fork))
+  keyed.sort_by_int(((order, _)) => order)
+  keyed.map(((_, fork)) => fork)
 }
 
 fn Ancestry.latest_common(self, mine: Trail, theirs: Trail) -> List<ForkId> {
@@ -177,18 +212,20 @@ fn Ancestry.latest_common(self, mine: Trail, theirs: Trail) -> List<ForkId> {
 // Returns a snapshot of just the writes that `theirs` and this revision both include.
 fn Ancestry.common_ancestor(
   edit self,
-  theirs: Trail,
+  theirs: Ancestry,
   my_cells: Cells,
   their_cells: Cells,
 ) -> Snapshot {
-  claim (old self).may_share(result.cells, theirs)
+  claim (old self).may_share(result.cells, theirs.trail)
 
-  forks = @latest_common(@trail, theirs)
-  prove every fork in forks { @trail.parts_from(theirs, fork) }
+  forks = @latest_common(@trail, theirs.trail)
+  prove every fork in forks { @trail.parts_from(theirs.trail, fork) }
   prove every fork: ForkId {
-    if @trail.meets_only_at(theirs, fork) { forks.size == 1 and forks[0] == fork }
+    if @trail.meets_only_at(theirs.trail, fork) { forks.size == 1 and forks[0] == fork }
   }
 
+  // Only `blend` keeps this up to date.
+  if forks.size < 2 { @origin.inherited = none }
   if forks.is_empty() { return Snapshot.empty() }
   if forks.size == 1 { return @snapshot(forks[0]) }
 

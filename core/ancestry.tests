@@ -19,6 +19,31 @@ fn Ancestry.expect_no_strays(self) {
   expect with_cells == @size()
 }
 
+// Counts the merged snapshots that it keeps.
+fn Ancestry.blends(self) -> Int {
+  @checkpoints.entries().count(entry => entry.item.origin.inherited is not none)
+    + Int(@origin.inherited is not none)
+    + Int(@latest_blend is not none)
+}
+
+// The links lead to just the forks that both `past` and this revision's trail have.
+fn Ancestry.expect_links(self, origin: Origin, past: Trail) {
+  var linked = Set<ForkId>(), waiting = copy origin.parents.value
+  while waiting.pop() is some(fork) {
+    if linked.add(fork) { waiting.extend(@parents_of(fork)) }
+  }
+
+  expect linked.all(fork => @trail.has(fork) != @bypasses.has(fork))
+  expect @checkpoints.keys().all(fork => linked.has(fork) == past.has(fork))
+}
+
+fn Ancestry.expect_all_links(self) {
+  @expect_links(@origin, @trail)
+  for entry in @checkpoints.entries() {
+    if @trail.has(entry.key) { @expect_links(entry.item.origin, entry.item.trail) }
+  }
+}
+
 fn take_step(edit alive: List<Ancestry>, edit source: Source, step: Step) {
   match step {
     :fork(who) => {
@@ -48,7 +73,9 @@ test "finished work leaves nothing beside a slow task's checkpoint" (steps: List
 
   while alive.size > 1 { take_step(edit alive, edit source, :abandon(0, 1)) }
   alive[0].shorten()
-  expect alive[0].checkpoints.size() == 1 and alive[0].blends.size() == 0
+  expect alive[0].checkpoints.size() == 1
+    and alive[0].blends() == 0
+    and alive[0].bypasses.size() == 0
 }
 
 test "two revisions that keep abandoning each other's forks don't hear of more and more" {
@@ -88,9 +115,9 @@ test "merged ancestors are dropped with their forks" {
     join(edit right, edit right_cells, from_left, sent)
   }
 
-  expect left.blends.size() == 2 and left.recipes.size() == 2
+  expect left.blends() == 5 and left.recipes.size() == 2
   join(edit left, edit left_cells, right, right_cells)
-  expect left.blends.size() == 0 and left.recipes.size() == 0
+  expect left.blends() == 0 and left.recipes.size() == 0
 }
 
 // The rule at the top of shortening.stet, with none of its searches or shortcuts.
@@ -116,8 +143,8 @@ fn Ancestry.expect_exact_shortening(take self) {
   expect @heard_trail().open_forks == @heard_trail().open_and_closed().0.size
 }
 
-test "shortening keeps just the forks that its rule calls needed" (seed: Int) {
-  set_time_limit(120s)
+// Checks one of the revisions after each step.
+fn run_a_tangle(seed: Int, check: fn(Ancestry)) {
   var rng = random.new(seed), source = Source.new(), alive = [Ancestry.new()].list()
   (crowd, abandoning_odds) = (2 + rng.below(6), rng.below(4))
   for _ in 0..120 {
@@ -130,6 +157,26 @@ test "shortening keeps just the forks that its rule calls needed" (seed: Int) {
 
     step: Step = if alive.size <= crowd + rng.below(3) { :fork(who) } else { ending }
     take_step(edit alive, edit source, step)
-    alive[Int(who) % alive.size].expect_exact_shortening()
+    check(alive[Int(who) % alive.size])
   }
+}
+
+test "shortening keeps just the forks that its rule calls needed" (seed: Int) {
+  set_time_limit(120s)
+  run_a_tangle(seed, ancestry => ancestry.expect_exact_shortening())
+}
+
+test "a fork's links lead to all of its ancestors, whatever has been forgotten" (seed: Int) {
+  set_time_limit(120s)
+  run_a_tangle(seed, ancestry => ancestry.expect_all_links())
+}
+
+test "bypasses don't pile up along a line of children" {
+  var source = Source.new(), runner = Ancestry.new()
+  for _ in 0..100 {
+    for _ in 0..5 { runner.abandon(runner.fork(source.next(), Cells.new())) }
+    runner = runner.fork(source.next(), Cells.new())
+  }
+
+  expect runner.bypasses.size() <= 100
 }

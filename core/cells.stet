@@ -158,6 +158,9 @@ pub fn Cells.writes(self, name: Text) -> Fingerprint {
   @by_name.get(name)?.writes else fingerprints.zero
 }
 
+// Cells that have the same writes have the same fingerprint.
+pub fn Cells.all_writes(self) -> Fingerprint { @by_name.fingerprint() }
+
 // Returns cells that have no other variable.
 pub fn Cells.only(self, name: Text) -> Cells {
   var cells = Cells.new()

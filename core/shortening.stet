@@ -14,7 +14,9 @@ pub fn Ancestry.shorten(edit self) {
   claim @has_only_forgotten(old self) and @keeps_open_forks(old self)
 
   @forget_all(@dead_forks())
-  @drop_stale_merges()
+  @clear_bypasses()
+  @latest_blend = none
+  @drop_stale_recipes()
   @closings_since_shortening = 0
 }
 
@@ -42,6 +44,9 @@ fn Ancestry.tidy(edit self, news: [ForkId], ended: Ancestry) {
   @closings_since_shortening += closings + ended.closings_since_shortening
   if 2 * @closings_since_shortening >= @checkpoints.size() or @heard_trail().open_forks == 0 {
     @shorten()
+  } else if @bypasses.size() > @checkpoints.size() {
+    // A child takes over its parent's bypasses, but not the count that would clear them.
+    @clear_bypasses()
   }
 
   if @heard is some(heard) and heard.is_same_as(@trail) { @heard = none }
@@ -63,19 +68,37 @@ fn Ancestry.dead_forks(self) -> List<ForkId> {
   for past in @checkpoints.entries() { candidates.append(first_look.find_on(past.item.trail)) }
   if candidates.is_empty() { return closed }
 
-  // The newest trails come first, since they find the most and leave less to look for.
+  needed = @needed_among(candidates, open)
+  closed.filter(fork => not needed.has(fork))
+}
+
+fn Ancestry.needed_among(self, candidates: [ForkId], open: [ForkId]) -> Set<ForkId> {
   var as_parent = Search.new(:parent, candidates), as_child = Search.new(:child, candidates)
-  var unsearched = @oldest_first(open).map(fork => @checkpoint(fork).trail) + [@trail]
+  var found = as_parent.find_on(@trail) + as_child.find_on(@trail)
   var found_once = Set<ForkId>(), needed = Set<ForkId>()
-  while unsearched.pop() is some(trail) {
-    for fork in as_parent.find_on(trail) + as_child.find_on(trail) {
+
+  // The newest trails come first, since they find the most and leave less to look for. Among peers,
+  // most forks are the parents of ones that are kept, so parents are tried before any search.
+  var untried = @oldest_first(open), unsearched = Deque<ForkId>()
+  loop {
+    for fork in found {
       if found_once.add(fork) { continue }
       needed.add(fork)
-      unsearched.push(@checkpoint(fork).trail)
+      untried.push(fork)
+    }
+
+    if untried.pop() is some(fork) {
+      Checkpoint { trail, origin, .. } = @checkpoint(fork)
+      parents = origin.parents.value
+      found = as_parent.find_among(parents, trail) + as_child.find_among(parents, trail)
+      unsearched.push_back(fork)
+    } else if unsearched.pop_front() is some(fork) {
+      trail = @checkpoint(fork).trail
+      found = as_parent.find_on(trail) + as_child.find_on(trail)
+    } else {
+      return needed
     }
   }
-
-  closed.filter(fork => not needed.has(fork))
 }
 
 fn Ancestry.forget_all(edit self, forks: [ForkId]) {
@@ -97,6 +120,7 @@ spec fn Ancestry.has_forgotten(self, forks: [ForkId], before: Ancestry) -> Bool 
 fn Ancestry.forget(edit self, fork: ForkId) {
   claim @has_forgotten([fork], old self)
 
+  @bypass(fork)
   @trail.forget(fork)
   if edit @heard is some(heard) { heard.forget(fork) }
   @checkpoints.remove(fork)

@@ -237,22 +237,18 @@ pub fn meeting_points_in_turn(trails: [Trail]) -> List<List<ForkId>> {
   found
 }
 
-// Returns the position of a trail that differs from this one about as little as any does. For each
-// of them, it takes time for that smallest difference alone.
-pub fn Trail.find_closest(self, trails: [Trail]) -> Int {
-  require not trails.is_empty()
-
-  var limit = 8
-  loop {
-    if trails.find_where(trail => @is_within(trail, limit)) is some(at) { return at }
-    limit *= 8
-  }
+// Returns the position of the ancestor's trail that's most like this one.
+pub fn Trail.find_closest(self, ancestors: [Trail]) -> Int {
+  ancestors.find_min_by(ancestor => @distance_from(ancestor)) else panic("there's an ancestor")
 }
 
-fn Trail.is_within(self, other: Trail, limit: Int) -> Bool {
-  (@size() - other.size()).abs() <= limit
-    and @passages.changes_up_to(other.passages, limit) is not none
+// Counts the sides that this trail has passed since an ancestor's. It counts too few if some forks
+// have been forgotten since, so it's only good for choosing the quicker of two ways.
+fn Trail.distance_from(self, ancestor: Trail) -> Int {
+  (@sides_passed() - ancestor.sides_passed()).abs()
 }
+
+fn Trail.sides_passed(self) -> Int { 2 * @size() - @open_forks }
 
 // Adds what `theirs` has passed or forgotten since `bases`, which between them must be the whole
 // past that the two share. Returns the forks whose side this changed.
@@ -382,5 +378,18 @@ pub fn Search.find_on(edit self, trail: Trail) -> List<ForkId> {
   }
 
   for fork in found { @wanted.remove(fork) }
+  found
+}
+
+// Like `find_on`, but tries just the given forks.
+pub fn Search.find_among(edit self, forks: [ForkId], trail: Trail) -> List<ForkId> {
+  var found = List<ForkId>()
+  for fork in forks {
+    if @wanted.has(fork) and trail.side(fork) == @side {
+      @wanted.remove(fork)
+      found.push(fork)
+    }
+  }
+
   found
 }

@@ -90,6 +90,11 @@ pub fn Trie.has(self, key: K) -> Bool { @get(key) is not none }
 
 pub fn Trie.is_same_as(self, other: Trie<K, V>) -> Bool { @top.is_same_as(other.top) }
 
+// Returns the sum of the values' fingerprints.
+pub fn Trie.fingerprint(self) -> Fingerprint {
+  @top.root?.summary.fingerprint else fingerprints.zero
+}
+
 // Lets `change` add, edit or remove the key's value, without copying it unless it's shared.
 pub fn Trie.update(edit self, key: K, change: nonblocking fn(edit V?)) {
   claim changed((old self).at(key), change) returns _

@@ -66,8 +66,7 @@ test "the revision that's left keeps no snapshots" (seed: Int) {
   }
 }
 
-test "tasks that take no part don't keep the snapshots of finished rounds" (seed: Int) {
-  set_time_limit(120s)
+fn play_beside_bystanders(seed: Int) {
   var rng = random.new(seed), alive = List.filled_by(1, _ => Revision.new())
   bystanders = alive[0].fork_many(1 + rng.below(8))
   round = random_round(edit rng)
@@ -82,6 +81,15 @@ test "tasks that take no part don't keep the snapshots of finished rounds" (seed
   expect alive[0].ancestry_size() == bystanders.size
   alive[0].join_all(bystanders)
   expect alive[0].ancestry_size() == 0
+}
+
+test "tasks that take no part don't keep the snapshots of finished rounds" (seed: Int) {
+  set_time_limit(120s)
+  play_beside_bystanders(seed)
+}
+
+test "a round that links one fork by two paths doesn't multiply its links" {
+  play_beside_bystanders(-9)
 }
 
 test "peers that stay alive and abandon each other's forks don't grow" (seed: Int) {
