@@ -26,6 +26,8 @@ None.
     unless their news also takes a second route.
 12. For a fixed number of peers that join each other's forks, a long run's time and memory grow
     roughly in proportion to its rounds, whether they write counters, sets or lists.
+13. Progress reports from many tasks take time roughly in proportion to the number of tasks, in
+    whatever order they report and are joined.
 
 ## Other rules
 - A write counts as one even if it leaves the value as it was, as adding 0 does.

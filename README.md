@@ -84,7 +84,8 @@ A fork copies no values. Revisions share their storage, and each holds only the 
 written. A join takes time for what the other side changed, and not for the size of the state.
 Forking, one write and joining took under 1 µs in a small revision, and a task that wrote five
 variables took about 25 µs in one with 100,000 of them. For a fixed number of workers, progress
-reports take time roughly in proportion to their number: 64,000 from two workers took about 1 s.
+reports take time roughly in proportion to their number: 64,000 from two workers took about 1 s. So do
+reports from many tasks, in whatever order they report and are joined: 16,000 took under 1 s.
 The scripts in test/ time large patterns.
 
 Peers can join each other's forks without a hub. Such a join also takes time for the recent writes
@@ -112,10 +113,8 @@ While revisions are alive, these patterns cost more:
 - Two revisions that swap forks at the same moment keep two snapshots for each swap, until one joins
   the other. If they take turns, as in `a.join(b.fork())` and then `b.join(a.fork())`, they don't. Among
   many peers, each keeps a snapshot for most of the forks that any of them has made.
-- Joining n tasks' forks takes time in n², unless those tasks have been joined first. It took 4 s
-  for 10,000.
-- So does joining n tasks that each added the same element to a set and then forked. It took 0.6 s
-  for 10,000.
+- Joining n tasks that each added the same element to a set and then forked takes time in n². It
+  took 0.6 s for 10,000.
 - So does abandoning n forks of one worker, if news of that worker also reaches one revision by a
   second route. It took 3 s for 4,000. It doesn't happen if the forks are joined.
 - Peers that keep writing the same custom variable have to merge its values at many ancestors. Forty
@@ -152,7 +151,8 @@ the proofs below are about the changes that a join notices.
   a snapshot of those values.
 - In any history of forks, joins and abandonings, the forks that a join finds are exactly the latest
   common ancestors, and between them those have just the writes that both sides have. That's given
-  that both revisions' records of their forks are right, and still have those ancestors.
+  that both revisions' records of their forks, and their snapshots' records, are right, and that both
+  still have those ancestors.
 - With one such ancestor, the join uses its snapshot. With none, it uses an empty one.
 - Abandoning and shortening change no variable. They add nothing to the record of whose writes this
   revision has, and alter no snapshot that's still on that record.
@@ -173,7 +173,7 @@ It's also only tested that dead snapshots do get dropped, and so is everything u
 | core/ancestry.tests, tests/leftovers.tests | Compare shortening with a plain version of its rule, check the links between forks, and count the snapshots that random rounds leave. |
 | tests/tasks.tests | Runs tasks that finish in random orders. |
 | tests/costs.tests | Counts the steps of forks and joins in states that are large in five different ways. |
-| test/large.stet, test/pace.stet | Run 50,000 tasks on real threads, other large patterns, and random teams of workers with one boss or several. They fail if time grows far faster than the work, and their .tests files put tighter limits on steps. |
+| test/large.stet, test/pace.stet, test/crowds.stet | Run 50,000 tasks on real threads, other large patterns, random teams of workers with one boss or several, and crowds of tasks that report. They fail if time grows far faster than the work, and their .tests files put tighter limits on steps. |
 | test/peers.stet | Limits the time and memory of 16 and 32 peers. Its .tests file counts the steps of random networks of peers. |
 
 Two things are checked as the program runs, and panic: that a name is declared in only one way, and

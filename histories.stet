@@ -114,6 +114,53 @@ pub proof fn finds_the_right_ancestors(
   }
 }
 
+// The shortcut finds the same ancestors, from the trail at any fork that both revisions descend
+// from.
+pub proof fn the_shortcut_finds_them_too(
+  forks: [Fork],
+  me: Int,
+  them: Int,
+  mine: Trail,
+  theirs: Trail,
+  shared: Int,
+  ancestor: Trail?,
+) {
+  require are_revisions(forks, me, them) and are_trails_of(mine, theirs, forks, me, them)
+  require if ancestor is some(past) {
+    is_shared(forks, shared, me, them) and is_trail_at(past, forks, shared, theirs)
+  }
+
+  claim if mine.meeting_points_by_shortcut(theirs, ancestor) returns found {
+    every at, fork in forks {
+      found.has(fork.id) == is_latest_ancestor(forks, at, me, them)
+    }
+  }
+
+  prove every at in 0..forks.size {
+    is_latest_ancestor(forks, at, me, them) == went_apart(forks, at, me, them)
+  } by {
+    ancestors_are_where_they_went_apart(forks, at, me, them)
+  }
+
+  prove every at in 0..forks.size {
+    if is_shared(forks, shared, me, them) and went_apart(forks, at, me, them) {
+      sides_passed(forks, :writes, at, shared) is none
+    }
+  } by {
+    sharing_is_inherited(forks, forks[at].parent.next, shared, me, them)
+    sharing_is_inherited(forks, forks[at].child.next, shared, me, them)
+  }
+}
+
+// The trail is right about the forks that it has, and no collision hides a later trail's changes.
+spec fn is_trail_at(past: Trail, forks: [Fork], point: Int, later: Trail) -> Bool {
+  every at, fork in forks {
+    side = past.passed(fork.id)
+    (side is none or side == sides_passed(forks, :writes, at, point))
+      and (side == later.passed(fork.id) or past.shows_change(later, fork.id))
+  }
+}
+
 spec fn leads_to_an_ancestor(forks: [Fork], point: Int, me: Int, them: Int) -> Bool {
   any at in 0..forks.size {
     reaches(forks, :writes, point, at) and is_latest_ancestor(forks, at, me, them)

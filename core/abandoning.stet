@@ -38,12 +38,9 @@ fn Ancestry.hear_from(edit self, theirs: Ancestry) -> List<ForkId> {
   }
 
   var heard = @heard.take() else @trail
-  meeting_points = heard.meeting_points_by_shortcut(theirs.heard_trail(), shared => {
-    newest = try shared.max_by(fork => theirs.checkpoint(fork).order)
-    copy theirs.checkpoint(newest).heard_trail()
-  })
-
-  news = heard.join(theirs.heard_trail(), @heard_at(meeting_points, theirs.heard_trail()))
+  shared = theirs.last_fork_on(heard, theirs.origin)
+  meeting_points = heard.meeting_points_by_shortcut(theirs.heard_trail(), @heard_if_kept(shared))
+  news = heard.join(theirs.heard_trail(), @heard_at(meeting_points, theirs))
   @heard = heard
   @update_checkpoints(news, theirs)
   news
@@ -54,15 +51,19 @@ fn Ancestry.hear_from(edit self, theirs: Ancestry) -> List<ForkId> {
 // An ancestor's trail may differ from `theirs` throughout, so it's added to the closest one where
 // that can be done. It takes an ancestor of those two, which shortening may not have kept: they
 // would pile up for two revisions that keep abandoning each other's forks.
-fn Ancestry.heard_at(self, forks: [ForkId], theirs: Trail) -> List<Trail> {
-  var others = forks.map(fork => copy @checkpoint(fork).heard_trail())
-  if others.is_empty() { return [Trail.new()] }
-  if others.size == 1 { return others }
+fn Ancestry.heard_at(self, forks: [ForkId], theirs: Ancestry) -> List<Trail> {
+  pasts = forks.map(fork => copy @checkpoint(fork).heard_trail())
+  if pasts.is_empty() { return [Trail.new()] }
+  if pasts.size == 1 { return pasts }
 
-  var bases = [others.swap_remove(theirs.find_closest(others))].list()
-  for other in take others {
-    earlier = bases[0].meeting_points(other)
-      .filter_map(fork => @checkpoints.get(fork).map(kept => copy kept.heard_trail()))
+  closest = theirs.heard_trail().find_closest(pasts)
+  var bases = [pasts[closest]].list()
+  for at, other in pasts {
+    if at == closest { continue }
+
+    shared = theirs.last_fork_on(bases[0], theirs.checkpoint(forks[at]).origin)
+    earlier = bases[0].meeting_points_by_shortcut(other, @heard_if_kept(shared))
+      .filter_map(fork => @heard_if_kept(fork))
     if earlier.is_empty() {
       bases.push(other)
     } else {
@@ -71,6 +72,10 @@ fn Ancestry.heard_at(self, forks: [ForkId], theirs: Trail) -> List<Trail> {
   }
 
   bases
+}
+
+fn Ancestry.heard_if_kept(self, fork: ForkId?) -> Trail? {
+  @checkpoints.get(try fork).map(kept => copy kept.heard_trail())
 }
 
 // Forgets the forks that have left `heard`, and makes a note of each that's new there.

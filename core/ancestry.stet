@@ -203,10 +203,10 @@ fn Ancestry.oldest_first(self, forks: [ForkId]) -> List<ForkId> {
   keyed.map(((_, fork)) => fork)
 }
 
-fn Ancestry.latest_common(self, mine: Trail, theirs: Trail) -> List<ForkId> {
-  claim mine.meeting_points_are(theirs, result)
+fn Ancestry.latest_common(self, theirs: Trail, ancestor: Trail?) -> List<ForkId> {
+  claim @trail.shortcut_finds(theirs, ancestor, result)
 
-  @oldest_first(mine.meeting_points(theirs))
+  @oldest_first(@trail.meeting_points_by_shortcut(theirs, ancestor))
 }
 
 // Returns a snapshot of just the writes that `theirs` and this revision both include.
@@ -218,7 +218,8 @@ fn Ancestry.common_ancestor(
 ) -> Snapshot {
   claim (old self).may_share(result.cells, theirs.trail)
 
-  forks = @latest_common(@trail, theirs.trail)
+  shared = theirs.last_fork_on(@trail, theirs.origin)
+  forks = @latest_common(theirs.trail, shared.map(fork => copy @checkpoint(fork).trail))
   prove every fork in forks { @trail.parts_from(theirs.trail, fork) }
   prove every fork: ForkId {
     if @trail.meets_only_at(theirs.trail, fork) { forks.size == 1 and forks[0] == fork }

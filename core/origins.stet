@@ -40,6 +40,14 @@ fn Ancestry.parents_of(self, fork: ForkId) -> [ForkId] {
   @checkpoint(fork).origin.parents.value
 }
 
+// Follows first parents back from an origin, to the last fork on that line that a trail has. All
+// that the line has gained since then, it has paid for by its own forks and joins.
+fn Ancestry.last_fork_on(self, trail: Trail, origin: Origin) -> ForkId? {
+  var fork = copy try origin.parents.first()
+  while not trail.has(fork) { fork = try @parents_of(fork).first() }
+  fork
+}
+
 // The forks that a walk went through, and the goals that it stopped at.
 type Walk { passed: List<ForkId> = [], reached: List<ForkId> = [] }
 

@@ -146,8 +146,15 @@ fn are_opposite(one: Side?, other: Side?) -> Bool {
 pub fn Trail.meeting_points(self, other: Trail) -> List<ForkId> {
   claim @meeting_points_are(other, result)
 
+  @meeting_points_among(other, @possible_meeting_points(other))
+}
+
+fn Trail.meeting_points_among(self, other: Trail, candidates: [ForkId]) -> List<ForkId> {
+  claim every fork: ForkId {
+    result.count_of(fork) == if @parts_from(other, fork) { candidates.count_of(fork) } else { 0 }
+  }
+
   var forks = List<ForkId>()
-  candidates = @possible_meeting_points(other)
   for done, candidate in candidates {
     invariant every fork: ForkId {
       forks.count_of(fork)
@@ -198,25 +205,44 @@ pub spec fn Trail.collides_at(self, other: Trail, fork: ForkId) -> Bool {
   @as_child.at(fork) != other.as_child.at(fork) and not @as_child.shows_change(other.as_child, fork)
 }
 
-// The same as `meeting_points`, but quick even if this trail has passed thousands of forks as the
-// child alone, as it has after many tasks' helpers have ended. Given some forks that both trails
-// have, `trail_at_newest` returns the trail at the newest, and each meeting point is a change
-// since.
-pub fn Trail.meeting_points_by_shortcut(
-  self,
-  other: Trail,
-  trail_at_newest: fn([ForkId]) -> Trail?,
-) -> List<ForkId> {
-  if @as_child.size() <= 2 * other.as_child.size() { return @meeting_points(other) }
+// The same as `meeting_points`, but quick even if either trail has passed thousands of forks as the
+// child alone, as it has after many tasks have reported. `ancestor` is the trail at a fork that
+// both descend from, so each meeting point is something that `other` has passed since.
+pub fn Trail.meeting_points_by_shortcut(self, other: Trail, ancestor: Trail?) -> List<ForkId> {
+  claim @shortcut_finds(other, ancestor, result)
 
-  shared = other.as_child.keys().filter(fork => @has(fork))
-  ancestor = trail_at_newest(shared) else return @meeting_points(other)
+  found = if ancestor is some(past) {
+    @meeting_points_among(other, @shortcut(other, past))
+  } else {
+    []
+  }
 
-  // The shortcut is given up once it's no shorter.
-  limit = min(@as_child.size(), other.size())
-  changes =
-    ancestor.passages.changes_up_to(other.passages, limit) else return @meeting_points(other)
-  changes.map(change => copy change.key).filter(fork => are_opposite(@side(fork), other.side(fork)))
+  if found.is_empty() { @meeting_points(other) } else { found }
+}
+
+// The shortcut is given up if it's no shorter, as when the ancestor is an old one.
+fn Trail.shortcut(self, other: Trail, ancestor: Trail) -> List<ForkId> {
+  claim every fork: ForkId { result.count_of(fork) <= 1 }
+  claim every fork: ForkId {
+    if @parts_from(other, fork)
+        and not @collides_at(other, fork)
+        and ancestor.shows_change(other, fork) {
+      result.count_of(fork) == 1
+    }
+  }
+
+  forks = @as_child.changed_keys_up_to(other.as_child, other.distance_from(ancestor))
+  forks else ancestor.passages.changed_keys(other.passages)
+}
+
+// The list has only meeting points, each once, and has them all if they all show as changes since
+// the ancestor. If there's just one, it's found whatever the ancestor is.
+pub spec fn Trail.shortcut_finds(self, other: Trail, ancestor: Trail?, forks: [ForkId]) -> Bool {
+  every fork: ForkId {
+    is_hidden = ancestor is some(past) and not past.shows_change(other, fork) and forks.size > 0
+    forks.count_of(fork) == Int(@parts_from(other, fork))
+      or ((@collides_at(other, fork) or is_hidden) and not forks.has(fork))
+  }
 }
 
 // For each trail after the first, returns its meeting points with all those before it taken

@@ -152,6 +152,15 @@ pub fn Trie.changed_keys(self, later: Trie<K, V>) -> List<K> {
   @changes(later).map(change => copy change.key)
 }
 
+pub fn Trie.changed_keys_up_to(self, later: Trie<K, V>, limit: Int) -> List<K>? {
+  claim if result is some(keys) {
+    every key: K { keys.count_of(key) == Int(@shows_change(later, key)) }
+  }
+
+  changes = try @changes_up_to(later, limit)
+  changes.map(change => copy change.key)
+}
+
 // Gives up once it has found about `limit` changes.
 pub fn Trie.changes_up_to(self, later: Trie<K, V>, limit: Int) -> List<Change<K, V>>? {
   claim if result is some(changes) { @changes_are(later, changes) }

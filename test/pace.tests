@@ -78,3 +78,17 @@ test "8 workers report for 8,000 rounds to a root that abandons half of the repo
   set_time_limit(120s)
   abandon_half_of_the_reports(8000)
 }
+
+// The worker's last fork that the root knows is older than all the tasks, so here the shortcut to
+// their meeting points has to give up.
+fn steps_for_an_answer(task_count: Size, is_joined: Bool) -> Int {
+  var root = Revision.new(), worker = root.fork()
+  _ = root.fork_many(task_count)
+  worker.join(root.fork())
+  steps_of(() => if is_joined { _ = root.join(worker.fork()) } else { root.abandon(worker.fork()) })
+}
+
+test "a root doesn't pay for its own news when a worker's fork brings it back" {
+  is_joined = each(true, false)
+  expect steps_for_an_answer(5000, is_joined) < 2 * steps_for_an_answer(200, is_joined)
+}
