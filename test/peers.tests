@@ -16,6 +16,30 @@ test "twice as many peers that gossip don't take tens of times the steps" {
   expect steps_to_gossip(24, 30) < 10 * steps_to_gossip(12, 30)
 }
 
+fn join_through_a_helper(edit peer: Revision, take news: Revision) {
+  var helper = peer.fork()
+  helper.join(news)
+  peer.join(helper)
+}
+
+fn steps_to_swap_through_helpers(length: Size) -> Int {
+  var left = Revision.new(), right = left.fork()
+  steps_of(
+    () => for _ in 0..length {
+      total.add(edit left, 1)
+      total.add(edit right, 1)
+      from_left = left.fork()
+      join_through_a_helper(edit left, right.fork())
+      join_through_a_helper(edit right, from_left)
+    }
+  )
+}
+
+test "peers keep their pace when short-lived helpers do their joining" {
+  set_time_limit(120s)
+  expect steps_to_swap_through_helpers(16 * 25) < 2 * 16 * steps_to_swap_through_helpers(25)
+}
+
 // What a peer does with a fork of its own in each round.
 type Habit = works_alone | joins_a_subtask | abandons_an_attempt
 
