@@ -43,6 +43,29 @@ test "peers keep their pace when short-lived helpers do their joining" {
 // What a peer does with a fork of its own in each round.
 type Habit = works_alone | joins_a_subtask | abandons_an_attempt
 
+// How a peer takes in news: by itself, through a helper, just before it hands over to a successor,
+// or after trying it on a fork that it abandons.
+type Joiner = peer | helper | successor | trial
+
+fn Joiner.deliver(self, edit peer: Revision, take news: Revision) {
+  match self {
+    :peer => peer.join(news)
+    :helper => join_through_a_helper(edit peer, news)
+    :successor => {
+      successor = peer.fork()
+      peer.join(news)
+      retired = replace(edit peer, successor)
+      peer.join(retired)
+    }
+    :trial => {
+      var trial = peer.fork()
+      trial.join(news.fork())
+      peer.abandon(trial)
+      peer.join(news)
+    }
+  }
+}
+
 // In a round, each peer joins a fork of `sources` others.
 data Network {
   sources: Int,
@@ -50,6 +73,7 @@ data Network {
   forks_at_once: Bool,
   keeps_records: Bool,
   habit: Habit,
+  joiner: Joiner = :peer,
 }
 
 fn random_network(edit rng: random.Rng) -> Network {
@@ -83,11 +107,17 @@ fn Network.exchange(self, edit peers: List<Revision>, round: Int) {
     for _ in 0..@sources {
       maker = (taker + 1 + rng.below(peers.size - 1)) % peers.size
       news = peers[maker].fork()
-      if @forks_at_once { inboxes[taker].push(news) } else { peers[taker].join(news) }
+      if @forks_at_once {
+        inboxes[taker].push(news)
+      } else {
+        @joiner.deliver(edit peers[taker], news)
+      }
     }
   }
 
-  for taker, inbox in take inboxes { peers[taker].join_all(inbox) }
+  for taker, inbox in take inboxes {
+    for news in take inbox { @joiner.deliver(edit peers[taker], news) }
+  }
 }
 
 // Every peer may have to hear of every job, so that's the work that a run's steps are divided by.
@@ -116,4 +146,31 @@ test "news costs a peer about the same among more peers, and in a longer run" {
   small = network.steps_per_news(8, 20)
   expect network.steps_per_news(20, 20) < 3 * small
   expect network.steps_per_news(8, 160) < 2 * small
+}
+
+test "news costs about the same in a longer run, however soon the revision that joins it ends" {
+  set_time_limit(120s)
+  var rng = random.new(each(0..4))
+  network = Network { ..random_network(edit rng), joiner: each(:helper, :successor, :trial) }
+  expect network.steps_per_news(5, 160) < 2 * network.steps_per_news(5, 20)
+}
+
+// The root follows one peer, and looks at another's work on a fork that it then abandons.
+fn steps_to_look_on(length: Size) -> Int {
+  var root = Revision.new(), peers = root.fork_many(4)
+  steps_of(
+    () => for _ in 0..length {
+      for edit peer in peers { peer.abandon(peer.fork()) }
+      count_and_swap(edit peers)
+      root.join(peers[0].fork())
+      var view = root.fork()
+      view.join(peers[1].fork())
+      root.abandon(view)
+    }
+  )
+}
+
+test "a root keeps its pace when only its abandoned forks have merged ancestors" {
+  set_time_limit(120s)
+  expect steps_to_look_on(16 * 25) < 2 * 16 * steps_to_look_on(25)
 }
