@@ -18,11 +18,13 @@ pub fn Ancestry.abandon(edit self, abandoned: Ancestry) {
     if side != :both and side == abandoned.heard_side(fork) { @has_kept(fork, old self) }
   }
 
+  worked_out = @newly_worked_out(abandoned)
   news = @hear_from(abandoned)
 
   // Unless it leaves a new fork open, nobody can bring the sides that it alone had passed.
   if not news.any(fork => @heard_trail().is_open(fork)) { @forget_all(news) }
 
+  @take_inheritances(worked_out, abandoned)
   @tidy(news, abandoned)
 }
 
@@ -94,9 +96,11 @@ fn Ancestry.update_checkpoints(edit self, news: [ForkId], theirs: Ancestry) {
     }
   }
 
-  // A revision that could bring these forks' writes has their cells and origins too.
+  // A revision that could bring these forks' writes has their cells and links too.
   for fork in theirs.oldest_first(learned) {
-    @remember(Checkpoint { ..theirs.checkpoint(fork), cells: none, origin: Origin {} })
+    checkpoint = theirs.checkpoint(fork)
+    origin = Origin { worked_out: checkpoint.origin.worked_out }
+    @remember(Checkpoint { ..checkpoint, cells: none, origin })
   }
 }
 

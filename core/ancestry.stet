@@ -75,7 +75,8 @@ pub fn Ancestry.fork(edit self, fork: ForkId, cells: Cells) -> Ancestry {
   claim @has_forked(old self, fork, :parent, cells)
     and result.has_forked(old self, fork, :child, cells)
 
-  origin = replace(edit @origin, Origin { parents: Frozen.of([fork]) })
+  origin =
+    replace(edit @origin, Origin { parents: Frozen.of([fork]), worked_out: @origin.worked_out })
   @remember(Checkpoint { fork, order: @next_order, cells, trail: @trail, heard: @heard, origin })
   var child = Ancestry { ..self, closings_since_shortening: 0 }
   child.pass(fork, :child)
@@ -117,6 +118,7 @@ pub fn Ancestry.join(edit self, theirs: Ancestry, my_cells: Cells, their_cells: 
   claim (old self).may_share(result, theirs.trail)
 
   base = @common_ancestor(theirs, my_cells, their_cells)
+  worked_out = @newly_worked_out(theirs)
 
   // If neither has heard more than its trail says, joining the trails tells all.
   has_heard_more = @heard is not none or theirs.heard is not none
@@ -133,6 +135,7 @@ pub fn Ancestry.join(edit self, theirs: Ancestry, my_cells: Cells, their_cells: 
   }
 
   @take_over(learned, theirs)
+  @take_inheritances(worked_out, theirs)
   @tidy(if has_heard_more { heard_news } else { news }, theirs)
   base.cells
 }

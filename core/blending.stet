@@ -29,8 +29,7 @@ Recipe is Fingerprinted {
 }
 
 // Blends the latest common ancestors with `theirs`. Revisions that have several are likely to be
-// peers, so this also works out what the next fork will inherit, to save each of them from doing
-// so.
+// peers, so this also works out what the next fork will inherit, once for all of them.
 fn Ancestry.blend(edit self, forks: [ForkId], theirs: Ancestry) -> Snapshot {
   start = @closest_to(theirs.trail, forks)
   cells = @blend_cells(start, forks)
@@ -133,6 +132,40 @@ fn Ancestry.work_out_bases(edit self, wanted: [BlendStep]) {
     }
 
     @set_origin(step.fork, origin)
+    @note_worked_out(step.fork)
+  }
+}
+
+// The note changes with the fork's parents, since it has to be worked out again for those.
+fn Ancestry.note_worked_out(edit self, fork: ForkId) {
+  @origin.worked_out.put(fork, fork.plus(fingerprints.sum(@parents_of(fork))))
+}
+
+// Returns the forks whose inheritance `theirs` has found out since it was last heard from.
+fn Ancestry.newly_worked_out(self, theirs: Ancestry) -> List<ForkId> {
+  if theirs.origin.worked_out.is_same_as(@origin.worked_out) { return [] }
+
+  shared =
+    theirs.last_fork_on(@heard_trail(), theirs.origin) else return theirs.origin.worked_out.keys()
+  @checkpoint(shared).origin.worked_out.changed_keys(theirs.origin.worked_out)
+}
+
+// These are passed on like any news, or each of many short-lived revisions might have to work out
+// the whole history for itself.
+fn Ancestry.take_inheritances(edit self, forks: [ForkId], theirs: Ancestry) {
+  claim @is_relinking_of(old self)
+
+  for fork in forks {
+    invariant @is_relinking_of(old self)
+
+    if not (@trail.has(fork) and theirs.trail.has(fork)) { continue }
+
+    origin = theirs.checkpoint(fork).origin
+    if @known_inheritance(@checkpoint(fork).origin) is none and origin.is_on(@trail) {
+      @set_origin(fork, origin)
+    }
+
+    @note_worked_out(fork)
   }
 }
 

@@ -14,7 +14,10 @@ type Origin {
   // The blend of the parents, if it's been worked out. It lacks only the fork's own writes.
   inherited: Cells? = none,
 
-  // Whether one of those revisions has forgotten a fork since the parents.
+  // The earlier forks whose `inherited` had been worked out afterward, by the time of this one.
+  worked_out: Trie<ForkId, ForkId> = Trie.new(),
+
+  // Whether a revision on the way has forgotten a fork since the parents.
   has_forgotten: Bool = false,
 }
 
@@ -25,7 +28,7 @@ Bypass is Fingerprinted {
   fn fingerprint(self) -> Fingerprint { @fork }
 }
 
-// The caller has already brought `inherited` up to date.
+// This leaves `inherited` and `worked_out` to core/blending.stet.
 fn Origin.join(edit self, theirs: Origin) {
   if theirs.has_forgotten { @has_forgotten = true }
   if theirs.parents.value != @parents.value {
@@ -103,6 +106,7 @@ fn Ancestry.set_origin(edit self, fork: ForkId, take origin: Origin) {
 // Keeps the links of a fork that's about to be forgotten.
 fn Ancestry.bypass(edit self, fork: ForkId) {
   @origin.has_forgotten = true
+  if @origin.worked_out.has(fork) { @origin.worked_out.remove(fork) }
   if @checkpoints.get(fork) is some(checkpoint) and checkpoint.cells is not none {
     @bypasses.put(fork, Bypass { fork, parents: checkpoint.origin.parents })
   }

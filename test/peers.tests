@@ -156,7 +156,7 @@ test "news costs about the same in a longer run, however soon the revision that 
 }
 
 // The root follows one peer, and looks at another's work on a fork that it then abandons.
-fn steps_to_look_on(length: Size) -> Int {
+fn steps_to_look_on(length: Size, hears_by_a_fork: Bool) -> Int {
   var root = Revision.new(), peers = root.fork_many(4)
   steps_of(
     () => for _ in 0..length {
@@ -165,12 +165,13 @@ fn steps_to_look_on(length: Size) -> Int {
       root.join(peers[0].fork())
       var view = root.fork()
       view.join(peers[1].fork())
-      root.abandon(view)
+      root.abandon(if hears_by_a_fork { view.fork() } else { view })
     }
   )
 }
 
 test "a root keeps its pace when only its abandoned forks have merged ancestors" {
   set_time_limit(120s)
-  expect steps_to_look_on(16 * 25) < 2 * 16 * steps_to_look_on(25)
+  hears_by_a_fork = each(false, true)
+  expect steps_to_look_on(16 * 25, hears_by_a_fork) < 2 * 16 * steps_to_look_on(25, hears_by_a_fork)
 }
