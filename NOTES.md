@@ -27,7 +27,8 @@ None.
 12. For a fixed number of peers that join each other's forks, a long run's time and memory grow
     roughly in proportion to its rounds, whether they write counters, sets or lists.
 13. Progress reports from many tasks take time roughly in proportion to the number of tasks, in
-    whatever order they report and are joined.
+    whatever order they report and are joined. README.md lists the exceptions to rules 11 to 13,
+    under Costs.
 
 ## Other rules
 - A write counts as one even if it leaves the value as it was, as adding 0 does.

@@ -82,7 +82,7 @@ once, however many joins carry it.
 ## Costs
 A fork copies no values. Revisions share their storage, and each holds only the parts that it has
 written. A join takes time for what the other side changed, and not for the size of the state.
-Forking, one write and joining took under 1 µs in a small revision, and a task that wrote five
+Forking, one write and joining took about 2 µs in a small revision, and a task that wrote five
 variables took about 25 µs in one with 100,000 of them. For a fixed number of workers, progress
 reports take time roughly in proportion to their number: 64,000 from two workers took about 1 s. So do
 reports from many tasks, in whatever order they report and are joined: 16,000 took under 1 s.
@@ -91,7 +91,7 @@ The scripts in test/ time large patterns.
 Peers can join each other's forks without a hub. Such a join also takes time for the recent writes
 that both sides have. For a fixed number of peers, time and memory grow roughly in proportion to the
 rounds. Sixteen that all swap forks at once took 3 s and 130 MB for 40 rounds, with a counter, a set
-and a list. Thirty-two that each join a fork of one random peer took 1 s and 25 MB, with a counter.
+and a list. Thirty-two that each join a fork of one random peer took 1 s and 30 MB, with a counter.
 
 Once every other revision has been joined or abandoned, by whichever revision and in whatever order,
 the one that's left keeps no snapshots. A task that stays alive doesn't keep the snapshots of work
@@ -116,7 +116,9 @@ While revisions are alive, these patterns cost more:
 - Joining n tasks that each added the same element to a set and then forked takes time in n². It
   took 0.6 s for 10,000.
 - So does abandoning n forks of one worker, if news of that worker also reaches one revision by a
-  second route. It took 3 s for 4,000. It doesn't happen if the forks are joined.
+  second route. It took 2 s for 4,000. It doesn't happen if the forks are joined.
+- So does bringing n new forks of an out-of-date revision up to date, since each has to take in every
+  write and snapshot that its parent lacks. It took 1 s for 2,000. Have the parent catch up instead.
 - Peers that keep writing the same custom variable have to merge its values at many ancestors. Forty
   rounds took 14 s and 380 MB for the 16 above, and 16 s and 240 MB for the 32. Eighty took 34 s and
   790 MB, and 44 s and 630 MB. That was for an Int, and each merged value is kept, so a large one
@@ -162,7 +164,9 @@ the proofs below are about the changes that a join notices.
 **That those steps fit together over a whole run is only tested.** So the rules that a change counts
 once, and that abandoning and shortening change no later result, still rest on tests for these:
 - that the records and snapshots are still right after any number of joins and abandonings
-- merging several latest common ancestors into one, and keeping the older snapshots which that needs
+- that the fork from which a join searches for ancestors is one that both sides descend from
+- merging several latest common ancestors into one, and keeping the older snapshots and the links
+  between forks which that needs
 - that shortening's search follows its rule, and that abandoning drops no snapshot that's needed
 
 It's also only tested that dead snapshots do get dropped, and so is everything under Costs.
