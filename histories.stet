@@ -142,6 +142,7 @@ pub proof fn the_shortcut_finds_them_too(
     ancestors_are_where_they_went_apart(forks, at, me, them)
   }
 
+  // If the shared fork had passed either side of an ancestor, both revisions would have too.
   prove every at in 0..forks.size {
     if is_shared(forks, shared, me, them) and went_apart(forks, at, me, them) {
       sides_passed(forks, :writes, at, shared) is none

@@ -156,8 +156,6 @@ fn Ancestry.take_inheritances(edit self, forks: [ForkId], theirs: Ancestry) {
   claim @is_relinking_of(old self)
 
   for fork in forks {
-    invariant @is_relinking_of(old self)
-
     if not (@trail.has(fork) and theirs.trail.has(fork)) { continue }
 
     origin = theirs.checkpoint(fork).origin

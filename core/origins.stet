@@ -118,8 +118,6 @@ fn Ancestry.clear_bypasses(edit self) {
   var skipped = Set<ForkId>()
   stale = @checkpoints.entries().filter(entry => not entry.item.origin.is_on(@trail))
   for fork in @oldest_first(stale.map(entry => copy entry.key)) {
-    invariant @is_relinking_of(old self)
-
     @set_origin(fork, @relinked(@checkpoint(fork).origin, @trail, edit skipped))
   }
 

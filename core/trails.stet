@@ -155,12 +155,7 @@ fn Trail.meeting_points_among(self, other: Trail, candidates: [ForkId]) -> List<
   }
 
   var forks = List<ForkId>()
-  for done, candidate in candidates {
-    invariant every fork: ForkId {
-      forks.count_of(fork)
-        == if @parts_from(other, fork) { candidates[..done].count_of(fork) } else { 0 }
-    }
-
+  for candidate in candidates {
     if are_opposite(@side(candidate), other.side(candidate)) { forks.push(candidate) }
   }
 
