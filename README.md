@@ -84,8 +84,8 @@ A fork copies no values. Revisions share their storage, and each holds only the 
 written. A join takes time for what the other side changed, and not for the size of the state.
 Forking, one write and joining took about 2 µs in a small revision, and a task that wrote five
 variables took about 25 µs in one with 100,000 of them. For a fixed number of workers, progress
-reports take time roughly in proportion to their number: 64,000 from two workers took about 1 s. So do
-reports from many tasks, in whatever order they report and are joined: 16,000 took under 1 s.
+reports take time roughly in proportion to their number: 64,000 from two workers took about 1 s. So
+do reports from many tasks, in whatever order they report and are joined: 16,000 took under 1 s.
 The scripts in test/ time large patterns.
 
 Peers can join each other's forks without a hub. Such a join also takes time for the recent writes
@@ -111,14 +111,14 @@ While revisions are alive, these patterns cost more:
 - A worker whose forks are joined elsewhere keeps a snapshot for each, until it hears back by
   `worker.join(main.fork())`.
 - Two revisions that swap forks at the same moment keep two snapshots for each swap, until one joins
-  the other. If they take turns, as in `a.join(b.fork())` and then `b.join(a.fork())`, they don't. Among
-  many peers, each keeps a snapshot for most of the forks that any of them has made.
+  the other. If they take turns, as in `a.join(b.fork())` and then `b.join(a.fork())`, they don't.
+  Among many peers, each keeps a snapshot for most of the forks that any of them has made.
 - Joining n tasks that each added the same element to a set and then forked takes time in n². It
   took 0.6 s for 10,000.
 - So does abandoning n forks of one worker, if news of that worker also reaches one revision by a
   second route. It took 2 s for 4,000. It doesn't happen if the forks are joined.
-- So does bringing n new forks of an out-of-date revision up to date, since each has to take in every
-  write and snapshot that its parent lacks. It took 1 s for 2,000. Have the parent catch up instead.
+- So does bringing n new forks of an out-of-date revision up to date, since each has to take in
+  every write and snapshot that its parent lacks. It took 1 s for 2,000. Have the parent catch up.
 - Peers that keep writing the same custom variable have to merge its values at many ancestors. Forty
   rounds took 14 s and 380 MB for the 16 above, and 16 s and 240 MB for the 32. Eighty took 34 s and
   790 MB, and 44 s and 630 MB. That was for an Int, and each merged value is kept, so a large one
