@@ -1,7 +1,10 @@
 # Notes
 
 ## Open questions about the spec
-None.
+- Should `join`'s own `Report` give the keys that both sides wrote? Stet refuses a pattern such as
+  `Report { merged, adopted }` once the type has a third field, and programs without keyed variables
+  must need no change. So `Report` is as it was, and `join_with_keys` returns a report that has the
+  keys too.
 
 ## Rules that must always hold
 1. Nobody sees my writes until they fork from me or join me, and I see nobody else's until then.
@@ -13,7 +16,8 @@ None.
 6. Ancestry that no join could need doesn't pile up, whether its revisions were joined or abandoned,
    and shortening it changes no result. When every other revision has been joined or abandoned, the
    one that's left keeps no snapshots, without being asked to shorten.
-7. A join's report names exactly the variables that both sides wrote.
+7. A join's report names exactly the variables that both sides wrote. A keyed variable is named once,
+   and as merged if both sides wrote any of its keys, even different ones.
 8. The order of a revision's joins is part of "the pattern of forks and joins". It decides the order
    of a list's items, and which side a custom merge gets as `mine`.
 9. An add to a set wins over a removal that hadn't seen it. A removal only undoes the adds that its
@@ -29,16 +33,34 @@ None.
 13. Progress reports from many tasks take time roughly in proportion to the number of tasks, in
     whatever order they report and are joined. README.md lists the exceptions to rules 11 to 13,
     under Costs.
+14. Each key of a keyed variable follows these rules as if it were a variable of its own. Writing or
+    removing one key never changes another key's value, or runs its merge.
+15. Removing a key undoes just the writes to it that the revision had seen. No write to a key is lost
+    unless a removal had seen it, and none is counted twice or undone twice, however many joins and
+    removals reach it.
+16. If a join leaves a custom key absent, no merge runs for it. Nor does one if just one side has the
+    key, and that side's value is kept whole. Where the key was absent at the ancestor, the merge's
+    base is the initial value.
+17. A key's reads and writes, and a join, take time for the keys that they touch, however many others
+    there are.
+18. Repeated rounds of tasks that are forked, add under the same counter keys and are joined don't
+    make memory grow. A removed key's value is freed once no snapshot needs it. README.md lists what
+    does grow, under Costs.
+19. Programs without keyed variables need no change, and give the same results as quickly.
 
 ## Other rules
-- A write counts as one even if it leaves the value as it was, as adding 0 does.
+- A write counts as one even if it leaves the value as it was, as adding 0 does. So does removing a
+  key that's absent, or an element that a key doesn't have.
+- A set's or list's key is present while it holds something. A counter's or custom variable's key is
+  present while any amount or value written to it, even 0, hasn't been undone.
+- A custom key's value is kept whole, so it may still show a write that a removal has undone.
 - A join isn't a write. If both sides have merged the same writes of a custom variable, in different
   orders, the joining side keeps its value and the merge doesn't run.
 - Revisions from two calls of `Revision.new` can be joined. Their ancestor is the initial values.
 - A counter's total is kept exactly while it's outside an Int's range, so a join never fails on it.
 - If the closure of a custom variable's `update` fails, nothing is written.
-- A set's elements are returned in an order that depends only on what they are. It isn't their
-  sorted order.
+- A set's elements and a variable's keys are returned in an order that depends only on what they
+  are. It isn't their sorted order.
 - An abandoned revision's earlier forks keep the writes that it had made by then.
 - A revision hears that another has ended by forking from, joining or abandoning one that has heard.
   Until then it keeps that one's snapshot.
