@@ -153,8 +153,9 @@ the proofs below are about the changes that a join notices.
   a snapshot of those values.
 - In any history of forks, joins and abandonings, the forks that a join finds are exactly the latest
   common ancestors, and between them those have just the writes that both sides have. That's given
-  that both revisions' records of their forks, and their snapshots' records, are right, and that both
-  still have those ancestors.
+  that both revisions' records of their forks are right, as are the earlier ones that the joining
+  side keeps with its snapshots, and that both still have those ancestors. It holds whichever fork
+  the search starts from.
 - With one such ancestor, the join uses its snapshot. With none, it uses an empty one.
 - Abandoning and shortening change no variable. They add nothing to the record of whose writes this
   revision has, and alter no snapshot that's still on that record.
@@ -164,7 +165,6 @@ the proofs below are about the changes that a join notices.
 **That those steps fit together over a whole run is only tested.** So the rules that a change counts
 once, and that abandoning and shortening change no later result, still rest on tests for these:
 - that the records and snapshots are still right after any number of joins and abandonings
-- that the fork from which a join searches for ancestors is one that both sides descend from
 - merging several latest common ancestors into one, and keeping the older snapshots and the links
   between forks which that needs
 - that shortening's search follows its rule, and that abandoning drops no snapshot that's needed

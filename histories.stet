@@ -153,6 +153,64 @@ pub proof fn the_shortcut_finds_them_too(
   }
 }
 
+// A join finds every latest common ancestor, wherever its search starts. Nothing is assumed of the
+// links between forks, which choose that start.
+pub proof fn a_join_finds_every_ancestor(
+  forks: [Fork],
+  me: Int,
+  them: Int,
+  mine: Ancestry,
+  theirs: Ancestry,
+) {
+  require are_revisions(forks, me, them)
+  require are_trails_of(mine.own_trail(), theirs.own_trail(), forks, me, them)
+  require every id: ForkId {
+    if mine.trail_at(id) is some(past) { is_trail_before(past, forks, me, theirs.own_trail()) }
+  }
+
+  claim if mine.latest_common(theirs) returns found {
+    every at, fork in forks {
+      found.has(fork.id) == is_latest_ancestor(forks, at, me, them)
+    }
+  }
+
+  prove every at in 0..forks.size {
+    is_latest_ancestor(forks, at, me, them) == went_apart(forks, at, me, them)
+  } by {
+    ancestors_are_where_they_went_apart(forks, at, me, them)
+  }
+
+  prove every at in 0..forks.size {
+    every id: ForkId {
+      if is_latest_ancestor(forks, at, me, them) and mine.trail_at(id) is some(past) {
+        past.shows_change(theirs.own_trail(), forks[at].id)
+      }
+    }
+  } by {
+    my_past_never_went_their_way(forks, at, me, them)
+  }
+}
+
+// It's the trail at some point in my past.
+spec fn is_trail_before(past: Trail, forks: [Fork], me: Int, theirs: Trail) -> Bool {
+  any point: Int {
+    reaches(forks, :writes, point, me) and is_trail_at(past, forks, point, theirs)
+  }
+}
+
+proof fn my_past_never_went_their_way(forks: [Fork], at: Int, me: Int, them: Int) {
+  claim every point: Int {
+    if went_apart(forks, at, me, them) and reaches(forks, :writes, point, me) {
+      sides_passed(forks, :writes, at, point) != sides_passed(forks, :writes, at, them)
+    }
+  } by {
+    if forks.get(at) is some(Fork { parent, child, .. }) {
+      reaching_is_transitive(forks, parent.next, point, me)
+      reaching_is_transitive(forks, child.next, point, me)
+    }
+  }
+}
+
 // The trail is right about the forks that it has, and no collision hides a later trail's changes.
 spec fn is_trail_at(past: Trail, forks: [Fork], point: Int, later: Trail) -> Bool {
   every at, fork in forks {

@@ -2,6 +2,7 @@
 
 part histories
 
+import ./core/ancestry { Ancestry }
 import ./core/cells { Cells }
 import ./core/trails { ForkId, Side, Trail, together }
 

@@ -206,10 +206,38 @@ fn Ancestry.oldest_first(self, forks: [ForkId]) -> List<ForkId> {
   keyed.map(((_, fork)) => fork)
 }
 
-fn Ancestry.latest_common(self, theirs: Trail, ancestor: Trail?) -> List<ForkId> {
-  claim @trail.shortcut_finds(theirs, ancestor, result)
+// Returns the forks that a join takes for the latest common ancestors. The links only choose where
+// the search starts, which decides how long it takes and not what it finds.
+pub fn Ancestry.latest_common(self, theirs: Ancestry) -> List<ForkId> {
+  claim @are_latest_common(theirs.trail, result)
+  claim every fork in result { @trail.parts_from(theirs.trail, fork) }
+  claim every fork: ForkId {
+    if @trail.meets_only_at(theirs.trail, fork) { result.size == 1 and result[0] == fork }
+  }
 
-  @oldest_first(@trail.meeting_points_by_shortcut(theirs, ancestor))
+  start = theirs.last_fork_on(@trail, theirs.origin).map(fork => copy @checkpoint(fork).trail)
+  @oldest_first(@trail.meeting_points_by_shortcut(theirs.trail, start))
+}
+
+// The list has each meeting point once, and nothing else. One can only be missing if a collision
+// hides it, or if a snapshot in this revision's past says that it went their way there.
+spec fn Ancestry.are_latest_common(self, theirs: Trail, forks: [ForkId]) -> Bool {
+  every fork: ForkId {
+    is_hidden = any start: ForkId {
+      @trail_at(start) is some(past) and not past.shows_change(theirs, fork)
+    }
+
+    forks.count_of(fork) == Int(@trail.parts_from(theirs, fork))
+      or ((@trail.collides_at(theirs, fork) or is_hidden) and not forks.has(fork))
+  }
+}
+
+// The record of forks that this revision has now.
+pub spec fn Ancestry.own_trail(self) -> Trail { @trail }
+
+// The record that's kept with a snapshot, if the fork is in this revision's past.
+pub spec fn Ancestry.trail_at(self, fork: ForkId) -> Trail? {
+  if @trail.passed(fork) is none { none } else { @checkpoints.at(fork)?.trail }
 }
 
 // Returns a snapshot of just the writes that `theirs` and this revision both include.
@@ -221,12 +249,7 @@ fn Ancestry.common_ancestor(
 ) -> Snapshot {
   claim (old self).may_share(result.cells, theirs.trail)
 
-  shared = theirs.last_fork_on(@trail, theirs.origin)
-  forks = @latest_common(theirs.trail, shared.map(fork => copy @checkpoint(fork).trail))
-  prove every fork in forks { @trail.parts_from(theirs.trail, fork) }
-  prove every fork: ForkId {
-    if @trail.meets_only_at(theirs.trail, fork) { forks.size == 1 and forks[0] == fork }
-  }
+  forks = @latest_common(theirs)
 
   // Only `blend` keeps this up to date.
   if forks.size < 2 { @origin.inherited = none }

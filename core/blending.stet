@@ -31,6 +31,8 @@ Recipe is Fingerprinted {
 // Blends the latest common ancestors with `theirs`. Revisions that have several are likely to be
 // peers, so this also works out what the next fork will inherit, once for all of them.
 fn Ancestry.blend(edit self, forks: [ForkId], theirs: Ancestry) -> Snapshot {
+  proved require @are_latest_common(theirs.trail, forks)
+
   start = @closest_to(theirs.trail, forks)
   cells = @blend_cells(start, forks)
   @origin.inherited = @joined_inheritance(theirs, cells)

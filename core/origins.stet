@@ -46,6 +46,8 @@ fn Ancestry.parents_of(self, fork: ForkId) -> [ForkId] {
 // Follows first parents back from an origin, to the last fork on that line that a trail has. All
 // that the line has gained since then, it has paid for by its own forks and joins.
 fn Ancestry.last_fork_on(self, trail: Trail, origin: Origin) -> ForkId? {
+  claim if result is some(found) { trail.passed(found) is not none }
+
   var fork = copy try origin.parents.first()
   while not trail.has(fork) { fork = try @parents_of(fork).first() }
   fork
