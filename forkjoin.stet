@@ -3,14 +3,16 @@
 
 pub module
 
-part variables
+part keyed, variables
 
 import bytes { Anywhere, Bytes }
 import ./core/ancestry { Ancestry }
-import ./core/cells { Cells, Content, Custom, Declaration }
+import ./core/cells { Cells, Content, Custom, Declaration, Policy }
 import ./core/encoding
 import ./core/fingerprints { Fingerprint, Source }
-import ./core/sets { Handover }
+import ./core/keys { EncodedKey, Value }
+import ./core/lists { Items }
+import ./core/sets { Handover, Members }
 
 // What a join did. `merged` names the variables that both sides had written, and `adopted` those
 // that only the joined revision had. Both are sorted.

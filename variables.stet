@@ -60,8 +60,12 @@ pub fn ListVariable.size(self, revision: Revision) -> Int {
 // Returns a copy of all the items.
 pub fn ListVariable.get(self, revision: Revision) -> List<T> {
   content = revision.cells.content(@declaration) else return []
+  decode_items<T>(content.as_items())
+}
+
+fn decode_items<T: Bytes<Anywhere> + Owned>(encoded: Items) -> List<T> {
   var items = List<T>()
-  content.as_items().each_run(run => {
+  encoded.each_run(run => {
     var at = 0
     while at < run.size { items.push(encoding.decode_next<T>(run, edit at)) }
   })
@@ -101,7 +105,11 @@ pub fn SetVariable.size(self, revision: Revision) -> Int {
 // Returns a copy of all the elements, in an order that depends only on what they are.
 pub fn SetVariable.get(self, revision: Revision) -> Set<T> {
   content = revision.cells.content(@declaration) else return Set()
-  Set.of(content.as_members().elements().map(element => encoding.decode<T>(element)))
+  decode_members<T>(content.as_members())
+}
+
+fn decode_members<T: Bytes<Anywhere> + Key + Owned + Copy>(encoded: Members) -> Set<T> {
+  Set.of(encoded.elements().map(element => encoding.decode<T>(element)))
 }
 
 // A value with a merge function of your own. If only one side of a join wrote it, that side's value

@@ -1,6 +1,7 @@
 // What a revision holds for each variable that it or an ancestor has written.
 
 import ./fingerprints { Fingerprint, wrapped }
+import ./keys { Keys }
 import ./lists { Items }
 import ./sets { Handover, Members }
 import ./trie { Change, Fingerprinted, Trie, times_listed }
@@ -11,7 +12,8 @@ pub type Policy = counter | list(u64) | set(u64) | custom(u64, Custom)
 // `merge` takes the common ancestor's value, the joining side's and the joined side's.
 pub data Custom { initial: List<u8>, merge: fn([u8], [u8], [u8]) -> List<u8> }
 
-pub data Declaration { name: Text, policy: Policy }
+// Only a keyed variable has a `key_type`, and then the policy is that of each key.
+pub data Declaration { name: Text, policy: Policy, key_type: u64? = none }
 
 // A total is wider than any amount, so that no order of joins can overflow on the way to its
 // answer. Only `join_without_merging` leaves a custom value `unmerged`.
@@ -21,6 +23,7 @@ pub type Content =
   | members(Members)
   | encoded(Frozen<List<u8>>)
   | unmerged
+  | keyed(Keys)
 
 // `writes` is the sum of a fingerprint for each write that the cell includes.
 type Cell { declaration: Frozen<Declaration>, writes: Fingerprint, content: Content }
@@ -82,7 +85,7 @@ pub spec fn Cells.total(self, name: Text) -> Int {
 // their side's total has changed, no collision of fingerprints hides that.
 pub spec fn Cells.can_count(self, name: Text, base: Cells, theirs: Cells) -> Bool {
   is_counter = if @at(name) is some(cell) {
-    cell.declaration.policy is :counter
+    cell.declaration.policy is :counter and not cell.is_keyed()
   } else {
     base.at(name) is none
   }
@@ -273,6 +276,8 @@ fn Cell.join(edit self, theirs: Cell, base: Cell, handover: Handover?) {
 
   @check_declared_as(theirs.declaration.value)
   match @declaration.policy {
+    _ if @is_keyed() =>
+      @content.as_keys().join(theirs.content.as_keys(), base.content.as_keys(), handover)
     :counter => @content =
       :total(joined_total(base.content.as_total(), @content.as_total(), theirs.content.as_total()))
     :list(_) => @content.as_items().join(theirs.content.as_items(), base.content.as_items())
@@ -338,11 +343,14 @@ fn Custom.merged(self, base: Cell, mine: Cell, theirs: Cell) -> Content {
 
 fn Cell.is_custom(self) -> Bool { @declaration.policy is :custom(_, _) }
 
+fn Cell.is_keyed(self) -> Bool { @declaration.key_type is not none }
+
 fn Cell.has_writes_since(self, base: Cell) -> Bool { @writes != base.writes }
 
 // Only a mistake in the program can fail this, and carrying on would misread the cell.
 fn Cell.check_declared_as(self, declaration: Declaration) {
-  if @declaration.policy.conflicts_with(declaration.policy) {
+  if @declaration.key_type != declaration.key_type
+      or @declaration.policy.conflicts_with(declaration.policy) {
     panic("the variable {declaration.name} is declared in two different ways")
   }
 }
@@ -359,6 +367,7 @@ fn Custom.has_nan(self) -> Bool { @merge != @merge }
 
 fn Cell.unwritten(take declaration: Frozen<Declaration>) -> Cell {
   content: Content = match declaration.policy {
+    _ if declaration.key_type is not none => :keyed(Keys.new())
     :counter => :total(0)
     :list(_) => :items(Items.new())
     :set(_) => :members(Members.new())
@@ -382,6 +391,11 @@ pub fn Content.as_items(self) -> edit Items {
 pub fn Content.as_members(self) -> edit Members {
   :members(members) = edit self else panic("a set holds members")
   members
+}
+
+pub fn Content.as_keys(self) -> edit Keys {
+  :keyed(held) = edit self else panic("a keyed variable holds keys")
+  held
 }
 
 pub fn Content.bytes(self) -> [u8] {

@@ -1,6 +1,8 @@
 // A name that's declared in two different ways is a bug in the program, which mustn't go unnoticed.
 
-import forkjoin { Counter, CustomVariable, ListVariable, Revision }
+import forkjoin {
+  Counter, CustomVariable, KeyedList, KeyedSet, ListVariable, Revision, SetVariable,
+}
 import runtime
 import sim
 import tasks
@@ -86,5 +88,32 @@ test "initial Sets that differ only in order are two declarations" {
     var revision = Revision.new()
     CustomVariable<Set<Int>>.new("s", Set.of([1, 2]), unite).set(edit revision, Set.of([3]))
     _ = CustomVariable<Set<Int>>.new("s", Set.of([2, 1]), unite).get(revision)
+  })
+}
+
+fn with_a_page() -> Revision {
+  var revision = Revision.new()
+  KeyedSet<Text, Int>.new("x").add(edit revision, "k", 2)
+  revision
+}
+
+test "a keyed variable can't be read as a plain one, or the reverse" {
+  expect_mismatch(() => { _ = SetVariable<Int>.new("x").get(with_a_page()) })
+  expect_mismatch(() => { _ = KeyedList<Int, Text>.new("x").key_count(with_a_name()) })
+}
+
+test "a keyed variable has one type of key, one type of value and one kind" {
+  expect_mismatch(() => { _ = KeyedSet<Int, Int>.new("x").get(with_a_page(), 1) })
+  expect_mismatch(() => { _ = KeyedSet<Text, Text>.new("x").keys(with_a_page()) })
+  expect_mismatch(() => {
+    _ = KeyedList<Text, Int>.new("x").has_key(with_a_page(), "k")
+  })
+}
+
+test "a revision with a keyed variable can't join one with a plain variable of that name" {
+  expect_mismatch(() => {
+    var revision = Revision.new()
+    SetVariable<Int>.new("x").add(edit revision, 1)
+    revision.join(with_a_page())
   })
 }

@@ -1,0 +1,110 @@
+// The contents of a keyed variable. Each key records its own writes and is joined by itself, as a
+// plain variable is.
+
+import ./fingerprints { Fingerprint }
+import ./lists { Items }
+import ./sets { Handover, Members }
+import ./trie { Fingerprinted, Hashed, Trie }
+
+pub data EncodedKey { bytes: List<u8> }
+
+pub EncodedKey is Hashed {
+  fn hash(self) -> u64 { trie.hash_bytes(@bytes) }
+}
+
+// What a key holds. Each kind of variable uses its own parts, and leaves the others empty.
+pub data Value { items: Items = Items.new(), members: Members = Members.new() }
+
+fn Value.is_empty(self) -> Bool { @items.size == 0 and @members.size() == 0 }
+
+// `writes` is the sum of a fingerprint for each write to the key, including its removals.
+type Entry { writes: Fingerprint, value: Value = Value {} }
+
+Entry is Fingerprinted {
+  fn fingerprint(self) -> Fingerprint { @writes }
+}
+
+// Of a key that's been written and is absent, only `writes` is kept. A later join needs that to
+// tell which sides wrote it.
+pub type Keys { present: Trie<EncodedKey, Entry>, absent: Trie<EncodedKey, Fingerprint> }
+
+pub fn Keys.new() -> Keys { Keys { present: Trie.new(), absent: Trie.new() } }
+
+// Counts the keys that are present.
+pub fn Keys.size(self) -> Int { @present.size() }
+
+// Returns none if the key is absent.
+pub fn Keys.get(self, key: EncodedKey) -> read Value? {
+  from self
+
+  @present.get(key)?.value
+}
+
+// Returns the keys that are present, in order of their bytes.
+pub fn Keys.list(self) -> List<EncodedKey> { in_order(@present.keys()) }
+
+fn in_order(take keys: List<EncodedKey>) -> List<EncodedKey> {
+  keys.sort_with((one, other) => one.bytes < other.bytes)
+  keys
+}
+
+// This is zero for a key that has never been written.
+pub fn Keys.writes(self, key: EncodedKey) -> Fingerprint {
+  if @present.get(key) is some(entry) { return entry.writes }
+  @absent.get(key) else fingerprints.zero
+}
+
+// Records a write, whose `id` must be new.
+pub fn Keys.write(edit self, key: EncodedKey, id: Fingerprint, change: nonblocking fn(edit Value)) {
+  @update(key, @writes(key).plus(id), change)
+}
+
+fn Keys.update(
+  edit self,
+  key: EncodedKey,
+  writes: Fingerprint,
+  change: nonblocking fn(edit Value),
+) {
+  @present.update(key, (edit held) => {
+    var entry = held.take() else Entry { writes }
+    entry.writes = writes
+    change(edit entry.value)
+    if not entry.value.is_empty() { held = entry }
+  })
+
+  if not @present.has(key) {
+    @absent.put(key, writes)
+  } else if @absent.has(key) {
+    @absent.remove(key)
+  }
+}
+
+// Returns the keys that `later` has written since, in no particular order.
+fn Keys.written_in(self, later: Keys) -> List<EncodedKey> {
+  written = @present.changes(later.present).filter(change => change.after is not none)
+  removed = @absent.changes(later.absent).filter(change => change.after is not none)
+  written.map(change => copy change.key) + removed.map(change => copy change.key)
+}
+
+fn Keys.entry(self, key: EncodedKey) -> Entry {
+  @present.get(key) else Entry { writes: @absent.get(key) else fingerprints.zero }
+}
+
+// Brings in the writes that `theirs` has and `base` lacks, a key at a time.
+pub fn Keys.join(edit self, theirs: Keys, base: Keys, handover: Handover?) {
+  for key in base.written_in(theirs) {
+    @join_key(key, theirs.entry(key), base.entry(key), handover)
+  }
+}
+
+fn Keys.join_key(edit self, key: EncodedKey, theirs: Entry, base: Entry, handover: Handover?) {
+  my_writes = @writes(key)
+  @update(key, my_writes.plus(theirs.writes.minus(base.writes)), (edit value) => {
+    if my_writes == fingerprints.zero {
+      value = theirs.value
+    } else {
+      value.items.join(theirs.value.items, base.value.items)
+      value.members.join(theirs.value.members, base.value.members, handover)
+    }
+  })
+}

@@ -1,0 +1,134 @@
+// The keyed form of each kind of variable. Each key has its kind's reads, writes and merge policy,
+// as if it were a variable of its own. Keys are listed in an order that depends only on what they
+// are, which isn't their sorted order.
+
+part of forkjoin
+
+// A list for each key. A key is present once it has an item, and can't be removed.
+pub type KeyedList<K: Bytes<Anywhere> + Key + Owned + Copy, T: Bytes<Anywhere> + Owned> {
+  declaration: Declaration,
+}
+
+pub fn KeyedList.new(name: Str) -> KeyedList<K, T> {
+  KeyedList { declaration: keyed<K>(name, :list(encoding.type_code<T>)) }
+}
+
+pub fn KeyedList.append(self, edit revision: Revision, key: K, item: T) {
+  run_id = revision.run_id
+  encoded = bytes.encode(item)
+  revision.write_key(@declaration, key, (edit value, _) => value.items.append(run_id, encoded))
+}
+
+pub fn KeyedList.size(self, revision: Revision, key: K) -> Int {
+  revision.value_at(@declaration, key)?.items.size else 0
+}
+
+// Returns a copy of all the key's items.
+pub fn KeyedList.get(self, revision: Revision, key: K) -> List<T> {
+  value = revision.value_at(@declaration, key) else return []
+  decode_items<T>(value.items)
+}
+
+pub fn KeyedList.has_key(self, revision: Revision, key: K) -> Bool {
+  revision.value_at(@declaration, key) is not none
+}
+
+pub fn KeyedList.key_count(self, revision: Revision) -> Int { revision.key_count(@declaration) }
+
+pub fn KeyedList.keys(self, revision: Revision) -> List<K> { revision.keys<K>(@declaration) }
+
+pub fn KeyedList.entries(self, revision: Revision) -> List<(K, List<T>)> {
+  @keys(revision).map(key => (key, @get(revision, key)))
+}
+
+// A set for each key. A key is present while it has an element.
+pub type KeyedSet<K: Bytes<Anywhere> + Key + Owned + Copy, T: Bytes<Anywhere> + Key + Owned + Copy> {
+  declaration: Declaration,
+}
+
+pub fn KeyedSet.new(name: Str) -> KeyedSet<K, T> {
+  KeyedSet { declaration: keyed<K>(name, :set(encoding.type_code<T>)) }
+}
+
+pub fn KeyedSet.add(self, edit revision: Revision, key: K, element: T) {
+  encoded = bytes.encode(element)
+  stretch = revision.stretch
+  revision.write_key(@declaration, key, (edit value, id) => value.members.add(encoded, id, stretch))
+}
+
+pub fn KeyedSet.remove(self, edit revision: Revision, key: K, element: T) {
+  encoded = bytes.encode(element)
+  revision.write_key(@declaration, key, (edit value, _) => value.members.remove(encoded))
+}
+
+// Undoes the adds under the key that this revision has seen, and no others.
+pub fn KeyedSet.remove_key(self, edit revision: Revision, key: K) {
+  revision.remove_key(@declaration, key)
+}
+
+pub fn KeyedSet.has(self, revision: Revision, key: K, element: T) -> Bool {
+  value = revision.value_at(@declaration, key) else return false
+  value.members.has(bytes.encode(element))
+}
+
+pub fn KeyedSet.size(self, revision: Revision, key: K) -> Int {
+  revision.value_at(@declaration, key)?.members.size() else 0
+}
+
+// Returns a copy of all the key's elements, in an order that depends only on what they are.
+pub fn KeyedSet.get(self, revision: Revision, key: K) -> Set<T> {
+  value = revision.value_at(@declaration, key) else return Set()
+  decode_members<T>(value.members)
+}
+
+pub fn KeyedSet.has_key(self, revision: Revision, key: K) -> Bool {
+  revision.value_at(@declaration, key) is not none
+}
+
+pub fn KeyedSet.key_count(self, revision: Revision) -> Int { revision.key_count(@declaration) }
+
+pub fn KeyedSet.keys(self, revision: Revision) -> List<K> { revision.keys<K>(@declaration) }
+
+pub fn KeyedSet.entries(self, revision: Revision) -> List<(K, Set<T>)> {
+  @keys(revision).map(key => (key, @get(revision, key)))
+}
+
+fn keyed<K: Bytes<Anywhere>>(name: Str, take policy: Policy) -> Declaration {
+  Declaration { name, policy, key_type: encoding.type_code<K> }
+}
+
+fn encode_key<K: Bytes<Anywhere>>(key: K) -> EncodedKey { EncodedKey { bytes: bytes.encode(key) } }
+
+// Returns none if the key is absent.
+fn Revision.value_at<K: Bytes<Anywhere>>(self, declaration: Declaration, key: K) -> read Value? {
+  from self
+
+  content = try @cells.content(declaration)
+  content.as_keys().get(encode_key(key))
+}
+
+fn Revision.key_count(self, declaration: Declaration) -> Int {
+  content = @cells.content(declaration) else return 0
+  content.as_keys().size()
+}
+
+fn Revision.keys<K: Bytes<Anywhere> + Owned>(self, declaration: Declaration) -> List<K> {
+  content = @cells.content(declaration) else return []
+  content.as_keys().list().map(key => encoding.decode<K>(key.bytes))
+}
+
+fn Revision.write_key<K: Bytes<Anywhere>>(
+  edit self,
+  declaration: Declaration,
+  key: K,
+  change: nonblocking fn(edit Value, Fingerprint),
+) {
+  encoded = encode_key(key)
+  @write(declaration, (edit content, id) => {
+    content.as_keys().write(encoded, id, (edit value) => change(edit value, id))
+  })
+}
+
+fn Revision.remove_key<K: Bytes<Anywhere>>(edit self, declaration: Declaration, key: K) {
+  @write_key(declaration, key, (edit value, _) => { value = Value {} })
+}
