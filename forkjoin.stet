@@ -13,6 +13,7 @@ import ./core/fingerprints { Fingerprint, Source }
 import ./core/keys { EncodedKey, Value }
 import ./core/lists { Items }
 import ./core/sets { Handover, Members }
+import ./core/tallies { LaneId }
 
 // What a join did. `merged` names the variables that both sides had written, and `adopted` those
 // that only the joined revision had. Both are sorted.
@@ -27,8 +28,11 @@ pub unique type Revision {
   // Names the list items that have been appended since the last fork or join.
   run_id: Fingerprint,
 
-  // Names the adds to sets that have been made or joined since the last fork.
+  // Names the adds to sets and keys that have been made or joined since the last fork.
   stretch: Fingerprint,
+
+  // Where this revision's amounts go, under any key.
+  lane: LaneId,
 }
 
 // Starts a revision in which no variable has been written.
@@ -55,7 +59,7 @@ pub fn Revision.join(edit self, take other: Revision) -> ignorable Report uses n
 
   base = @ancestry.join(other.ancestry, @cells, other.cells)
   @run_id = @source.next()
-  @cells.join(other.cells, base, Handover { ended: other.stretch, current: @stretch })
+  @cells.join(other.cells, base, Handover { ended: other.stretch, current: @stretch, lane: @lane })
 }
 
 // Returns a fork for each of `count` tasks.
@@ -105,7 +109,7 @@ spec fn Revision.has_forked(self, before: Revision, child: Revision) -> Bool {
 // Each variable is joined by its policy, and reported, against the ancestor that was found.
 spec fn Revision.is_join_of(self, mine: Revision, theirs: Revision, report: Report) -> Bool {
   base = mine.ancestry.common_cells(theirs.ancestry, mine.cells, theirs.cells)
-  handover = Handover { ended: theirs.stretch, current: mine.stretch }
+  handover = Handover { ended: theirs.stretch, current: mine.stretch, lane: mine.lane }
   @cells.are_join_of(base, mine.cells, theirs.cells, handover)
     and @cells.add_up(base, mine.cells, theirs.cells)
     and cells.is_report_of(report, base, mine.cells, theirs.cells)
@@ -113,7 +117,7 @@ spec fn Revision.is_join_of(self, mine: Revision, theirs: Revision, report: Repo
 
 fn Revision.start(take cells: Cells, take ancestry: Ancestry, take source: Source) -> Revision {
   run_id = source.next()
-  Revision { cells, ancestry, source, run_id, stretch: run_id }
+  Revision { cells, ancestry, source, run_id, stretch: run_id, lane: run_id }
 }
 
 fn Revision.write(

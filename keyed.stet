@@ -4,6 +4,46 @@
 
 part of forkjoin
 
+// A counter for each key. A key is present while any amount under it, even 0, hasn't been undone.
+pub type KeyedCounter<K: Bytes<Anywhere> + Key + Owned + Copy> { declaration: Declaration }
+
+pub fn KeyedCounter.new(name: Str) -> KeyedCounter<K> {
+  KeyedCounter { declaration: keyed<K>(name, :counter) }
+}
+
+// Adds an amount, which may be negative.
+pub fn KeyedCounter.add(self, edit revision: Revision, key: K, amount: Int) {
+  (lane, stretch) = (revision.lane, revision.stretch)
+  revision.write_key(
+    @declaration,
+    key,
+    (edit value, id) => value.tally.add(amount, id, lane, stretch),
+  )
+}
+
+// Undoes the amounts under the key that this revision has seen, and no others.
+pub fn KeyedCounter.remove_key(self, edit revision: Revision, key: K) {
+  revision.remove_key(@declaration, key)
+}
+
+// Returns the key's total. If that fails, the total is still kept exactly.
+pub fn KeyedCounter.get(self, revision: Revision, key: K) -> Int fails Overflow {
+  value = revision.value_at(@declaration, key) else return 0
+  Int.of(value.tally.total) else fail Overflow { counter: @declaration.name }
+}
+
+pub fn KeyedCounter.has_key(self, revision: Revision, key: K) -> Bool {
+  revision.value_at(@declaration, key) is not none
+}
+
+pub fn KeyedCounter.key_count(self, revision: Revision) -> Int { revision.key_count(@declaration) }
+
+pub fn KeyedCounter.keys(self, revision: Revision) -> List<K> { revision.keys<K>(@declaration) }
+
+pub fn KeyedCounter.entries(self, revision: Revision) -> List<(K, Int)> fails Overflow {
+  @keys(revision).map(key => (key, @get(revision, key)))
+}
+
 // A list for each key. A key is present once it has an item, and can't be removed.
 pub type KeyedList<K: Bytes<Anywhere> + Key + Owned + Copy, T: Bytes<Anywhere> + Owned> {
   declaration: Declaration,

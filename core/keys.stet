@@ -4,6 +4,7 @@
 import ./fingerprints { Fingerprint }
 import ./lists { Items }
 import ./sets { Handover, Members }
+import ./tallies { Tally }
 import ./trie { Fingerprinted, Hashed, Trie }
 
 pub data EncodedKey { bytes: List<u8> }
@@ -13,9 +14,15 @@ pub EncodedKey is Hashed {
 }
 
 // What a key holds. Each kind of variable uses its own parts, and leaves the others empty.
-pub data Value { items: Items = Items.new(), members: Members = Members.new() }
+pub data Value {
+  tally: Tally = Tally.new(),
+  items: Items = Items.new(),
+  members: Members = Members.new(),
+}
 
-fn Value.is_empty(self) -> Bool { @items.size == 0 and @members.size() == 0 }
+fn Value.is_empty(self) -> Bool {
+  @tally.is_empty() and @items.size == 0 and @members.size() == 0
+}
 
 // `writes` is the sum of a fingerprint for each write to the key, including its removals.
 type Entry { writes: Fingerprint, value: Value = Value {} }
@@ -100,9 +107,11 @@ pub fn Keys.join(edit self, theirs: Keys, base: Keys, handover: Handover?) {
 fn Keys.join_key(edit self, key: EncodedKey, theirs: Entry, base: Entry, handover: Handover?) {
   my_writes = @writes(key)
   @update(key, my_writes.plus(theirs.writes.minus(base.writes)), (edit value) => {
-    if my_writes == fingerprints.zero {
+    // A tally is never taken as it is, since its unseen lane has to be handed over.
+    if my_writes == fingerprints.zero and theirs.value.tally.is_empty() {
       value = theirs.value
     } else {
+      value.tally.join(theirs.value.tally, base.value.tally, handover)
       value.items.join(theirs.value.items, base.value.items)
       value.members.join(theirs.value.members, base.value.members, handover)
     }

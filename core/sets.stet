@@ -16,8 +16,9 @@ Element is Hashed {
 // revision has seen its adds.
 type Add { id: Fingerprint, stretch: Fingerprint }
 
-// Says that a join ends one stretch, and makes its adds part of another.
-pub data Handover { ended: Fingerprint, current: Fingerprint }
+// Says that a join ends one stretch, and makes its adds part of another. `lane` is the joining
+// revision's, for core/tallies.stet.
+pub data Handover { ended: Fingerprint, current: Fingerprint, lane: Fingerprint }
 
 // An element that has no adds left is taken out of the set.
 type Member { adds: List<Add> }

@@ -1,0 +1,91 @@
+// The amounts under a key that no removal has undone.
+//
+// Two removals may have seen some of the same amounts, so a total alone can't tell what's left. The
+// amounts are kept in lanes instead. Only one revision adds to a lane, so any other has seen some
+// first part of it, and a removal undoes some first part too. Two marks say how long those are.
+
+import ./fingerprints { Fingerprint }
+import ./sets { Handover }
+import ./trie { Fingerprinted, Trie }
+
+pub type LaneId = Fingerprint
+
+// A lane's first `count` amounts. `id` is that of the last one's write.
+type Mark { count: Int = 0, sum: i128 = 0, id: Fingerprint = fingerprints.zero }
+
+fn Mark.or_later(self, other: Mark) -> Mark {
+  if other.count > @count { other } else { self }
+}
+
+// A lane is dropped once all of it is undone. Its next amount starts it again, in a later `stretch`
+// if any other revision had seen it.
+type Lane { stretch: Fingerprint, undone: Mark = Mark {}, seen: Mark = Mark {} }
+
+Lane is Fingerprinted {
+  fn fingerprint(self) -> Fingerprint { @seen.id.minus(@undone.id) }
+}
+
+fn total_of(lane: Lane?) -> i128 {
+  if lane is some(held) { held.seen.sum - held.undone.sum } else { 0 }
+}
+
+pub type Tally { pub readonly total: i128, lanes: Trie<LaneId, Lane> }
+
+pub fn Tally.new() -> Tally { Tally { total: 0, lanes: Trie.new() } }
+
+// An amount of 0 is enough to make this false.
+pub fn Tally.is_empty(self) -> Bool { @lanes.size() == 0 }
+
+// The lane and the stretch must be the writing revision's own, and `id` must be new.
+pub fn Tally.add(edit self, amount: i128, id: Fingerprint, lane_id: LaneId, stretch: Fingerprint) {
+  var lane = @lane(lane_id) else Lane { stretch }
+  lane.seen = Mark { count: lane.seen.count + 1, sum: lane.seen.sum + amount, id }
+  @set_lane(lane_id, lane)
+}
+
+// Makes the adds and removals that `theirs` has made since `base`.
+//
+// Any removal will see all or none of a lane that no other revision has seen yet, so that becomes
+// one amount in this side's lane. Otherwise each task would leave a lane behind.
+pub fn Tally.join(edit self, theirs: Tally, base: Tally, handover: Handover?) {
+  var unseen: Lane? = none
+  for id in base.lanes.changed_keys(theirs.lanes) {
+    var their_lane = theirs.lane(id)
+    if their_lane is some(lane) and lane.stretch == handover?.ended { unseen = their_lane.take() }
+    @set_lane(id, joined_lane(base.lane(id), @lane(id), their_lane))
+  }
+
+  if unseen is some(lane) and handover is some(heir) {
+    @add(total_of(lane), lane.seen.id, heir.lane, heir.current)
+  }
+}
+
+fn joined_lane(base: Lane?, mine: Lane?, theirs: Lane?) -> Lane? {
+  if mine is some(one) and theirs is some(other) and one.stretch == other.stretch {
+    undone = one.undone.or_later(other.undone)
+    return Lane { stretch: one.stretch, undone, seen: one.seen.or_later(other.seen) }
+  }
+
+  my_rest = rest_of(mine, base) else return rest_of(theirs, base)
+  if rest_of(theirs, base) is not none { panic("a lane starts again only once it's all undone") }
+  my_rest
+}
+
+// What's left of a lane that just one side has. The other has undone all that it had seen of it,
+// and their ancestor has as much of that as this side does.
+fn rest_of(held: Lane?, base: Lane?) -> Lane? {
+  lane = try held
+  shared = base else return lane
+  if shared.stretch != lane.stretch { return lane }
+  if shared.seen.count == lane.seen.count { return none }
+  Lane { ..lane, undone: lane.undone.or_later(shared.seen) }
+}
+
+fn Tally.lane(self, id: LaneId) -> Lane? { @lanes.get(id) }
+
+fn Tally.set_lane(edit self, id: LaneId, lane: Lane?) {
+  before = @lane(id)
+  if lane == before { return }
+  @total += total_of(lane) - total_of(before)
+  @lanes.update(id, (edit held) => { held = lane })
+}
