@@ -133,6 +133,64 @@ pub fn KeyedSet.entries(self, revision: Revision) -> List<(K, Set<T>)> {
   @keys(revision).map(key => (key, @get(revision, key)))
 }
 
+// A value for each key, with a merge function of your own. A key is present while any value that it
+// was given hasn't been undone. The function is called for a key only if both sides of a join wrote
+// it, both have it, and it's still present afterward.
+pub type KeyedCustom<K: Bytes<Anywhere> + Key + Owned + Copy, T: Bytes<Anywhere> + Owned> {
+  declaration: Declaration,
+  initial: List<u8>,
+}
+
+// `merge` is like a CustomVariable's. Its base is `initial` if the key was absent at the ancestor.
+pub fn KeyedCustom.new(name: Str, initial: T, take merge: fn(T, T, T) -> T) -> KeyedCustom<K, T> {
+  plain = CustomVariable<T>.new(name, initial, merge)
+  KeyedCustom { declaration: keyed<K>(name, plain.declaration.policy), initial: plain.initial }
+}
+
+// Returns a copy of the key's value, or the initial value if the key is absent.
+pub fn KeyedCustom.get(self, revision: Revision, key: K) -> T {
+  value = revision.value_at(@declaration, key) else return encoding.decode<T>(@initial)
+  encoding.decode<T>(value.bytes())
+}
+
+pub fn KeyedCustom.set(self, edit revision: Revision, key: K, value: T) {
+  encoded = Frozen.of(bytes.encode(value))
+  (lane, stretch) = (revision.lane, revision.stretch)
+  revision.write_key(@declaration, key, (edit held, id) => {
+    held.tally.add(0, id, lane, stretch)
+    held.encoded = encoded
+  })
+}
+
+// Sets the key's value to what `change` makes of it. If `change` fails, nothing is written.
+pub fn KeyedCustom.update<K: Bytes<Anywhere> + Key + Owned + Copy, T: Bytes<Anywhere> + Owned, E>(
+  self,
+  edit revision: Revision,
+  key: K,
+  change: fn(edit T) fails E,
+) fails E {
+  var value = @get(revision, key)
+  change(edit value)
+  @set(edit revision, key, value)
+}
+
+// Undoes the writes to the key that this revision has seen, and no others.
+pub fn KeyedCustom.remove_key(self, edit revision: Revision, key: K) {
+  revision.remove_key(@declaration, key)
+}
+
+pub fn KeyedCustom.has_key(self, revision: Revision, key: K) -> Bool {
+  revision.value_at(@declaration, key) is not none
+}
+
+pub fn KeyedCustom.key_count(self, revision: Revision) -> Int { revision.key_count(@declaration) }
+
+pub fn KeyedCustom.keys(self, revision: Revision) -> List<K> { revision.keys<K>(@declaration) }
+
+pub fn KeyedCustom.entries(self, revision: Revision) -> List<(K, T)> {
+  @keys(revision).map(key => (key, @get(revision, key)))
+}
+
 fn keyed<K: Bytes<Anywhere>>(name: Str, take policy: Policy) -> Declaration {
   Declaration { name, policy, key_type: encoding.type_code<K> }
 }

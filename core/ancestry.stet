@@ -6,7 +6,7 @@
 
 part abandoning, blending, origins, shortening
 
-import ./cells { Cells }
+import ./cells { Cells, Place }
 import ./fingerprints { Fingerprint }
 import ./trails { ForkId, Search, Side, Trail }
 import ./trie { Fingerprinted, Trie }
@@ -113,7 +113,8 @@ spec fn are_alike(one: Checkpoint?, other: Checkpoint?) -> Bool {
 }
 
 // Adds another revision's past to this one's, and returns the cells of their common ancestor. Those
-// may lack the value of a custom variable, unless both sides' cells have written it since.
+// may lack the value of a custom variable or key, unless joining the two sides' cells will merge
+// it.
 pub fn Ancestry.join(edit self, theirs: Ancestry, my_cells: Cells, their_cells: Cells) -> Cells {
   claim (old self).may_share(result, theirs.trail)
 
@@ -257,8 +258,8 @@ fn Ancestry.common_ancestor(
   if forks.size == 1 { return @snapshot(forks[0]) }
 
   var base = @blend(forks, theirs)
-  for name in base.cells.customs_written_by_both(my_cells, their_cells) {
-    base.cells.copy_variable(name, @merge_custom(forks, name))
+  for place in base.cells.bases_of_merges(my_cells, their_cells) {
+    base.cells.copy_place(place, @merge_custom(forks, place))
   }
 
   base

@@ -20,7 +20,7 @@ type Blend { sources: Set<Fingerprint>, cells: Cells }
 type BlendStep { fork: ForkId, since: ForkId? }
 
 // How to merge the custom values at some forks, oldest first. Each fork after the first has an item
-// of `bases`, which is its latest common ancestors with those before it. `merged` has the variables
+// of `bases`, which is its latest common ancestors with those before it. `merged` has the places
 // that have been worked out so far.
 type Recipe { forks: List<ForkId>, bases: List<List<ForkId>>, merged: Cells = Cells.new() }
 
@@ -212,31 +212,32 @@ fn Ancestry.forgotten_by(self, other: Trail, start: ForkId, forks: [ForkId]) -> 
   walk.passed.filter(fork => not other.has(fork))
 }
 
-// Merges one custom variable's values at some forks, and returns cells that have just that one.
-fn Ancestry.merge_custom(edit self, forks: [ForkId], name: Text) -> Cells {
+// Merges the values of one custom variable or key at some forks, and returns cells that have just
+// that one.
+fn Ancestry.merge_custom(edit self, forks: [ForkId], place: Place) -> Cells {
   var waiting = [copy forks].list()
   while waiting.pop() is some(wanted) {
-    if @known_custom(wanted, name) is not none { continue }
+    if @known_custom(wanted, place) is not none { continue }
 
     id = fingerprints.sum(wanted)
     var recipe = copy @recipes.get(id) else @new_recipe(wanted)
-    bases = recipe.bases.filter_map(base => @known_custom(base, name))
+    bases = recipe.bases.filter_map(base => @known_custom(base, place))
     if bases.size < recipe.bases.size {
       waiting.push(wanted)
       waiting.extend(recipe.bases)
     } else {
-      var merged = @cells_at(wanted[0]).only(name)
+      var merged = @cells_at(wanted[0]).only(place)
       for at, base in bases {
-        _ = merged.join(@cells_at(wanted[at + 1]).only(name), base, none)
+        _ = merged.join(@cells_at(wanted[at + 1]).only(place), base, none)
       }
 
-      recipe.merged.copy_variable(name, merged)
+      recipe.merged.copy_place(place, merged)
     }
 
     @recipes.put(id, recipe)
   }
 
-  @known_custom(forks, name) else panic("each merge that was waiting has been made")
+  @known_custom(forks, place) else panic("each merge that was waiting has been made")
 }
 
 fn Ancestry.new_recipe(self, forks: [ForkId]) -> Recipe {
@@ -244,18 +245,18 @@ fn Ancestry.new_recipe(self, forks: [ForkId]) -> Recipe {
   Recipe { forks, bases: bases.map(base => @oldest_first(base)) }
 }
 
-// Returns none if the variable's values at the forks have yet to be merged. Forks that have the
+// Returns none if the place's values at the forks have yet to be merged. Forks that have the
 // same writes of it need no merge, so nothing older than those is ever looked at.
-fn Ancestry.known_custom(self, forks: [ForkId], name: Text) -> Cells? {
+fn Ancestry.known_custom(self, forks: [ForkId], place: Place) -> Cells? {
   if forks.is_empty() { return Cells.new() }
 
   oldest = @cells_at(forks[0])
-  if forks.all(fork => @cells_at(fork).writes(name) == oldest.writes(name)) {
-    return oldest.only(name)
+  if forks.all(fork => @cells_at(fork).writes(place) == oldest.writes(place)) {
+    return oldest.only(place)
   }
 
   recipe = try @recipes.get(fingerprints.sum(forks))
-  if recipe.merged.writes(name) == fingerprints.zero { none } else { recipe.merged.only(name) }
+  if recipe.merged.writes(place) == fingerprints.zero { none } else { recipe.merged.only(place) }
 }
 
 fn Ancestry.drop_stale_recipes(edit self) {

@@ -1,7 +1,7 @@
 // What a revision holds for each variable that it or an ancestor has written.
 
 import ./fingerprints { Fingerprint, wrapped }
-import ./keys { Keys }
+import ./keys { EncodedKey, Keys }
 import ./lists { Items }
 import ./sets { Handover, Members }
 import ./trie { Change, Fingerprinted, Trie, times_listed }
@@ -36,6 +36,9 @@ Cell is Fingerprinted {
 // written on both sides since the common ancestor, and those in `adopted` only by the revision that
 // was joined.
 pub data Report { merged: List<Text> = [], adopted: List<Text> = [] }
+
+// A plain variable, or one key of a keyed one.
+pub data Place { name: Text, key: EncodedKey? = none }
 
 pub type Cells { by_name: Trie<Text, Cell> }
 
@@ -131,15 +134,19 @@ pub fn Cells.join(edit self, theirs: Cells, base: Cells, handover: Handover?) ->
   report
 }
 
-// Like `join` between snapshots, but calls no merge function. A custom variable gains the other
-// side's writes, and loses its value.
+// Like `join` between snapshots, but calls no merge function. A custom variable or key gains the
+// other side's writes, and may lose its value.
 pub fn Cells.join_without_merging(edit self, theirs: Cells, base: Cells) {
   for change in base.by_name.changes(theirs.by_name) {
     @by_name.update(change.key, (edit held) => {
       if edit held is some(cell) and cell.is_custom() {
-        added = theirs.writes(change.key).minus(base.writes(change.key))
-        cell.writes = cell.writes.plus(added)
-        cell.content = :unmerged
+        place = Place { name: change.key }
+        cell.writes = cell.writes.plus(theirs.writes(place).minus(base.writes(place)))
+        if edit cell.content is :keyed(my_keys) {
+          my_keys.join(theirs.keys_of(place.name), base.keys_of(place.name), none, none)
+        } else {
+          cell.content = :unmerged
+        }
       } else {
         join_variable(edit held, change.after, change.before, none)
       }
@@ -147,33 +154,60 @@ pub fn Cells.join_without_merging(edit self, theirs: Cells, base: Cells) {
   }
 }
 
-// Returns the variables whose merges a join from this ancestor would call, in no particular order.
-pub fn Cells.customs_written_by_both(self, mine: Cells, theirs: Cells) -> List<Text> {
-  @by_name.changed_keys(theirs.by_name).filter(
-    name => mine.by_name.get(name) is some(cell)
-      and cell.is_custom()
-      and cell.writes != @writes(name)
-  )
+// Returns the places whose merges a join would give this ancestor's value to, in no particular
+// order.
+pub fn Cells.bases_of_merges(self, mine: Cells, theirs: Cells) -> List<Place> {
+  var places = List<Place>()
+  for change in @by_name.changes(theirs.by_name) {
+    name = change.key
+    cell = mine.by_name.get(name) else continue
+    if not cell.is_custom() or cell.writes == change.before?.writes { continue }
+
+    if cell.content is :keyed(my_keys) {
+      // Their cell is read as a keyed one before the join itself has checked that.
+      if change.after is some(their_cell) { cell.check_declared_as(their_cell.declaration.value) }
+      for key in @keys_of(name).bases_of_merges(my_keys, theirs.keys_of(name)) {
+        places.push(Place { name, key })
+      }
+    } else {
+      places.push(Place { name })
+    }
+  }
+
+  places
 }
 
-// This is zero for a variable that has never been written.
-pub fn Cells.writes(self, name: Text) -> Fingerprint {
-  @by_name.get(name)?.writes else fingerprints.zero
+// This is zero for a place that has never been written.
+pub fn Cells.writes(self, place: Place) -> Fingerprint {
+  cell = @by_name.get(place.name) else return fingerprints.zero
+  if place.key is some(key) { cell.content.as_keys().writes(key) } else { cell.writes }
+}
+
+fn Cells.keys_of(self, name: Text) -> Keys {
+  cell = @by_name.get(name) else return Keys.new()
+  cell.content.as_keys()
 }
 
 // Cells that have the same writes have the same fingerprint.
 pub fn Cells.all_writes(self) -> Fingerprint { @by_name.fingerprint() }
 
-// Returns cells that have no other variable.
-pub fn Cells.only(self, name: Text) -> Cells {
+// Returns cells that have no other variable or key.
+pub fn Cells.only(self, place: Place) -> Cells {
   var cells = Cells.new()
-  cells.copy_variable(name, self)
+  cells.copy_place(place, self)
   cells
 }
 
-// Does nothing if `source` has never written the variable.
-pub fn Cells.copy_variable(edit self, name: Text, source: Cells) {
-  if source.by_name.get(name) is some(cell) { @by_name.put(name, cell) }
+// Does nothing if `source` has never written the place.
+pub fn Cells.copy_place(edit self, place: Place, source: Cells) {
+  original = source.by_name.get(place.name) else return
+  key = place.key else return @by_name.put(place.name, original)
+  if source.writes(place) == fingerprints.zero { return }
+
+  var cell = copy @by_name.get(place.name) else Cell.unwritten(original.declaration)
+  cell.writes = cell.writes.plus(source.writes(place).minus(@writes(place)))
+  cell.content.as_keys().copy_key(key, original.content.as_keys())
+  @by_name.put(place.name, cell)
 }
 
 spec fn Cells.at(self, name: Text) -> Cell? { @by_name.at(name) }
@@ -276,8 +310,10 @@ fn Cell.join(edit self, theirs: Cell, base: Cell, handover: Handover?) {
 
   @check_declared_as(theirs.declaration.value)
   match @declaration.policy {
-    _ if @is_keyed() =>
-      @content.as_keys().join(theirs.content.as_keys(), base.content.as_keys(), handover)
+    _ if @is_keyed() => {
+      custom = @declaration.policy.custom_part()
+      @content.as_keys().join(theirs.content.as_keys(), base.content.as_keys(), custom, handover)
+    }
     :counter => @content =
       :total(joined_total(base.content.as_total(), @content.as_total(), theirs.content.as_total()))
     :list(_) => @content.as_items().join(theirs.content.as_items(), base.content.as_items())
@@ -334,7 +370,7 @@ fn Custom.joined(self, base: Cell, mine: Cell, theirs: Cell) -> Content {
   @merged(base, mine, theirs)
 }
 
-// This is the only place where a user's merge function is called.
+// This is the only place where a plain variable's merge function is called.
 fn Custom.merged(self, base: Cell, mine: Cell, theirs: Cell) -> Content {
   proved require mine.writes != base.writes and theirs.writes != base.writes
 
@@ -361,6 +397,11 @@ fn Policy.conflicts_with(self, other: Policy) -> Bool {
   :custom(code, mine) = self else return true
   :custom(other_code, theirs) = other else return true
   code != other_code or mine.initial != theirs.initial or not (mine.has_nan() and theirs.has_nan())
+}
+
+fn Policy.custom_part(self) -> read Custom? {
+  :custom(_, custom) = self else return none
+  custom
 }
 
 fn Custom.has_nan(self) -> Bool { @merge != @merge }

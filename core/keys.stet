@@ -1,6 +1,7 @@
 // The contents of a keyed variable. Each key records its own writes and is joined by itself, as a
 // plain variable is.
 
+import ./cells { Custom }
 import ./fingerprints { Fingerprint }
 import ./lists { Items }
 import ./sets { Handover, Members }
@@ -18,6 +19,15 @@ pub data Value {
   tally: Tally = Tally.new(),
   items: Items = Items.new(),
   members: Members = Members.new(),
+
+  // A custom key also adds 0 to the tally for each value that it's given, which tells whether any
+  // of those writes is still to be undone.
+  encoded: Frozen<List<u8>>? = none,
+}
+
+pub fn Value.bytes(self) -> [u8] {
+  encoded = @encoded else panic("a custom key that's present holds an encoded value")
+  encoded.value
 }
 
 fn Value.is_empty(self) -> Bool {
@@ -97,23 +107,77 @@ fn Keys.entry(self, key: EncodedKey) -> Entry {
   @present.get(key) else Entry { writes: @absent.get(key) else fingerprints.zero }
 }
 
-// Brings in the writes that `theirs` has and `base` lacks, a key at a time.
-pub fn Keys.join(edit self, theirs: Keys, base: Keys, handover: Handover?) {
+// Brings in the writes that `theirs` has and `base` lacks, a key at a time. Without `custom`, a
+// value that would need merging is lost.
+pub fn Keys.join(edit self, theirs: Keys, base: Keys, custom: read Custom?, handover: Handover?) {
   for key in base.written_in(theirs) {
-    @join_key(key, theirs.entry(key), base.entry(key), handover)
+    @join_key(key, theirs.entry(key), base.entry(key), custom, handover)
   }
 }
 
-fn Keys.join_key(edit self, key: EncodedKey, theirs: Entry, base: Entry, handover: Handover?) {
+fn Keys.join_key(
+  edit self,
+  key: EncodedKey,
+  theirs: Entry,
+  base: Entry,
+  custom: read Custom?,
+  handover: Handover?,
+) {
   my_writes = @writes(key)
-  @update(key, my_writes.plus(theirs.writes.minus(base.writes)), (edit value) => {
-    // A tally is never taken as it is, since its unseen lane has to be handed over.
-    if my_writes == fingerprints.zero and theirs.value.tally.is_empty() {
-      value = theirs.value
-    } else {
-      value.tally.join(theirs.value.tally, base.value.tally, handover)
-      value.items.join(theirs.value.items, base.value.items)
-      value.members.join(theirs.value.members, base.value.members, handover)
-    }
+  writes = my_writes.plus(theirs.writes.minus(base.writes))
+  @update(key, writes, (edit value) => value.join(my_writes, theirs, base, custom, handover))
+}
+
+fn Value.join(
+  edit self,
+  writes: Fingerprint,
+  theirs: Entry,
+  base: Entry,
+  custom: read Custom?,
+  handover: Handover?,
+) {
+  // A tally is never taken as it is, since its unseen lane has to be handed over.
+  if writes == fingerprints.zero and theirs.value.tally.is_empty() {
+    self = theirs.value
+    return
+  }
+
+  was_empty = @tally.is_empty()
+  @tally.join(theirs.value.tally, base.value.tally, handover)
+  @items.join(theirs.value.items, base.value.items)
+  @members.join(theirs.value.members, base.value.members, handover)
+
+  if was_empty or writes == base.writes {
+    @encoded = theirs.value.encoded
+  } else if not (theirs.value.tally.is_empty() or @tally.is_empty()) {
+    @encoded = custom.map(merging => merged(merging, base.value, self, theirs.value))
+  }
+}
+
+// This is the only place where a user's merge function is called for a key.
+fn merged(custom: Custom, base: Value, mine: Value, theirs: Value) -> Frozen<List<u8>> {
+  start = if base.tally.is_empty() { custom.initial[..] } else { base.bytes() }
+  Frozen.of(custom.merge(start, mine.bytes(), theirs.bytes()))
+}
+
+// Returns the custom keys whose merges a join would give this ancestor's value to.
+pub fn Keys.bases_of_merges(self, mine: Keys, theirs: Keys) -> List<EncodedKey> {
+  @written_by_both(mine, theirs).filter(key => {
+    base = @get(key) else return false
+    my_value = mine.get(key) else return false
+    their_value = theirs.get(key) else return false
+    var joined = copy my_value.tally
+    joined.join(their_value.tally, base.tally, none)
+    not joined.is_empty()
   })
+}
+
+// Returns the keys that both sides have written since this ancestor, in no particular order.
+fn Keys.written_by_both(self, mine: Keys, theirs: Keys) -> List<EncodedKey> {
+  @written_in(theirs).filter(key => mine.writes(key) != @writes(key))
+}
+
+pub fn Keys.copy_key(edit self, key: EncodedKey, source: Keys) {
+  entry = source.entry(key)
+  @update(key, entry.writes, (edit value) => { value = entry.value })
 }
