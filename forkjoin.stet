@@ -7,7 +7,7 @@ part keyed, variables
 
 import bytes { Anywhere, Bytes }
 import ./core/ancestry { Ancestry }
-import ./core/cells { Cells, Content, Custom, Declaration, Policy }
+import ./core/cells { Cells, Content, Custom, Declaration, Overlaps, Policy }
 import ./core/encoding
 import ./core/fingerprints { Fingerprint, Source }
 import ./core/keys { EncodedKey, Value }
@@ -18,6 +18,13 @@ import ./core/tallies { LaneId }
 // What a join did. `merged` names the variables that both sides had written, and `adopted` those
 // that only the joined revision had. Both are sorted.
 pub type Report = cells.Report
+
+// A Report, from which a keyed variable's `merged_keys` can also get the keys that both sides wrote.
+pub type KeyedReport {
+  pub readonly merged: List<Text>,
+  pub readonly adopted: List<Text>,
+  overlaps: Overlaps,
+}
 
 // One task's private view of every variable. It can't be copied, so fork it to get a second one.
 pub unique type Revision {
@@ -59,7 +66,18 @@ pub fn Revision.join(edit self, take other: Revision) -> ignorable Report uses n
 
   base = @ancestry.join(other.ancestry, @cells, other.cells)
   @run_id = @source.next()
-  @cells.join(other.cells, base, Handover { ended: other.stretch, current: @stretch, lane: @lane })
+  @cells.join(other.cells, base, @handover(other.stretch))
+}
+
+// The same as `join`, but also notes the keys that both sides wrote.
+pub fn Revision.join_with_keys(edit self, take other: Revision) -> KeyedReport uses nothing {
+  claim @is_join_of(old self, other, Report { merged: result.merged, adopted: result.adopted })
+
+  base = @ancestry.join(other.ancestry, @cells, other.cells)
+  overlaps = base.overlaps(@cells, other.cells)
+  @run_id = @source.next()
+  Report { merged, adopted } = @cells.join(other.cells, base, @handover(other.stretch))
+  KeyedReport { merged, adopted, overlaps }
 }
 
 // Returns a fork for each of `count` tasks.
@@ -73,6 +91,14 @@ pub fn Revision.join_all(edit self, take others: List<Revision>) -> ignorable Li
     uses nothing {
   var reports = List<Report>()
   for other in take others { reports.push(@join(other)) }
+  reports
+}
+
+// The same as `join_all`, but also notes the keys that both sides of each join wrote.
+pub fn Revision.join_all_with_keys(edit self, take others: List<Revision>) -> List<KeyedReport>
+    uses nothing {
+  var reports = List<KeyedReport>()
+  for other in take others { reports.push(@join_with_keys(other)) }
   reports
 }
 
@@ -118,6 +144,10 @@ spec fn Revision.is_join_of(self, mine: Revision, theirs: Revision, report: Repo
 fn Revision.start(take cells: Cells, take ancestry: Ancestry, take source: Source) -> Revision {
   run_id = source.next()
   Revision { cells, ancestry, source, run_id, stretch: run_id, lane: run_id }
+}
+
+fn Revision.handover(self, ended: Fingerprint) -> Handover {
+  Handover { ended, current: @stretch, lane: @lane }
 }
 
 fn Revision.write(

@@ -44,6 +44,11 @@ pub fn KeyedCounter.entries(self, revision: Revision) -> List<(K, Int)> fails Ov
   @keys(revision).map(key => (key, @get(revision, key)))
 }
 
+// Returns the keys that both sides of the join wrote.
+pub fn KeyedCounter.merged_keys(self, report: KeyedReport) -> List<K> {
+  decode_keys<K>(report.overlaps.keys_of(@declaration))
+}
+
 // A list for each key. A key is present once it has an item, and can't be removed.
 pub type KeyedList<K: Bytes<Anywhere> + Key + Owned + Copy, T: Bytes<Anywhere> + Owned> {
   declaration: Declaration,
@@ -79,6 +84,11 @@ pub fn KeyedList.keys(self, revision: Revision) -> List<K> { revision.keys<K>(@d
 
 pub fn KeyedList.entries(self, revision: Revision) -> List<(K, List<T>)> {
   @keys(revision).map(key => (key, @get(revision, key)))
+}
+
+// Returns the keys that both sides of the join wrote.
+pub fn KeyedList.merged_keys(self, report: KeyedReport) -> List<K> {
+  decode_keys<K>(report.overlaps.keys_of(@declaration))
 }
 
 // A set for each key. A key is present while it has an element.
@@ -131,6 +141,11 @@ pub fn KeyedSet.keys(self, revision: Revision) -> List<K> { revision.keys<K>(@de
 
 pub fn KeyedSet.entries(self, revision: Revision) -> List<(K, Set<T>)> {
   @keys(revision).map(key => (key, @get(revision, key)))
+}
+
+// Returns the keys that both sides of the join wrote.
+pub fn KeyedSet.merged_keys(self, report: KeyedReport) -> List<K> {
+  decode_keys<K>(report.overlaps.keys_of(@declaration))
 }
 
 // A value for each key, with a merge function of your own. A key is present while any value that it
@@ -191,11 +206,20 @@ pub fn KeyedCustom.entries(self, revision: Revision) -> List<(K, T)> {
   @keys(revision).map(key => (key, @get(revision, key)))
 }
 
+// Returns the keys that both sides of the join wrote.
+pub fn KeyedCustom.merged_keys(self, report: KeyedReport) -> List<K> {
+  decode_keys<K>(report.overlaps.keys_of(@declaration))
+}
+
 fn keyed<K: Bytes<Anywhere>>(name: Str, take policy: Policy) -> Declaration {
   Declaration { name, policy, key_type: encoding.type_code<K> }
 }
 
 fn encode_key<K: Bytes<Anywhere>>(key: K) -> EncodedKey { EncodedKey { bytes: bytes.encode(key) } }
+
+fn decode_keys<K: Bytes<Anywhere> + Owned>(encoded: [EncodedKey]) -> List<K> {
+  encoded.map(key => encoding.decode<K>(key.bytes))
+}
 
 // Returns none if the key is absent.
 fn Revision.value_at<K: Bytes<Anywhere>>(self, declaration: Declaration, key: K) -> read Value? {
@@ -212,7 +236,7 @@ fn Revision.key_count(self, declaration: Declaration) -> Int {
 
 fn Revision.keys<K: Bytes<Anywhere> + Owned>(self, declaration: Declaration) -> List<K> {
   content = @cells.content(declaration) else return []
-  content.as_keys().list().map(key => encoding.decode<K>(key.bytes))
+  decode_keys<K>(content.as_keys().list())
 }
 
 fn Revision.write_key<K: Bytes<Anywhere>>(

@@ -40,6 +40,18 @@ pub data Report { merged: List<Text> = [], adopted: List<Text> = [] }
 // A plain variable, or one key of a keyed one.
 pub data Place { name: Text, key: EncodedKey? = none }
 
+// The keys that both sides of a join wrote, for each variable that the joined side wrote.
+pub type Overlaps { by_name: Map<Text, Overlap> }
+
+type Overlap { declaration: Frozen<Declaration>, keys: List<EncodedKey> }
+
+// Returns the variable's keys in order of their bytes.
+pub fn Overlaps.keys_of(self, declaration: Declaration) -> List<EncodedKey> {
+  overlap = @by_name.get(declaration.name) else return []
+  overlap.declaration.check_same_as(declaration)
+  keys.in_order(overlap.keys)
+}
+
 pub type Cells { by_name: Trie<Text, Cell> }
 
 pub fn Cells.new() -> Cells { Cells { by_name: Trie.new() } }
@@ -51,7 +63,7 @@ pub fn Cells.content(self, declaration: Declaration) -> read Content? {
   claim identical(result, @at(declaration.name)?.content)
 
   cell = try @by_name.get(declaration.name)
-  cell.check_declared_as(declaration)
+  cell.declaration.check_same_as(declaration)
   cell.content
 }
 
@@ -66,7 +78,7 @@ pub fn Cells.write(
 
   @by_name.update(declaration.name, (edit held) => {
     var cell = held.take() else Cell.unwritten(Frozen.of(declaration))
-    cell.check_declared_as(declaration)
+    cell.declaration.check_same_as(declaration)
     cell.writes = cell.writes.plus(id)
     change(edit cell.content, id)
     held = cell
@@ -165,7 +177,7 @@ pub fn Cells.bases_of_merges(self, mine: Cells, theirs: Cells) -> List<Place> {
 
     if cell.content is :keyed(my_keys) {
       // Their cell is read as a keyed one before the join itself has checked that.
-      if change.after is some(their_cell) { cell.check_declared_as(their_cell.declaration.value) }
+      if change.after is some(their_cell) { cell.declaration.check_same_as(their_cell.declaration.value) }
       for key in @keys_of(name).bases_of_merges(my_keys, theirs.keys_of(name)) {
         places.push(Place { name, key })
       }
@@ -175,6 +187,22 @@ pub fn Cells.bases_of_merges(self, mine: Cells, theirs: Cells) -> List<Place> {
   }
 
   places
+}
+
+// Compares the two sides of a join from this ancestor.
+pub fn Cells.overlaps(self, mine: Cells, theirs: Cells) -> Overlaps {
+  var by_name = Map<Text, Overlap>()
+  for Change { key: name, after, .. } in @by_name.changes(theirs.by_name) {
+    cell = after else panic("a revision has every variable that its ancestor has")
+    var overlap = Overlap { declaration: cell.declaration, keys: [] }
+    if cell.is_keyed() and mine.content(cell.declaration.value) is some(content) {
+      overlap.keys = @keys_of(name).written_by_both(content.as_keys(), cell.content.as_keys())
+    }
+
+    by_name[name] = overlap
+  }
+
+  Overlaps { by_name }
 }
 
 // This is zero for a place that has never been written.
@@ -308,7 +336,7 @@ spec fn is_joined(
 fn Cell.join(edit self, theirs: Cell, base: Cell, handover: Handover?) {
   claim @is_join_of(base, old self, theirs, handover)
 
-  @check_declared_as(theirs.declaration.value)
+  @declaration.check_same_as(theirs.declaration.value)
   match @declaration.policy {
     _ if @is_keyed() => {
       custom = @declaration.policy.custom_part()
@@ -384,9 +412,8 @@ fn Cell.is_keyed(self) -> Bool { @declaration.key_type is not none }
 fn Cell.has_writes_since(self, base: Cell) -> Bool { @writes != base.writes }
 
 // Only a mistake in the program can fail this, and carrying on would misread the cell.
-fn Cell.check_declared_as(self, declaration: Declaration) {
-  if @declaration.key_type != declaration.key_type
-      or @declaration.policy.conflicts_with(declaration.policy) {
+fn Declaration.check_same_as(self, declaration: Declaration) {
+  if @key_type != declaration.key_type or @policy.conflicts_with(declaration.policy) {
     panic("the variable {declaration.name} is declared in two different ways")
   }
 }

@@ -60,7 +60,7 @@ pub fn Keys.get(self, key: EncodedKey) -> read Value? {
 // Returns the keys that are present, in order of their bytes.
 pub fn Keys.list(self) -> List<EncodedKey> { in_order(@present.keys()) }
 
-fn in_order(take keys: List<EncodedKey>) -> List<EncodedKey> {
+pub fn in_order(take keys: List<EncodedKey>) -> List<EncodedKey> {
   keys.sort_with((one, other) => one.bytes < other.bytes)
   keys
 }
@@ -173,7 +173,7 @@ pub fn Keys.bases_of_merges(self, mine: Keys, theirs: Keys) -> List<EncodedKey> 
 }
 
 // Returns the keys that both sides have written since this ancestor, in no particular order.
-fn Keys.written_by_both(self, mine: Keys, theirs: Keys) -> List<EncodedKey> {
+pub fn Keys.written_by_both(self, mine: Keys, theirs: Keys) -> List<EncodedKey> {
   @written_in(theirs).filter(key => mine.writes(key) != @writes(key))
 }
 

@@ -40,7 +40,7 @@ test "removing a set's key undoes just the adds that it had seen" {
   pages.add(edit child, "k", 2)
   pages.add(edit child, "k", 3)
   pages.add(edit child, "j", 4)
-  root.join(child)
+  expect pages.merged_keys(root.join_with_keys(child)) == ["j", "k"]
   expect pages.entries(root) == [("j", Set.of([4])), ("k", Set.of([2, 3]))]
 
   pages.remove(edit root, "k", 2)

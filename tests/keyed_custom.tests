@@ -36,7 +36,7 @@ test "the merge runs for just the keys that both sides wrote and have" {
   set_all(edit child, ["p", "q", "t", "u"], "b")
   text.remove_key(edit child, "s")
 
-  root.join(child)
+  expect text.merged_keys(root.join_with_keys(child)) == ["p", "q", "s", "t"]
   expect text.entries(root)
     == [("p", "(o:a+b)"), ("q", "b"), ("r", "a"), ("t", "(-:a+b)"), ("u", "b")]
   expect not text.has_key(root, "s") and text.get(root, "s") == "-"

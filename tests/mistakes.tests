@@ -117,3 +117,10 @@ test "a revision with a keyed variable can't join one with a plain variable of t
     revision.join(with_a_page())
   })
 }
+
+test "a report's keys can't be read as another type" {
+  expect_mismatch(() => {
+    var revision = with_a_page()
+    _ = KeyedSet<Int, Int>.new("x").merged_keys(revision.join_with_keys(with_a_page()))
+  })
+}
