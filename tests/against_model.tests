@@ -1,8 +1,11 @@
 // Runs the same steps on the package and on the model, and compares every revision after each.
 
-import forkjoin { Counter, CustomVariable, ListVariable, Revision, SetVariable }
+import forkjoin {
+  Counter, CustomVariable, KeyedCounter, KeyedCustom, KeyedList, KeyedReport, KeyedSet,
+  ListVariable, Report, Revision, SetVariable,
+}
 import random
-import ./model { Color, History, Name, Past, Write }
+import ./model { Color, History, KeyWrite, Name, Past, Write }
 
 // A step's numbers choose among the revisions that are alive.
 type Step =
@@ -37,6 +40,12 @@ const signatures = CustomVariable<Set<Int>>.new("signatures", Set(), countersign
 const tally = CustomVariable<Int>.new("tally", 0, add_both)
 const scrambled = CustomVariable<Int>.new("scrambled", 0, model.scramble)
 
+const keyed_counter = KeyedCounter<Name>.new("keyed counter")
+const keyed_list = KeyedList<Name, u8>.new("keyed list")
+const keyed_set = KeyedSet<Name, Color>.new("keyed set")
+const keyed_values = KeyedCustom<Name, Int>.new("keyed values", model.initial_value, model.scramble)
+const keyed_signatures = KeyedCustom<Name, Set<Int>>.new("keyed signatures", Set(), countersign)
+
 fn World.pick(self, choice: u8) -> Int { Int(choice) % @twins.size }
 
 fn World.write(edit self, choice: u8, write: Write) {
@@ -51,6 +60,21 @@ fn World.write(edit self, choice: u8, write: Write) {
     :tally(amount) => tally.update(edit twin.real, (edit total) => { total += amount })
     :assign(value) => scrambled.set(edit twin.real, value)
     :sign => signatures.update(edit twin.real, (edit signed) => signed.extend([event]))
+    :under_key(key, act) => write_key(edit twin.real, key, act, event)
+  }
+}
+
+fn write_key(edit real: Revision, key: Name, write: KeyWrite, event: Int) {
+  match write {
+    :add(amount) => keyed_counter.add(edit real, key, amount)
+    :remove_total => keyed_counter.remove_key(edit real, key)
+    :append(item) => keyed_list.append(edit real, key, item)
+    :insert(color) => keyed_set.add(edit real, key, color)
+    :remove(color) => keyed_set.remove(edit real, key, color)
+    :remove_set => keyed_set.remove_key(edit real, key)
+    :assign(value) => keyed_values.set(edit real, key, value)
+    :remove_value => keyed_values.remove_key(edit real, key)
+    :sign => keyed_signatures.update(edit real, key, (edit signed) => signed.extend([event]))
   }
 }
 
@@ -64,10 +88,33 @@ fn World.join(edit self, choice: u8, take other: Twin) {
   Twin { real, past } = take other
   mine = @history.written_apart(twin.past, past)
   theirs = @history.written_apart(past, twin.past)
-  report = twin.real.join(real)
+
+  // The two calls take turns, so that each is compared with the model.
+  report = if @history.events.size % 2 == 0 {
+    twin.real.join(real)
+  } else {
+    keyed = twin.real.join_with_keys(real)
+    expect_merged_keys(keyed, @history, twin.past, past)
+    Report { merged: keyed.merged, adopted: keyed.adopted }
+  }
+
   expect report.merged == theirs.filter(name => mine.has(name))
   expect report.adopted == theirs.filter(name => not mine.has(name))
   @history.join(edit twin.past, past)
+}
+
+fn expect_merged_keys(report: KeyedReport, history: History, mine: Past, theirs: Past) {
+  for (variable, keys) in [
+    ("keyed counter", keyed_counter.merged_keys(report)),
+    ("keyed list", keyed_list.merged_keys(report)),
+    ("keyed set", keyed_set.merged_keys(report)),
+    ("keyed values", keyed_values.merged_keys(report)),
+    ("keyed signatures", keyed_signatures.merged_keys(report)),
+  ] {
+    both = history.keys_written_apart(mine, theirs, variable)
+      .intersection(history.keys_written_apart(theirs, mine, variable))
+    expect Set.of(keys) == both and keys.size == both.size
+  }
 }
 
 // Takes a revision out of the world, unless it's the last.
@@ -118,7 +165,26 @@ fn World.expect_agreement(self) {
       expect set(name).get(twin.real) == colors and set(name).size(twin.real) == colors.size
       expect Color.all.all(color => set(name).has(twin.real, color) == colors.has(color))
     }
+
+    twin.expect_same_keys(@history)
   }
+}
+
+fn Twin.expect_same_keys(self, history: History) {
+  var totals = Map<Name, Int>(), lists = Map<Name, List<u8>>(), sets = Map<Name, Set<Color>>()
+  for key in Name.all {
+    if history.keyed_counter(@past, key) is some(total) { totals[key] = total }
+    lists[key] = history.keyed_list(@past, key)
+    sets[key] = history.keyed_set(@past, key)
+    expect keyed_signatures.get(@real, key) == history.keyed_signatures(@past, key)
+  }
+
+  lists.retain((_, items) => not items.is_empty())
+  sets.retain((_, colors) => not colors.is_empty())
+  expect Map.of_pairs(keyed_counter.entries(@real)) == totals
+  expect Map.of_pairs(keyed_list.entries(@real)) == lists
+  expect Map.of_pairs(keyed_set.entries(@real)) == sets
+  expect Map.of_pairs(keyed_values.entries(@real)) == @past.values
 }
 
 // Ends by joining all that's left, so that every revision's ancestry is put to use.
@@ -223,4 +289,58 @@ test "tangles with many abandoned revisions give the model's results" (seed: Int
   }
 
   run(steps)
+}
+
+// The writes that undo each other are drawn together, since among all the rest they'd seldom meet.
+type Focus = counters | sets | values | everything
+
+fn Focus.random_write(self, edit rng: random.Rng) -> KeyWrite {
+  (number, color) = (rng.below(100), Color.all[rng.below(2)])
+  choices: List<KeyWrite> = match self {
+    :counters => [:add(i8(number)), :add(i8(-number)), :remove_total]
+    :sets => [:insert(color), :insert(color), :remove(color), :remove_set]
+    :values => [:assign(u8(number)), :assign(u8(number)), :assign(u8(number)), :remove_value]
+    :everything => [:add(1), :append(u8(number)), :insert(color), :assign(u8(number)), :sign, :sign]
+  }
+
+  choices[rng.below(choices.size)]
+}
+
+fn run_keyed_tangle(focus: Focus, seed: Int) {
+  var rng = random.new(seed), steps = [Step.fork(0), :fork(0)].list()
+  for _ in 0..70 {
+    step = random_step(edit rng)
+    key: Name = if rng.below(4) == 0 { :b } else { :a }
+    steps.push(
+      if step is :write(who, _) {
+        :write(who, :under_key(key, focus.random_write(edit rng)))
+      } else {
+        step
+      }
+    )
+  }
+
+  run(steps)
+}
+
+test "tangles that add under a counter's keys and remove them give the model's results" (
+  seed: Int,
+) {
+  set_time_limit(120s)
+  run_keyed_tangle(:counters, seed)
+}
+
+test "tangles that add to a set's keys and remove them give the model's results" (seed: Int) {
+  set_time_limit(120s)
+  run_keyed_tangle(:sets, seed)
+}
+
+test "tangles that set custom keys and remove them give the model's results" (seed: Int) {
+  set_time_limit(120s)
+  run_keyed_tangle(:values, seed)
+}
+
+test "tangles that write keys of every kind give the model's results" (seed: Int) {
+  set_time_limit(120s)
+  run_keyed_tangle(:everything, seed)
 }

@@ -1,10 +1,7 @@
 import forkjoin { KeyedCustom, Revision }
 
-// Shows exactly what each merge was given. A value that has a ! must never be merged.
-fn spell_out(base: Text, mine: Text, theirs: Text) -> Text {
-  if "{base}{mine}{theirs}".contains("!") { panic("this merge shouldn't run") }
-  "({base}:{mine}+{theirs})"
-}
+// Shows exactly what each merge was given.
+fn spell_out(base: Text, mine: Text, theirs: Text) -> Text { "({base}:{mine}+{theirs})" }
 
 const text = KeyedCustom<Text, Text>.new("text", "-", spell_out)
 
@@ -53,22 +50,6 @@ test "a key that's removed and set again is merged from the ancestor's value" {
   expect text.get(root, "k") == "(o:a+b)"
 }
 
-test "a join that leaves a key absent merges nothing, though both sides have the key" {
-  var root = Revision.new(), a = root.fork(), b = root.fork(), d = root.fork(), e = root.fork()
-  text.set(edit a, "k", "a!")
-  text.set(edit b, "k", "b!")
-  d.join(a.fork())
-  text.remove_key(edit d, "k")
-  d.join(b.fork())
-  e.join(b)
-  text.remove_key(edit e, "k")
-  e.join(a)
-  expect text.get(d, "k") == "b!" and text.get(e, "k") == "a!"
-
-  d.join(e)
-  expect text.keys(d) == []
-}
-
 test "several ancestors are merged for each key that needs them" {
   var left = Revision.new(), right = left.fork()
   set_all(edit left, ["j", "k"], "l")
@@ -81,20 +62,51 @@ test "several ancestors are merged for each key that needs them" {
 }
 
 fn refuse_a_then_b(_base: Text, mine: Text, theirs: Text) -> Text {
-  if mine == "a" and theirs == "b" { panic("only a merge of the ancestors gets these") }
+  if mine == "a" and theirs == "b" { panic("only a needless merge gets these") }
   mine + theirs
 }
 
-test "ancestors aren't merged for a key when both sides have written only other keys since" {
-  word = KeyedCustom<Text, Text>.new("word", "", refuse_a_then_b)
-  var root = Revision.new(), a = root.fork(), b = root.fork(), other = root.fork()
+const word = KeyedCustom<Text, Text>.new("word", "", refuse_a_then_b)
+
+// The two have the ancestors a and b in common, and the root has written k besides.
+fn join_in_opposite_orders(edit root: Revision, edit other: Revision) {
+  var a = root.fork(), b = root.fork()
   word.set(edit root, "k", "r")
   word.set(edit a, "k", "a")
   word.set(edit b, "k", "b")
   root.join_all([a.fork(), b.fork()])
   other.join_all([b, a])
+}
+
+test "ancestors aren't merged for one key because both sides wrote another" {
+  var root = Revision.new(), other = root.fork()
+  join_in_opposite_orders(edit root, edit other)
   word.set(edit root, "j", "x")
   word.set(edit other, "j", "y")
   root.join(other)
   expect word.entries(root) == [("j", "xy"), ("k", "rab")]
+}
+
+test "ancestors aren't merged for a key that just one side has" {
+  var root = Revision.new(), other = root.fork()
+  join_in_opposite_orders(edit root, edit other)
+  word.remove_key(edit other, "k")
+  root.join(other)
+  expect word.entries(root) == [("k", "rab")]
+}
+
+test "nothing is merged for a key that the join leaves absent, though both sides have it" {
+  var root = Revision.new(), a = root.fork(), b = root.fork(), other = root.fork()
+  word.set(edit a, "k", "a")
+  word.set(edit b, "k", "b")
+  root.join(a.fork())
+  word.remove_key(edit root, "k")
+  root.join(b.fork())
+  other.join(b)
+  word.remove_key(edit other, "k")
+  other.join(a)
+  expect word.get(root, "k") == "b" and word.get(other, "k") == "a"
+  if each(false, true) { swap(edit root, edit other) }
+  root.join(other)
+  expect word.keys(root) == []
 }

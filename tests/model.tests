@@ -15,14 +15,31 @@ pub type Write =
   | tally(i8)
   | assign(u8)
   | sign
+  | under_key(Name, KeyWrite)
 
+// There's one keyed variable of each kind, and a second custom one for signatures.
+pub type KeyWrite =
+  | add(i8)
+  | remove_total
+  | append(u8)
+  | insert(Color)
+  | remove(Color)
+  | remove_set
+  | assign(u8)
+  | remove_value
+  | sign
+
+pub Name is Bytes
 pub Color is Bytes
 
 type Action = write(Write) | fork
 type Event { action: Action, saw: Past }
 
-// `scrambled` is the value of a custom variable whose merge is `scramble`.
-pub data Past { events: List<Int> = [], scrambled: Int = 0 }
+// `scrambled` is the value of a custom variable whose merge is `scramble`. `values` has the keys
+// of a keyed one, which read as `initial_value` while they're absent.
+pub data Past { events: List<Int> = [], scrambled: Int = 0, values: Map<Name, Int> = Map() }
+
+pub const initial_value = 777
 
 pub data History { events: List<Event> = [] }
 
@@ -34,6 +51,8 @@ fn History.record(edit self, edit past: Past, take action: Action) {
 pub fn History.write(edit self, edit past: Past, write: Write) {
   @record(edit past, :write(write))
   if write is :assign(value) { past.scrambled = value }
+  if write is :under_key(key, :assign(value)) { past.values[key] = value }
+  if write is :under_key(key, :remove_value) { _ = past.values.swap_remove(key) }
 }
 
 pub fn History.fork(edit self, edit past: Past) -> Past {
@@ -60,7 +79,35 @@ fn History.join_in_order(self, edit mine: Past, theirs: Past, order: [Int]) {
     }
   }
 
+  for key in @keys_written_apart(theirs, mine, "keyed values") {
+    value = @joined_value(mine, theirs, order, key)
+    if value is some(kept) { mine.values[key] = kept } else { _ = mine.values.swap_remove(key) }
+  }
+
   for event in theirs.events { _ = mine.events.push_unique(event) }
+}
+
+// A custom key's value after a join, given that their side wrote it.
+fn History.joined_value(self, mine: Past, theirs: Past, order: [Int], key: Name) -> Int? {
+  if @standing(mine.events + theirs.events, key, :remove_value).is_empty() { return none }
+  if not @keys_written_apart(mine, theirs, "keyed values").has(key) { return theirs.values.get(key) }
+
+  my_value = mine.values.get(key) else return theirs.values.get(key)
+  their_value = theirs.values.get(key) else return my_value
+  base = @common_ancestor(mine, theirs, order).values.get(key) else initial_value
+  scramble(base, my_value, their_value)
+}
+
+// The writes to a key of the variable that `removal` is for, which no such removal had seen.
+fn History.standing(self, events: [Int], key: Name, removal: KeyWrite) -> List<Int> {
+  removals = events.filter(event => @events[event].action == :write(:under_key(key, removal)))
+  events.filter(event => {
+    :write(:under_key(to, write)) = @events[event].action else return false
+    to == key
+      and write.variable() == removal.variable()
+      and write != removal
+      and not removals.any(later => @events[later].saw.events.has(event))
+  })
 }
 
 // Joins the common events that no other common event comes after.
@@ -109,6 +156,42 @@ pub fn History.set(self, past: Past, name: Name) -> Set<Color> {
   }))
 }
 
+// Returns none if the key is absent.
+pub fn History.keyed_counter(self, past: Past, key: Name) -> Int? {
+  adds = @writes(@standing(past.events, key, :remove_total))
+  if adds.is_empty() { return none }
+  adds.sum(write => if write is :under_key(_, :add(amount)) { Int(amount) } else { 0 })
+}
+
+pub fn History.keyed_list(self, past: Past, key: Name) -> List<u8> {
+  @writes(past.events).filter_map(
+    write => if write is :under_key(to, :append(item)) and to == key { item } else { none }
+  )
+}
+
+pub fn History.keyed_set(self, past: Past, key: Name) -> Set<Color> {
+  standing = @standing(past.events, key, :remove_set)
+  Set.of(Color.all.filter(color => {
+    adds = standing.filter(event => @events[event].action == :write(:under_key(key, :insert(color))))
+    removals = past.events.filter(event => @events[event].action == :write(:under_key(key, :remove(color))))
+    adds.any(add => not removals.any(removal => @events[removal].saw.events.has(add)))
+  }))
+}
+
+pub fn History.keyed_signatures(self, past: Past, key: Name) -> Set<Int> {
+  Set.of(past.events.filter(event => @events[event].action == :write(:under_key(key, :sign))))
+}
+
+fn KeyWrite.variable(self) -> Str {
+  match self {
+    :add(_) | :remove_total => "keyed counter"
+    :append(_) => "keyed list"
+    :insert(_) | :remove(_) | :remove_set => "keyed set"
+    :assign(_) | :remove_value => "keyed values"
+    :sign => "keyed signatures"
+  }
+}
+
 pub fn Write.variable(self) -> Text {
   match self {
     :add(name, _) => "counter {name}"
@@ -117,6 +200,7 @@ pub fn Write.variable(self) -> Text {
     :tally(_) => "tally"
     :assign(_) => "scrambled"
     :sign => "signatures"
+    :under_key(_, write) => write.variable()
   }
 }
 
@@ -124,4 +208,12 @@ pub fn Write.variable(self) -> Text {
 pub fn History.written_apart(self, past: Past, other: Past) -> List<Text> {
   writes = @writes(past.events.filter(event => not other.events.has(event)))
   Set.of(writes.map(write => write.variable())).keys().sorted()
+}
+
+// The same, for one variable's keys.
+pub fn History.keys_written_apart(self, past: Past, other: Past, variable: Str) -> Set<Name> {
+  writes = @writes(past.events.filter(event => not other.events.has(event)))
+  Set.of(writes.filter_map(
+    write => if write is :under_key(key, act) and act.variable() == variable { key } else { none }
+  ))
 }
