@@ -19,7 +19,8 @@ import ./core/tallies { LaneId }
 // that only the joined revision had. Both are sorted.
 pub type Report = cells.Report
 
-// A Report, from which a keyed variable's `merged_keys` can also get the keys that both sides wrote.
+// A Report, from which a keyed variable's `merged_keys` can also get the keys that both sides
+// wrote.
 pub type KeyedReport {
   pub readonly merged: List<Text>,
   pub readonly adopted: List<Text>,

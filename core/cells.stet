@@ -177,7 +177,10 @@ pub fn Cells.bases_of_merges(self, mine: Cells, theirs: Cells) -> List<Place> {
 
     if cell.content is :keyed(my_keys) {
       // Their cell is read as a keyed one before the join itself has checked that.
-      if change.after is some(their_cell) { cell.declaration.check_same_as(their_cell.declaration.value) }
+      if change.after is some(their_cell) {
+        cell.declaration.check_same_as(their_cell.declaration.value)
+      }
+
       for key in @keys_of(name).bases_of_merges(my_keys, theirs.keys_of(name)) {
         places.push(Place { name, key })
       }

@@ -29,12 +29,13 @@ fn total_of(lane: Lane?) -> i128 {
   if lane is some(held) { held.seen.sum - held.undone.sum } else { 0 }
 }
 
-pub type Tally { pub readonly total: i128, lanes: Trie<LaneId, Lane> }
+// Most keys have just one lane, and keeping that out of the trie saves three blocks of memory.
+pub type Tally { pub readonly total: i128, first: (LaneId, Lane)?, others: Trie<LaneId, Lane> }
 
-pub fn Tally.new() -> Tally { Tally { total: 0, lanes: Trie.new() } }
+pub fn Tally.new() -> Tally { Tally { total: 0, first: none, others: Trie.new() } }
 
 // An amount of 0 is enough to make this false.
-pub fn Tally.is_empty(self) -> Bool { @lanes.size() == 0 }
+pub fn Tally.is_empty(self) -> Bool { @first is none and @others.size() == 0 }
 
 // The lane and the stretch must be the writing revision's own, and `id` must be new.
 pub fn Tally.add(edit self, amount: i128, id: Fingerprint, lane_id: LaneId, stretch: Fingerprint) {
@@ -48,8 +49,13 @@ pub fn Tally.add(edit self, amount: i128, id: Fingerprint, lane_id: LaneId, stre
 // Any removal will see all or none of a lane that no other revision has seen yet, so that becomes
 // one amount in this side's lane. Otherwise each task would leave a lane behind.
 pub fn Tally.join(edit self, theirs: Tally, base: Tally, handover: Handover?) {
+  // A lane that they share with either stays as it is here. If both sides have removed the key, the
+  // ancestor may have far more lanes than they do.
+  is_base_larger = base.others.size() > @others.size() + theirs.others.size()
+  ids = if is_base_larger { @changed_lanes(theirs) } else { base.changed_lanes(theirs) }
+
   var unseen: Lane? = none
-  for id in base.lanes.changed_keys(theirs.lanes) {
+  for id in ids {
     var their_lane = theirs.lane(id)
     if their_lane is some(lane) and lane.stretch == handover?.ended { unseen = their_lane.take() }
     @set_lane(id, joined_lane(base.lane(id), @lane(id), their_lane))
@@ -81,11 +87,25 @@ fn rest_of(held: Lane?, base: Lane?) -> Lane? {
   Lane { ..lane, undone: lane.undone.or_later(shared.seen) }
 }
 
-fn Tally.lane(self, id: LaneId) -> Lane? { @lanes.get(id) }
+fn Tally.lane(self, id: LaneId) -> Lane? {
+  if @first is some((first_id, lane)) and first_id == id { lane } else { @others.get(id) }
+}
+
+// Returns each lane that may be different in `later`, once.
+fn Tally.changed_lanes(self, later: Tally) -> List<LaneId> {
+  var ids = @others.changed_keys(later.others)
+  if @first is some((id, _)) { _ = ids.push_unique(id) }
+  if later.first is some((id, _)) { _ = ids.push_unique(id) }
+  ids
+}
 
 fn Tally.set_lane(edit self, id: LaneId, lane: Lane?) {
   before = @lane(id)
   if lane == before { return }
   @total += total_of(lane) - total_of(before)
-  @lanes.update(id, (edit held) => { held = lane })
+  if @first?.0 == id or (@first is none and before is none) {
+    @first = lane.map(kept => (id, kept))
+  } else {
+    @others.update(id, (edit held) => { held = lane })
+  }
 }

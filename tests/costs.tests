@@ -1,7 +1,10 @@
 // Checks that what a fork or a join costs doesn't grow with the state. A trie gets a level or two
 // deeper between the sizes here, so the limits allow for that.
 
-import forkjoin { Counter, CustomVariable, ListVariable, Revision, SetVariable }
+import forkjoin {
+  Counter, CustomVariable, KeyedCounter, KeyedCustom, KeyedList, KeyedSet, ListVariable, Revision,
+  SetVariable,
+}
 import ./work { steps_of }
 
 fn keep_mine(_base: Text, mine: Text, _theirs: Text) -> Text { mine }
@@ -10,6 +13,11 @@ const total = Counter.new("total")
 const log = ListVariable<Text>.new("log")
 const seen = SetVariable<Int>.new("seen")
 const essay = CustomVariable<Text>.new("essay", "", keep_mine)
+
+const totals = KeyedCounter<Int>.new("totals")
+const logs = KeyedList<Int, Int>.new("logs")
+const groups = KeyedSet<Int, Int>.new("groups")
+const notes = KeyedCustom<Int, Text>.new("notes", "", keep_mine)
 
 // Values are long, so that even a plain copy of their bytes shows in the count.
 const line = "x".repeat(1000)
@@ -132,4 +140,58 @@ fn steps_per_swap(rounds: Size) -> Int {
 
 test "merging a new custom variable doesn't pay for the swaps before it" {
   expect steps_per_swap(800) < 2 * steps_per_swap(small)
+}
+
+fn write_key(edit revision: Revision, key: Int) {
+  totals.add(edit revision, key, 1)
+  logs.append(edit revision, key, 1)
+  groups.add(edit revision, key, 1)
+  notes.set(edit revision, key, "note")
+}
+
+fn remove_key(edit revision: Revision, key: Int) {
+  totals.remove_key(edit revision, key)
+  groups.remove_key(edit revision, key)
+  notes.remove_key(edit revision, key)
+}
+
+// Every second key is removed. The two sides swap forks, so their joins have several ancestors.
+fn steps_among_keys(size: Size) -> Int {
+  var left = Revision.new()
+  for key in 0..size {
+    write_key(edit left, key)
+    if key % 2 == 0 { remove_key(edit left, key) }
+  }
+
+  var right = left.fork()
+  steps_of(
+    () => for key in 0..10 {
+      write_key(edit left, key)
+      write_key(edit right, key)
+      remove_key(edit left, key + 10)
+      from_left = left.fork()
+      expect notes.merged_keys(left.join_with_keys(right.fork())) == [key]
+      right.join(from_left)
+      write_key(edit left, key)
+      write_key(edit right, key)
+      expect totals.has_key(left, key) and totals.key_count(left) > 0
+      left.join(right.fork())
+      right.join(left.fork())
+    }
+  )
+}
+
+test "a key's reads, writes and joins cost about the same among many others" {
+  expect steps_among_keys(large) < 2 * steps_among_keys(small)
+}
+
+fn steps_to_list(removed: Size) -> Int {
+  var root = Revision.new()
+  for key in 0..removed { remove_key(edit root, key) }
+  write_key(edit root, 0)
+  steps_of(() => { expect totals.entries(root) == [(0, 1)] })
+}
+
+test "listing keys doesn't pay for those that were removed" {
+  expect steps_to_list(large) < 2 * steps_to_list(small)
 }

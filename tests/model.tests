@@ -90,7 +90,9 @@ fn History.join_in_order(self, edit mine: Past, theirs: Past, order: [Int]) {
 // A custom key's value after a join, given that their side wrote it.
 fn History.joined_value(self, mine: Past, theirs: Past, order: [Int], key: Name) -> Int? {
   if @standing(mine.events + theirs.events, key, :remove_value).is_empty() { return none }
-  if not @keys_written_apart(mine, theirs, "keyed values").has(key) { return theirs.values.get(key) }
+  if not @keys_written_apart(mine, theirs, "keyed values").has(key) {
+    return theirs.values.get(key)
+  }
 
   my_value = mine.values.get(key) else return theirs.values.get(key)
   their_value = theirs.values.get(key) else return my_value
@@ -164,16 +166,20 @@ pub fn History.keyed_counter(self, past: Past, key: Name) -> Int? {
 }
 
 pub fn History.keyed_list(self, past: Past, key: Name) -> List<u8> {
-  @writes(past.events).filter_map(
-    write => if write is :under_key(to, :append(item)) and to == key { item } else { none }
-  )
+  @writes(past.events).filter_map(write => if write is :under_key(to, :append(item)) and to == key {
+    item
+  } else {
+    none
+  })
 }
 
 pub fn History.keyed_set(self, past: Past, key: Name) -> Set<Color> {
   standing = @standing(past.events, key, :remove_set)
   Set.of(Color.all.filter(color => {
-    adds = standing.filter(event => @events[event].action == :write(:under_key(key, :insert(color))))
-    removals = past.events.filter(event => @events[event].action == :write(:under_key(key, :remove(color))))
+    adds =
+      standing.filter(event => @events[event].action == :write(:under_key(key, :insert(color))))
+    removals =
+      past.events.filter(event => @events[event].action == :write(:under_key(key, :remove(color))))
     adds.any(add => not removals.any(removal => @events[removal].saw.events.has(add)))
   }))
 }
@@ -213,7 +219,11 @@ pub fn History.written_apart(self, past: Past, other: Past) -> List<Text> {
 // The same, for one variable's keys.
 pub fn History.keys_written_apart(self, past: Past, other: Past, variable: Str) -> Set<Name> {
   writes = @writes(past.events.filter(event => not other.events.has(event)))
-  Set.of(writes.filter_map(
-    write => if write is :under_key(key, act) and act.variable() == variable { key } else { none }
-  ))
+  Set.of(
+    writes.filter_map(write => if write is :under_key(key, act) and act.variable() == variable {
+      key
+    } else {
+      none
+    })
+  )
 }

@@ -1,0 +1,144 @@
+// Checks the time that keyed variables take in large runs.
+
+import forkjoin { Counter, KeyedCounter, KeyedCustom, Revision, SetVariable }
+import random
+
+const count = KeyedCounter<Text>.new("count")
+const words_seen = SetVariable<Text>.new("words")
+
+// Gives each of 64 tasks its share of the words, and joins them.
+fn count_in_parallel(words: [Text], count_one: concurrent fn(edit Revision, Text)) -> Revision {
+  var root = Revision.new(), tasks = root.fork_many(64)
+  tasks.parallel_each((at, edit task) => {
+    for word in words[at * words.size / 64..(at + 1) * words.size / 64] {
+      count_one(edit task, word)
+    }
+  })
+
+  root.join_all(tasks)
+  root
+}
+
+fn count_by_key(words: [Text]) -> Int {
+  root = count_in_parallel(words, (edit task, word) => count.add(edit task, word, 1))
+  count.entries(root).sum(((_, total)) => total)
+}
+
+fn count_by_hand(words: [Text]) -> Int {
+  root = count_in_parallel(words, (edit task, word) => {
+    Counter.new("count/{word}").add(edit task, 1)
+    words_seen.add(edit task, word)
+  })
+
+  words_seen.get(root).keys().sum(word => Counter.new("count/{word}").get(root))
+}
+
+fn time_of<E>(title: Str, run: fn() -> Bool fails E) -> Duration fails E {
+  start = Clock.monotonic()
+  if not run() { panic("{title} gave a wrong result") }
+  time = Clock.monotonic() - start
+  Console.print("{title}: {time.ms()} ms")
+  time
+}
+
+// A busy machine can spoil one measurement, so there are three tries.
+fn keys_are_no_slower() -> Bool {
+  var rng = random.new(1)
+  words = List.filled_by(1_000_000, _ => "word{rng.below(50_000)}")
+  for _ in 0..3 {
+    by_key = time_of("a million words by key", () => count_by_key(words) == words.size)
+    by_hand = time_of("a million words by hand", () => count_by_hand(words) == words.size)
+    if by_key <= by_hand { return true }
+  }
+
+  false
+}
+
+fn small_tasks_among_many_keys() -> Bool {
+  var root = Revision.new()
+  for at in 0..100_000 { count.add(edit root, "{at}", 1) }
+  for at in 0..10_000 {
+    var task = root.fork()
+    count.add(edit task, "{at * 10}", 1)
+    root.join(task)
+  }
+
+  count.entries(root).sum(((_, total)) => total) == 110_000
+}
+
+fn add_both(base: Int, mine: Int, theirs: Int) -> Int { mine + theirs - base }
+
+const tally = KeyedCustom<Text, Int>.new("tally", 0, add_both)
+
+// The kinds of variable whose keys keep track of which writes a removal has undone.
+type Kind = counter | custom
+
+fn Kind.add_one(self, edit revision: Revision) {
+  match self {
+    :counter => count.add(edit revision, "k", 1)
+    :custom => tally.update(edit revision, "k", (edit sum) => { sum += 1 })
+  }
+}
+
+fn Kind.total(self, revision: Revision) -> Int {
+  match self {
+    :counter => count.get(revision, "k")
+    :custom => tally.get(revision, "k")
+  }
+}
+
+fn report_and_remove(rounds: Size) -> Bool {
+  var root = Revision.new(), workers = root.fork_many(8)
+  for _ in 0..rounds {
+    for edit worker in workers {
+      count.add(edit worker, "k", 1)
+      root.join(worker.fork())
+    }
+
+    if count.get(root, "k") != 8 { return false }
+    count.remove_key(edit root, "k")
+  }
+
+  root.join_all(workers)
+  not count.has_key(root, "k") and root.ancestry_size() == 0
+}
+
+fn report_once_each(kind: Kind, task_count: Size) -> Bool {
+  var root = Revision.new(), tasks = root.fork_many(task_count)
+  for edit task in tasks {
+    kind.add_one(edit task)
+    root.join(task.fork())
+    kind.add_one(edit task)
+  }
+
+  root.join_all(tasks)
+  kind.total(root) == 2 * task_count
+}
+
+fn swap_among_eight(kind: Kind, rounds: Size) -> Bool {
+  var root = Revision.new(), peers = root.fork_many(8)
+  for _ in 0..rounds {
+    var inboxes = List.filled_by(8, _ => List<Revision>())
+    for maker, edit peer in peers {
+      kind.add_one(edit peer)
+      for taker, edit inbox in inboxes {
+        if taker != maker { inbox.push(peer.fork()) }
+      }
+    }
+
+    for taker, inbox in take inboxes { peers[taker].join_all(inbox) }
+  }
+
+  peers.all(peer => kind.total(peer) == 8 * rounds)
+}
+
+fn main() -> u8 {
+  times = [
+    time_of("10,000 tasks among 100,000 keys", () => small_tasks_among_many_keys()),
+    time_of("2,000 rounds of reports and removals", () => report_and_remove(2000)),
+    time_of("16,000 tasks that report once", () => report_once_each(:counter, 16_000)),
+    time_of("80 rounds of eight peers", () => swap_among_eight(:counter, 80)),
+  ]
+
+  if times.all(time => time < 5s) and keys_are_no_slower() { 0 } else { 1 }
+}
