@@ -11,9 +11,9 @@ import ./core/cells { Cells, Content, Custom, Declaration, Overlaps, Policy }
 import ./core/encoding
 import ./core/fingerprints { Fingerprint, Source }
 import ./core/keys { EncodedKey, Value }
+import ./core/leases { Lease }
 import ./core/lists { Items }
 import ./core/sets { Handover, Members }
-import ./core/tallies { LaneId }
 
 // What a join did. `merged` names the variables that both sides had written, and `adopted` those
 // that only the joined revision had. Both are sorted.
@@ -39,13 +39,13 @@ pub unique type Revision {
   // Names the adds to sets and keys that have been made or joined since the last fork.
   stretch: Fingerprint,
 
-  // Where this revision's amounts go, under any key.
-  lane: LaneId,
+  // Says which lane this revision's amounts go in, under any key.
+  lease: Lease,
 }
 
 // Starts a revision in which no variable has been written.
 pub fn Revision.new() -> Revision uses Random.bytes {
-  Revision.start(Cells.new(), Ancestry.new(), Source.new())
+  Revision.start(Cells.new(), Ancestry.new(), Source.new(), Lease.new())
 }
 
 // Returns a revision that starts with this one's values, without copying them. From here on,
@@ -57,7 +57,7 @@ pub fn Revision.fork(edit self) -> Revision uses nothing {
   ancestry = @ancestry.fork(@source.next(), @cells)
   @run_id = @source.next()
   @stretch = @run_id
-  Revision.start(@cells, ancestry, @source.split())
+  Revision.start(@cells, ancestry, @source.split(), @lease.lend())
 }
 
 // Brings in each of the other revision's writes that this one doesn't have yet. Any revision can
@@ -66,8 +66,7 @@ pub fn Revision.join(edit self, take other: Revision) -> ignorable Report uses n
   claim @is_join_of(old self, other, result)
 
   base = @ancestry.join(other.ancestry, @cells, other.cells)
-  @run_id = @source.next()
-  @cells.join(other.cells, base, @handover(other.stretch))
+  @finish_join(other, base)
 }
 
 // The same as `join`, but also notes the keys that both sides wrote.
@@ -76,8 +75,7 @@ pub fn Revision.join_with_keys(edit self, take other: Revision) -> KeyedReport u
 
   base = @ancestry.join(other.ancestry, @cells, other.cells)
   overlaps = base.overlaps(@cells, other.cells)
-  @run_id = @source.next()
-  Report { merged, adopted } = @cells.join(other.cells, base, @handover(other.stretch))
+  Report { merged, adopted } = @finish_join(other, base)
   KeyedReport { merged, adopted, overlaps }
 }
 
@@ -107,10 +105,11 @@ pub fn Revision.join_all_with_keys(edit self, take others: List<Revision>) -> Li
 // forks can still be joined. Just dropping it has the same results, but then no revision can tell
 // that it's gone, and a snapshot is kept in case it's joined.
 pub fn Revision.abandon(edit self, take other: Revision) uses nothing {
-  claim identical(self, Revision { ..old self, ancestry: @ancestry })
+  claim identical(self, Revision { ..old self, ancestry: @ancestry, lease: @lease })
   claim @ancestry.has_only_forgotten(old @ancestry)
 
   @ancestry.abandon(other.ancestry)
+  @lease.take_back(take other.lease)
 }
 
 // Returns how many past forks this revision keeps a snapshot of, for later joins.
@@ -136,19 +135,33 @@ spec fn Revision.has_forked(self, before: Revision, child: Revision) -> Bool {
 // Each variable is joined by its policy, and reported, against the ancestor that was found.
 spec fn Revision.is_join_of(self, mine: Revision, theirs: Revision, report: Report) -> Bool {
   base = mine.ancestry.common_cells(theirs.ancestry, mine.cells, theirs.cells)
-  handover = Handover { ended: theirs.stretch, current: mine.stretch, lane: mine.lane }
+  handover = Handover {
+    ended: theirs.stretch,
+    current: mine.stretch,
+    lane: mine.lease.next_lane(mine.stretch),
+  }
+
   @cells.are_join_of(base, mine.cells, theirs.cells, handover)
     and @cells.add_up(base, mine.cells, theirs.cells)
     and cells.is_report_of(report, base, mine.cells, theirs.cells)
 }
 
-fn Revision.start(take cells: Cells, take ancestry: Ancestry, take source: Source) -> Revision {
+fn Revision.start(
+  take cells: Cells,
+  take ancestry: Ancestry,
+  take source: Source,
+  take lease: Lease,
+) -> Revision {
   run_id = source.next()
-  Revision { cells, ancestry, source, run_id, stretch: run_id, lane: run_id }
+  Revision { cells, ancestry, source, run_id, stretch: run_id, lease }
 }
 
-fn Revision.handover(self, ended: Fingerprint) -> Handover {
-  Handover { ended, current: @stretch, lane: @lane }
+// Does the rest of a join, once the ancestries are joined and have given the common ancestor.
+fn Revision.finish_join(edit self, take other: Revision, base: Cells) -> Report {
+  handover = Handover { ended: other.stretch, current: @stretch, lane: @lease.next_lane(@stretch) }
+  @lease.take_over(take other.lease, handover)
+  @run_id = @source.next()
+  @cells.join(other.cells, base, handover)
 }
 
 fn Revision.write(

@@ -13,7 +13,8 @@ pub fn KeyedCounter.new(name: Str) -> KeyedCounter<K> {
 
 // Adds an amount, which may be negative.
 pub fn KeyedCounter.add(self, edit revision: Revision, key: K, amount: Int) {
-  (lane, stretch) = (revision.lane, revision.stretch)
+  stretch = revision.stretch
+  lane = revision.lease.use_lane(stretch)
   revision.write_key(
     @declaration,
     key,
@@ -170,7 +171,8 @@ pub fn KeyedCustom.get(self, revision: Revision, key: K) -> T {
 
 pub fn KeyedCustom.set(self, edit revision: Revision, key: K, value: T) {
   encoded = Frozen.of(bytes.encode(value))
-  (lane, stretch) = (revision.lane, revision.stretch)
+  stretch = revision.stretch
+  lane = revision.lease.use_lane(stretch)
   revision.write_key(@declaration, key, (edit held, id) => {
     held.tally.add(0, id, lane, stretch)
     held.encoded = encoded

@@ -1,8 +1,9 @@
 // The amounts under a key that no removal has undone.
 //
 // Two removals may have seen some of the same amounts, so a total alone can't tell what's left. The
-// amounts are kept in lanes instead. Only one revision adds to a lane, so any other has seen some
-// first part of it, and a removal undoes some first part too. Two marks say how long those are.
+// amounts are kept in lanes instead. Only one revision at a time adds to a lane, and it has seen
+// all of it. So any other has seen some first part of it, and a removal undoes some first part too.
+// Two marks say how long those are.
 
 import ./fingerprints { Fingerprint }
 import ./sets { Handover }

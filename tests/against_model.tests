@@ -344,3 +344,26 @@ test "tangles that write keys of every kind give the model's results" (seed: Int
   set_time_limit(120s)
   run_keyed_tangle(:everything, seed)
 }
+
+// Lanes change hands only as revisions that have added and forked come to an end. So here there are
+// few revisions, which end often, and each adds as soon as it's forked.
+test "tangles that keep reusing their lanes give the model's results" (seed: Int) {
+  set_time_limit(120s)
+  var rng = random.new(seed), steps = List<Step>(), alive = 1
+  for _ in 0..40 {
+    (who, whom) = (u8(rng.below(60)), u8(rng.below(60)))
+    if alive < 2 + rng.below(4) {
+      steps.push(:fork(who))
+      steps.push(:write(u8(alive), :under_key(:a, :add(i8(rng.below(100))))))
+      alive += 1
+    } else if rng.below(4) == 0 {
+      steps.push(:write(who, :under_key(:a, Focus.counters.random_write(edit rng))))
+      steps.push(:join_a_fork(whom, who))
+    } else {
+      steps.push(if rng.below(3) == 0 { :abandon(who, whom) } else { :join(who, whom) })
+      alive -= 1
+    }
+  }
+
+  run(steps)
+}

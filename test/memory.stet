@@ -1,0 +1,104 @@
+// Checks that rounds of work under keys don't make memory grow.
+
+import forkjoin { KeyedCounter, KeyedCustom, Revision }
+import runtime
+
+const count = KeyedCounter<Int>.new("count")
+const key_count = 100
+
+fn add_under_each_key(edit revision: Revision) {
+  for key in 0..key_count { count.add(edit revision, key, 1) }
+}
+
+// What a task does after it has added under each key, and how many times that makes in all.
+table Habit    | additions: Int {
+  ends         | 1
+  reports      | 2
+  has_helpers  | 3
+  tries_a_fork | 1
+}
+
+fn Habit.work(self, edit task: Revision, edit root: Revision) {
+  add_under_each_key(edit task)
+  match self {
+    :ends => {}
+    :reports => {
+      root.join(task.fork())
+      add_under_each_key(edit task)
+    }
+    :has_helpers => {
+      var helper = task.fork()
+      add_under_each_key(edit helper)
+      var second_helper = helper.fork()
+      add_under_each_key(edit second_helper)
+      helper.join(second_helper)
+      task.join(helper)
+    }
+    :tries_a_fork => task.abandon(task.fork())
+  }
+}
+
+// What else is going on. Rounds overlap if each task is joined only as its successor starts.
+type Setting = alone | beside_an_idle_task | overlapping | with_a_canceled_task
+
+fn keeps_its_size(title: Str, rounds: Int, round: fn()) -> Bool {
+  for _ in 0..rounds / 10 { round() }
+  early = kilobytes_in_use()
+  for _ in rounds / 10..rounds { round() }
+  late = kilobytes_in_use()
+  Console.print("{early} KB, and then {late} KB: {title}")
+  late < early + 2000
+}
+
+fn kilobytes_in_use() -> Int {
+  (runtime.read(:resident) else panic("a native program knows its memory")) / 1000
+}
+
+// One lane for each task would take 100 KB a round.
+fn rounds_keep_their_size(habit: Habit, setting: Setting, rounds: Int) -> Bool {
+  var root = Revision.new(), running = Deque<Revision>()
+  idle = root.fork_many(Int(setting == :beside_an_idle_task))
+  is_steady = keeps_its_size("tasks: {habit}, {setting}", rounds, () => {
+    if setting == :with_a_canceled_task { root.abandon(root.fork()) }
+    for _ in 0..8 {
+      if running.size == 8 and running.pop_front() is some(oldest) { root.join(oldest) }
+      var task = root.fork()
+      habit.work(edit task, edit root)
+      running.push_back(task)
+    }
+
+    while setting != :overlapping and running.pop_front() is some(task) { root.join(task) }
+  })
+
+  while running.pop_front() is some(task) { root.join(task) }
+  root.join_all(idle)
+  totals = count.entries(root).map(((_, total)) => total)
+  is_steady and totals == List.filled(key_count, 8 * rounds * habit.additions)
+}
+
+fn keep_mine(_base: Text, mine: Text, _theirs: Text) -> Text { mine }
+
+const essays = KeyedCustom<Int, Text>.new("essays", "", keep_mine)
+
+// Each round has a new key, with a value of 100 KB.
+fn removed_values_are_freed() -> Bool {
+  var root = Revision.new(), key = 0
+  keeps_its_size("removed values", 1000, () => {
+    var writer = root.fork()
+    essays.set(edit writer, key, "x".repeat(100_000))
+    root.join(writer)
+    var remover = root.fork()
+    essays.remove_key(edit remover, key)
+    root.join(remover)
+    key += 1
+  })
+}
+
+fn main() -> u8 {
+  var results = [rounds_keep_their_size(:ends, :alone, 2000), removed_values_are_freed()].list()
+  for habit in Habit.all {
+    for setting in Setting.all { results.push(rounds_keep_their_size(habit, setting, 200)) }
+  }
+
+  if results.all(is_right => is_right) { 0 } else { 1 }
+}
