@@ -10,10 +10,11 @@ import ./core/ancestry { Ancestry }
 import ./core/cells { Cells, Content, Custom, Declaration, Overlaps, Policy }
 import ./core/encoding
 import ./core/fingerprints { Fingerprint, Source }
-import ./core/keys { EncodedKey, Value }
+import ./core/keys { Edit, EncodedKey, Value }
 import ./core/leases { Lease }
 import ./core/lists { Items }
 import ./core/sets { Handover, Members }
+import ./core/tallies { LaneId }
 
 // What a join did. `merged` names the variables that both sides had written, and `adopted` those
 // that only the joined revision had. Both are sorted.
@@ -135,6 +136,16 @@ spec fn Revision.has_forked(self, before: Revision, child: Revision) -> Bool {
 // Each variable is joined by its policy, and reported, against the ancestor that was found.
 spec fn Revision.is_join_of(self, mine: Revision, theirs: Revision, report: Report) -> Bool {
   base = mine.ancestry.common_cells(theirs.ancestry, mine.cells, theirs.cells)
+  @is_join_from(base, mine, theirs, report)
+}
+
+spec fn Revision.is_join_from(
+  self,
+  base: Cells,
+  mine: Revision,
+  theirs: Revision,
+  report: Report,
+) -> Bool {
   handover = Handover {
     ended: theirs.stretch,
     current: mine.stretch,
@@ -158,6 +169,8 @@ fn Revision.start(
 
 // Does the rest of a join, once the ancestries are joined and have given the common ancestor.
 fn Revision.finish_join(edit self, take other: Revision, base: Cells) -> Report {
+  claim @is_join_from(base, old self, other, result)
+
   handover = Handover { ended: other.stretch, current: @stretch, lane: @lease.next_lane(@stretch) }
   @lease.take_over(take other.lease, handover)
   @run_id = @source.next()

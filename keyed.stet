@@ -13,18 +13,12 @@ pub fn KeyedCounter.new(name: Str) -> KeyedCounter<K> {
 
 // Adds an amount, which may be negative.
 pub fn KeyedCounter.add(self, edit revision: Revision, key: K, amount: Int) {
-  stretch = revision.stretch
-  lane = revision.lease.use_lane(stretch)
-  revision.write_key(
-    @declaration,
-    key,
-    (edit value, id) => value.tally.add(amount, id, lane, stretch),
-  )
+  revision.write_key(@declaration, encode_key(key), :add_amount(amount, revision.use_lane()))
 }
 
 // Undoes the amounts under the key that this revision has seen, and no others.
 pub fn KeyedCounter.remove_key(self, edit revision: Revision, key: K) {
-  revision.remove_key(@declaration, key)
+  revision.write_key(@declaration, encode_key(key), :remove_key)
 }
 
 // Returns the key's total. If that fails, the total is still kept exactly.
@@ -60,9 +54,7 @@ pub fn KeyedList.new(name: Str) -> KeyedList<K, T> {
 }
 
 pub fn KeyedList.append(self, edit revision: Revision, key: K, item: T) {
-  run_id = revision.run_id
-  encoded = bytes.encode(item)
-  revision.write_key(@declaration, key, (edit value, _) => value.items.append(run_id, encoded))
+  revision.write_key(@declaration, encode_key(key), :append(bytes.encode(item), revision.run_id))
 }
 
 pub fn KeyedList.size(self, revision: Revision, key: K) -> Int {
@@ -102,19 +94,16 @@ pub fn KeyedSet.new(name: Str) -> KeyedSet<K, T> {
 }
 
 pub fn KeyedSet.add(self, edit revision: Revision, key: K, element: T) {
-  encoded = bytes.encode(element)
-  stretch = revision.stretch
-  revision.write_key(@declaration, key, (edit value, id) => value.members.add(encoded, id, stretch))
+  revision.write_key(@declaration, encode_key(key), :add_element(bytes.encode(element)))
 }
 
 pub fn KeyedSet.remove(self, edit revision: Revision, key: K, element: T) {
-  encoded = bytes.encode(element)
-  revision.write_key(@declaration, key, (edit value, _) => value.members.remove(encoded))
+  revision.write_key(@declaration, encode_key(key), :remove_element(bytes.encode(element)))
 }
 
 // Undoes the adds under the key that this revision has seen, and no others.
 pub fn KeyedSet.remove_key(self, edit revision: Revision, key: K) {
-  revision.remove_key(@declaration, key)
+  revision.write_key(@declaration, encode_key(key), :remove_key)
 }
 
 pub fn KeyedSet.has(self, revision: Revision, key: K, element: T) -> Bool {
@@ -170,13 +159,11 @@ pub fn KeyedCustom.get(self, revision: Revision, key: K) -> T {
 }
 
 pub fn KeyedCustom.set(self, edit revision: Revision, key: K, value: T) {
-  encoded = Frozen.of(bytes.encode(value))
-  stretch = revision.stretch
-  lane = revision.lease.use_lane(stretch)
-  revision.write_key(@declaration, key, (edit held, id) => {
-    held.tally.add(0, id, lane, stretch)
-    held.encoded = encoded
-  })
+  revision.write_key(
+    @declaration,
+    encode_key(key),
+    :set(Frozen.of(bytes.encode(value)), revision.use_lane()),
+  )
 }
 
 // Sets the key's value to what `change` makes of it. If `change` fails, nothing is written.
@@ -193,7 +180,7 @@ pub fn KeyedCustom.update<K: Bytes<Anywhere> + Key + Owned + Copy, T: Bytes<Anyw
 
 // Undoes the writes to the key that this revision has seen, and no others.
 pub fn KeyedCustom.remove_key(self, edit revision: Revision, key: K) {
-  revision.remove_key(@declaration, key)
+  revision.write_key(@declaration, encode_key(key), :remove_key)
 }
 
 pub fn KeyedCustom.has_key(self, revision: Revision, key: K) -> Bool {
@@ -241,18 +228,11 @@ fn Revision.keys<K: Bytes<Anywhere> + Owned>(self, declaration: Declaration) -> 
   decode_keys<K>(content.as_keys().list())
 }
 
-fn Revision.write_key<K: Bytes<Anywhere>>(
-  edit self,
-  declaration: Declaration,
-  key: K,
-  change: nonblocking fn(edit Value, Fingerprint),
-) {
-  encoded = encode_key(key)
-  @write(declaration, (edit content, id) => {
-    content.as_keys().write(encoded, id, (edit value) => change(edit value, id))
-  })
-}
+fn Revision.use_lane(edit self) -> LaneId { @lease.use_lane(@stretch) }
 
-fn Revision.remove_key<K: Bytes<Anywhere>>(edit self, declaration: Declaration, key: K) {
-  @write_key(declaration, key, (edit value, _) => { value = Value {} })
+fn Revision.write_key(edit self, declaration: Declaration, key: EncodedKey, change: Edit) {
+  claim @cells.have_one_edit(old @cells, declaration.name, key, change)
+
+  stretch = @stretch
+  @write(declaration, (edit content, id) => content.as_keys().write(key, change, id, stretch))
 }

@@ -1,7 +1,7 @@
 // What a revision holds for each variable that it or an ancestor has written.
 
 import ./fingerprints { Fingerprint, wrapped }
-import ./keys { EncodedKey, Keys }
+import ./keys { Edit, EncodedKey, Keys }
 import ./lists { Items }
 import ./sets { Handover, Members }
 import ./trie { Change, Fingerprinted, Trie, times_listed }
@@ -89,6 +89,22 @@ pub fn Cells.write(
 pub spec fn Cells.have_one_more_write(self, before: Cells, name: Text, id: Fingerprint) -> Bool {
   @at(name)?.writes == (before.at(name)?.writes else fingerprints.zero).plus(id)
     and every other: Text { other == name or identical(@at(other), before.at(other)) }
+}
+
+// One key of the variable has been edited, and no other key or variable has changed.
+pub spec fn Cells.have_one_edit(
+  self,
+  before: Cells,
+  name: Text,
+  key: EncodedKey,
+  change: Edit,
+) -> Bool {
+  @keys_at(name).have_one_edit(before.keys_at(name), key, change)
+    and every other: Text { other == name or identical(@at(other), before.at(other)) }
+}
+
+spec fn Cells.keys_at(self, name: Text) -> Keys {
+  if @at(name)?.content is some(:keyed(held)) { held } else { Keys.new() }
 }
 
 // A counter's exact total.
@@ -368,6 +384,18 @@ spec fn Cell.is_join_of(self, base: Cell, mine: Cell, theirs: Cell, handover: Ha
   }
 
   if not identical(@declaration, mine.declaration) { return false }
+
+  if @is_keyed() {
+    return (@content, base.content, mine.content, theirs.content)
+        is (:keyed(joined), :keyed(start), :keyed(my_keys), :keyed(their_keys))
+      and joined.are_join_of(
+        start,
+        my_keys,
+        their_keys,
+        @declaration.policy.custom_part(),
+        handover,
+      )
+  }
 
   if @declaration.policy is :custom(_, custom) {
     return custom.would_give(@content, base, mine, theirs)

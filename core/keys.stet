@@ -5,7 +5,7 @@ import ./cells { Custom }
 import ./fingerprints { Fingerprint }
 import ./lists { Items }
 import ./sets { Handover, Members }
-import ./tallies { Tally }
+import ./tallies { LaneId, Tally }
 import ./trie { Fingerprinted, Hashed, Trie }
 
 pub data EncodedKey { bytes: List<u8> }
@@ -34,6 +34,41 @@ fn Value.is_empty(self) -> Bool {
   @tally.is_empty() and @items.size == 0 and @members.size() == 0
 }
 
+// What a write does to a key. Its elements, items and values are encoded.
+pub type Edit =
+  | add_amount(Int, LaneId)
+  | append(List<u8>, Fingerprint)
+  | add_element(List<u8>)
+  | remove_element(List<u8>)
+  | set(Frozen<List<u8>>, LaneId)
+  | remove_key
+
+fn Value.apply(edit self, change: Edit, id: Fingerprint, stretch: Fingerprint) {
+  claim @shows(change, old self)
+
+  match change {
+    :add_amount(amount, lane) => @tally.add(amount, id, lane, stretch)
+    :append(item, run_id) => @items.append(run_id, item)
+    :add_element(element) => @members.add(element, id, stretch)
+    :remove_element(element) => @members.remove(element)
+    :set(encoded, lane) => {
+      @tally.add(0, id, lane, stretch)
+      @encoded = encoded
+    }
+    :remove_key => self = Value {}
+  }
+}
+
+// This says nothing of writes to sets and lists, whose own functions have claims.
+spec fn Value.shows(self, change: Edit, before: Value) -> Bool {
+  match change {
+    :add_amount(amount, _) => not @tally.is_empty() and @tally.total == before.tally.total + amount
+    :set(encoded, _) => not @tally.is_empty() and identical(@encoded, encoded)
+    :remove_key => @is_empty()
+    :append(_, _) | :add_element(_) | :remove_element(_) => true
+  }
+}
+
 // `writes` is the sum of a fingerprint for each write to the key, including its removals.
 type Entry { writes: Fingerprint, value: Value = Value {} }
 
@@ -44,8 +79,20 @@ Entry is Fingerprinted {
 // Of a key that's been written and is absent, only `writes` is kept. A later join needs that to
 // tell which sides wrote it.
 pub type Keys { present: Trie<EncodedKey, Entry>, absent: Trie<EncodedKey, Fingerprint> }
+  claim every key: EncodedKey { @present.at(key) is none or @absent.at(key) is none }
 
 pub fn Keys.new() -> Keys { Keys { present: Trie.new(), absent: Trie.new() } }
+
+// The same as `get` and `writes`, for claims.
+pub spec fn Keys.at(self, key: EncodedKey) -> Value? { @present.at(key)?.value }
+
+pub spec fn Keys.writes_at(self, key: EncodedKey) -> Fingerprint {
+  @present.at(key)?.writes else @absent.at(key) else fingerprints.zero
+}
+
+pub spec fn Keys.has_kept(self, key: EncodedKey, before: Keys) -> Bool {
+  identical(@present.at(key), before.present.at(key)) and @absent.at(key) == before.absent.at(key)
+}
 
 // Counts the keys that are present.
 pub fn Keys.size(self) -> Int { @present.size() }
@@ -67,13 +114,26 @@ pub fn in_order(take keys: List<EncodedKey>) -> List<EncodedKey> {
 
 // This is zero for a key that has never been written.
 pub fn Keys.writes(self, key: EncodedKey) -> Fingerprint {
+  claim result == @writes_at(key)
+
   if @present.get(key) is some(entry) { return entry.writes }
   @absent.get(key) else fingerprints.zero
 }
 
 // Records a write, whose `id` must be new.
-pub fn Keys.write(edit self, key: EncodedKey, id: Fingerprint, change: nonblocking fn(edit Value)) {
-  @update(key, @writes(key).plus(id), change)
+pub fn Keys.write(edit self, key: EncodedKey, change: Edit, id: Fingerprint, stretch: Fingerprint) {
+  claim @writes_at(key) == (old self).writes_at(key).plus(id)
+  claim @have_one_edit(old self, key, change)
+
+  @update(key, @writes(key).plus(id), (edit value) => value.apply(change, id, stretch))
+}
+
+// No other key has changed.
+pub spec fn Keys.have_one_edit(self, before: Keys, key: EncodedKey, change: Edit) -> Bool {
+  opaque
+  (@at(key) else Value {}).shows(change, before.at(key) else Value {})
+    and (change is not :remove_key or @at(key) is none)
+    and every other: EncodedKey { other == key or @has_kept(other, before) }
 }
 
 fn Keys.update(
@@ -82,6 +142,9 @@ fn Keys.update(
   writes: Fingerprint,
   change: nonblocking fn(edit Value),
 ) {
+  claim @writes_at(key) == writes
+  claim every other: EncodedKey { other == key or @has_kept(other, old self) }
+
   @present.update(key, (edit held) => {
     var entry = held.take() else Entry { writes }
     entry.writes = writes
@@ -98,21 +161,158 @@ fn Keys.update(
 
 // Returns the keys that `later` has written since, in no particular order.
 fn Keys.written_in(self, later: Keys) -> List<EncodedKey> {
-  written = @present.changes(later.present).filter(change => change.after is not none)
-  removed = @absent.changes(later.absent).filter(change => change.after is not none)
-  written.map(change => copy change.key) + removed.map(change => copy change.key)
+  claim every key: EncodedKey { result.count_of(key) == Int(@shows_write(later, key)) }
+
+  kept_changes(@present, later.present) + kept_changes(@absent, later.absent)
+}
+
+// The key's writes are different in `later`, and no collision of fingerprints hides that.
+pub spec fn Keys.shows_write(self, later: Keys, key: EncodedKey) -> Bool {
+  if later.present.at(key) is none {
+    later.absent.at(key) is not none and @absent.shows_change(later.absent, key)
+  } else {
+    @present.shows_change(later.present, key)
+  }
+}
+
+fn kept_changes<V: Fingerprinted>(
+  before: Trie<EncodedKey, V>,
+  after: Trie<EncodedKey, V>,
+) -> List<EncodedKey> {
+  claim every key: EncodedKey {
+    result.count_of(key) == Int(after.at(key) is not none and before.shows_change(after, key))
+  }
+
+  var keys = List<EncodedKey>()
+  changes = before.changes(after)
+  for done, change in changes {
+    invariant every key: EncodedKey {
+      keys.count_of(key)
+        == if after.at(key) is none { 0 } else { trie.times_listed(changes[..done], key) }
+    }
+
+    if change.after is not none { keys.push(change.key) }
+  }
+
+  keys
+}
+
+spec fn Keys.entry_at(self, key: EncodedKey) -> Entry {
+  Entry { writes: @writes_at(key), value: @at(key) else Value {} }
 }
 
 fn Keys.entry(self, key: EncodedKey) -> Entry {
+  claim identical(result, @entry_at(key))
+
   @present.get(key) else Entry { writes: @absent.get(key) else fingerprints.zero }
 }
 
 // Brings in the writes that `theirs` has and `base` lacks, a key at a time. Without `custom`, a
 // value that would need merging is lost.
 pub fn Keys.join(edit self, theirs: Keys, base: Keys, custom: read Custom?, handover: Handover?) {
-  for key in base.written_in(theirs) {
+  claim @are_join_of(base, old self, theirs, custom, handover)
+
+  written = base.written_in(theirs)
+  for done, key in written {
+    invariant every other: EncodedKey {
+      if written[..done].count_of(other) > 0 {
+        is_joined(
+          @entry_at(other),
+          base.entry_at(other),
+          (old self).entry_at(other),
+          theirs.entry_at(other),
+          custom,
+          handover,
+        )
+      } else {
+        @has_kept(other, old self)
+      }
+    }
+
+    prove written[..done].count_of(key) == 0
     @join_key(key, theirs.entry(key), base.entry(key), custom, handover)
   }
+}
+
+// A key that their side hasn't written is left exactly as it was. Each other key is joined from its
+// own three entries alone.
+pub spec fn Keys.are_join_of(
+  self,
+  base: Keys,
+  mine: Keys,
+  theirs: Keys,
+  custom: Custom?,
+  handover: Handover?,
+) -> Bool {
+  opaque
+  every key: EncodedKey {
+    if base.shows_write(theirs, key) {
+      is_joined(
+        @entry_at(key),
+        base.entry_at(key),
+        mine.entry_at(key),
+        theirs.entry_at(key),
+        custom,
+        handover,
+      )
+    } else {
+      @has_kept(key, mine)
+    }
+  }
+}
+
+spec fn is_joined(
+  joined: Entry,
+  base: Entry,
+  mine: Entry,
+  theirs: Entry,
+  custom: Custom?,
+  handover: Handover?,
+) -> Bool {
+  opaque
+  joined.writes == mine.writes.plus(theirs.writes.minus(base.writes)) and any value: Value {
+    value.is_join_of(base, mine, theirs, custom, handover)
+      and identical(joined.value, if value.is_empty() { Value {} } else { value })
+  }
+}
+
+// This says nothing of the tally, whose lanes have a law of their own.
+spec fn Value.is_join_of(
+  self,
+  base: Entry,
+  mine: Entry,
+  theirs: Entry,
+  custom: Custom?,
+  handover: Handover?,
+) -> Bool {
+  opaque
+  if mine.writes == fingerprints.zero and identical(self, theirs.value) { return true }
+  @items.is_join_of(base.value.items, mine.value.items, theirs.value.items)
+    and @members.is_join_of(base.value.members, mine.value.members, theirs.value.members, handover)
+    and (@tally.is_empty() or @has_joined_value(base, mine, theirs, custom))
+}
+
+// Unless both sides wrote the key and have it, one side's value is kept whole.
+spec fn Value.has_joined_value(
+  self,
+  base: Entry,
+  mine: Entry,
+  theirs: Entry,
+  custom: Custom?,
+) -> Bool {
+  if mine.writes == base.writes or mine.value.tally.is_empty() {
+    return identical(@encoded, theirs.value.encoded)
+  }
+
+  if theirs.writes == base.writes or theirs.value.tally.is_empty() {
+    return identical(@encoded, mine.value.encoded)
+  }
+
+  merging = custom else return true
+  start = if base.value.tally.is_empty() { Frozen.of(merging.initial) } else { base.value.encoded }
+  (@encoded, start, mine.value.encoded, theirs.value.encoded)
+      is (some(result), some(base_value), some(my_value), some(their_value))
+    and result.value == merging.merge(base_value.value, my_value.value, their_value.value)
 }
 
 fn Keys.join_key(
@@ -123,6 +323,9 @@ fn Keys.join_key(
   custom: read Custom?,
   handover: Handover?,
 ) {
+  claim is_joined(@entry_at(key), base, (old self).entry_at(key), theirs, custom, handover)
+  claim every other: EncodedKey { other == key or @has_kept(other, old self) }
+
   my_writes = @writes(key)
   writes = my_writes.plus(theirs.writes.minus(base.writes))
   @update(key, writes, (edit value) => value.join(my_writes, theirs, base, custom, handover))
@@ -136,6 +339,8 @@ fn Value.join(
   custom: read Custom?,
   handover: Handover?,
 ) {
+  claim @is_join_of(base, Entry { writes, value: old self }, theirs, custom, handover)
+
   // A tally is never taken as it is, since its unseen lane has to be handed over.
   if writes == fingerprints.zero and theirs.value.tally.is_empty() {
     self = theirs.value
@@ -147,17 +352,29 @@ fn Value.join(
   @items.join(theirs.value.items, base.value.items)
   @members.join(theirs.value.members, base.value.members, handover)
 
-  if was_empty or writes == base.writes {
+  if writes == base.writes or was_empty {
     @encoded = theirs.value.encoded
-  } else if not (theirs.value.tally.is_empty() or @tally.is_empty()) {
-    @encoded = custom.map(merging => merged(merging, base.value, self, theirs.value))
+  } else if not (theirs.writes == base.writes
+      or theirs.value.tally.is_empty()
+      or @tally.is_empty()) {
+    @encoded = if custom is some(merging) { @merged(writes, theirs, base, merging) } else { none }
   }
 }
 
-// This is the only place where a user's merge function is called for a key.
-fn merged(custom: Custom, base: Value, mine: Value, theirs: Value) -> Frozen<List<u8>> {
-  start = if base.tally.is_empty() { custom.initial[..] } else { base.bytes() }
-  Frozen.of(custom.merge(start, mine.bytes(), theirs.bytes()))
+// This is the only place where a user's merge function is called for a key. This value's tally has
+// already been joined.
+fn Value.merged(
+  self,
+  writes: Fingerprint,
+  theirs: Entry,
+  base: Entry,
+  custom: Custom,
+) -> Frozen<List<u8>> {
+  proved require writes != base.writes and theirs.writes != base.writes
+  proved require not (@tally.is_empty() or theirs.value.tally.is_empty())
+
+  start = if base.value.tally.is_empty() { custom.initial[..] } else { base.value.bytes() }
+  Frozen.of(custom.merge(start, @bytes(), theirs.value.bytes()))
 }
 
 // Returns the custom keys whose merges a join would give this ancestor's value to.
@@ -174,6 +391,11 @@ pub fn Keys.bases_of_merges(self, mine: Keys, theirs: Keys) -> List<EncodedKey> 
 
 // Returns the keys that both sides have written since this ancestor, in no particular order.
 pub fn Keys.written_by_both(self, mine: Keys, theirs: Keys) -> List<EncodedKey> {
+  claim every key: EncodedKey {
+    result.count_of(key)
+      == Int(@shows_write(theirs, key) and mine.writes_at(key) != @writes_at(key))
+  }
+
   @written_in(theirs).filter(key => mine.writes(key) != @writes(key))
 }
 

@@ -32,6 +32,7 @@ fn total_of(lane: Lane?) -> i128 {
 
 // Most keys have just one lane, and keeping that out of the trie saves three blocks of memory.
 pub type Tally { pub readonly total: i128, first: (LaneId, Lane)?, others: Trie<LaneId, Lane> }
+  claim if @first is some((id, _)) { @others.at(id) is none }
 
 pub fn Tally.new() -> Tally { Tally { total: 0, first: none, others: Trie.new() } }
 
@@ -40,6 +41,8 @@ pub fn Tally.is_empty(self) -> Bool { @first is none and @others.size() == 0 }
 
 // The lane and the stretch must be the writing revision's own, and `id` must be new.
 pub fn Tally.add(edit self, amount: i128, id: Fingerprint, lane_id: LaneId, stretch: Fingerprint) {
+  claim @total == old @total + amount and not @is_empty()
+
   var lane = @lane(lane_id) else Lane { stretch }
   lane.seen = Mark { count: lane.seen.count + 1, sum: lane.seen.sum + amount, id }
   @set_lane(lane_id, lane)
@@ -88,7 +91,52 @@ fn rest_of(held: Lane?, base: Lane?) -> Lane? {
   Lane { ..lane, undone: lane.undone.or_later(shared.seen) }
 }
 
+// How many of a lane's amounts a revision has seen, and how many of those a removal in its past
+// had.
+pub data Progress { undone: Size, seen: Size }
+
+// A joined lane holds each amount that either side has seen and that neither has undone, once. The
+// amounts are all that the lane was ever given from its start in this stretch.
+pub proof fn counts_and_undoes_once(
+  amounts: [Int],
+  stretch: Fingerprint,
+  lanes: (Lane?, Lane?, Lane?),
+  base: Progress,
+  mine: Progress,
+  theirs: Progress,
+) {
+  require records(lanes.0, stretch, amounts, base.undone, base.seen)
+  require records(lanes.1, stretch, amounts, mine.undone, mine.seen)
+  require records(lanes.2, stretch, amounts, theirs.undone, theirs.seen)
+  require base.seen == min(mine.seen, theirs.seen)
+    and base.undone <= min(mine.undone, theirs.undone)
+
+  spec undone = max(mine.undone, theirs.undone)
+  spec seen = max(mine.seen, theirs.seen)
+  claim if joined_lane(lanes.0, lanes.1, lanes.2) returns joined {
+    records(joined, stretch, amounts, undone, seen)
+      and (joined?.stretch != stretch or total_of(joined) == amounts[undone..seen].sum())
+  }
+}
+
+spec fn records(held: Lane?, stretch: Fingerprint, amounts: [Int], undone: Int, seen: Int) -> Bool {
+  if not (0 <= undone <= seen <= amounts.size) { return false }
+  if undone == seen { return held?.stretch != stretch }
+  held is some(lane)
+    and lane.stretch == stretch
+    and lane.undone.count == undone
+    and lane.undone.sum == amounts[..undone].sum()
+    and lane.seen.count == seen
+    and lane.seen.sum == amounts[..seen].sum()
+}
+
+spec fn Tally.lane_at(self, id: LaneId) -> Lane? {
+  if @first is some((first_id, lane)) and first_id == id { lane } else { @others.at(id) }
+}
+
 fn Tally.lane(self, id: LaneId) -> Lane? {
+  claim result == @lane_at(id)
+
   if @first is some((first_id, lane)) and first_id == id { lane } else { @others.get(id) }
 }
 
@@ -101,6 +149,12 @@ fn Tally.changed_lanes(self, later: Tally) -> List<LaneId> {
 }
 
 fn Tally.set_lane(edit self, id: LaneId, lane: Lane?) {
+  claim every other: LaneId {
+    @lane_at(other) == if other == id { lane } else { (old self).lane_at(other) }
+  }
+
+  claim @total == old @total + total_of(lane) - total_of((old self).lane_at(id))
+
   before = @lane(id)
   if lane == before { return }
   @total += total_of(lane) - total_of(before)
