@@ -93,3 +93,27 @@ test "a key's total is kept exactly while it's too large to read" {
   count.add(edit root, "k", -Int.max_value())
   expect count.get(root, "k") == Int.max_value()
 }
+
+// Returns a task that has added and then forked, so that its lane outlives it, and that fork.
+fn add_and_fork(edit parent: Revision, amount: Int) -> (Revision, Revision) {
+  var task = parent.fork()
+  count.add(edit task, "k", amount)
+  heir = task.fork()
+  (task, heir)
+}
+
+test "no amount is lost when its revision is joined by one that's then abandoned" {
+  var root = Revision.new()
+  (first, first_heir) = add_and_fork(edit root, 1)
+  (second, second_heir) = add_and_fork(edit root, 10)
+  root.join_all([first, first_heir])
+
+  var canceled = root.fork()
+  canceled.join(second)
+  root.abandon(canceled)
+
+  var later = root.fork()
+  (helper, helper_heir) = add_and_fork(edit later, 100)
+  root.join_all([later, helper, helper_heir, second_heir])
+  expect count.get(root, "k") == 111
+}
