@@ -46,7 +46,9 @@ pub unique type Revision {
 
 // Starts a revision in which no variable has been written.
 pub fn Revision.new() -> Revision uses Random.bytes {
-  Revision.start(Cells.new(), Ancestry.new(), Source.new(), Lease.new())
+  var source = Source.new()
+  lease = Lease.new(source.next())
+  Revision.start(Cells.new(), Ancestry.new(), source, lease)
 }
 
 // Returns a revision that starts with this one's values, without copying them. From here on,
@@ -111,6 +113,7 @@ pub fn Revision.abandon(edit self, take other: Revision) uses nothing {
 
   @ancestry.abandon(other.ancestry)
   @lease.take_back(take other.lease)
+  if @ancestry.is_alone() { @lease.start_again() }
 }
 
 // Returns how many past forks this revision keeps a snapshot of, for later joins.
@@ -146,12 +149,7 @@ spec fn Revision.is_join_from(
   theirs: Revision,
   report: Report,
 ) -> Bool {
-  handover = Handover {
-    ended: theirs.stretch,
-    current: mine.stretch,
-    lane: mine.lease.next_lane(mine.stretch),
-  }
-
+  handover = Handover { ended: theirs.stretch, current: mine.stretch, lane: mine.lease.lane }
   @cells.are_join_of(base, mine.cells, theirs.cells, handover)
     and @cells.add_up(base, mine.cells, theirs.cells)
     and cells.is_report_of(report, base, mine.cells, theirs.cells)
@@ -171,8 +169,9 @@ fn Revision.start(
 fn Revision.finish_join(edit self, take other: Revision, base: Cells) -> Report {
   claim @is_join_from(base, old self, other, result)
 
-  handover = Handover { ended: other.stretch, current: @stretch, lane: @lease.next_lane(@stretch) }
-  @lease.take_over(take other.lease, handover)
+  handover = Handover { ended: other.stretch, current: @stretch, lane: @lease.lane }
+  @lease.take_over(take other.lease, other.stretch, @stretch)
+  if @ancestry.is_alone() { @lease.start_again() }
   @run_id = @source.next()
   @cells.join(other.cells, base, handover)
 }

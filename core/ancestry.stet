@@ -70,6 +70,9 @@ pub fn Ancestry.new() -> Ancestry { Ancestry {} }
 // Counts the checkpoints that have cells.
 pub fn Ancestry.size(self) -> Int { @trail.size() }
 
+// Whether every other revision that's related to this one has been joined or abandoned.
+pub fn Ancestry.is_alone(self) -> Bool { @heard_trail().open_forks == 0 }
+
 // Records a fork at which the variables hold `cells`, and returns the child's ancestry.
 pub fn Ancestry.fork(edit self, fork: ForkId, cells: Cells) -> Ancestry {
   claim @has_forked(old self, fork, :parent, cells)

@@ -180,3 +180,11 @@ test "bypasses don't pile up along a line of children" {
 
   expect runner.bypasses.size() <= 100
 }
+
+test "a revision takes itself to be alone just when it is" (steps: List<Step>) {
+  var source = Source.new(), alive = [Ancestry.new()].list()
+  for step in steps {
+    take_step(edit alive, edit source, step)
+    expect alive.all(ancestry => ancestry.is_alone() == (alive.size == 1))
+  }
+}

@@ -74,3 +74,9 @@ pub fn Source.next(edit self) -> Fingerprint {
 
 // Returns a second source. It uses no port, so that a task on any core can fork.
 pub fn Source.split(edit self) -> Source { Source { key: @next().bits.le_bytes() } }
+
+// Returns a fingerprint that's unrelated to any other, and is always the same for these two inputs.
+pub fn Fingerprint.derived(self, index: u64) -> Fingerprint {
+  var source = Source { key: @bits.le_bytes(), drawn: 2 * index }
+  source.next()
+}

@@ -42,7 +42,7 @@ fn Ancestry.tidy(edit self, news: [ForkId], ended: Ancestry) {
   // A fork that has just been opened can't make anything dead.
   closings = news.count(fork => not @heard_trail().is_open(fork))
   @closings_since_shortening += closings + ended.closings_since_shortening
-  if 2 * @closings_since_shortening >= @checkpoints.size() or @heard_trail().open_forks == 0 {
+  if 2 * @closings_since_shortening >= @checkpoints.size() or @is_alone() {
     @shorten()
   } else if @bypasses.size() > @checkpoints.size() {
     // A child takes over its parent's bypasses, but not the count that would clear them.

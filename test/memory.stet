@@ -1,6 +1,7 @@
 // Checks that rounds of work under keys don't make memory grow.
 
 import forkjoin { KeyedCounter, KeyedCustom, Revision }
+import random
 import runtime
 
 const count = KeyedCounter<Int>.new("count")
@@ -38,7 +39,8 @@ fn Habit.work(self, edit task: Revision, edit root: Revision) {
   }
 }
 
-// What else is going on. Rounds overlap if each task is joined only as its successor starts.
+// What else is going on. Rounds overlap if each task is joined only as its successor starts. A task
+// is canceled beside an idle one, so that the root is never alone.
 type Setting = alone | beside_an_idle_task | overlapping | with_a_canceled_task
 
 fn keeps_its_size(title: Str, rounds: Int, round: fn()) -> Bool {
@@ -57,7 +59,7 @@ fn kilobytes_in_use() -> Int {
 // One lane for each task would take 100 KB a round.
 fn rounds_keep_their_size(habit: Habit, setting: Setting, rounds: Int) -> Bool {
   var root = Revision.new(), running = Deque<Revision>()
-  idle = root.fork_many(Int(setting == :beside_an_idle_task))
+  idle = root.fork_many(Int(setting is :beside_an_idle_task | :with_a_canceled_task))
   is_steady = keeps_its_size("tasks: {habit}, {setting}", rounds, () => {
     if setting == :with_a_canceled_task { root.abandon(root.fork()) }
     for _ in 0..8 {
@@ -74,6 +76,32 @@ fn rounds_keep_their_size(habit: Habit, setting: Setting, rounds: Int) -> Bool {
   root.join_all(idle)
   totals = count.entries(root).map(((_, total)) => total)
   is_steady and totals == List.filled(key_count, 8 * rounds * habit.additions)
+}
+
+// The tasks fork, report to, join and abandon each other at random, in the same way in each round.
+fn tangled_round(edit root: Revision, seed: Int) {
+  var rng = random.new(seed), tasks = root.fork_many(2)
+  for _ in 0..12 {
+    at = rng.below(tasks.size)
+    add_under_each_key(edit tasks[at])
+    fork = tasks[at].fork()
+    tasks.push(fork)
+    if rng.below(2) == 0 { continue }
+
+    ended = tasks.remove(rng.below(tasks.size))
+    match rng.below(4) {
+      0 => root.join(ended)
+      1 => root.abandon(ended)
+      else => tasks[rng.below(tasks.size)].join(ended)
+    }
+  }
+
+  root.join_all(tasks)
+}
+
+fn tangled_rounds_keep_their_size(seed: Int) -> Bool {
+  var root = Revision.new()
+  keeps_its_size("tangle {seed}", 200, () => tangled_round(edit root, seed))
 }
 
 fn keep_mine(_base: Text, mine: Text, _theirs: Text) -> Text { mine }
@@ -100,5 +128,6 @@ fn main() -> u8 {
     for setting in Setting.all { results.push(rounds_keep_their_size(habit, setting, 200)) }
   }
 
+  for seed in 0..4 { results.push(tangled_rounds_keep_their_size(seed)) }
   if results.all(is_right => is_right) { 0 } else { 1 }
 }

@@ -367,3 +367,28 @@ test "tangles that keep reusing their lanes give the model's results" (seed: Int
 
   run(steps)
 }
+
+// Each round ends with one revision left, and not always the root, so its lanes are named again.
+test "rounds of tangles under one key give the model's results" (seed: Int) {
+  set_time_limit(120s)
+  var rng = random.new(seed), steps = List<Step>()
+  for _ in 0..4 {
+    steps.extend([:fork(0), :fork(0)])
+    for _ in 0..15 {
+      step = random_step(edit rng)
+      steps.push(match step {
+        :write(who, _) | :drop(who) =>
+          :write(who, :under_key(:a, Focus.counters.random_write(edit rng)))
+        :shorten(_) => if rng.below(4) == 0 { :start_unrelated } else { step }
+        else => step
+      })
+    }
+
+    for _ in 0..6 {
+      (who, whom) = (u8(rng.below(60)), u8(rng.below(60)))
+      steps.push(if rng.below(4) == 0 { :abandon(who, whom) } else { :join(who, whom) })
+    }
+  }
+
+  run(steps)
+}
