@@ -5,6 +5,9 @@
   `Report { merged, adopted }` once the type has a third field, and programs without keyed variables
   must need no change. So `Report` is as it was, and `join_with_keys` returns a report that has the
   keys too.
+- May rounds of tasks that fork after they write make memory grow, while another revision stays alive
+  throughout? It doesn't in the usual patterns, and README.md lists those under Costs of keys. In
+  others, such as a root that sends a fork to an observer after each round, it can.
 
 ## Rules that must always hold
 1. Nobody sees my writes until they fork from me or join me, and I see nobody else's until then.
@@ -42,7 +45,7 @@
     key, and that side's value is kept whole. Where the key was absent at the ancestor, the merge's
     base is the initial value.
 17. A key's reads and writes, and a join, take time for the keys that they touch, however many others
-    there are.
+    there are. Progress reports and peers keep their pace as they do with plain variables.
 18. Repeated rounds of tasks that are forked, add under the same counter keys and are joined don't
     make memory grow. A removed key's value is freed once no snapshot needs it. README.md lists what
     does grow, under Costs.
@@ -58,6 +61,7 @@
   orders, the joining side keeps its value and the merge doesn't run.
 - Revisions from two calls of `Revision.new` can be joined. Their ancestor is the initial values.
 - A counter's total is kept exactly while it's outside an Int's range, so a join never fails on it.
+  A keyed counter's `entries` fails with `Overflow` if any key's total is outside that range.
 - If the closure of a custom variable's `update` fails, nothing is written.
 - A set's elements and a variable's keys are returned in an order that depends only on what they
   are. It isn't their sorted order.

@@ -66,12 +66,75 @@ told apart, so there's no panic, and the joining side's runs.
 Values are stored as bytes, so a type of your own needs a line such as `Order is Bytes`. Code that
 writes one that contains itself or skips a field is refused when you build.
 
+## Keyed variables
+To group by something, such as a total for each customer, use a kind's keyed form. Each key has that
+kind's reads, writes and merge policy, as if it were a variable of its own.
+
+```stet
+import local/forkjoin { KeyedCounter, KeyedSet, Revision }
+
+const count = KeyedCounter<Text>.new("count")
+const pages = KeyedSet<Text, Int>.new("pages")
+
+fn main() {
+  book = ["to be or not", "to be"]
+  var index = Revision.new()
+
+  var forks = index.fork_many(book.size)
+  forks.parallel_each((at, edit fork) => {
+    for word in book[at].words() {
+      count.add(edit fork, word, 1)
+      pages.add(edit fork, word, at + 1)
+    }
+  })
+
+  reports = index.join_all_with_keys(forks)
+  count.remove_key(edit index, "or")
+  for (word, total) in count.entries(index) {
+    Console.print("{word}: {total}, on pages {pages.get(index, word).keys()}")
+  }
+
+  Console.print("both tasks wrote {count.merged_keys(reports[1]).join(", ")}")
+}
+```
+```
+be: 2, on pages [1, 2]
+to: 2, on pages [1, 2]
+not: 1, on pages [1]
+both tasks wrote be, to
+```
+
+| Kind | An absent key reads as | A key is present while | `remove_key` |
+|-|-|-|-|
+| `KeyedCounter<K>` | 0 | any amount under it, even 0, hasn't been undone | leaves the sum of the amounts that no removal has undone |
+| `KeyedSet<K, T>` | empty | it has an element | leaves the elements with an add that no removal has undone |
+| `KeyedList<K, T>` | empty | it has an item | isn't there, since lists only grow |
+| `KeyedCustom<K, T>` | the initial value | any value that it was given hasn't been undone | see below |
+
+A key can be of any type that a set can hold, and comes after the revision in each call. Every kind
+also has `has_key`, `key_count`, `keys` and `entries`, which pairs each present key with its value.
+Keys are listed in an order that depends only on what they are. Using the name for a plain variable
+too, or with another type of key, is a panic.
+
+**A removal undoes just the writes to that key which its revision had seen.** So if two tasks each
+remove a total of 5 while a third adds 1, the joins leave 1. A removal counts as a write, even to an
+absent key.
+
+A custom key's merge runs only if both sides wrote the key, both have it, and the join leaves it
+present. Its `base` is the ancestor's value, or the initial value if the key was absent there. If
+just one side has the key, that side's value is kept whole.
+
+A report names a keyed variable once, and as merged if both sides wrote any of its keys, even
+different ones. To get the keys that both wrote, join by `join_with_keys` or `join_all_with_keys`,
+and pass the report to the variable's `merged_keys`.
+
 ## Revisions
 | Call | What it does |
 |-|-|
 | `Revision.new()` | Starts a revision in which nothing has been written. |
 | `fork()`, `fork_many(count)` | Makes revisions that start with this one's values. |
 | `join(other)`, `join_all(others)` | Brings in the writes that this revision lacks, and uses `other` up. The `Report` names the variables that were `merged`, since both sides wrote them, and those that were `adopted` from `other` alone. |
+| `join_with_keys(other)`, `join_all_with_keys(others)` | The same, but returns a `KeyedReport`, which also has the keys that both sides wrote. |
 | `abandon(other)` | Discards `other` and its writes. Its forks can still be joined. Dropping it has the same results, but may leave snapshots behind (see Costs). |
 | `ancestry_size()`, `shorten()` | Counts the snapshots that are kept for later joins, and drops the dead ones now. `join` and `abandon` also do that from time to time. |
 
@@ -126,6 +189,38 @@ While revisions are alive, these patterns cost more:
 - Peers that abandon some of each other's forks are slower too. With a quarter abandoned, the 16
   took 28 s and 170 MB for 40 rounds.
 
+### Costs of keys
+A key's reads and writes, and a join, take time for the keys that they touch. Sixty-four tasks
+counted a million words, drawn from 50,000, in 2 s, where a counter for each word and a set of the
+words took 4 s. Progress reports and peers keep their pace as they do with plain variables, though
+peers that keep writing one custom key take up to twice as long.
+
+A counter's key with one lane (see below) takes about 350 bytes. **A removed key's value is freed**
+once no snapshot has it. **The key itself is kept for good,** with a fingerprint of its writes, so
+that a later join can tell who wrote it. For a short key that's about 170 bytes, even if it was never
+present. It doesn't slow a listing.
+
+To undo just what a removal had seen, a counter's or custom variable's key keeps its writes in
+*lanes*, of about 200 bytes each, until it's removed. A task that writes and is then joined leaves
+none of its own. One that writes and then forks, to report or to start a helper, leaves one under each
+key that it wrote, and later tasks reuse that lane. So a key may keep a lane for each such task that
+was alive at once, and a join takes time for each lane that it brings or undoes. Repeating a round of
+tasks doesn't make memory grow if any of these holds:
+- Each round ends with just one revision left, whatever its tasks did.
+- The tasks don't fork once they have written or joined.
+- Every fork in the round is joined by the revision that made it.
+- The tasks report to the root, which then joins them, and they have no helpers.
+
+Otherwise each round may add lanes. For example, tasks that report leave some for good if, between
+rounds, the root sends a fork to an observer that stays alive.
+
+Two patterns take time in n², since each join has many lanes to go through:
+- After n tasks have each written a key and reported, n tasks that saw those writes each remove it,
+  write it and report. It took 2.5 s for 4,000. Having the first n tasks remove it is as slow, if
+  each was forked after the one before it had reported.
+- Each of a chain of n revisions writes a key and forks the next, and they're joined youngest first.
+  It took 7 s for 4,000. With a plain counter that's n² too, and took 0.8 s.
+
 ## What's proved, and what's tested
 The compiler checks that forking, joining and your merge functions use no clock, random numbers or
 other port, and that a revision isn't used after it's been joined or abandoned. test/refusals.sh
@@ -133,7 +228,7 @@ tries such merges and uses, and the types that are refused.
 
 Forks and writes are told apart by random 128-bit numbers, and a side counts as having written when
 the sum of its writes' numbers differs from the ancestor's. So the package and its proofs rely on
-those not colliding, as a program does with UUIDs. That each fork, write and batch of list items gets
+those not colliding, as a program does with UUIDs. That each fork, write, lane and batch of list items gets
 a new one is only tested. So is that each change alters the fingerprint by which a join notices it:
 the proofs below are about the changes that a join notices.
 
@@ -147,6 +242,9 @@ the proofs below are about the changes that a join notices.
 | Sets | A new add survives, and an older one does unless a side undid it. An element stays just if one of its adds survives. Combining adds loses no element, and leaves alone those that aren't marked as unseen. | That an add is marked as unseen only while no other revision has seen it. Reading a set. |
 | Lists | This side's items stay as they were. The other side's new ones all come after them, in their order. | Reading a list, its `size`, and that an append after a join goes last. |
 | Custom values | If one side wrote, its value is kept as it is. If both did, the value is the merge's answer for the ancestor's value, mine and theirs. The function that calls your merge runs only if both sides wrote, even when ancestors are merged. | Reading one. That nothing else calls your merge, and that the three values reach it in that order once they're decoded. |
+| Keys | A write or a removal changes no other key, and a join leaves alone each key that the other side hasn't written. A key's list or set is joined as a plain one is. | Turning keys into bytes and back, and that each call makes the write that it names. Reading, counting and listing keys, and `merged_keys`. |
+| A counter's keys | An add raises the total by its amount, and a removal leaves the key absent. If the two sides' and the ancestor's records of a lane are right, the joined lane has each amount that either side has seen and neither has undone, once. | That those records are right, which needs each lane to have one writer at a time. That a join visits each lane that changed, moves a task's unseen amounts to the joining side's lane, and keeps the total in step. |
+| Custom keys | If a join leaves the key present, its value is one side's or the merge's answer, by the rule under Keyed variables. The function that calls your merge runs only if both sides wrote the key, the other side has it, and the join leaves it present. | Whether a join leaves it present, which goes by lanes too. That the merge doesn't run when this side lacks the key, and that nothing else calls it. |
 
 **Finding that ancestor is proved in steps:**
 - A fork starts with its parent's values and leaves them alone. Both sides record the fork, and keep
@@ -173,15 +271,17 @@ It's also only tested that dead snapshots do get dropped, and so is everything u
 
 | Test | What it does |
 |-|-|
-| tests/against_model.tests | Compares random tangles of forks and joins with a plain model that keeps all history. One of its merges panics if it's called needlessly, or with the wrong ancestor. |
+| tests/against_model.tests | Compares random tangles of forks and joins with a plain model that keeps all history, for plain and keyed variables. One of its merges panics if it's called needlessly, or with the wrong ancestor. |
 | core/ancestry.tests, tests/leftovers.tests | Compare shortening with a plain version of its rule, check the links between forks, and count the snapshots that random rounds leave. |
 | tests/tasks.tests | Runs tasks that finish in random orders. |
-| tests/costs.tests | Counts the steps of forks and joins in states that are large in five different ways. |
+| tests/costs.tests | Counts the steps of forks and joins in states that are large in five different ways, and among many keys. |
 | test/large.stet, test/pace.stet, test/crowds.stet | Run 50,000 tasks on real threads, other large patterns, random teams of workers with one boss or several, and crowds of tasks that report. They fail if time grows far faster than the work, and their .tests files put tighter limits on steps. |
+| test/keyed.stet, test/memory.stet | Time large runs with keys, and check that rounds of many kinds of task don't make memory grow. |
 | test/peers.stet | Limits the time and memory of 16 and 32 peers. Its .tests file counts the steps of random networks of peers. |
 
-Two things are checked as the program runs, and panic: that a name is declared in only one way, and
-that a join doesn't bring a list's items a second time.
+Three things are checked as the program runs, and panic: that a name is declared in only one way,
+that a join doesn't bring a list's items a second time, and that it doesn't leave two starts of one
+lane.
 
 The proofs cover calls that return, for the types that this project uses. If a claim of your own
 depends on this package, your prover repeats some of them for your types, which took about 40 s the
