@@ -204,6 +204,7 @@ proof fn my_past_never_went_their_way(forks: [Fork], at: Int, me: Int, them: Int
       sides_passed(forks, :writes, at, point) != sides_passed(forks, :writes, at, them)
     }
   } by {
+    // Whichever side a point in my past has passed, I have too.
     if forks.get(at) is some(Fork { parent, child, .. }) {
       reaching_is_transitive(forks, parent.next, point, me)
       reaching_is_transitive(forks, child.next, point, me)

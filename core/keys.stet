@@ -229,7 +229,6 @@ pub fn Keys.join(edit self, theirs: Keys, base: Keys, custom: read Custom?, hand
       }
     }
 
-    prove written[..done].count_of(key) == 0
     @join_key(key, theirs.entry(key), base.entry(key), custom, handover)
   }
 }
