@@ -5,9 +5,9 @@
   `Report { merged, adopted }` once the type has a third field, and programs without keyed variables
   must need no change. So `Report` is as it was, and `join_with_keys` returns a report that has the
   keys too.
-- May rounds of tasks that fork after they write make memory grow, while another revision stays alive
-  throughout? It doesn't in the usual patterns, and README.md lists those under Costs of keys. In
-  others, such as a root that sends a fork to an observer after each round, it can.
+- May rounds of tasks that fork after they write make memory grow, while another revision stays
+  alive throughout? It doesn't in the usual patterns, and README.md lists those under Costs of keys.
+  In others, such as a root that sends a fork to an observer after each round, it can.
 
 ## Rules that must always hold
 1. Nobody sees my writes until they fork from me or join me, and I see nobody else's until then.
@@ -19,8 +19,8 @@
 6. Ancestry that no join could need doesn't pile up, whether its revisions were joined or abandoned,
    and shortening it changes no result. When every other revision has been joined or abandoned, the
    one that's left keeps no snapshots, without being asked to shorten.
-7. A join's report names exactly the variables that both sides wrote. A keyed variable is named once,
-   and as merged if both sides wrote any of its keys, even different ones.
+7. A join's report names exactly the variables that both sides wrote. A keyed variable is named
+   once, and as merged if both sides wrote any of its keys, even different ones.
 8. The order of a revision's joins is part of "the pattern of forks and joins". It decides the order
    of a list's items, and which side a custom merge gets as `mine`.
 9. An add to a set wins over a removal that hadn't seen it. A removal only undoes the adds that its
@@ -38,14 +38,14 @@
     under Costs.
 14. Each key of a keyed variable follows these rules as if it were a variable of its own. Writing or
     removing one key never changes another key's value, or runs its merge.
-15. Removing a key undoes just the writes to it that the revision had seen. No write to a key is lost
-    unless a removal had seen it, and none is counted twice or undone twice, however many joins and
-    removals reach it.
-16. If a join leaves a custom key absent, no merge runs for it. Nor does one if just one side has the
-    key, and that side's value is kept whole. Where the key was absent at the ancestor, the merge's
-    base is the initial value.
-17. A key's reads and writes, and a join, take time for the keys that they touch, however many others
-    there are. Progress reports and peers keep their pace as they do with plain variables.
+15. Removing a key undoes just the writes to it that the revision had seen. No write to a key is
+    lost unless a removal had seen it, and none is counted twice or undone twice, however many joins
+    and removals reach it.
+16. If a join leaves a custom key absent, no merge runs for it. Nor does one if just one side has
+    the key, and that side's value is kept whole. Where the key was absent at the ancestor, the
+    merge's base is the initial value.
+17. A key's reads and writes, and a join, take time for the keys that they touch, however many
+    others there are. Progress reports and peers keep their pace as they do with plain variables.
 18. Repeated rounds of tasks that are forked, add under the same counter keys and are joined don't
     make memory grow. A removed key's value is freed once no snapshot needs it. README.md lists what
     does grow, under Costs.

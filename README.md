@@ -46,8 +46,8 @@ the last join merged customers, largest, log, total
 If your tasks wait for files or the network, use `tasks.each(edit forks, …)` in place of
 `parallel_each`. In demo/main.stet, tasks fork tasks of their own.
 
-**Join in an order that you choose,** as `join_all` does, and not as tasks finish. That order decides
-the order of a list's items, and which side a custom merge sees as `mine`.
+**Join in an order that you choose,** as `join_all` does, and not as tasks finish. That order
+decides the order of a list's items, and which side a custom merge sees as `mine`.
 
 ## Variables
 | Kind | Writes | Reads | When both sides of a join wrote it |
@@ -165,10 +165,10 @@ Each read, write and join of a custom variable compares its declaration, which i
 value and any arguments that its merge carries. So keep those small: with a map of 10,000 entries,
 10,000 writes took 0.8 s. A merge can read a large constant at no such cost.
 
-**Abandon a revision that you don't want, and don't just drop it.** A dropped revision can't be known
-to be gone, so its snapshot may be kept for good. That goes for a helper that its task drops, too:
-whoever joins or abandons the task takes over that cost. So have a task join or abandon its helpers,
-or hand them to a revision that will.
+**Abandon a revision that you don't want, and don't just drop it.** A dropped revision can't be
+known to be gone, so its snapshot may be kept for good. That goes for a helper that its task drops,
+too: whoever joins or abandons the task takes over that cost. So have a task join or abandon its
+helpers, or hand them to a revision that will.
 
 While revisions are alive, these patterns cost more:
 - A worker whose forks are joined elsewhere keeps a snapshot for each, until it hears back by
@@ -197,15 +197,15 @@ peers that keep writing one custom key take up to twice as long.
 
 A counter's key with one lane (see below) takes about 350 bytes. **A removed key's value is freed**
 once no snapshot has it. **The key itself is kept for good,** with a fingerprint of its writes, so
-that a later join can tell who wrote it. For a short key that's about 170 bytes, even if it was never
-present. It doesn't slow a listing.
+that a later join can tell who wrote it. For a short key that's about 170 bytes, even if it was
+never present. It doesn't slow a listing.
 
 To undo just what a removal had seen, a counter's or custom variable's key keeps its writes in
 *lanes*, of about 200 bytes each, until it's removed. A task that writes and is then joined leaves
-none of its own. One that writes and then forks, to report or to start a helper, leaves one under each
-key that it wrote, and later tasks reuse that lane. So a key may keep a lane for each such task that
-was alive at once, and a join takes time for each lane that it brings or undoes. Repeating a round of
-tasks doesn't make memory grow if any of these holds:
+none of its own. One that writes and then forks, to report or to start a helper, leaves one under
+each key that it wrote, and later tasks reuse that lane. So a key may keep a lane for each such task
+that was alive at once, and a join takes time for each lane that it brings or undoes. Repeating a
+round of tasks doesn't make memory grow if any of these holds:
 - Each round ends with just one revision left, whatever its tasks did.
 - The tasks don't fork once they have written or joined.
 - Every fork in the round is joined by the revision that made it.
@@ -228,9 +228,9 @@ tries such merges and uses, and the types that are refused.
 
 Forks and writes are told apart by random 128-bit numbers, and a side counts as having written when
 the sum of its writes' numbers differs from the ancestor's. So the package and its proofs rely on
-those not colliding, as a program does with UUIDs. That each fork, write, lane and batch of list items gets
-a new one is only tested. So is that each change alters the fingerprint by which a join notices it:
-the proofs below are about the changes that a join notices.
+those not colliding, as a program does with UUIDs. That each fork, write, lane and batch of list
+items gets a new one is only tested. So is that each change alters the fingerprint by which a join
+notices it: the proofs below are about the changes that a join notices.
 
 **What a join does with the ancestor that it found is proved,** for every variable:
 
