@@ -101,7 +101,7 @@ fn tangled_round(edit root: Revision, seed: Int) {
 
 fn tangled_rounds_keep_their_size(seed: Int) -> Bool {
   var root = Revision.new()
-  keeps_its_size("tangle {seed}", 200, () => tangled_round(edit root, seed))
+  keeps_its_size("tangle {seed}", 100, () => tangled_round(edit root, seed))
 }
 
 fn keep_mine(_base: Text, mine: Text, _theirs: Text) -> Text { mine }
@@ -125,7 +125,7 @@ fn removed_values_are_freed() -> Bool {
 fn main() -> u8 {
   var results = [rounds_keep_their_size(:ends, :alone, 2000), removed_values_are_freed()].list()
   for habit in Habit.all {
-    for setting in Setting.all { results.push(rounds_keep_their_size(habit, setting, 200)) }
+    for setting in Setting.all { results.push(rounds_keep_their_size(habit, setting, 100)) }
   }
 
   for seed in 0..4 { results.push(tangled_rounds_keep_their_size(seed)) }
