@@ -1,13 +1,12 @@
 # Notes
 
 ## Open questions about the spec
-- Should `join`'s own `Report` give the keys that both sides wrote? Stet refuses a pattern such as
-  `Report { merged, adopted }` once the type has a third field, and programs without keyed variables
-  must need no change. So `Report` is as it was, and `join_with_keys` returns a report that has the
-  keys too.
-- May rounds of tasks that fork after they write make memory grow, while another revision stays
-  alive throughout? It doesn't in the usual patterns, and README.md lists those under Costs of keys.
-  In others, such as a root that sends a fork to an observer after each round, it can.
+- Is it enough that `forget_absent_keys` keeps a key while another revision may have seen a write to
+  it? The ticket says to forget every absent key, but a join with that revision needs the key's
+  record. Without it a removal would be lost, or the forgetting would pass for a write and run a
+  merge, against rules 3, 4, 14 and 15. So such a key isn't forgotten or counted, and a later call
+  gets it. A job that always has a recent fork alive may never get to forget some keys. Freeing
+  those would take a new way for joins to tell who wrote a key.
 
 ## Rules that must always hold
 1. Nobody sees my writes until they fork from me or join me, and I see nobody else's until then.
@@ -50,12 +49,21 @@
     make memory grow. A removed key's value is freed once no snapshot needs it. README.md lists what
     does grow, under Costs.
 19. Programs without keyed variables need no change, and give the same results as quickly.
+20. Forgetting a variable's absent keys leaves every present key, and every other variable, as it
+    was. It isn't a write, and runs no merge. Its time doesn't depend on how many keys are present.
+21. A forgotten key is as though it had never been written, but its variable still counts as
+    written. Nothing is forgotten unless I ask, and programs that don't ask give the same results as
+    quickly.
+22. Forgetting keeps each key that another living revision has seen one of this revision's writes
+    to. The one revision that's left forgets every absent key.
 
 ## Other rules
 - A write counts as one even if it leaves the value as it was, as adding 0 does. So does removing a
   key that's absent, or an element that a key doesn't have.
 - A set's or list's key is present while it holds something. A counter's or custom variable's key is
   present while any amount or value written to it, even 0, hasn't been undone.
+- Forgetting covers any key that has been written and is absent, even one that was never present.
+  It checks the variable's declaration, and returns 0 if the variable has never been written.
 - A custom key's value is kept whole, so it may still show a write that a removal has undone.
 - A join isn't a write. If both sides have merged the same writes of a custom variable, in different
   orders, the joining side keeps its value and the merge doesn't run.
