@@ -21,6 +21,13 @@ pub fn KeyedCounter.remove_key(self, edit revision: Revision, key: K) {
   revision.write_key(@declaration, encode_key(key), :remove_key)
 }
 
+// Frees what's kept for the keys that have been written and are absent, and returns how many it
+// forgot. It keeps a key while another revision may have seen a write to it that this one has,
+// since joining the two would need that.
+pub fn KeyedCounter.forget_absent_keys(self, edit revision: Revision) -> ignorable Int {
+  revision.forget_absent_keys(@declaration)
+}
+
 // Returns the key's total. If that fails, the total is still kept exactly.
 pub fn KeyedCounter.get(self, revision: Revision, key: K) -> Int fails Overflow {
   value = revision.value_at(@declaration, key) else return 0
@@ -106,6 +113,11 @@ pub fn KeyedSet.remove_key(self, edit revision: Revision, key: K) {
   revision.write_key(@declaration, encode_key(key), :remove_key)
 }
 
+// Like a KeyedCounter's. It also covers a key whose last element was removed.
+pub fn KeyedSet.forget_absent_keys(self, edit revision: Revision) -> ignorable Int {
+  revision.forget_absent_keys(@declaration)
+}
+
 pub fn KeyedSet.has(self, revision: Revision, key: K, element: T) -> Bool {
   value = revision.value_at(@declaration, key) else return false
   value.members.has(bytes.encode(element))
@@ -183,6 +195,11 @@ pub fn KeyedCustom.remove_key(self, edit revision: Revision, key: K) {
   revision.write_key(@declaration, encode_key(key), :remove_key)
 }
 
+// Like a KeyedCounter's. It runs no merge.
+pub fn KeyedCustom.forget_absent_keys(self, edit revision: Revision) -> ignorable Int {
+  revision.forget_absent_keys(@declaration)
+}
+
 pub fn KeyedCustom.has_key(self, revision: Revision, key: K) -> Bool {
   revision.value_at(@declaration, key) is not none
 }
@@ -235,4 +252,9 @@ fn Revision.write_key(edit self, declaration: Declaration, key: EncodedKey, chan
 
   stretch = @stretch
   @write(declaration, (edit content, id) => content.as_keys().write(key, change, id, stretch))
+}
+
+fn Revision.forget_absent_keys(edit self, declaration: Declaration) -> Int {
+  if @cells.content(declaration) is none or not @ancestry.is_alone() { return 0 }
+  @cells.forget_absent_keys(declaration.name)
 }

@@ -107,6 +107,14 @@ spec fn Cells.keys_at(self, name: Text) -> Keys {
   if @at(name)?.content is some(:keyed(held)) { held } else { Keys.new() }
 }
 
+// Returns how many keys it forgot. This isn't a write, and the variable still counts as written.
+pub fn Cells.forget_absent_keys(edit self, name: Text) -> Int {
+  var cell = copy @by_name.get(name) else return 0
+  count = cell.content.as_keys().forget_absent()
+  @by_name.put(name, cell)
+  count
+}
+
 // A counter's exact total.
 pub spec fn Cells.total(self, name: Text) -> Int {
   if @at(name)?.content is some(:total(total)) { total } else { 0 }

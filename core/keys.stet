@@ -159,6 +159,9 @@ fn Keys.update(
   }
 }
 
+// Leaves the absent keys as if they had never been written, and returns how many there were.
+pub fn Keys.forget_absent(edit self) -> Int { replace(edit @absent, Trie.new()).size() }
+
 // Returns the keys that `later` has written since, in no particular order.
 fn Keys.written_in(self, later: Keys) -> List<EncodedKey> {
   claim every key: EncodedKey { result.count_of(key) == Int(@shows_write(later, key)) }

@@ -1,7 +1,8 @@
 // A name that's declared in two different ways is a bug in the program, which mustn't go unnoticed.
 
 import forkjoin {
-  Counter, CustomVariable, KeyedList, KeyedSet, ListVariable, Revision, SetVariable,
+  Counter, CustomVariable, KeyedCounter, KeyedCustom, KeyedList, KeyedSet, ListVariable, Revision,
+  SetVariable,
 }
 import runtime
 import sim
@@ -122,5 +123,25 @@ test "a report's keys can't be read as another type" {
   expect_mismatch(() => {
     var revision = with_a_page()
     _ = KeyedSet<Int, Int>.new("x").merged_keys(revision.join_with_keys(with_a_page()))
+  })
+}
+
+test "forgetting checks the declaration, even with no key to forget" {
+  expect_mismatch(() => {
+    var revision = Revision.new()
+    KeyedCounter<Text>.new("x").add(edit revision, "p", 1)
+    KeyedCounter<Text>.new("x").remove_key(edit revision, "p")
+    expect KeyedCounter<Text>.new("x").forget_absent_keys(edit revision) == 1
+    KeyedCounter<Int>.new("x").forget_absent_keys(edit revision)
+  })
+
+  expect_mismatch(() => {
+    var revision = with_a_name()
+    KeyedSet<Text, Int>.new("x").forget_absent_keys(edit revision)
+  })
+
+  expect_mismatch(() => {
+    var parent = with_a_page(), child = parent.fork()
+    KeyedCustom<Text, Int>.new("x", 0, keep_mine).forget_absent_keys(edit child)
   })
 }

@@ -1,0 +1,112 @@
+import forkjoin { KeyedCounter, KeyedCustom, KeyedSet, Revision }
+
+// Shows exactly what each merge was given.
+fn spell_out(base: Text, mine: Text, theirs: Text) -> Text { "({base}:{mine}+{theirs})" }
+
+const owed = KeyedCounter<Text>.new("owed")
+const paid = KeyedCounter<Text>.new("paid")
+const pages = KeyedSet<Text, Int>.new("pages")
+const text = KeyedCustom<Text, Text>.new("text", "-", spell_out)
+
+test "removed keys are forgotten once, and keys whose total is 0 stay" {
+  var root = Revision.new()
+  for (key, amount) in [("a", 5), ("b", 7), ("y", 3), ("y", -3), ("z", 0)] {
+    owed.add(edit root, key, amount)
+  }
+
+  for key in ["b", "j"] { owed.remove_key(edit root, key) }
+  expect owed.forget_absent_keys(edit root) == 2
+  expect owed.entries(root) == [("a", 5), ("y", 0), ("z", 0)]
+  expect owed.forget_absent_keys(edit root) == 0
+  owed.add(edit root, "b", 1)
+  expect owed.get(root, "b") == 1
+}
+
+test "a set's emptied keys are forgotten, and another variable's aren't" {
+  var root = Revision.new()
+  for key in ["p", "q", "r"] { pages.add(edit root, key, 1) }
+  pages.remove_key(edit root, "p")
+  for key in ["q", "s"] { pages.remove(edit root, key, 1) }
+  owed.add(edit root, "p", 1)
+  owed.remove_key(edit root, "p")
+
+  expect pages.forget_absent_keys(edit root) == 3
+  expect pages.entries(root) == [("r", Set.of([1]))]
+  expect owed.forget_absent_keys(edit root) == 1
+}
+
+test "a forgotten custom key is merged from the initial value" {
+  var root = Revision.new()
+  for key in ["p", "q"] { text.set(edit root, key, "o") }
+  text.remove_key(edit root, "p")
+  expect text.forget_absent_keys(edit root) == 1
+
+  var child = root.fork()
+  text.set(edit root, "p", "a")
+  text.set(edit child, "p", "b")
+  expect text.merged_keys(root.join_with_keys(child)) == ["p"]
+  expect text.entries(root) == [("p", "(-:a+b)"), ("q", "o")]
+}
+
+test "a key that tasks removed is forgotten once they have ended, and can be used again" {
+  var root = Revision.new()
+  for key in ["k", "m"] { owed.add(edit root, key, 5) }
+  var a = root.fork(), b = root.fork(), c = root.fork()
+  owed.remove_key(edit a, "k")
+  owed.remove_key(edit b, "k")
+  owed.add(edit b, "m", 20)
+  owed.remove_key(edit c, "m")
+  root.join_all([a, b])
+  root.abandon(c)
+  expect owed.forget_absent_keys(edit root) == 1
+  expect owed.get(root, "m") == 25
+
+  var d = root.fork(), e = root.fork()
+  owed.add(edit d, "k", 1)
+  owed.add(edit e, "k", 10)
+  reports = root.join_all_with_keys([d, e])
+  expect reports[0].adopted == ["owed"] and reports[0].merged == []
+  expect reports[1].merged == ["owed"] and owed.merged_keys(reports[1]) == ["k"]
+  expect owed.get(root, "k") == 11
+}
+
+test "a variable still counts as written once its keys are forgotten, and forgetting isn't a write" {
+  var root = Revision.new()
+  owed.add(edit root, "k", 5)
+  owed.remove_key(edit root, "k")
+  expect owed.forget_absent_keys(edit root) == 1
+  expect paid.forget_absent_keys(edit root) == 0
+
+  var second = Revision.new()
+  owed.add(edit second, "k", 1)
+  paid.add(edit second, "k", 1)
+  report = root.join_with_keys(second)
+  expect report.merged == ["owed"] and owed.merged_keys(report) == [] and report.adopted == ["paid"]
+  expect owed.get(root, "k") == 1 and paid.get(root, "k") == 1
+}
+
+test "forgetting loses no removal of a key that another revision has" {
+  var remover = Revision.new()
+  owed.add(edit remover, "k", 5)
+  var other = remover.fork()
+  if each(false, true) { swap(edit remover, edit other) }
+  owed.remove_key(edit remover, "k")
+  expect owed.forget_absent_keys(edit remover) == 0
+
+  owed.add(edit other, "k", 1)
+  expect owed.merged_keys(other.join_with_keys(remover)) == ["k"]
+  expect owed.get(other, "k") == 1
+}
+
+test "forgetting doesn't pass for a write to a key whose removal another revision has seen" {
+  var root = Revision.new()
+  text.remove_key(edit root, "k")
+  var child = root.fork()
+  expect text.forget_absent_keys(edit root) == 0
+
+  for value in ["a", "b"] {
+    text.set(edit child, "k", value)
+    expect text.merged_keys(root.join_with_keys(child.fork())) == []
+    expect text.get(root, "k") == value
+  }
+}
