@@ -66,6 +66,18 @@ fn small_tasks_among_many_keys() -> Bool {
   count.entries(root).sum(((_, total)) => total) == 110_000
 }
 
+fn forget_among_many_keys() -> Bool {
+  var root = Revision.new()
+  for at in 0..100_000 { count.add(edit root, "{at}", 1) }
+  for at in 100_000..110_000 {
+    count.add(edit root, "{at}", 1)
+    count.remove_key(edit root, "{at}")
+    if count.forget_absent_keys(edit root) != 1 { return false }
+  }
+
+  count.key_count(root) == 100_000
+}
+
 fn add_both(base: Int, mine: Int, theirs: Int) -> Int { mine + theirs - base }
 
 const tally = KeyedCustom<Text, Int>.new("tally", 0, add_both)
@@ -135,6 +147,7 @@ fn swap_among_eight(kind: Kind, rounds: Size) -> Bool {
 fn main() -> u8 {
   times = [
     time_of("10,000 tasks among 100,000 keys", () => small_tasks_among_many_keys()),
+    time_of("10,000 keys forgotten among 100,000", () => forget_among_many_keys()),
     time_of("2,000 rounds of reports and removals", () => report_and_remove(2000)),
     time_of("16,000 tasks that report once", () => report_once_each(:counter, 16_000)),
     time_of("80 rounds of eight peers", () => swap_among_eight(:counter, 80)),

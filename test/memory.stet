@@ -43,7 +43,7 @@ fn Habit.work(self, edit task: Revision, edit root: Revision) {
 // is canceled beside an idle one, so that the root is never alone.
 type Setting = alone | beside_an_idle_task | overlapping | with_a_canceled_task
 
-fn keeps_its_size(title: Str, rounds: Int, round: fn()) -> Bool {
+fn keeps_its_size<E>(title: Str, rounds: Int, round: fn() fails E) -> Bool fails E {
   for _ in 0..rounds / 10 { round() }
   early = kilobytes_in_use()
   for _ in rounds / 10..rounds { round() }
@@ -122,8 +122,36 @@ fn removed_values_are_freed() -> Bool {
   })
 }
 
+const owed = KeyedCounter<Int>.new("owed")
+
+// Keeping the removed keys would take 170 KB a batch.
+fn forgotten_keys_are_freed() -> Bool {
+  var root = Revision.new(), next_order = 0, bill = 0
+  is_steady = keeps_its_size("forgotten keys", 1000, () => {
+    var tasks = root.fork_many(8)
+    for edit task in tasks {
+      for order in next_order..next_order + 125 { owed.add(edit task, order, 2) }
+      next_order += 125
+    }
+
+    root.join_all(tasks)
+    for (order, total) in owed.entries(root) {
+      bill += total
+      owed.remove_key(edit root, order)
+    }
+
+    if owed.forget_absent_keys(edit root) != 1000 { panic("each of a batch's keys is forgotten") }
+  })
+
+  is_steady and bill == 2_000_000
+}
+
 fn main() -> u8 {
-  var results = [rounds_keep_their_size(:ends, :alone, 2000), removed_values_are_freed()].list()
+  var results = [
+    forgotten_keys_are_freed(),
+    rounds_keep_their_size(:ends, :alone, 2000),
+    removed_values_are_freed(),
+  ].list()
   for habit in Habit.all {
     for setting in Setting.all { results.push(rounds_keep_their_size(habit, setting, 100)) }
   }

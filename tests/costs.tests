@@ -195,3 +195,18 @@ fn steps_to_list(removed: Size) -> Int {
 test "listing keys doesn't pay for those that were removed" {
   expect steps_to_list(large) < 2 * steps_to_list(small)
 }
+
+fn steps_to_forget(present: Size) -> Int {
+  var root = Revision.new()
+  for key in 0..present { write_key(edit root, key) }
+  remove_key(edit root, -1)
+  steps_of(() => {
+    expect totals.forget_absent_keys(edit root) == 1
+    expect groups.forget_absent_keys(edit root) == 1
+    expect notes.forget_absent_keys(edit root) == 1
+  })
+}
+
+test "forgetting doesn't pay for the keys that are present" {
+  expect steps_to_forget(large) < 2 * steps_to_forget(small)
+}
