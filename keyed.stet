@@ -255,6 +255,7 @@ fn Revision.write_key(edit self, declaration: Declaration, key: EncodedKey, chan
 }
 
 fn Revision.forget_absent_keys(edit self, declaration: Declaration) -> Int {
-  if @cells.content(declaration) is none or not @ancestry.is_alone() { return 0 }
-  @cells.forget_absent_keys(declaration.name)
+  content = @cells.content(declaration) else return 0
+  if not content.as_keys().has_absent() { return 0 }
+  @cells.forget_absent_keys(declaration.name, @ancestry.keep_only_shared())
 }

@@ -107,10 +107,11 @@ spec fn Cells.keys_at(self, name: Text) -> Keys {
   if @at(name)?.content is some(:keyed(held)) { held } else { Keys.new() }
 }
 
-// Returns how many keys it forgot. This isn't a write, and the variable still counts as written.
-pub fn Cells.forget_absent_keys(edit self, name: Text) -> Int {
+// Forgets the variable's absent keys that none of the snapshots has written, and returns how many.
+// This isn't a write, and the variable still counts as written.
+pub fn Cells.forget_absent_keys(edit self, name: Text, snapshots: [Cells]) -> Int {
   var cell = copy @by_name.get(name) else return 0
-  count = cell.content.as_keys().forget_absent()
+  count = cell.content.as_keys().forget_absent(snapshots.map(cells => cells.keys_of(name)))
   @by_name.put(name, cell)
   count
 }

@@ -159,8 +159,26 @@ fn Keys.update(
   }
 }
 
-// Leaves the absent keys as if they had never been written, and returns how many there were.
-pub fn Keys.forget_absent(edit self) -> Int { replace(edit @absent, Trie.new()).size() }
+pub fn Keys.has_absent(self) -> Bool { @absent.size() > 0 }
+
+// Leaves absent keys as if they had never been written, and returns how many. It keeps those that
+// any of the snapshots has written. A join from there would miss such a key's removal, or take its
+// forgetting for a write.
+pub fn Keys.forget_absent(edit self, snapshots: [Keys]) -> Int {
+  before = @absent.size()
+  if snapshots.max_by(snapshot => snapshot.absent.size()) is some(fullest) {
+    // The keys that earlier calls had to keep are usually in there, and needn't be tried again.
+    for key in fullest.absent.changed_keys_up_to(@absent, before) else @absent.keys() {
+      if snapshots.all(snapshot => snapshot.writes(key) == fingerprints.zero) {
+        @absent.remove(key)
+      }
+    }
+  } else {
+    @absent = Trie.new()
+  }
+
+  before - @absent.size()
+}
 
 // Returns the keys that `later` has written since, in no particular order.
 fn Keys.written_in(self, later: Keys) -> List<EncodedKey> {

@@ -20,6 +20,17 @@ pub fn Ancestry.shorten(edit self) {
   @closings_since_shortening = 0
 }
 
+// Drops any snapshot with a write that no other revision can have, and returns the latest of the
+// rest. Between them, those have every write that a later join's ancestor could have from here.
+pub fn Ancestry.keep_only_shared(edit self) -> List<Cells> {
+  // Every snapshot is in some parent's past, so if those are all open there's none to drop.
+  if not @origin.parents.all(fork => @heard_trail().is_open(fork)) { @shorten() }
+
+  // This may still have the writes of a snapshot that a join dropped.
+  @latest_blend = none
+  @origin.parents.map(fork => copy @cells_at(fork))
+}
+
 // Nothing is new on the trail, and each fork that's still on it has the snapshot that it had.
 pub spec fn Ancestry.has_only_forgotten(self, before: Ancestry) -> Bool {
   every fork: ForkId {

@@ -196,8 +196,11 @@ test "listing keys doesn't pay for those that were removed" {
   expect steps_to_list(large) < 2 * steps_to_list(small)
 }
 
-fn steps_to_forget(present: Size) -> Int {
+// The keys were absent when any idle task was forked.
+fn steps_to_forget(present: Size, idle_tasks: Size) -> Int {
   var root = Revision.new()
+  for key in 0..present { remove_key(edit root, key) }
+  _ = root.fork_many(idle_tasks)
   for key in 0..present { write_key(edit root, key) }
   remove_key(edit root, -1)
   steps_of(() => {
@@ -208,5 +211,25 @@ fn steps_to_forget(present: Size) -> Int {
 }
 
 test "forgetting doesn't pay for the keys that are present" {
-  expect steps_to_forget(large) < 2 * steps_to_forget(small)
+  idle_tasks = each(0, 1)
+  expect steps_to_forget(large, idle_tasks) < 2 * steps_to_forget(small, idle_tasks)
+}
+
+// Each report has a removed key, which has to be kept, and the worker never hears back.
+fn steps_per_forgetful_report(reports: Size) -> Int {
+  var root = Revision.new(), worker = root.fork()
+  steps = steps_of(
+    () => for key in 0..reports {
+      totals.remove_key(edit worker, -1)
+      expect totals.forget_absent_keys(edit worker) == 1
+      totals.remove_key(edit worker, key)
+      root.join(worker.fork())
+    }
+  )
+
+  steps / reports
+}
+
+test "a worker that forgets before each report doesn't pay for its earlier ones" {
+  expect steps_per_forgetful_report(1600) < 2 * steps_per_forgetful_report(small)
 }

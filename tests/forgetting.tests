@@ -110,3 +110,45 @@ test "forgetting doesn't pass for a write to a key whose removal another revisio
     expect text.get(root, "k") == value
   }
 }
+
+test "beside an idle task, just the keys that it has seen are kept until it ends" {
+  var root = Revision.new()
+  owed.add(edit root, "seen", 1)
+  idle = root.fork()
+  owed.add(edit root, "new", 1)
+  var task = root.fork()
+  owed.add(edit task, "newer", 1)
+  root.join(task.fork())
+  root.join(task)
+  for key in owed.keys(root) { owed.remove_key(edit root, key) }
+  expect owed.forget_absent_keys(edit root) == 2
+
+  root.join(idle)
+  expect owed.keys(root) == []
+  expect owed.forget_absent_keys(edit root) == 1
+}
+
+test "a task can forget its own keys, and its variable still counts as written" {
+  var root = Revision.new(), task = root.fork()
+  owed.add(edit task, "k", 1)
+  owed.remove_key(edit task, "k")
+  expect owed.forget_absent_keys(edit task) == 1
+
+  owed.add(edit root, "k", 10)
+  report = root.join_with_keys(task)
+  expect report.merged == ["owed"] and owed.merged_keys(report) == []
+  expect owed.entries(root) == [("k", 10)]
+}
+
+test "a key is kept for the fork of an abandoned revision" {
+  var root = Revision.new()
+  pages.add(edit root, "k", 1)
+  var canceled = root.fork(), heir = canceled.fork()
+  root.abandon(canceled)
+  pages.remove_key(edit root, "k")
+  expect pages.forget_absent_keys(edit root) == 0
+
+  pages.add(edit heir, "k", 2)
+  heir.join(root)
+  expect pages.entries(heir) == [("k", Set.of([2]))]
+}
