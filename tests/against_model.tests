@@ -5,7 +5,7 @@ import forkjoin {
   ListVariable, Report, Revision, SetVariable,
 }
 import random
-import ./model { Color, History, KeyWrite, Name, Past, Write }
+import ./model { Color, History, KeyWrite, Name, Past, Removable, Write }
 
 // A step's numbers choose among the revisions that are alive.
 type Step =
@@ -17,6 +17,7 @@ type Step =
   | drop(u8)
   | abandon(u8, u8)
   | shorten(u8)
+  | forget(u8, Removable)
   | start_unrelated
 
 type Twin { real: Revision, past: Past }
@@ -117,6 +118,24 @@ fn expect_merged_keys(report: KeyedReport, history: History, mine: Past, theirs:
   }
 }
 
+fn World.forget(edit self, choice: u8, variable: Removable) {
+  at = @pick(choice)
+  edit twin = @twins[at]
+  count = match variable {
+    :counter => keyed_counter.forget_absent_keys(edit twin.real)
+    :set => keyed_set.forget_absent_keys(edit twin.real)
+    :values => keyed_values.forget_absent_keys(edit twin.real)
+  }
+
+  forgotten = @history.forget(twin.past, variable)
+  expect count == forgotten.size
+
+  // Whatever the revision had heard, no other really has one of those writes.
+  for write in forgotten.flat_map(writes => writes) {
+    expect @twins.count(other => other.past.events.has(write)) == 1
+  }
+}
+
 // Takes a revision out of the world, unless it's the last.
 fn World.remove(edit self, choice: u8) -> Twin? {
   if @twins.size > 1 { @twins.remove(@pick(choice)) } else { none }
@@ -142,9 +161,12 @@ fn World.step(edit self, step: Step) {
     }
     :drop(who) => if @remove(who) is not none { @has_dropped_one = true }
     :abandon(who, whom) => if @remove(whom) is some(other) {
-      @twins[@pick(who)].real.abandon(take other.real)
+      edit twin = @twins[@pick(who)]
+      twin.past.hear_from(other.past)
+      twin.real.abandon(take other.real)
     }
     :shorten(who) => @twins[@pick(who)].real.shorten()
+    :forget(who, variable) => @forget(who, variable)
     :start_unrelated => @twins.push(Twin { real: Revision.new(), past: Past {} })
   }
 }
@@ -391,4 +413,36 @@ test "rounds of tangles under one key give the model's results" (seed: Int) {
   }
 
   run(steps)
+}
+
+// A key can be forgotten only while no other revision has seen it. So here there are few revisions,
+// which end often, and each tries to forget after most of its steps.
+test "tangles that forget keys give the model's results" (seed: Int) {
+  set_time_limit(120s)
+  var rng = random.new(seed), steps = List<Step>()
+  (focus, variable): (Focus, Removable) =
+    each((:counters, :counter), (:sets, :set), (:values, :values))
+  for _ in 0..50 {
+    (who, whom) = (u8(rng.below(60)), u8(rng.below(60)))
+    key = Name.all[rng.below(2)]
+    steps.push(match rng.below(16) {
+      0..=2 => :write(who, :under_key(key, focus.random_write(edit rng)))
+      3..=4 => :write(who, :under_key(key, removal_from(variable)))
+      5..=8 => :fork(who)
+      9..=11 => :join(who, whom)
+      12..=13 => :abandon(who, whom)
+      14 => :join_a_fork(who, whom)
+      else => :swap_forks(who, whom)
+    })
+
+    if rng.below(3) > 0 { steps.push(:forget(who, variable)) }
+  }
+
+  run(steps)
+}
+
+table removal_from(variable: Removable) -> KeyWrite {
+  :counter => :remove_total
+  :set     => :remove_set
+  :values  => :remove_value
 }

@@ -29,6 +29,13 @@ pub type KeyWrite =
   | remove_value
   | sign
 
+// The keyed variables whose keys get removed.
+pub table Removable | title: Str {
+  counter           | "keyed counter"
+  set               | "keyed set"
+  values            | "keyed values"
+}
+
 pub Name is Bytes
 pub Color is Bytes
 
@@ -37,11 +44,21 @@ type Event { action: Action, saw: Past }
 
 // `scrambled` is the value of a custom variable whose merge is `scramble`. `values` has the keys
 // of a keyed one, which read as `initial_value` while they're absent.
-pub data Past { events: List<Int> = [], scrambled: Int = 0, values: Map<Name, Int> = Map() }
+// `heard` has the sides of forks that it knows were taken, even by revisions that were abandoned.
+pub data Past {
+  events: List<Int> = [],
+  scrambled: Int = 0,
+  values: Map<Name, Int> = Map(),
+  heard: Set<(Int, Side)> = Set(),
+}
+
+pub type Side = parent | child
 
 pub const initial_value = 777
 
-pub data History { events: List<Event> = [] }
+// A `forgotten` write still counts for its variable, but not for its key. Values are worked out as
+// if nothing had been forgotten, since that mustn't change them.
+pub data History { events: List<Event> = [], forgotten: Set<Int> = Set() }
 
 fn History.record(edit self, edit past: Past, take action: Action) {
   @events.push(Event { action, saw: past })
@@ -56,8 +73,41 @@ pub fn History.write(edit self, edit past: Past, write: Write) {
 }
 
 pub fn History.fork(edit self, edit past: Past) -> Past {
+  fork = @events.size
   @record(edit past, :fork)
-  past
+  var child = copy past
+  child.heard.add((fork, :child))
+  past.heard.add((fork, :parent))
+  child
+}
+
+pub fn Past.hear_from(edit self, ended: Past) { @heard.add_all(ended.heard) }
+
+// Forgets the variable's absent keys, apart from those with a write that another revision may have
+// seen. Returns the writes to each key that it forgot.
+pub fn History.forget(edit self, past: Past, variable: Removable) -> List<List<Int>> {
+  forgotten = Name.all
+    .filter(key => @is_absent(past, variable, key))
+    .map(key => past.events.filter(event => @key_written(event, variable.title) == key))
+    .filter(writes => not writes.is_empty() and not writes.any(write => @may_be_seen(write, past)))
+  for writes in forgotten { @forgotten.extend(writes) }
+  forgotten
+}
+
+fn History.is_absent(self, past: Past, variable: Removable, key: Name) -> Bool {
+  match variable {
+    :counter => @keyed_counter(past, key) is none
+    :set => @keyed_set(past, key).is_empty()
+    :values => not past.values.has(key)
+  }
+}
+
+// It came before a fork whose other side this revision hasn't heard back from.
+fn History.may_be_seen(self, write: Int, past: Past) -> Bool {
+  past.heard.any(((fork, _)) => {
+    is_over = past.heard.has((fork, :parent)) and past.heard.has((fork, :child))
+    not is_over and @events[fork].saw.events.has(write)
+  })
 }
 
 // A merge whose result shows any change in its arguments, their order, or how often it ran.
@@ -67,6 +117,7 @@ pub fn scramble(base: Int, mine: Int, theirs: Int) -> Int {
 
 pub fn History.join(self, edit mine: Past, theirs: Past) {
   @join_in_order(edit mine, theirs, copy mine.events)
+  mine.hear_from(theirs)
 }
 
 // `order` is the joining revision's. It orders common ancestors, and their common ancestors too.
@@ -218,12 +269,11 @@ pub fn History.written_apart(self, past: Past, other: Past) -> List<Text> {
 
 // The same, for one variable's keys.
 pub fn History.keys_written_apart(self, past: Past, other: Past, variable: Str) -> Set<Name> {
-  writes = @writes(past.events.filter(event => not other.events.has(event)))
-  Set.of(
-    writes.filter_map(write => if write is :under_key(key, act) and act.variable() == variable {
-      key
-    } else {
-      none
-    })
-  )
+  apart = past.events.filter(event => not other.events.has(event))
+  Set.of(apart.filter_map(event => @key_written(event, variable)))
+}
+
+fn History.key_written(self, event: Int, variable: Str) -> Name? {
+  :write(:under_key(key, act)) = @events[event].action else return none
+  if act.variable() == variable and not @forgotten.has(event) { key } else { none }
 }
