@@ -152,3 +152,18 @@ test "a key is kept for the fork of an abandoned revision" {
   heir.join(root)
   expect pages.entries(heir) == [("k", Set.of([2]))]
 }
+
+// The abandoned task's snapshot is needed until its fork ends too, and isn't dropped at once.
+test "no key is kept for an abandoned task whose forks have ended" {
+  var root = Revision.new()
+  idle = root.fork_many(10)
+  owed.add(edit root, "k", 1)
+  var canceled = root.fork(), heir = canceled.fork()
+  root.abandon(canceled)
+  root.abandon(heir)
+  owed.remove_key(edit root, "k")
+  expect owed.forget_absent_keys(edit root) == 1
+
+  root.join_all(idle)
+  expect owed.keys(root) == []
+}
