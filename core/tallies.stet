@@ -58,15 +58,21 @@ pub fn Tally.join(edit self, theirs: Tally, base: Tally, handover: Handover?) {
   is_base_larger = base.others.size() > @others.size() + theirs.others.size()
   ids = if is_base_larger { @changed_lanes(theirs) } else { base.changed_lanes(theirs) }
 
-  var unseen: Lane? = none
+  // Their side may have two unseen lanes, if its lanes were named again during the stretch.
+  var unseen_total: i128 = 0, unseen_id: Fingerprint? = none
   for id in ids {
     var their_lane = theirs.lane(id)
-    if their_lane is some(lane) and lane.stretch == handover?.ended { unseen = their_lane.take() }
+    if their_lane is some(lane) and lane.stretch == handover?.ended {
+      unseen_total += total_of(lane)
+      unseen_id = lane.seen.id
+      their_lane = none
+    }
+
     @set_lane(id, joined_lane(base.lane(id), @lane(id), their_lane))
   }
 
-  if unseen is some(lane) and handover is some(heir) {
-    @add(total_of(lane), lane.seen.id, heir.lane, heir.current)
+  if unseen_id is some(id) and handover is some(heir) {
+    @add(unseen_total, id, heir.lane, heir.current)
   }
 }
 

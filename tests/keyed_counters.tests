@@ -117,3 +117,16 @@ test "no amount is lost when its revision is joined by one that's then abandoned
   root.join_all([later, helper, helper_heir, second_heir])
   expect count.get(root, "k") == 111
 }
+
+// The heir's lanes are named again once it's alone, so its two amounts are in different ones.
+test "no amount is lost when a revision that outlived its parent is joined by an unrelated one" {
+  var parent = Revision.new(), heir = parent.fork()
+  count.add(edit heir, "k", 50)
+  if each(false, true) { heir.join(parent) } else { heir.abandon(parent) }
+  count.add(edit heir, "k", 7)
+
+  var unrelated = Revision.new()
+  count.add(edit unrelated, "k", 100)
+  unrelated.join(heir)
+  expect count.get(unrelated, "k") == 157
+}
