@@ -255,6 +255,10 @@ fn Revision.write_key(edit self, declaration: Declaration, key: EncodedKey, chan
 }
 
 fn Revision.forget_absent_keys(edit self, declaration: Declaration) -> Int {
+  claim identical(self, Revision { ..old self, cells: @cells, ancestry: @ancestry })
+  claim @cells.have_only_forgotten(old @cells, declaration.name, result)
+  claim @ancestry.has_only_forgotten(old @ancestry) and @ancestry.keeps_open_forks(old @ancestry)
+
   content = @cells.content(declaration) else return 0
   if not content.as_keys().has_absent() { return 0 }
   @cells.forget_absent_keys(declaration.name, @ancestry.keep_only_shared())

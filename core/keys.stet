@@ -165,6 +165,16 @@ pub fn Keys.has_absent(self) -> Bool { @absent.size() > 0 }
 // any of the snapshots has written. A join from there would miss such a key's removal, or take its
 // forgetting for a write.
 pub fn Keys.forget_absent(edit self, snapshots: [Keys]) -> Int {
+  claim @have_only_forgotten(old self, result)
+  claim every key: EncodedKey {
+    @has_kept(key, old self)
+      or every snapshot in snapshots { snapshot.writes_at(key) == fingerprints.zero }
+  }
+
+  claim if snapshots.is_empty() {
+    every key: EncodedKey { @at(key) is not none or @writes_at(key) == fingerprints.zero }
+  }
+
   before = @absent.size()
   if snapshots.max_by(snapshot => snapshot.absent.size()) is some(fullest) {
     // The keys that earlier calls had to keep are usually in there, and needn't be tried again.
@@ -178,6 +188,13 @@ pub fn Keys.forget_absent(edit self, snapshots: [Keys]) -> Int {
   }
 
   before - @absent.size()
+}
+
+// Each present key is as it was. So is each absent one, except for `count` that have left no trace.
+pub spec fn Keys.have_only_forgotten(self, before: Keys, count: Int) -> Bool {
+  identical(@present, before.present)
+    and @absent.size() == before.absent.size() - count
+    and every key: EncodedKey { @absent.at(key) is none or @has_kept(key, before) }
 }
 
 // Returns the keys that `later` has written since, in no particular order.

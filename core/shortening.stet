@@ -23,6 +23,8 @@ pub fn Ancestry.shorten(edit self) {
 // Drops any snapshot with a write that no other revision can have, and returns the latest of the
 // rest. Between them, those have every write that a later join's ancestor could have from here.
 pub fn Ancestry.keep_only_shared(edit self) -> List<Cells> {
+  claim @has_only_forgotten(old self) and @keeps_open_forks(old self)
+
   // Every snapshot is in some parent's past, so if those are all open there's none to drop.
   if not @origin.parents.all(fork => @heard_trail().is_open(fork)) { @shorten() }
 
