@@ -63,7 +63,7 @@
 - A set's or list's key is present while it holds something. A counter's or custom variable's key is
   present while any amount or value written to it, even 0, hasn't been undone.
 - Forgetting covers any key that has been written and is absent, even one that was never present.
-  It checks the variable's declaration, and returns 0 if the variable has never been written.
+  It checks the variable's declaration, even if there's nothing to forget.
 - A custom key's value is kept whole, so it may still show a write that a removal has undone.
 - A join isn't a write. If both sides have merged the same writes of a custom variable, in different
   orders, the joining side keeps its value and the merge doesn't run.

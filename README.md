@@ -118,7 +118,8 @@ too, or with another type of key, is a panic.
 
 **A removal undoes just the writes to that key which its revision had seen.** So if two tasks each
 remove a total of 5 while a third adds 1, the joins leave 1. A removal counts as a write, even to an
-absent key.
+absent key. A removed key still takes memory until you call `forget_absent_keys`, which is described
+under Costs of keys.
 
 A custom key's merge runs only if both sides wrote the key, both have it, and the join leaves it
 present. Its `base` is the ancestor's value, or the initial value if the key was absent there. If
@@ -196,9 +197,34 @@ words took 4 s. Progress reports and peers keep their pace as they do with plain
 peers that keep writing one custom key take up to twice as long.
 
 A counter's key with one lane (see below) takes about 350 bytes. **A removed key's value is freed**
-once no snapshot has it. **The key itself is kept for good,** with a fingerprint of its writes, so
-that a later join can tell who wrote it. For a short key that's about 170 bytes, even if it was
-never present. It doesn't slow a listing.
+once no snapshot has it. **The key itself is kept until you forget it,** with a fingerprint of its
+writes, so that a later join can tell who wrote it. For a short key that's about 170 bytes, even if
+it was never present. It doesn't slow a listing.
+
+**To free that, call `owed.forget_absent_keys(edit revision)`** on a keyed counter, set or custom
+variable. It forgets the keys that have been written and are now absent, including a set's key whose
+last element was removed, and returns how many it forgot. A forgotten key is as though it had never
+been written, and you can use it again. Its variable still counts as written. The call isn't a write
+and runs no merge, and it returns 0 if the variable has never been written. A job that billed,
+removed and forgot a million orders, a thousand at a time, stayed at 2 MB.
+
+**It keeps a key that another revision may have seen,** and doesn't count it. Joining the two needs
+that key's record, or a removal could be lost or a merge run needlessly. So:
+- Once every other revision has been joined or abandoned, it forgets every absent key. The end of a
+  batch is the best time to call it.
+- Until then, it keeps each key that had been written by the time of a fork in this revision's past,
+  unless it has heard back from both sides of that fork. So an idle task holds on to the keys from
+  before it was forked, and to no later ones. A revision that's dropped holds on to them for good.
+- A job that always has a recent fork alive may never get to forget a key that was written before
+  one of those forks, since each new fork sees its removal. Let all of its tasks end now and then.
+
+The call's time doesn't depend on how many keys are present: forgetting 10,000 keys one by one,
+among 100,000, took 0.1 s. It takes time for the absent keys, and while other revisions are alive,
+for the snapshots too, which it may shorten. So these take time in n²:
+- Calling it after each of n joins, while the other tasks are alive. It took 0.8 s for 4,000. One
+  call that forgot 4,000 keys, while 4,000 tasks that had reported were alive, took 0.4 s.
+- Calling it after removing each of n keys that it has to keep, since it tries those again. It took
+  0.5 s for 4,000.
 
 To undo just what a removal had seen, a counter's or custom variable's key keeps its writes in
 *lanes*, of about 200 bytes each, until it's removed. A task that writes and is then joined leaves
@@ -246,6 +272,11 @@ notices it: the proofs below are about the changes that a join notices.
 | A counter's keys | An add raises the total by its amount, and a removal leaves the key absent. If the two sides' and the ancestor's records of a lane are right, the joined lane has each amount that either side has seen and neither has undone, once. | That those records are right, which needs each lane to have one writer at a time. That a join visits each lane that changed, moves a task's unseen amounts to the joining side's lane, and keeps the total in step. |
 | Custom keys | If a join leaves the key present, its value is one side's or the merge's answer, by the rule under Keyed variables. The function that calls your merge runs only if both sides wrote the key, the other side has it, and the join leaves it present. | Whether a join leaves it present, which goes by lanes too. That the merge doesn't run when this side lacks the key, and that nothing else calls it. |
 
+**It's proved that forgetting** leaves every present key and every other variable as it was, and
+leaves its variable counting as written just as before. An absent key is either kept as it was or
+left with no trace, and the count is how many fewer are kept. Which keys it forgets is only tested,
+and so is that no later join needed them.
+
 **Finding that ancestor is proved in steps:**
 - A fork starts with its parent's values and leaves them alone. Both sides record the fork, and keep
   a snapshot of those values.
@@ -271,12 +302,12 @@ It's also only tested that dead snapshots do get dropped, and so is everything u
 
 | Test | What it does |
 |-|-|
-| tests/against_model.tests | Compares random tangles of forks and joins with a plain model that keeps all history, for plain and keyed variables. One of its merges panics if it's called needlessly, or with the wrong ancestor. |
+| tests/against_model.tests | Compares random tangles of forks and joins with a plain model that keeps all history, for plain and keyed variables, and for forgetting. One of its merges panics if it's called needlessly, or with the wrong ancestor. |
 | core/ancestry.tests, tests/leftovers.tests | Compare shortening with a plain version of its rule, check the links between forks, and count the snapshots that random rounds leave. |
 | tests/tasks.tests | Runs tasks that finish in random orders. |
 | tests/costs.tests | Counts the steps of forks and joins in states that are large in five different ways, and among many keys. |
 | test/large.stet, test/pace.stet, test/crowds.stet | Run 50,000 tasks on real threads, other large patterns, random teams of workers with one boss or several, and crowds of tasks that report. They fail if time grows far faster than the work, and their .tests files put tighter limits on steps. |
-| test/keyed.stet, test/memory.stet | Time large runs with keys, and check that rounds of many kinds of task don't make memory grow. |
+| test/keyed.stet, test/memory.stet | Time large runs with keys, and check that rounds of many kinds of task, and of forgotten keys, don't make memory grow. |
 | test/peers.stet | Limits the time and memory of 16 and 32 peers. Its .tests file counts the steps of random networks of peers. |
 
 Three things are checked as the program runs, and panic: that a name is declared in only one way,
