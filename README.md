@@ -252,47 +252,54 @@ The compiler checks that forking, joining and your merge functions use no clock,
 other port, and that a revision isn't used after it's been joined or abandoned. test/refusals.sh
 tries such merges and uses, and the types that are refused.
 
-Forks and writes are told apart by random 128-bit numbers, and a side counts as having written when
-the sum of its writes' numbers differs from the ancestor's. So the package and its proofs rely on
-those not colliding, as a program does with UUIDs. That each fork, write, lane and batch of list
-items gets a new one is only tested. So is that each change alters the fingerprint by which a join
-notices it: the proofs below are about the changes that a join notices.
+A join first finds the two sides' common ancestor, and then merges each variable against it. Parts
+of both steps are proved, but **that a whole run gives the right result is only tested.**
 
-**What a join does with the ancestor that it found is proved,** for every variable:
+The proofs share these gaps, which are only tested:
+- **Noticing a change.** Each fork and write gets a random 128-bit number, and a join compares sums
+  of those to see what has changed. The proofs cover the changes that it notices. They don't show
+  that each number is new, or that every change alters a sum. Like a program that uses UUIDs, the
+  package relies on those numbers not colliding.
+- **Storing and reading.** Only a plain counter's `add` and `get` are proved. For other variables,
+  it isn't proved that a call makes the write that it names, or that values and keys come back as
+  they were stored. Nor is any read, size or listing, or `merged_keys`.
+- **Many revisions at once.** The proofs are about one fork or one join. They don't cover
+  `fork_many`, `join_all` or `join_all_with_keys`, or the order in which those join.
+
+**Merging against the ancestor that was found:**
 
 | | Proved | Only tested |
 |-|-|-|
-| Any variable | One that the other side hasn't written is left exactly as it was. | Turning values into bytes and back. That a call which writes a set, a list or a custom value stores what it was given. |
+| Any variable | One that the other side hasn't written is left exactly as it was. | |
 | The report | It names each variable that the other side wrote, once, and no other. That's under `merged` if this side wrote it too, and otherwise under `adopted`. Both are sorted. | |
-| Counters | `add` and `get` are exact. If the ancestor has the changes that both sides have, each change is counted once. | |
-| Sets | A new add survives, and an older one does unless a side undid it. An element stays just if one of its adds survives. Combining adds loses no element, and leaves alone those that aren't marked as unseen. | That an add is marked as unseen only while no other revision has seen it. Reading a set. |
-| Lists | This side's items stay as they were. The other side's new ones all come after them, in their order. | Reading a list, its `size`, and that an append after a join goes last. |
-| Custom values | If one side wrote, its value is kept as it is. If both did, the value is the merge's answer for the ancestor's value, mine and theirs. The function that calls your merge runs only if both sides wrote, even when ancestors are merged. | Reading one. That nothing else calls your merge, and that the three values reach it in that order once they're decoded. |
-| Keys | A write or a removal changes no other key, and a join leaves alone each key that the other side hasn't written. A key's list or set is joined as a plain one is. | Turning keys into bytes and back, and that each call makes the write that it names. Reading, counting and listing keys, and `merged_keys`. |
-| A counter's keys | An add raises the total by its amount, and a removal leaves the key absent. If the two sides' and the ancestor's records of a lane are right, the joined lane has each amount that either side has seen and neither has undone, once. | That those records are right, which needs each lane to have one writer at a time. That a join visits each lane that changed, moves a task's unseen amounts to the joining side's lane, and keeps the total in step. |
-| Custom keys | If a join leaves the key present, its value is one side's or the merge's answer, by the rule under Keyed variables. The function that calls your merge runs only if both sides wrote the key, the other side has it, and the join leaves it present. | Whether a join leaves it present, which goes by lanes too. That the merge doesn't run when this side lacks the key, and that nothing else calls it. |
+| Counters | Each change is counted once, if the ancestor has just the changes that both sides have. | |
+| Sets | An add made since the ancestor survives, and an older one does unless a side undid it. An element stays just if one of its adds survives. To save memory, a join combines some of an element's adds into one, which loses no element. | That it combines only adds that no other revision has seen, so that later removals undo the right ones. |
+| Lists | This side's items stay as they were. The other side's new ones all come after them, in their order. | That an append after a join goes last. |
+| Custom values | If one side wrote, its value is kept as it is. If both did, the value is the merge's answer for the ancestor's value, mine and theirs. The code that calls your merge runs only if both sides wrote, even when ancestors are merged. | That nothing else calls your merge, and that it gets the three values in that order. |
+| Any key | A write or a removal changes no other key, and a removal leaves its key absent. A join leaves alone each key that the other side hasn't written. | Whether a key that the other side wrote is present after the join. |
+| A list's or set's keys | If the key is present after a join, its items or elements were joined as a plain list's or set's are. | That a key stays present while it has an item or an element. |
+| A counter's keys | An add raises the key's total by its amount. The rule for joining one lane (see Costs of keys) keeps each amount that either side has seen and neither has undone, once, if it's given correct records of that lane. | **A key's total after a join.** Nothing proves that a join applies that rule to every lane, or with correct records. So it's only tested that no amount is lost, counted twice or undone twice. |
+| Custom keys | If the key is present after a join, its value is one side's or the merge's answer, by the rule under Keyed variables. The code that calls your merge runs only if both sides wrote the key, the other side has it, and the join leaves it present. | That the join finds your merge, and gives it the three values in order. That it doesn't run when this side lacks the key, and that nothing else calls it. |
 
-**It's proved that forgetting** leaves every present key and every other variable as it was, and
-leaves its variable counting as written just as before. An absent key is either kept as it was or
-left with no trace, and the count is how many fewer are kept. Which keys it forgets is only tested,
-and so is that no later join needed them.
+**Forgetting** is proved to leave every present key and every other variable as it was, and not to
+change whether its variable counts as written. The count that it returns is the number of absent
+keys that it dropped. It's only tested that it drops the keys that it should, that this frees their
+memory, and that no later join needs them.
 
-**Finding that ancestor is proved in steps:**
+**Finding the ancestor is proved in steps:**
 - A fork starts with its parent's values and leaves them alone. Both sides record the fork, and keep
   a snapshot of those values.
-- In any history of forks, joins and abandonings, the forks that a join finds are exactly the latest
-  common ancestors, and between them those have just the writes that both sides have. That's given
-  that both revisions' records of their forks are right, as are the earlier ones that the joining
-  side keeps with its snapshots, and that both still have those ancestors. It holds whichever fork
-  the search starts from.
+- After any forks, joins and abandonings, a join finds exactly the latest common ancestors. Between
+  them, those have just the writes that both sides have. This assumes that both revisions still have
+  those ancestors, and that their records of past forks, including those in snapshots, are right.
 - With one such ancestor, the join uses its snapshot. With none, it uses an empty one.
-- Abandoning and shortening change no variable. They add nothing to the record of whose writes this
-  revision has, and alter no snapshot that's still on that record.
+- Abandoning and shortening change no variable, and never make a revision think that it has writes
+  that it lacks. They may drop the snapshots of its past, but don't alter them.
 - Shortening keeps each fork until this revision has heard from both of its sides. Its rule for the
   rest is enough to keep this revision's latest common ancestors with every other that's alive.
 
-**That those steps fit together over a whole run is only tested.** So the rules that a change counts
-once, and that abandoning and shortening change no later result, still rest on tests for these:
+**That those steps fit together is only tested.** So the rules that a change counts once, and that
+abandoning and shortening change no later result, still rest on tests for these:
 - that the records and snapshots are still right after any number of joins and abandonings
 - merging several latest common ancestors into one, and keeping the older snapshots and the links
   between forks which that needs
