@@ -86,3 +86,95 @@ is case 6's: eight tasks add under 1,000 new keys in all, which the root then re
   but says that a key keeps those only until it's removed.
 - **One dropped fork in each batch stops all forgetting,** if it's made before the keys are removed.
   Every call returned 0, and 1,000 batches took 926 MB.
+
+## 2027-01-08, a second look, at d4f1318
+I found no wrong value or lost write. There are two more bugs in time, and one panic on rare input.
+The code hasn't changed since the review above, so its bugs still stand.
+
+**What I tried**, through callers that aren't committed:
+- The exact values of custom variables and of custom keys that get removed, which the review above
+  left out. 176,000 random runs agreed with a new model, by a merge whose answer depends on its
+  base, its order and each merge of ancestors. They had up to 300 steps and about 14 revisions, with
+  unrelated roots, abandoning, dropping, shortening and forgetting.
+- Eighteen types as items and custom values, and fifteen of them as keys and elements too, such as
+  Decimals, Moments, i128s, long texts and records with defaults. Totals that leave an Int's range
+  and come back. One name with two types whose bytes look alike, which panics as it should.
+- Time as the work grows, for about 40 patterns with up to nine kinds of write, and for 700 random
+  rounds with late or reordered reports and with workers that get replaced.
+- A million custom keys and 125,000 keys of a set, written on real threads and then forgotten in
+  batches. Memory stayed level.
+
+The times are rough, since some of the runs shared the machine.
+
+### Bugs, worst first
+In 1 and 2, `add_one` adds 1 by `update` to a `CustomVariable<Int>` whose merge returns
+`mine + theirs - base`. The totals come out right. A `KeyedCustom`'s key is about as slow.
+
+**1. One join takes time in n², after n tasks that write a custom variable have reported to a
+monitor.**
+```stet
+var root = Revision.new()
+var monitor = root.fork(), tasks = root.fork_many(n)
+for edit task in tasks { add_one(edit task); monitor.join(task.fork()); add_one(edit task) }
+root.join_all(tasks)
+add_one(edit monitor)
+root.join(monitor)
+```
+- Right: a few seconds for 64,000 tasks. Rule 13 says that reports take time in proportion to the
+  tasks. README.md's exception for custom variables is for peers that keep writing one, and here no
+  task ever joins anything.
+- Seen: 7 s for 16,000 tasks, 30 s for 32,000 and 93 s for 64,000, of which all but 3 s was the
+  last line. With a `Counter`, 64,000 took 4 s in all.
+
+**2. Reports of a custom variable take time in n² if they reach the root by two routes.**
+```stet
+var root = Revision.new()
+var boss = root.fork(), tasks = root.fork_many(n)
+for edit task in tasks {
+  add_one(edit task); boss.join(task.fork())
+  add_one(edit task); root.join(task.fork())
+  add_one(edit boss); root.join(boss.fork())
+}
+root.join_all(tasks)
+root.join(boss)
+```
+- Right: time in proportion to the tasks, by rule 13. README.md's exception for a second route is
+  only for forks that are abandoned.
+- Seen: 2 s for 4,000 tasks, 27 s for 16,000 and 84 s for 32,000. With a `Counter`, 32,000 took 7 s.
+
+**3. One deep `json.Tree` is accepted, and then its whole list can't be read.**
+```stet
+var root = Revision.new()
+docs = ListVariable<json.Tree>.new("docs")
+inner = json.Tree.read_json("[".repeat(100) + "]".repeat(100)) else panic("this parses")
+docs.append(edit root, :null)
+docs.append(edit root, :list([inner]))
+_ = docs.get(root)
+```
+- Right: both items, or a refusal before anything is stored. A Tree contains itself, and README.md
+  says that code that writes such a type "is refused when you build". The input is rare, but a
+  program that wraps a stranger's document in one more level can be given it.
+- Seen: it builds, both appends return, and `size` is 2. Then `get` panics with "a variable's type
+  must read what it wrote". A list only grows, so its other items are out of reach too. With 99 in
+  place of 100, it works.
+
+### Known gaps, for the owner to decide
+README.md or NOTES.md names or implies each of these, but they could hurt a user.
+- **A custom key can undo a write twice, or not at all.** With the merge above, the root adds 5
+  under a key. Two tasks each remove it and add 1, and the joins leave **−3**, where a keyed counter
+  has 2. If the root removes it while one task adds 1, the join leaves **6**, where a keyed counter
+  has 1. Both follow README.md's rule for custom keys, and NOTES.md warns of the 6. But rule 15 says
+  that no write is undone twice, and the merge can't tell that a side removed the key.
+- **A hub that answers before it joins the reports keeps every snapshot.** Each round, eight
+  workers add to a counter, fork a report and join `root.fork()`, and then the root joins the
+  reports. 4,000 rounds took 21 s and 1 GB. If the root joins the reports first, they take 2 s and
+  1 MB. README.md warns of swapping forks at the same moment, but that's how a hub with queues runs.
+- **Handing a job from task to task can take memory in n², as well as time.** Each new fork of an
+  idle root joins the task before it, adds to a counter, and reports to a monitor. That took 16 s
+  and 576 MB for 2,000 tasks, and 82 s and 2.1 GB for 4,000. For forks of an out-of-date revision,
+  README.md gives only the time, as 1 s for 2,000.
+- **That's slow even if the root has every write.** If each new fork adds, reports to the root, and
+  only then joins the task before it, 4,000 took 28 s. If it joins first, 200,000 take 2 s.
+- **Each `update` takes time for the whole custom value.** Adding entries to a `Map` one by one took
+  7 s for 20,000, and 85 s for 80,000. README.md says that values are stored as bytes, but under
+  Costs it warns only of a large initial value.
