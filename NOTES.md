@@ -56,6 +56,8 @@
     quickly.
 22. Forgetting keeps each key that another living revision has seen one of this revision's writes
     to. The one revision that's left forgets every absent key.
+23. Whatever a write or a join has stored can be read back. One that would store anything else
+    panics instead, and names the variable.
 
 ## Other rules
 - A write counts as one even if it leaves the value as it was, as adding 0 does. So does removing a
@@ -70,6 +72,7 @@
 - Revisions from two calls of `Revision.new` can be joined. Their ancestor is the initial values.
 - A counter's total is kept exactly while it's outside an Int's range, so a join never fails on it.
   A keyed counter's `entries` fails with `Overflow` if any key's total is outside that range.
+- Removing a key, or an element under it, stores the key. So it's refused if the key can't be read.
 - If the closure of a custom variable's `update` fails, nothing is written.
 - A set's elements and a variable's keys are returned in an order that depends only on what they
   are. It isn't their sorted order.

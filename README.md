@@ -64,7 +64,15 @@ count as two values. The one exception is two merge functions that both carry a 
 told apart, so there's no panic, and the joining side's runs.
 
 Values are stored as bytes, so a type of your own needs a line such as `Order is Bytes`. Code that
-writes one that contains itself or skips a field is refused when you build.
+writes one that contains itself or skips a field is refused when you build. A `json.Tree` is the
+exception, and can be stored if it's **at most 100 levels deep** and under 1 GiB.
+
+**A write or a join panics if it would store something that can't be read back,** such as a deeper
+document, or a value that its type's own `from_stand_in` or `read` refuses. That covers items,
+elements, keys, custom values and a merge's answer, but not an initial value. The panic names the
+variable, in a test or a `--dev` build: Stet keeps values out of other builds' panics. So check a
+stranger's document first, by `document.is_within(json.max_size, 100)`, or store a `json.RawJson`,
+which may be of any depth.
 
 ## Keyed variables
 To group by something, such as a total for each customer, use a kind's keyed form. Each key has that
@@ -165,6 +173,10 @@ and keeps them until it hears back.
 Each read, write and join of a custom variable compares its declaration, which includes the initial
 value and any arguments that its merge carries. So keep those small: with a map of 10,000 entries,
 10,000 writes took 0.8 s. A merge can read a large constant at no such cost.
+
+To be sure that it can be read back, a write reads its value once if the type has a stand-in, is
+written as text or has a reader of its own. A `json.Tree` only has its depth measured, which made
+appending a document of 11 KB take half as long again. Other types need no check.
 
 **Abandon a revision that you don't want, and don't just drop it.** A dropped revision can't be
 known to be gone, so its snapshot may be kept for good. That goes for a helper that its task drops,

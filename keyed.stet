@@ -13,12 +13,12 @@ pub fn KeyedCounter.new(name: Str) -> KeyedCounter<K> {
 
 // Adds an amount, which may be negative.
 pub fn KeyedCounter.add(self, edit revision: Revision, key: K, amount: Int) {
-  revision.write_key(@declaration, encode_key(key), :add_amount(amount, revision.use_lane()))
+  revision.write_key(@declaration, key, :add_amount(amount, revision.use_lane()))
 }
 
 // Undoes the amounts under the key that this revision has seen, and no others.
 pub fn KeyedCounter.remove_key(self, edit revision: Revision, key: K) {
-  revision.write_key(@declaration, encode_key(key), :remove_key)
+  revision.write_key(@declaration, key, :remove_key)
 }
 
 // Frees what's kept for the keys that have been written and are absent, and returns how many it
@@ -61,7 +61,8 @@ pub fn KeyedList.new(name: Str) -> KeyedList<K, T> {
 }
 
 pub fn KeyedList.append(self, edit revision: Revision, key: K, item: T) {
-  revision.write_key(@declaration, encode_key(key), :append(bytes.encode(item), revision.run_id))
+  encoded = encoding.encode_for(@declaration.name, item)
+  revision.write_key(@declaration, key, :append(encoded, revision.run_id))
 }
 
 pub fn KeyedList.size(self, revision: Revision, key: K) -> Int {
@@ -101,16 +102,17 @@ pub fn KeyedSet.new(name: Str) -> KeyedSet<K, T> {
 }
 
 pub fn KeyedSet.add(self, edit revision: Revision, key: K, element: T) {
-  revision.write_key(@declaration, encode_key(key), :add_element(bytes.encode(element)))
+  encoded = encoding.encode_for(@declaration.name, element)
+  revision.write_key(@declaration, key, :add_element(encoded))
 }
 
 pub fn KeyedSet.remove(self, edit revision: Revision, key: K, element: T) {
-  revision.write_key(@declaration, encode_key(key), :remove_element(bytes.encode(element)))
+  revision.write_key(@declaration, key, :remove_element(bytes.encode(element)))
 }
 
 // Undoes the adds under the key that this revision has seen, and no others.
 pub fn KeyedSet.remove_key(self, edit revision: Revision, key: K) {
-  revision.write_key(@declaration, encode_key(key), :remove_key)
+  revision.write_key(@declaration, key, :remove_key)
 }
 
 // Like a KeyedCounter's. It also covers a key whose last element was removed.
@@ -171,11 +173,8 @@ pub fn KeyedCustom.get(self, revision: Revision, key: K) -> T {
 }
 
 pub fn KeyedCustom.set(self, edit revision: Revision, key: K, value: T) {
-  revision.write_key(
-    @declaration,
-    encode_key(key),
-    :set(Frozen.of(bytes.encode(value)), revision.use_lane()),
-  )
+  encoded = Frozen.of(encoding.encode_for(@declaration.name, value))
+  revision.write_key(@declaration, key, :set(encoded, revision.use_lane()))
 }
 
 // Sets the key's value to what `change` makes of it. If `change` fails, nothing is written.
@@ -192,7 +191,7 @@ pub fn KeyedCustom.update<K: Bytes<Anywhere> + Key + Owned + Copy, T: Bytes<Anyw
 
 // Undoes the writes to the key that this revision has seen, and no others.
 pub fn KeyedCustom.remove_key(self, edit revision: Revision, key: K) {
-  revision.write_key(@declaration, encode_key(key), :remove_key)
+  revision.write_key(@declaration, key, :remove_key)
 }
 
 // Like a KeyedCounter's. It runs no merge.
@@ -247,7 +246,17 @@ fn Revision.keys<K: Bytes<Anywhere> + Owned>(self, declaration: Declaration) -> 
 
 fn Revision.use_lane(edit self) -> LaneId { @lease.use_lane(@stretch) }
 
-fn Revision.write_key(edit self, declaration: Declaration, key: EncodedKey, change: Edit) {
+// Even a removal stores its key, which `merged_keys` may read.
+fn Revision.write_key<K: Bytes<Anywhere> + Owned>(
+  edit self,
+  declaration: Declaration,
+  key: K,
+  change: Edit,
+) {
+  @edit_key(declaration, EncodedKey { bytes: encoding.encode_for(declaration.name, key) }, change)
+}
+
+fn Revision.edit_key(edit self, declaration: Declaration, key: EncodedKey, change: Edit) {
   claim @cells.have_one_edit(old @cells, declaration.name, key, change)
 
   stretch = @stretch

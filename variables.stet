@@ -48,7 +48,7 @@ pub fn ListVariable.new(name: Str) -> ListVariable<T> {
 
 pub fn ListVariable.append(self, edit revision: Revision, item: T) {
   run_id = revision.run_id
-  encoded = bytes.encode(item)
+  encoded = encoding.encode_for(@declaration.name, item)
   revision.write(@declaration, (edit content, _) => content.as_items().append(run_id, encoded))
 }
 
@@ -82,7 +82,7 @@ pub fn SetVariable.new(name: Str) -> SetVariable<T> {
 }
 
 pub fn SetVariable.add(self, edit revision: Revision, element: T) {
-  encoded = bytes.encode(element)
+  encoded = encoding.encode_for(@declaration.name, element)
   stretch = revision.stretch
   revision.write(@declaration, (edit content, id) => content.as_members().add(encoded, id, stretch))
 }
@@ -123,7 +123,7 @@ pub fn CustomVariable.new(
   initial: T,
   take merge: fn(T, T, T) -> T,
 ) -> CustomVariable<T> {
-  custom = Custom { initial: bytes.encode(initial), merge: merge_encoded<T>(_, _, _, merge) }
+  custom = Custom { initial: bytes.encode(initial), merge: merge_encoded<T>(_, _, _, name, merge) }
   CustomVariable {
     initial: custom.initial,
     declaration: Declaration { name, policy: :custom(encoding.type_code<T>, custom) },
@@ -137,7 +137,7 @@ pub fn CustomVariable.get(self, revision: Revision) -> T {
 }
 
 pub fn CustomVariable.set(self, edit revision: Revision, value: T) {
-  encoded = Frozen.of(bytes.encode(value))
+  encoded = Frozen.of(encoding.encode_for(@declaration.name, value))
   revision.write(@declaration, (edit content, _) => { content = :encoded(encoded) })
 }
 
@@ -156,9 +156,11 @@ fn merge_encoded<T: Bytes<Anywhere> + Owned>(
   base: [u8],
   mine: [u8],
   theirs: [u8],
+  name: Text,
   merge: fn(T, T, T) -> T,
 ) -> List<u8> {
-  bytes.encode(
-    merge(encoding.decode<T>(base), encoding.decode<T>(mine), encoding.decode<T>(theirs))
+  encoding.encode_for(
+    name,
+    merge(encoding.decode<T>(base), encoding.decode<T>(mine), encoding.decode<T>(theirs)),
   )
 }

@@ -80,4 +80,14 @@ done
 # A copy would let one revision be joined twice.
 refused 'unmet-trait: `Revision` is a `unique` type' 'root.join(copy child); root.join(child)'
 
+# A document that's too deep is refused as the program runs, and the message names its variable.
+declared='import json'
+accepted 'var document: json.Tree = :null
+  for _ in 0..101 { document = :list([document]) }
+  ListVariable<json.Tree>.new("minutes").append(edit child, document)
+  root.join(child)'
+if output=$(stet run "$program" 2>&1) || ! printf '%s\n' "$output" | grep -qF '= "minutes"'; then
+  complain "This should panic, and name the variable:"
+fi
+
 exit $status
