@@ -74,8 +74,32 @@ fn rounds_keep_their_size(habit: Habit, setting: Setting, rounds: Int) -> Bool {
 
   while running.pop_front() is some(task) { root.join(task) }
   root.join_all(idle)
-  totals = count.entries(root).map(((_, total)) => total)
-  is_steady and totals == List.filled(key_count, 8 * rounds * habit.additions)
+  is_steady and has_totals(root, 8 * rounds * habit.additions)
+}
+
+// The tasks report, and those that are left catch up each time that the root joins one.
+fn catching_up_keeps_its_size(task_count: Size, rounds: Int) -> Bool {
+  var root = Revision.new()
+  idle = root.fork()
+  is_steady = keeps_its_size("{task_count} tasks that catch up", rounds, () => {
+    var tasks = root.fork_many(task_count)
+    for edit task in tasks {
+      add_under_each_key(edit task)
+      root.join(task.fork())
+    }
+
+    while not tasks.is_empty() {
+      root.join(tasks.remove(0))
+      for edit task in tasks { task.join(root.fork()) }
+    }
+  })
+
+  root.join(idle)
+  is_steady and has_totals(root, task_count * rounds)
+}
+
+fn has_totals(revision: Revision, total: Int) -> Bool {
+  count.entries(revision).map(entry => entry.1) == List.filled(key_count, total)
 }
 
 // The tasks fork, report to, join and abandon each other at random, in the same way in each round.
@@ -151,6 +175,8 @@ fn main() -> u8 {
     forgotten_keys_are_freed(),
     rounds_keep_their_size(:ends, :alone, 2000),
     removed_values_are_freed(),
+    catching_up_keeps_its_size(3, 2000),
+    catching_up_keeps_its_size(8, 400),
   ].list()
   for habit in Habit.all {
     for setting in Setting.all { results.push(rounds_keep_their_size(habit, setting, 100)) }
