@@ -1,0 +1,87 @@
+// Repeats random rounds of work under keys, and checks that they don't make memory grow. It counts
+// the heap's bytes exactly, so a short run is enough.
+
+import forkjoin { KeyedCounter, KeyedCustom, Revision }
+import random
+import runtime
+import tasks
+
+fn add_both(base: Int, mine: Int, theirs: Int) -> Int { mine + theirs - base }
+
+const count = KeyedCounter<Int>.new("count")
+const tally = KeyedCustom<Int, Int>.new("tally", 0, add_both)
+
+// `running` has the tasks that are alive, oldest first.
+type Job { root: Revision, running: List<Revision> = [], is_custom: Bool, additions: Int = 0 }
+
+fn Job.add(edit self, task: Int) {
+  @additions += 1
+  if @is_custom {
+    tally.update(edit @running[task], 0, (edit sum) => { sum += 1 })
+  } else {
+    count.add(edit @running[task], 0, 1)
+  }
+}
+
+fn Job.finish(edit self) { @root.join_all(replace(edit @running, [])) }
+
+const rounds = 400
+
+// Each round gets the same random numbers. The idle tasks stay alive throughout.
+fn expect_level_memory(
+  seed: Int,
+  idle_tasks: Size,
+  round: concurrent fn(edit Job, edit random.Rng),
+) {
+  (early, late) = tasks.isolated(limits: tasks.Limits { memory: 1 << 30 }, () => {
+    var job = Job { root: Revision.new(), is_custom: seed % 3 == 0 }
+    idle = job.root.fork_many(idle_tasks)
+    before = bytes_left()
+    var sizes = List.filled(rounds, 0), additions = 0
+    for edit size in sizes {
+      var rng = random.new(seed)
+      round(edit job, edit rng)
+      size = before - bytes_left()
+    }
+
+    job.finish()
+    job.root.join_all(idle)
+    expect count.get(job.root, 0) + tally.get(job.root, 0) == job.additions
+    (sizes[..rounds / 4].max() else 0, sizes.max() else 0)
+  })
+
+  // Keeping a lane or a lease for each round would take several times this.
+  expect late < early + 10_000
+}
+
+fn bytes_left() -> Int {
+  runtime.read(:memory_left) else panic("the task has a limit")
+}
+
+// Tasks add, report and catch up in any order. If rounds overlap, each task that's joined is
+// replaced, and the root is never without some.
+fn Job.report_and_catch_up(edit self, edit rng: random.Rng, overlaps: Bool) {
+  task_count = 2 + rng.below(4)
+  while @running.size < task_count { @running.push(@root.fork()) }
+  for left in reverse 0..task_count {
+    for _ in 0..rng.below(12) {
+      at = rng.below(@running.size)
+      match rng.below(3) {
+        0 => @add(at)
+        1 => @root.join(@running[at].fork())
+        else => @running[at].join(@root.fork())
+      }
+    }
+
+    @root.join(@running.remove(rng.below(left + 1)))
+    if overlaps { @running.push(@root.fork()) }
+  }
+}
+
+test "rounds of tasks that report and catch up don't make memory grow" (seed: Int) {
+  set_time_limit(120s)
+  (idle_tasks, overlaps) = each((1, false), (0, true))
+  expect_level_memory(seed, idle_tasks, (edit job, edit rng) => {
+    job.report_and_catch_up(edit rng, overlaps)
+  })
+}
