@@ -247,7 +247,8 @@ round of tasks doesn't make memory grow if any of these holds:
 - Each round ends with just one revision left, whatever its tasks did.
 - The tasks don't fork once they have written or joined.
 - Every fork in the round is joined by the revision that made it.
-- The tasks report to the root, which then joins them, and they have no helpers.
+- The tasks report to the root, which then joins them, and they have no helpers. They may catch up
+  with it too.
 
 Otherwise each round may add lanes. For example, tasks that report leave some for good if, between
 rounds, the root sends a fork to an observer that stays alive.

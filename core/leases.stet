@@ -4,8 +4,11 @@
 // it. Whoever joins that task has all of the lane, so one of its own later forks can carry on with
 // it. That way, each round of such tasks uses the lanes of the round before.
 //
-// A lease can be lost, or end up far from the tasks that need it. So new lanes are named by their
-// place in the tree of forks, and the naming starts again whenever just one revision is left.
+// A fork that's only made to carry news takes a spare lease too, since nothing tells it from a task.
+// Whoever joins that fork keeps the lease as a stray, and gives it back on being joined in turn.
+//
+// A lease can still be lost, or end up far from the tasks that need it. So new lanes are named by
+// their place in the tree of forks, and the naming starts again whenever just one revision is left.
 
 import ./fingerprints { Fingerprint }
 import ./tallies { LaneId }
@@ -24,6 +27,9 @@ pub unique type Lease {
   // Each has the spares of its own last holder, for the helpers of its next one.
   spares: List<Lease> = [],
 
+  // The spares that another revision lent, and that this one has come by since it was forked.
+  strays: List<Lease> = [],
+
   // For a spare that's been lent, this is the lender's lane, until its holder forks or joins.
   lender: LaneId? = none,
 }
@@ -39,7 +45,7 @@ pub fn Lease.use_lane(edit self, stretch: Fingerprint) -> LaneId {
 // Returns the lease for a new fork.
 pub fn Lease.lend(edit self) -> Lease {
   @lender = none
-  var spare = @spares.pop() else {
+  var spare = @strays.pop() else @spares.pop() else {
     @lanes_named += 1
     return Lease { lane: @lane.derived(@lanes_named), root: @root }
   }
@@ -55,7 +61,12 @@ pub fn Lease.take_over(edit self, take joined: Lease, ended: Fingerprint, curren
   if joined.first_use is none { return }
 
   _ = @use_lane(current)
-  if joined.first_use != ended or not joined.spares.is_empty() { @spares.push(joined) }
+  for stray in take replace(edit joined.strays, []) {
+    if stray.lender == @lane { @spares.push(stray) } else { joined.spares.push(stray) }
+  }
+
+  if joined.first_use == ended and joined.spares.is_empty() { return }
+  if (joined.lender else @lane) == @lane { @spares.push(joined) } else { @strays.push(joined) }
 }
 
 // Keeps an abandoned revision's lease, if it's certain that nobody has an amount in its lanes that

@@ -130,3 +130,36 @@ test "no amount is lost when a revision that outlived its parent is joined by an
   unrelated.join(heir)
   expect count.get(unrelated, "k") == 157
 }
+
+fn add_under_two_keys(edit revision: Revision) {
+  for key in ["j", "k"] { count.add(edit revision, key, 1) }
+}
+
+// An observer sees the first of three rounds, and removes j. Returns the totals under j and k.
+fn totals_after_an_observer(round: fn(edit Revision)) -> (Int, Int) {
+  var root = Revision.new()
+  _ = root.fork()
+  round(edit root)
+  var observer = root.fork()
+  for _ in 0..2 { round(edit root) }
+  count.remove_key(edit observer, "j")
+  root.join(observer)
+  (count.get(root, "j"), count.get(root, "k"))
+}
+
+fn report_and_catch_up(edit root: Revision) {
+  var tasks = root.fork_many(3)
+  for edit task in tasks {
+    add_under_two_keys(edit task)
+    root.join(task.fork())
+  }
+
+  while not tasks.is_empty() {
+    root.join(tasks.remove(0))
+    for edit task in tasks { task.join(root.fork()) }
+  }
+}
+
+test "an observer undoes just the round that it saw, of tasks that catch up" {
+  expect totals_after_an_observer(report_and_catch_up) == (6, 9)
+}

@@ -78,8 +78,9 @@ fn Job.report_and_catch_up(edit self, edit rng: random.Rng, overlaps: Bool) {
   }
 }
 
-test "rounds of tasks that report and catch up don't make memory grow" (seed: Int) {
+test "rounds of tasks that report and catch up don't make memory grow" {
   set_time_limit(120s)
+  seed = each(0..16)
   (idle_tasks, overlaps) = each((1, false), (0, true))
   expect_level_memory(seed, idle_tasks, (edit job, edit rng) => {
     job.report_and_catch_up(edit rng, overlaps)
