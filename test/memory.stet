@@ -98,6 +98,20 @@ fn catching_up_keeps_its_size(task_count: Size, rounds: Int) -> Bool {
   is_steady and has_totals(root, task_count * rounds)
 }
 
+fn new_roots_keep_their_size(rounds: Int) -> Bool {
+  var root = Revision.new()
+  is_steady = keeps_its_size("batches with roots of their own", rounds, () => {
+    var batch = Revision.new()
+    add_under_each_key(edit batch)
+    var helper = batch.fork()
+    add_under_each_key(edit helper)
+    batch.join(helper)
+    root.join(batch)
+  })
+
+  is_steady and has_totals(root, 2 * rounds)
+}
+
 fn has_totals(revision: Revision, total: Int) -> Bool {
   count.entries(revision).map(entry => entry.1) == List.filled(key_count, total)
 }
@@ -177,6 +191,7 @@ fn main() -> u8 {
     removed_values_are_freed(),
     catching_up_keeps_its_size(3, 2000),
     catching_up_keeps_its_size(8, 400),
+    new_roots_keep_their_size(10_000),
   ].list()
   for habit in Habit.all {
     for setting in Setting.all { results.push(rounds_keep_their_size(habit, setting, 100)) }
