@@ -86,3 +86,56 @@ test "rounds of tasks that report and catch up don't make memory grow" {
     job.report_and_catch_up(edit rng, overlaps)
   })
 }
+
+// Tasks start as forks or as new roots, and add, fork, join and abandon in any order. They leave
+// the first `others` of those that are running alone, and return the one that's left of the rest.
+fn Job.tangle(edit self, edit rng: random.Rng, others: Size, knows_the_root: Bool) -> Revision {
+  @running.push(Revision.new())
+  for _ in 0..4 + rng.below(24) {
+    at = others + rng.below(@running.size - others)
+    match rng.below(8) {
+      0..=2 => @add(at)
+      3 => @running.push(
+        if knows_the_root and rng.below(2) == 0 { @root.fork() } else { Revision.new() }
+      )
+      4 => {
+        helper = @running[at].fork()
+        @running.push(helper)
+      }
+      else => {
+        is_ending = @running.size > others + 1 and rng.below(2) == 0
+        news = if is_ending { @running.remove(at) } else { @running[at].fork() }
+        taker = others + rng.below(@running.size - others)
+        match rng.below(4) {
+          0 if knows_the_root => @root.join(news)
+          1 if not is_ending => @running[taker].abandon(news)
+          else => @running[taker].join(news)
+        }
+      }
+    }
+  }
+
+  var last = @running.remove(others + rng.below(@running.size - others))
+  last.join_all(@running.split_off(others))
+  last
+}
+
+test "rounds that leave no task running don't make memory grow, wherever their tasks start" {
+  set_time_limit(120s)
+  seed = each(0..16)
+  (idle_tasks, is_root_replaced) = each((0, false), (0, true), (3, false))
+  expect_level_memory(seed, idle_tasks, (edit job, edit rng) => {
+    var last = job.tangle(edit rng, 0, knows_the_root: true)
+    if is_root_replaced { swap(edit last, edit job.root) }
+    job.root.join(last)
+  })
+}
+
+test "batches with roots of their own don't make memory grow beside a pipeline" {
+  set_time_limit(120s)
+  expect_level_memory(each(0..8), 0, (edit job, edit rng) => {
+    job.report_and_catch_up(edit rng, overlaps: true)
+    batch = job.tangle(edit rng, job.running.size, knows_the_root: false)
+    job.root.join(batch)
+  })
+}
