@@ -149,7 +149,7 @@ spec fn Revision.is_join_from(
   theirs: Revision,
   report: Report,
 ) -> Bool {
-  handover = Handover { ended: theirs.stretch, current: mine.stretch, lane: mine.lease.lane }
+  handover = Handover { ended: theirs.stretch, current: mine.stretch, lane: mine.lease.lane, was_alone: theirs.ancestry.is_alone() }
   @cells.are_join_of(base, mine.cells, theirs.cells, handover)
     and @cells.add_up(base, mine.cells, theirs.cells)
     and cells.is_report_of(report, base, mine.cells, theirs.cells)
@@ -169,8 +169,8 @@ fn Revision.start(
 fn Revision.finish_join(edit self, take other: Revision, base: Cells) -> Report {
   claim @is_join_from(base, old self, other, result)
 
-  handover = Handover { ended: other.stretch, current: @stretch, lane: @lease.lane }
-  @lease.take_over(take other.lease, other.stretch, @stretch)
+  handover = Handover { ended: other.stretch, current: @stretch, lane: @lease.lane, was_alone: other.ancestry.is_alone() }
+  @lease.take_over(take other.lease, handover)
   if @ancestry.is_alone() { @lease.start_again() }
   @run_id = @source.next()
   @cells.join(other.cells, base, handover)

@@ -11,6 +11,7 @@
 // their place in the tree of forks, and the naming starts again whenever just one revision is left.
 
 import ./fingerprints { Fingerprint }
+import ./sets { Handover }
 import ./tallies { LaneId }
 
 // The right to add to a lane, and to lend out others. Its holder has seen all that's in them.
@@ -54,18 +55,19 @@ pub fn Lease.lend(edit self) -> Lease {
   spare
 }
 
-// Keeps a joined revision's lease, unless its lane was unused until the stretch that has `ended`.
-// The join hands those amounts over to this lane, in the `current` stretch.
-pub fn Lease.take_over(edit self, take joined: Lease, ended: Fingerprint, current: Fingerprint) {
+// Keeps a joined revision's lease, unless the join hands all of its amounts over to this lane.
+pub fn Lease.take_over(edit self, take joined: Lease, handover: Handover) {
   @lender = none
-  if joined.first_use is none { return }
+  if joined.first_use is none and not handover.was_alone { return }
 
-  _ = @use_lane(current)
+  _ = @use_lane(handover.current)
+  if handover.was_alone { return }
+
   for stray in take replace(edit joined.strays, []) {
     if stray.lender == @lane { @spares.push(stray) } else { joined.spares.push(stray) }
   }
 
-  if joined.first_use == ended and joined.spares.is_empty() { return }
+  if joined.first_use == handover.ended and joined.spares.is_empty() { return }
   if (joined.lender else @lane) == @lane { @spares.push(joined) } else { @strays.push(joined) }
 }
 

@@ -17,8 +17,9 @@ Element is Hashed {
 type Add { id: Fingerprint, stretch: Fingerprint }
 
 // Says that a join ends one stretch, and makes its adds part of another. `lane` is the joining
-// revision's, for core/tallies.stet.
-pub data Handover { ended: Fingerprint, current: Fingerprint, lane: Fingerprint }
+// revision's, for core/tallies.stet. If the joined revision `was_alone`, nobody else has seen the
+// adds of its earlier stretches either.
+pub data Handover { ended: Fingerprint, current: Fingerprint, lane: Fingerprint, was_alone: Bool }
 
 // An element that has no adds left is taken out of the set.
 type Member { adds: List<Add> }

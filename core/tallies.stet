@@ -58,11 +58,10 @@ pub fn Tally.join(edit self, theirs: Tally, base: Tally, handover: Handover?) {
   is_base_larger = base.others.size() > @others.size() + theirs.others.size()
   ids = if is_base_larger { @changed_lanes(theirs) } else { base.changed_lanes(theirs) }
 
-  // Their side may have two unseen lanes, if its lanes were named again during the stretch.
   var unseen_total: i128 = 0, unseen_id: Fingerprint? = none
   for id in ids {
     var their_lane = theirs.lane(id)
-    if their_lane is some(lane) and lane.stretch == handover?.ended {
+    if their_lane is some(lane) and (lane.stretch == handover?.ended or handover?.was_alone == true) {
       unseen_total += total_of(lane)
       unseen_id = lane.seen.id
       their_lane = none

@@ -163,3 +163,16 @@ fn report_and_catch_up(edit root: Revision) {
 test "an observer undoes just the round that it saw, of tasks that catch up" {
   expect totals_after_an_observer(report_and_catch_up) == (6, 9)
 }
+
+fn start_from_a_new_root(edit root: Revision) {
+  var batch = Revision.new()
+  add_under_two_keys(edit batch)
+  var helper = batch.fork()
+  add_under_two_keys(edit helper)
+  batch.join(helper)
+  root.join(batch)
+}
+
+test "an observer undoes just the round that it saw, of batches with roots of their own" {
+  expect totals_after_an_observer(start_from_a_new_root) == (4, 6)
+}
