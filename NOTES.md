@@ -45,9 +45,9 @@
     merge's base is the initial value.
 17. A key's reads and writes, and a join, take time for the keys that they touch, however many
     others there are. Progress reports and peers keep their pace as they do with plain variables.
-18. Repeated rounds of tasks that are forked, add under the same counter keys and are joined don't
-    make memory grow. A removed key's value is freed once no snapshot needs it. README.md lists what
-    does grow, under Costs.
+18. Repeated rounds of tasks that add under the same counter keys and are joined don't make memory
+    grow, whether the tasks are forks or new roots, and even if they report and catch up. A removed
+    key's value is freed once no snapshot needs it. README.md lists what does grow, under Costs.
 19. Programs without keyed variables need no change, and give the same results as quickly.
 20. Forgetting a variable's absent keys leaves every present key, and every other variable, as it
     was. It isn't a write, and runs no merge. Its time doesn't depend on how many keys are present.

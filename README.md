@@ -242,16 +242,22 @@ To undo just what a removal had seen, a counter's or custom variable's key keeps
 *lanes*, of about 200 bytes each, until it's removed. A task that writes and is then joined leaves
 none of its own. One that writes and then forks, to report or to start a helper, leaves one under
 each key that it wrote, and later tasks reuse that lane. So a key may keep a lane for each such task
-that was alive at once, and a join takes time for each lane that it brings or undoes. Repeating a
-round of tasks doesn't make memory grow if any of these holds:
-- Each round ends with just one revision left, whatever its tasks did.
+that was alive at once, and a join takes time for each lane that it brings or undoes. If a key has
+over 16 lanes, a join or an abandoning now and then combines those that no other revision has seen.
+Repeating a round of tasks doesn't make memory grow if any of these holds:
+- Each round ends with just one revision left, whatever its tasks did, and even if they began as
+  roots of their own.
 - The tasks don't fork once they have written or joined.
-- Every fork in the round is joined by the revision that made it.
-- The tasks report to the root, which then joins them, and they have no helpers. They may catch up
-  with it too.
+- The tasks are forked from the root, and every fork is joined by the revision that made it.
+- The tasks are forked from the root and report to it, it then joins them, and they have no helpers.
+  They may catch up with it too.
+- Each batch begins as a root of its own, and has joined or abandoned all of its forks by the time
+  that it's joined.
 
-Otherwise each round may add lanes. For example, tasks that report leave some for good if, between
-rounds, the root sends a fork to an observer that stays alive.
+Any other round that leaves only idle tasks beside the root adds no lanes for good, but may leave a
+few hundred bytes, however many keys it wrote. For example, it does if the root joins a task's helper
+which has reported. Otherwise each round may add lanes. Tasks that report leave some for good if,
+between rounds, the root sends a fork to an observer that stays alive.
 
 Two patterns take time in n², since each join has many lanes to go through:
 - After n tasks have each written a key and reported, n tasks that saw those writes each remove it,

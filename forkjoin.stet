@@ -14,6 +14,7 @@ import ./core/keys { Edit, EncodedKey, Value }
 import ./core/leases { Lease }
 import ./core/lists { Items }
 import ./core/sets { Handover, Members }
+import ./core/sweeps { Schedule }
 import ./core/tallies { LaneId }
 
 // What a join did. `merged` names the variables that both sides had written, and `adopted` those
@@ -42,6 +43,7 @@ pub unique type Revision {
 
   // Says which lane this revision's amounts go in, under any key.
   lease: Lease,
+  sweeps: Schedule = Schedule.new(),
 }
 
 // Starts a revision in which no variable has been written.
@@ -108,12 +110,21 @@ pub fn Revision.join_all_with_keys(edit self, take others: List<Revision>) -> Li
 // forks can still be joined. Just dropping it has the same results, but then no revision can tell
 // that it's gone, and a snapshot is kept in case it's joined.
 pub fn Revision.abandon(edit self, take other: Revision) uses nothing {
-  claim identical(self, Revision { ..old self, ancestry: @ancestry, lease: @lease })
+  claim @cells.differ_only_in_lanes(old @cells)
+  claim identical(self, Revision {
+    ..old self,
+    cells: @cells,
+    ancestry: @ancestry,
+    lease: @lease,
+    sweeps: @sweeps,
+  })
+
   claim @ancestry.has_only_forgotten(old @ancestry)
 
   @ancestry.abandon(other.ancestry)
   @lease.take_back(take other.lease)
   if @ancestry.is_alone() { @lease.start_again() }
+  @sweep_lanes(other.sweeps)
 }
 
 // Returns how many past forks this revision keeps a snapshot of, for later joins.
@@ -149,8 +160,17 @@ spec fn Revision.is_join_from(
   theirs: Revision,
   report: Report,
 ) -> Bool {
-  handover = Handover { ended: theirs.stretch, current: mine.stretch, lane: mine.lease.lane, was_alone: theirs.ancestry.is_alone() }
-  @cells.are_join_of(base, mine.cells, theirs.cells, handover)
+  handover = Handover {
+    ended: theirs.stretch,
+    current: mine.stretch,
+    lane: mine.lease.lane,
+    was_alone: theirs.ancestry.is_alone(),
+  }
+
+  (any joined: Cells {
+    joined.are_join_of(base, mine.cells, theirs.cells, handover)
+      and @cells.differ_only_in_lanes(joined)
+  })
     and @cells.add_up(base, mine.cells, theirs.cells)
     and cells.is_report_of(report, base, mine.cells, theirs.cells)
 }
@@ -169,11 +189,19 @@ fn Revision.start(
 fn Revision.finish_join(edit self, take other: Revision, base: Cells) -> Report {
   claim @is_join_from(base, old self, other, result)
 
-  handover = Handover { ended: other.stretch, current: @stretch, lane: @lease.lane, was_alone: other.ancestry.is_alone() }
+  handover = Handover {
+    ended: other.stretch,
+    current: @stretch,
+    lane: @lease.lane,
+    was_alone: other.ancestry.is_alone(),
+  }
+
   @lease.take_over(take other.lease, handover)
   if @ancestry.is_alone() { @lease.start_again() }
   @run_id = @source.next()
-  @cells.join(other.cells, base, handover)
+  report = @cells.join(other.cells, base, handover)
+  @sweep_lanes(other.sweeps)
+  report
 }
 
 fn Revision.write(

@@ -71,7 +71,13 @@ pub fn Ancestry.new() -> Ancestry { Ancestry {} }
 pub fn Ancestry.size(self) -> Int { @trail.size() }
 
 // Whether every other revision that's related to this one has been joined or abandoned.
-pub fn Ancestry.is_alone(self) -> Bool { @heard_trail().open_forks == 0 }
+pub fn Ancestry.is_alone(self) -> Bool { @open_forks() == 0 }
+
+// Counts the forks that this revision has heard from just one side of.
+pub fn Ancestry.open_forks(self) -> Int { @heard_trail().open_forks }
+
+// Counts the checkpoints that shortening would visit.
+pub fn Ancestry.checkpoint_count(self) -> Int { @checkpoints.size() }
 
 // Records a fork at which the variables hold `cells`, and returns the child's ancestry.
 pub fn Ancestry.fork(edit self, fork: ForkId, cells: Cells) -> Ancestry {

@@ -98,7 +98,10 @@ fn is_shallow(json_text: [u8]) -> Bool {
 
 fn end_of_string(json_text: [u8], start: Int) -> Int {
   var at = start + 1
-  while at < json_text.size and json_text[at] != '"' { at += if json_text[at] == '\\' { 2 } else { 1 } }
+  while at < json_text.size and json_text[at] != '"' {
+    at += if json_text[at] == '\\' { 2 } else { 1 }
+  }
+
   at + 1
 }
 

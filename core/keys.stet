@@ -77,11 +77,17 @@ Entry is Fingerprinted {
 }
 
 // Of a key that's been written and is absent, only `writes` is kept. A later join needs that to
-// tell which sides wrote it.
-pub type Keys { present: Trie<EncodedKey, Entry>, absent: Trie<EncodedKey, Fingerprint> }
+// tell which sides wrote it. `crowded` lists the keys that have many lanes, and is never compared.
+pub type Keys {
+  present: Trie<EncodedKey, Entry>,
+  absent: Trie<EncodedKey, Fingerprint>,
+  crowded: Trie<EncodedKey, Fingerprint>,
+}
   claim every key: EncodedKey { @present.at(key) is none or @absent.at(key) is none }
 
-pub fn Keys.new() -> Keys { Keys { present: Trie.new(), absent: Trie.new() } }
+pub fn Keys.new() -> Keys {
+  Keys { present: Trie.new(), absent: Trie.new(), crowded: Trie.new() }
+}
 
 // The same as `get` and `writes`, for claims.
 pub spec fn Keys.at(self, key: EncodedKey) -> Value? { @present.at(key)?.value }
@@ -152,11 +158,74 @@ fn Keys.update(
     if not entry.value.is_empty() { held = entry }
   })
 
-  if not @present.has(key) {
-    @absent.put(key, writes)
-  } else if @absent.has(key) {
-    @absent.remove(key)
+  entry = @present.get(key)
+  is_crowded = entry?.value.tally.is_crowded() else false
+  if entry is none { @absent.put(key, writes) } else if @absent.has(key) { @absent.remove(key) }
+
+  note_crowding(edit @crowded, key, is_crowded)
+}
+
+fn note_crowding(edit crowded: Trie<EncodedKey, Fingerprint>, key: EncodedKey, is_crowded: Bool) {
+  if is_crowded == (crowded.size() > 0 and crowded.has(key)) { return }
+  if is_crowded { crowded.put(key, fingerprints.zero) } else { crowded.remove(key) }
+}
+
+// Counts the lanes of the keys that have many. If that's over the limit, it may count too few.
+pub fn Keys.crowded_lanes(self, limit: Int) -> Int {
+  if @crowded.size() > limit { return @crowded.size() }
+  @crowded.keys().sum(key => @entry(key).value.tally.lane_count())
+}
+
+pub fn Keys.has_crowded(self) -> Bool { @crowded.size() > 0 }
+
+// Combines each crowded key's lanes that none of the snapshots has. This isn't a write. Returns how
+// many lanes of the snapshots it had to visit.
+pub fn Keys.sweep(edit self, snapshots: [Keys], own_lane: LaneId, stretch: Fingerprint) -> Int {
+  claim @differ_only_in_lanes(old self)
+
+  var visited = 0
+  for key in @crowded.keys() {
+    invariant @differ_only_in_lanes(old self)
+
+    tallies = snapshots.filter_map(snapshot => snapshot.get(key).map(value => copy value.tally))
+    visited += snapshots.size + tallies.sum(tally => tally.lane_count())
+    @sweep_key(key, tallies, own_lane, stretch)
   }
+
+  visited
+}
+
+fn Keys.sweep_key(
+  edit self,
+  key: EncodedKey,
+  snapshots: [Tally],
+  own_lane: LaneId,
+  stretch: Fingerprint,
+) {
+  claim @differ_only_in_lanes(old self)
+
+  var entry = copy @present.get(key) else panic("a crowded key is present")
+  entry.value.tally.sweep(snapshots, own_lane, stretch)
+  note_crowding(edit @crowded, key, entry.value.tally.is_crowded())
+  @present.put(key, entry)
+}
+
+// The same keys are present, with the same writes, totals and values.
+pub spec fn Keys.differ_only_in_lanes(self, before: Keys) -> Bool {
+  identical(@absent, before.absent) and every key: EncodedKey {
+    match (@present.at(key), before.present.at(key)) {
+      (some(entry), some(was)) => entry.differs_only_in_lanes(was)
+      (none, none) => true
+      else => false
+    }
+  }
+}
+
+spec fn Entry.differs_only_in_lanes(self, before: Entry) -> Bool {
+  @writes == before.writes
+    and @value.tally.total == before.value.tally.total
+    and @value.tally.is_empty() == before.value.tally.is_empty()
+    and identical(@value, Value { ..before.value, tally: @value.tally })
 }
 
 pub fn Keys.has_absent(self) -> Bool { @absent.size() > 0 }

@@ -4,8 +4,8 @@
 // it. Whoever joins that task has all of the lane, so one of its own later forks can carry on with
 // it. That way, each round of such tasks uses the lanes of the round before.
 //
-// A fork that's only made to carry news takes a spare lease too, since nothing tells it from a task.
-// Whoever joins that fork keeps the lease as a stray, and gives it back on being joined in turn.
+// A fork that's only made to carry news takes a spare lease too, since nothing tells it from a
+// task. So whoever joins a task takes back any of its own leases that the task has picked up.
 //
 // A lease can still be lost, or end up far from the tasks that need it. So new lanes are named by
 // their place in the tree of forks, and the naming starts again whenever just one revision is left.
@@ -18,8 +18,10 @@ import ./tallies { LaneId }
 pub unique type Lease {
   pub readonly lane: LaneId,
 
-  // The lane that all the others were named from, and how many have been named from this one.
+  // The lane that all the others were named from, the one that this was, and how many have been
+  // named from this one.
   root: LaneId,
+  namer: LaneId,
   lanes_named: u64 = 0,
 
   // The stretch in which the lane may first have been added to.
@@ -28,14 +30,14 @@ pub unique type Lease {
   // Each has the spares of its own last holder, for the helpers of its next one.
   spares: List<Lease> = [],
 
-  // The spares that another revision lent, and that this one has come by since it was forked.
-  strays: List<Lease> = [],
+  // The first few spares came with the lease, and its holder has picked up the rest.
+  spares_lent_with: Size = 0,
 
   // For a spare that's been lent, this is the lender's lane, until its holder forks or joins.
   lender: LaneId? = none,
 }
 
-pub fn Lease.new(root: LaneId) -> Lease { Lease { lane: root, root } }
+pub fn Lease.new(root: LaneId) -> Lease { Lease { lane: root, root, namer: root } }
 
 // Returns the lane for an amount that's being added.
 pub fn Lease.use_lane(edit self, stretch: Fingerprint) -> LaneId {
@@ -46,11 +48,13 @@ pub fn Lease.use_lane(edit self, stretch: Fingerprint) -> LaneId {
 // Returns the lease for a new fork.
 pub fn Lease.lend(edit self) -> Lease {
   @lender = none
-  var spare = @strays.pop() else @spares.pop() else {
+  var spare = @spares.pop() else {
     @lanes_named += 1
-    return Lease { lane: @lane.derived(@lanes_named), root: @root }
+    return Lease { lane: @lane.derived(@lanes_named), root: @root, namer: @lane }
   }
 
+  @spares_lent_with = min(@spares_lent_with, @spares.size)
+  spare.spares_lent_with = spare.spares.size
   spare.lender = @lane
   spare
 }
@@ -63,12 +67,14 @@ pub fn Lease.take_over(edit self, take joined: Lease, handover: Handover) {
   _ = @use_lane(handover.current)
   if handover.was_alone { return }
 
-  for stray in take replace(edit joined.strays, []) {
-    if stray.lender == @lane { @spares.push(stray) } else { joined.spares.push(stray) }
+  for spare in take joined.spares.split_off(joined.spares_lent_with) {
+    if spare.namer == @lane { @spares.push(spare) } else { joined.spares.push(spare) }
   }
 
   if joined.first_use == handover.ended and joined.spares.is_empty() { return }
-  if (joined.lender else @lane) == @lane { @spares.push(joined) } else { @strays.push(joined) }
+
+  // Each new root brings leases of its own, so those are kept only as far as forks have lacked one.
+  if joined.root == @root or @spares.size < Int(@lanes_named) { @spares.push(joined) }
 }
 
 // Keeps an abandoned revision's lease, if it's certain that nobody has an amount in its lanes that

@@ -34,10 +34,17 @@ fn total_of(lane: Lane?) -> i128 {
 pub type Tally { pub readonly total: i128, first: (LaneId, Lane)?, others: Trie<LaneId, Lane> }
   claim if @first is some((id, _)) { @others.at(id) is none }
 
+// A key with no more lanes than this isn't worth sweeping.
+const few_lanes = 16
+
 pub fn Tally.new() -> Tally { Tally { total: 0, first: none, others: Trie.new() } }
 
 // An amount of 0 is enough to make this false.
 pub fn Tally.is_empty(self) -> Bool { @first is none and @others.size() == 0 }
+
+pub fn Tally.lane_count(self) -> Int { Int(@first is not none) + @others.size() }
+
+pub fn Tally.is_crowded(self) -> Bool { @lane_count() > few_lanes }
 
 // The lane and the stretch must be the writing revision's own, and `id` must be new.
 pub fn Tally.add(edit self, amount: i128, id: Fingerprint, lane_id: LaneId, stretch: Fingerprint) {
@@ -61,7 +68,8 @@ pub fn Tally.join(edit self, theirs: Tally, base: Tally, handover: Handover?) {
   var unseen_total: i128 = 0, unseen_id: Fingerprint? = none
   for id in ids {
     var their_lane = theirs.lane(id)
-    if their_lane is some(lane) and (lane.stretch == handover?.ended or handover?.was_alone == true) {
+    if their_lane is some(lane)
+        and (lane.stretch == handover?.ended or handover?.was_alone == true) {
       unseen_total += total_of(lane)
       unseen_id = lane.seen.id
       their_lane = none
@@ -73,6 +81,33 @@ pub fn Tally.join(edit self, theirs: Tally, base: Tally, handover: Handover?) {
   if unseen_id is some(id) and handover is some(heir) {
     @add(unseen_total, id, heir.lane, heir.current)
   }
+}
+
+// Makes one amount, in the revision's own lane, of the lanes that none of the snapshots has. No
+// other revision has seen those, so any removal will see all or none of them.
+pub fn Tally.sweep(edit self, snapshots: [Tally], own_lane: LaneId, stretch: Fingerprint) {
+  claim @total == old @total and (@is_empty() == (old self).is_empty())
+
+  shared = Set.of(snapshots.flat_map(snapshot => snapshot.lane_ids()))
+  var unseen_total: i128 = 0, unseen_id: Fingerprint? = none
+  for id in @lane_ids() {
+    invariant @total + unseen_total == old @total
+    invariant if unseen_id is none { identical(self, old self) } else { not (old self).is_empty() }
+
+    if not shared.has(id) and @lane(id) is some(lane) {
+      unseen_total += total_of(lane)
+      unseen_id = lane.seen.id
+      @set_lane(id, none)
+    }
+  }
+
+  if unseen_id is some(id) { @add(unseen_total, id, own_lane, stretch) }
+}
+
+fn Tally.lane_ids(self) -> List<LaneId> {
+  var ids = @others.keys()
+  if @first is some((id, _)) { ids.push(id) }
+  ids
 }
 
 fn joined_lane(base: Lane?, mine: Lane?, theirs: Lane?) -> Lane? {

@@ -12,14 +12,22 @@ const count = KeyedCounter<Int>.new("count")
 const tally = KeyedCustom<Int, Int>.new("tally", 0, add_both)
 
 // `running` has the tasks that are alive, oldest first.
-type Job { root: Revision, running: List<Revision> = [], is_custom: Bool, additions: Int = 0 }
+type Job {
+  root: Revision,
+  running: List<Revision> = [],
+  is_custom: Bool,
+  keys: Int,
+  additions: Int = 0,
+}
 
 fn Job.add(edit self, task: Int) {
   @additions += 1
-  if @is_custom {
-    tally.update(edit @running[task], 0, (edit sum) => { sum += 1 })
-  } else {
-    count.add(edit @running[task], 0, 1)
+  for key in 0..@keys {
+    if @is_custom {
+      tally.update(edit @running[task], key, (edit sum) => { sum += 1 })
+    } else {
+      count.add(edit @running[task], key, 1)
+    }
   }
 }
 
@@ -27,17 +35,19 @@ fn Job.finish(edit self) { @root.join_all(replace(edit @running, [])) }
 
 const rounds = 400
 
-// Each round gets the same random numbers. The idle tasks stay alive throughout.
+// Each round gets the same random numbers. The idle tasks stay alive throughout. If a round may
+// leave `lease_bytes` behind, the job has enough keys that lanes would take far more.
 fn expect_level_memory(
   seed: Int,
   idle_tasks: Size,
   round: concurrent fn(edit Job, edit random.Rng),
+  lease_bytes: Int = 0,
 ) {
   (early, late) = tasks.isolated(limits: tasks.Limits { memory: 1 << 30 }, () => {
-    var job = Job { root: Revision.new(), is_custom: seed % 3 == 0 }
+    var job = Job { root: Revision.new(), is_custom: seed % 3 == 0, keys: 1 + lease_bytes / 100 }
     idle = job.root.fork_many(idle_tasks)
     before = bytes_left()
-    var sizes = List.filled(rounds, 0), additions = 0
+    var sizes = List.filled(rounds, 0)
     for edit size in sizes {
       var rng = random.new(seed)
       round(edit job, edit rng)
@@ -51,7 +61,7 @@ fn expect_level_memory(
   })
 
   // Keeping a lane or a lease for each round would take several times this.
-  expect late < early + 10_000
+  expect late < early + 10_000 + rounds * lease_bytes
 }
 
 fn bytes_left() -> Int {
@@ -123,11 +133,34 @@ fn Job.tangle(edit self, edit rng: random.Rng, others: Size, knows_the_root: Boo
 test "rounds that leave no task running don't make memory grow, wherever their tasks start" {
   set_time_limit(120s)
   seed = each(0..16)
-  (idle_tasks, is_root_replaced) = each((0, false), (0, true), (3, false))
-  expect_level_memory(seed, idle_tasks, (edit job, edit rng) => {
+  is_root_replaced = each(false, true)
+  expect_level_memory(seed, 0, (edit job, edit rng) => {
     var last = job.tangle(edit rng, 0, knows_the_root: true)
     if is_root_replaced { swap(edit last, edit job.root) }
     job.root.join(last)
+  })
+}
+
+test "beside idle tasks, such rounds leave at most a few leases, and nothing under their keys" {
+  set_time_limit(120s)
+  expect_level_memory(each(0..10), 3, (edit job, edit rng) => {
+    last = job.tangle(edit rng, 0, knows_the_root: true)
+    job.root.join(last)
+  }, lease_bytes: 700)
+}
+
+test "batches with roots of their own that report leave nothing, even beside idle tasks" {
+  set_time_limit(120s)
+  ends_by_abandoning = each(false, true)
+  expect_level_memory(each(0, 1), 3, (edit job, edit _) => {
+    job.running = [Revision.new(), Revision.new()]
+    for at in 0..2 {
+      job.add(at)
+      job.root.join(job.running[at].fork())
+    }
+
+    job.root.join(job.running.remove(0))
+    if ends_by_abandoning { job.root.abandon(job.running.remove(0)) } else { job.finish() }
   })
 }
 
