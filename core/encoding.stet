@@ -38,6 +38,7 @@ type Risk = nothing | deep_json | anything
 
 const risk<T: Bytes<Anywhere>>: Risk = risk_of(bytes.layout<T, Anywhere>)
 
+// allow(may-not-terminate): each call is given a part of its caller's layout, as the program is built
 fn risk_of(layout: Layout) -> Risk {
   worst([risk_of_part(layout.root)].list() + layout.types.map(risk_of_type))
 }
