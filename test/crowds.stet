@@ -1,6 +1,6 @@
 // Checks that progress reports don't get slower as more tasks make them.
 
-import forkjoin { Counter, Report, Revision }
+import forkjoin { Counter, CustomVariable, KeyedCustom, Report, Revision }
 import random
 
 const total = Counter.new("c")
@@ -39,6 +39,58 @@ fn report_quickly(joining_order: Order) -> Bool {
   is_right and time < 5s
 }
 
+fn add_both(base: Int, mine: Int, theirs: Int) -> Int { mine + theirs - base }
+
+const tally = CustomVariable<Int>.new("tally", 0, add_both)
+const tallies = KeyedCustom<Int, Int>.new("tallies", 0, add_both)
+
+type Kind = counter | custom | custom_key
+
+fn Kind.add_one(self, edit revision: Revision) {
+  match self {
+    :counter => total.add(edit revision, 1)
+    :custom => tally.update(edit revision, (edit sum) => { sum += 1 })
+    :custom_key => tallies.update(edit revision, 0, (edit sum) => { sum += 1 })
+  }
+}
+
+fn sum_of_all_kinds(revision: Revision) -> Int {
+  total.get(revision) + tally.get(revision) + tallies.get(revision, 0)
+}
+
+// Each report is a latest common ancestor of the last join.
+fn time_with_a_monitor(kind: Kind, count: Size) -> Duration {
+  start = Clock.monotonic()
+  var root = Revision.new(), monitor = root.fork(), tasks = root.fork_many(count)
+  for edit task in tasks {
+    kind.add_one(edit task)
+    monitor.join(task.fork())
+    kind.add_one(edit task)
+  }
+
+  root.join_all(tasks)
+  kind.add_one(edit monitor)
+  root.join(monitor)
+  if sum_of_all_kinds(root) != 2 * count + 1 { panic("each addition counts once") }
+  Clock.monotonic() - start
+}
+
+// A busy machine can spoil one measurement, so there are three tries.
+fn keeps_up_with_a_counter(kind: Kind) -> Bool {
+  for _ in 0..3 {
+    (usual, time) = (time_with_a_monitor(:counter, 64_000), time_with_a_monitor(kind, 64_000))
+    Console.print(
+      "64,000 tasks and a monitor: {usual.ms()} ms for a counter, {time.ms()} for {kind}"
+    )
+    if time < usual * 3 { return true }
+  }
+
+  false
+}
+
 fn main() -> u8 {
-  if Order.all.all(order => report_quickly(order)) { 0 } else { 1 }
+  is_quick = Order.all.all(order => report_quickly(order))
+    and keeps_up_with_a_counter(:custom)
+    and keeps_up_with_a_counter(:custom_key)
+  if is_quick { 0 } else { 1 }
 }

@@ -71,3 +71,11 @@ test "a task costs about the same among 16 times as many, however they start, re
   long = steps_of(() => crowd.run(16 * 100))
   expect long < 2 * 16 * short
 }
+
+test "joining a monitor costs about the same for each of 16 times as many tasks" {
+  set_time_limit(120s)
+  kind = each(Kind.all)
+  short = steps_of(() => { _ = time_with_a_monitor(kind, 200) })
+  long = steps_of(() => { _ = time_with_a_monitor(kind, 16 * 200) })
+  expect long < 2 * 16 * short
+}

@@ -196,3 +196,18 @@ test "peers that have swapped forks merge their ancestors in the joining peer's 
   second.join(third)
   expect text.get(second) == "((-:(-:b+a)+c):x+y)"
 }
+
+test "a monitor's ancestor with the root is the merge of its tasks' reports" {
+  text = CustomVariable<Text>.new("text", "-", abbreviate)
+  var root = Revision.new(), monitor = root.fork(), a = root.fork(), b = root.fork()
+  text.set(edit a, "a")
+  monitor.join(a.fork())
+  text.set(edit a, "b")
+  text.set(edit b, "c")
+  monitor.join(b.fork())
+  text.set(edit b, "d")
+  root.join_all([a, b])
+  text.set(edit monitor, "e")
+  root.join(monitor)
+  expect text.get(root) == "((-:a+c):(-:b+d)+e)"
+}
