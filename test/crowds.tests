@@ -79,3 +79,60 @@ test "joining a monitor costs about the same for each of 16 times as many tasks"
   long = steps_of(() => { _ = time_with_a_monitor(kind, 16 * 200) })
   expect long < 2 * 16 * short
 }
+
+// The tasks report to a monitor in each wave, and end at the root. So the join of those two has a
+// latest common ancestor for each task.
+data Watch {
+  starts_together: Bool,
+  follows_a_crowd: Bool,
+  root_writes: Bool,
+  waves: List<Order>,
+  joining_order: Order,
+  monitor_joins: Bool,
+}
+
+fn random_watch(edit rng: random.Rng) -> Watch {
+  Watch {
+    starts_together: rng.below(2) == 0,
+    follows_a_crowd: rng.below(3) == 0,
+    root_writes: rng.below(2) == 0,
+    waves: List.filled_by(1 + rng.below(2), _ => random_order(edit rng)),
+    joining_order: random_order(edit rng),
+    monitor_joins: rng.below(2) == 0,
+  }
+}
+
+// Returns the steps of the last join.
+fn Watch.run(self, kind: Kind, count: Size) -> Int {
+  var rng = random.new(count), root = Revision.new(), monitor = root.fork()
+  var earlier = root.fork_many(if @follows_a_crowd { count } else { 0 })
+  for edit task in earlier { root.join(task.fork()) }
+
+  var tasks = root.fork_many(if @starts_together { count } else { 0 })
+  for order in @waves {
+    order.arrange(edit tasks, edit rng)
+    for at in 0..count {
+      if @root_writes { kind.add_one(edit root) }
+      if at == tasks.size { tasks.push(root.fork()) }
+      kind.add_one(edit tasks[at])
+      monitor.join(tasks[at].fork())
+      kind.add_one(edit tasks[at])
+    }
+  }
+
+  @joining_order.arrange(edit tasks, edit rng)
+  root.join_all(tasks)
+  kind.add_one(edit monitor)
+  if @monitor_joins { swap(edit root, edit monitor) }
+  steps = steps_of(() => { root.join(monitor.fork()) })
+  expect sum_of_all_kinds(root) == @waves.size * count * (2 + Int(@root_writes)) + 1
+  steps
+}
+
+test "a join costs about the same for each of 16 times as many ancestors, whatever they wrote" {
+  set_time_limit(120s)
+  seed = each(0..18)
+  var rng = random.new(seed)
+  (watch, kind) = (random_watch(edit rng), Kind.all[seed % Kind.all.size])
+  expect watch.run(kind, 16 * 100) < 2 * 16 * watch.run(kind, 100)
+}
