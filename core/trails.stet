@@ -243,6 +243,8 @@ pub spec fn Trail.shortcut_finds(self, other: Trail, ancestor: Trail?, forks: [F
 // For each trail after the first, returns its meeting points with all those before it taken
 // together. That's quicker than joining them, if they're long and differ throughout.
 pub fn meeting_points_in_turn(trails: [Trail]) -> List<List<ForkId>> {
+  if trails.size > few_trails { return meeting_points_by_search(trails) }
+
   (first, later) = (trails[0], trails[1..])
   var found = List.filled(later.size, List<ForkId>())
   for fork in Set.of(later.flat_map(trail => first.as_child.changed_keys(trail.as_child))) {
@@ -256,6 +258,36 @@ pub fn meeting_points_in_turn(trails: [Trail]) -> List<List<ForkId>> {
   }
 
   found
+}
+
+// Up to about this many, it's quicker to look for each fork on each trail than to search them.
+const few_trails = 64
+
+// The same as `meeting_points_in_turn`, but quick even for thousands of trails. Only the first to
+// pass a side of a fork matters, so a part that several of them share is read just once.
+fn meeting_points_by_search(trails: [Trail]) -> List<List<ForkId>> {
+  var wanted = Trie<ForkId, ForkId>.new()
+  for at in 1..trails.size {
+    for fork in trails[at - 1].as_child.changed_keys(trails[at].as_child) {
+      if not wanted.has(fork) { wanted.put(fork, fork) }
+    }
+  }
+
+  var found = List.filled(trails.size, List<ForkId>()), passed = Map<ForkId, Side>()
+  var searched = Searched<ForkId, Passage>.new()
+  for at, trail in trails {
+    var closed = List<ForkId>()
+    trail.passages.search(wanted, edit searched, (fork, passage) => {
+      edit side = passed.get_or_insert(fork, passage.side)
+      if are_opposite(side, passage.side) { found[at].push(fork) }
+      side = side.union(passage.side)
+      if side == :both { closed.push(fork) }
+    })
+
+    for fork in closed { wanted.remove(fork) }
+  }
+
+  found.split_off(1)
 }
 
 // Returns the position of the ancestor's trail that's most like this one.
