@@ -1,6 +1,6 @@
 // Checks the time that keyed variables take in large runs.
 
-import forkjoin { Counter, KeyedCounter, KeyedCustom, Revision, SetVariable }
+import forkjoin { Counter, KeyedCounter, KeyedCustom, KeyedSet, Revision, SetVariable }
 import random
 
 const count = KeyedCounter<Text>.new("count")
@@ -144,8 +144,37 @@ fn swap_among_eight(kind: Kind, rounds: Size) -> Bool {
   peers.all(peer => kind.total(peer) == 8 * rounds)
 }
 
+const groups = KeyedSet<Text, Int>.new("groups")
+
+// When a task is joined that only adds one of the old elements again, if there is one.
+type Straggler = absent | first | last
+
+fn replace_a_large_set(straggler: Straggler) -> Bool {
+  var root = Revision.new()
+  for element in 0..100_000 { groups.add(edit root, "k", element) }
+  var tasks = root.fork_many(2000), expected = Set<Int>()
+  for at, edit task in tasks {
+    groups.remove_key(edit task, "k")
+    groups.add(edit task, "k", -1 - at)
+    expected.add(-1 - at)
+  }
+
+  if straggler != :absent {
+    var task = root.fork()
+    groups.add(edit task, "k", 7)
+    expected.add(7)
+    tasks.insert(if straggler == :first { 0 } else { tasks.size }, task)
+  }
+
+  root.join_all(tasks)
+  groups.get(root, "k") == expected
+}
+
 fn main() -> u8 {
   times = [
+    time_of("2,000 tasks that replace a large set", () => replace_a_large_set(:absent)),
+    time_of("the same, after one that adds", () => replace_a_large_set(:first)),
+    time_of("the same, before one that adds", () => replace_a_large_set(:last)),
     time_of("10,000 tasks among 100,000 keys", () => small_tasks_among_many_keys()),
     time_of("10,000 keys forgotten among 100,000", () => forget_among_many_keys()),
     time_of("2,000 rounds of reports and removals", () => report_and_remove(2000)),
