@@ -5,6 +5,7 @@ import forkjoin {
   Counter, CustomVariable, KeyedCounter, KeyedCustom, KeyedList, KeyedSet, ListVariable, Revision,
   SetVariable,
 }
+import random
 import ./work { steps_of }
 
 fn keep_mine(_base: Text, mine: Text, _theirs: Text) -> Text { mine }
@@ -232,4 +233,95 @@ fn steps_per_forgetful_report(reports: Size) -> Int {
 
 test "a worker that forgets before each report doesn't pay for its earlier ones" {
   expect steps_per_forgetful_report(1600) < 2 * steps_per_forgetful_report(small)
+}
+
+// How a key's old elements get to the revision that forks the tasks.
+type Source = itself | tasks | reports | a_busy_helper
+
+fn Source.fill(self, edit boss: Revision, size: Size) {
+  var helper = boss.fork()
+  for element in 0..size {
+    match self {
+      :itself => groups.add(edit boss, 0, element)
+      :a_busy_helper => {
+        groups.add(edit helper, 0, element)
+        helper.abandon(helper.fork())
+      }
+      :tasks | :reports => {
+        var task = boss.fork()
+        groups.add(edit task, 0, element)
+        if self == :reports { boss.join(task.fork()) }
+        boss.join(task)
+      }
+    }
+  }
+
+  boss.join(helper)
+}
+
+// What a task does to the key. The first one always removes it.
+type Act = remove | replace | replace_and_report | restore_an_old_one | only_add
+
+// The tasks come in two waves, and the boss may change the key in between. Whoever joins them may
+// first add many new elements of its own.
+data Clearance {
+  source: Source,
+  acts: List<Act>,
+  has_two_ancestors: Bool,
+  boss_joins: Bool,
+  joiner_adds: Bool,
+}
+
+fn random_clearance(edit rng: random.Rng) -> Clearance {
+  Clearance {
+    source: Source.all[rng.below(Source.all.size)],
+    acts: [Act.replace].list()
+      + List.filled_by(rng.below(3), _ => Act.all[rng.below(Act.all.size)]),
+    has_two_ancestors: rng.below(2) == 0,
+    boss_joins: rng.below(2) == 0,
+    joiner_adds: rng.below(2) == 0,
+  }
+}
+
+// The set and the number of tasks both grow with `size`. Returns the steps of each later join.
+fn Clearance.steps_per_join(self, size: Size) -> Int {
+  var root = Revision.new(), boss = root.fork()
+  @source.fill(edit boss, size)
+  var tasks = boss.fork_many(size / 4)
+  if @has_two_ancestors { groups.add(edit boss, 0, size) }
+  tasks.append(boss.fork_many(size / 4))
+  if @boss_joins { swap(edit root, edit boss) } else { root.join(boss.fork()) }
+
+  var expected = Set<Int>(), news = List<Revision>()
+  if @joiner_adds {
+    expected.extend(List.filled_by(2 * size, at => 2 * size + at))
+  }
+
+  for element in expected { groups.add(edit root, 0, element) }
+  for at, edit task in tasks {
+    act = @acts[at % @acts.size]
+    element = if act == :restore_an_old_one { at } else { -1 - at }
+    if act != :only_add or at == size / 4 { groups.remove_key(edit task, 0) }
+    if act == :remove { continue }
+
+    groups.add(edit task, 0, element)
+    expected.add(element)
+    if act == :replace_and_report { news.push(task.fork()) }
+  }
+
+  // These have the first join from each ancestor, which does have elements to undo.
+  var later = tasks.split_off(size / 4 + size / 8)
+  root.join_all(tasks)
+  later.append(news)
+  count = later.size
+  steps = steps_of(() => { root.join_all(replace(edit later, [])) })
+  expect groups.get(root, 0) == expected
+  steps / count
+}
+
+test "a join doesn't pay for elements that are already gone, or for those that replaced them" {
+  set_time_limit(120s)
+  var rng = random.new(each(0..24))
+  clearance = random_clearance(edit rng)
+  expect clearance.steps_per_join(1280) < 2 * clearance.steps_per_join(80)
 }
