@@ -45,6 +45,7 @@
     merge's base is the initial value.
 17. A key's reads and writes, and a join, take time for the keys that they touch, however many
     others there are. Progress reports and peers keep their pace as they do with plain variables.
+    Once a removal of a set's key has been joined, later ones don't pay again for its elements.
 18. Repeated rounds of tasks that add under the same counter keys and are joined don't make memory
     grow, whether the tasks are forks or new roots, and even if they report and catch up. A removed
     key's value is freed once no snapshot needs it. README.md lists what does grow, under Costs.

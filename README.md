@@ -259,6 +259,12 @@ few hundred bytes, however many keys it wrote. For example, it does if the root 
 which has reported. Otherwise each round may add lanes. Tasks that report leave some for good if,
 between rounds, the root sends a fork to an observer that stays alive.
 
+Removing a set's key is one write, however many elements it had. The first join to bring that removal
+takes time for those, and later joins of tasks that removed them too don't: 2,000 tasks that each
+replaced 100,000 elements took 0.2 s. But if the joining side still has an element that was added
+before some task's fork, or reported by a task that was forked earlier, that task's join also goes
+through the joining side's elements or the ancestor's, whichever are fewer.
+
 Two patterns take time in n², since each join has many lanes to go through:
 - After n tasks have each written a key and reported, n tasks that saw those writes each remove it,
   write it and report. It took 2.5 s for 4,000. Having the first n tasks remove it is as slow, if

@@ -41,6 +41,9 @@ pub unique type Revision {
   // Names the adds to sets and keys that have been made or joined since the last fork.
   stretch: Fingerprint,
 
+  // Counts the forks on the longest path to here, which gives each add to a set its time.
+  clock: Int,
+
   // Says which lane this revision's amounts go in, under any key.
   lease: Lease,
   sweeps: Schedule = Schedule.new(),
@@ -50,7 +53,7 @@ pub unique type Revision {
 pub fn Revision.new() -> Revision uses Random.bytes {
   var source = Source.new()
   lease = Lease.new(source.next())
-  Revision.start(Cells.new(), Ancestry.new(), source, lease)
+  Revision.start(Cells.new(), Ancestry.new(), source, lease, 0)
 }
 
 // Returns a revision that starts with this one's values, without copying them. From here on,
@@ -62,7 +65,8 @@ pub fn Revision.fork(edit self) -> Revision uses nothing {
   ancestry = @ancestry.fork(@source.next(), @cells)
   @run_id = @source.next()
   @stretch = @run_id
-  Revision.start(@cells, ancestry, @source.split(), @lease.lend())
+  @clock += 1
+  Revision.start(@cells, ancestry, @source.split(), @lease.lend(), @clock)
 }
 
 // Brings in each of the other revision's writes that this one doesn't have yet. Any revision can
@@ -163,6 +167,7 @@ spec fn Revision.is_join_from(
   handover = Handover {
     ended: theirs.stretch,
     current: mine.stretch,
+    time: max(mine.clock, theirs.clock),
     lane: mine.lease.lane,
     was_alone: theirs.ancestry.is_alone(),
   }
@@ -180,18 +185,21 @@ fn Revision.start(
   take ancestry: Ancestry,
   take source: Source,
   take lease: Lease,
+  clock: Int,
 ) -> Revision {
   run_id = source.next()
-  Revision { cells, ancestry, source, run_id, stretch: run_id, lease }
+  Revision { cells, ancestry, source, run_id, stretch: run_id, clock, lease }
 }
 
 // Does the rest of a join, once the ancestries are joined and have given the common ancestor.
 fn Revision.finish_join(edit self, take other: Revision, base: Cells) -> Report {
   claim @is_join_from(base, old self, other, result)
 
+  @clock = max(@clock, other.clock)
   handover = Handover {
     ended: other.stretch,
     current: @stretch,
+    time: @clock,
     lane: @lease.lane,
     was_alone: other.ancestry.is_alone(),
   }

@@ -103,7 +103,7 @@ pub fn KeyedSet.new(name: Str) -> KeyedSet<K, T> {
 
 pub fn KeyedSet.add(self, edit revision: Revision, key: K, element: T) {
   encoded = encoding.encode_for(@declaration.name, element)
-  revision.write_key(@declaration, key, :add_element(encoded))
+  revision.write_key(@declaration, key, :add_element(encoded, revision.clock))
 }
 
 pub fn KeyedSet.remove(self, edit revision: Revision, key: K, element: T) {

@@ -83,8 +83,11 @@ pub fn SetVariable.new(name: Str) -> SetVariable<T> {
 
 pub fn SetVariable.add(self, edit revision: Revision, element: T) {
   encoded = encoding.encode_for(@declaration.name, element)
-  stretch = revision.stretch
-  revision.write(@declaration, (edit content, id) => content.as_members().add(encoded, id, stretch))
+  (stretch, time) = (revision.stretch, revision.clock)
+  revision.write(
+    @declaration,
+    (edit content, id) => content.as_members().add(encoded, id, stretch, time),
+  )
 }
 
 pub fn SetVariable.remove(self, edit revision: Revision, element: T) {

@@ -38,7 +38,7 @@ fn Value.is_empty(self) -> Bool {
 pub type Edit =
   | add_amount(Int, LaneId)
   | append(List<u8>, Fingerprint)
-  | add_element(List<u8>)
+  | add_element(List<u8>, Int)
   | remove_element(List<u8>)
   | set(Frozen<List<u8>>, LaneId)
   | remove_key
@@ -49,7 +49,7 @@ fn Value.apply(edit self, change: Edit, id: Fingerprint, stretch: Fingerprint) {
   match change {
     :add_amount(amount, lane) => @tally.add(amount, id, lane, stretch)
     :append(item, run_id) => @items.append(run_id, item)
-    :add_element(element) => @members.add(element, id, stretch)
+    :add_element(element, time) => @members.add(element, id, stretch, time)
     :remove_element(element) => @members.remove(element)
     :set(encoded, lane) => {
       @tally.add(0, id, lane, stretch)
@@ -65,7 +65,7 @@ spec fn Value.shows(self, change: Edit, before: Value) -> Bool {
     :add_amount(amount, _) => not @tally.is_empty() and @tally.total == before.tally.total + amount
     :set(encoded, _) => not @tally.is_empty() and identical(@encoded, encoded)
     :remove_key => @is_empty()
-    :append(_, _) | :add_element(_) | :remove_element(_) => true
+    :append(_, _) | :add_element(_, _) | :remove_element(_) => true
   }
 }
 

@@ -13,13 +13,20 @@ Element is Hashed {
 }
 
 // A stretch is a revision's life from one of its forks to the next. While it lasts, no other
-// revision has seen its adds.
-type Add { id: Fingerprint, stretch: Fingerprint }
+// revision has seen its adds. `time` is by the revision's clock, so an add that's made after a fork
+// is later than any in that fork's snapshot.
+type Add { id: Fingerprint, stretch: Fingerprint, time: Int }
 
-// Says that a join ends one stretch, and makes its adds part of another. `lane` is the joining
-// revision's, for core/tallies.stet. If the joined revision `was_alone`, nobody else has seen the
-// adds of its earlier stretches either.
-pub data Handover { ended: Fingerprint, current: Fingerprint, lane: Fingerprint, was_alone: Bool }
+// Says that a join ends one stretch, and makes its adds part of another, at that `time`. The rest
+// is for core/tallies.stet. `lane` is the joining revision's. If the joined revision `was_alone`,
+// nobody else has seen the amounts of its earlier stretches either.
+pub data Handover {
+  ended: Fingerprint,
+  current: Fingerprint,
+  time: Int,
+  lane: Fingerprint,
+  was_alone: Bool,
+}
 
 // An element that has no adds left is taken out of the set.
 type Member { adds: List<Add> }
@@ -28,7 +35,21 @@ Member is Fingerprinted {
   fn fingerprint(self) -> Fingerprint { fingerprints.sum(@adds.map(add => add.id)) }
 }
 
-pub type Members { by_element: Trie<Element, Member> }
+// The bounds on the adds' times can show that a set has none of an ancestor's. Removals leave
+// `earliest` too low, so it's worked out again once joins have spent that long on removed elements.
+pub type Members {
+  by_element: Trie<Element, Member>,
+  earliest: Int = Int.max_value(),
+  latest: Int = 0,
+  spent_on_removed: Int = 0,
+}
+  claim are_between(@by_element, @earliest, @latest)
+
+spec fn are_between(by_element: Trie<Element, Member>, earliest: Int, latest: Int) -> Bool {
+  every element: Element {
+    every add in adds_of(by_element.at(element)) { earliest <= add.time <= latest }
+  }
+}
 
 spec fn Members.adds(self, element: Element) -> [Add] {
   if @by_element.at(element) is some(member) { member.adds } else { [] }
@@ -43,13 +64,19 @@ pub fn Members.size(self) -> Int { @by_element.size() }
 pub fn Members.has(self, element: [u8]) -> Bool { @by_element.has(Element { bytes: element }) }
 
 // The new add replaces the earlier ones, since any removal that sees it will have seen those too.
-pub fn Members.add(edit self, element: [u8], id: Fingerprint, stretch: Fingerprint) {
+pub fn Members.add(edit self, element: [u8], id: Fingerprint, stretch: Fingerprint, time: Int) {
   claim every other: Element {
     @adds(other)
-      == if other.bytes == element { [Add { id, stretch }] } else { (old self).adds(other) }
+      == if other.bytes == element { [Add { id, stretch, time }] } else { (old self).adds(other) }
   }
 
-  @by_element.put(Element { bytes: element }, Member { adds: [Add { id, stretch }] })
+  @allow_for(time)
+  @by_element.put(Element { bytes: element }, Member { adds: [Add { id, stretch, time }] })
+}
+
+fn Members.allow_for(edit self, time: Int) {
+  @earliest = min(@earliest, time)
+  @latest = max(@latest, time)
 }
 
 pub fn Members.remove(edit self, element: [u8]) {
@@ -71,23 +98,123 @@ pub fn Members.elements(self) -> List<List<u8>> {
 pub fn Members.join(edit self, theirs: Members, base: Members, handover: Handover?) {
   claim @is_join_of(base, old self, theirs, handover)
 
+  // Their side may have removed a whole key in one write, and so may many others after it.
+  if base.size() <= 2 * theirs.size() { return @join_changes(theirs, base, handover) }
+
+  if @earliest > base.latest {
+    return @join_elements(theirs.by_element.keys(), theirs, base, handover)
+  }
+
+  @spent_on_removed += min(@size(), base.size())
+  if @size() < base.size() {
+    removed = @by_element.keys()
+      .filter(held => base.by_element.has(held) and not theirs.by_element.has(held))
+    @join_elements(theirs.by_element.keys() + removed, theirs, base, handover)
+  } else {
+    @join_changes(theirs, base, handover)
+  }
+
+  if @spent_on_removed >= @size() { @find_earliest() }
+}
+
+fn Members.join_changes(edit self, theirs: Members, base: Members, handover: Handover?) {
+  claim @is_join_of(base, old self, theirs, handover)
+
   changes = base.by_element.changes(theirs.by_element)
   for done, change in changes {
     invariant every element: Element {
       if trie.times_listed(changes[..done], element) > 0 {
         @has_joined(element, base, old self, theirs, handover)
       } else {
-        identical(@by_element.at(element), (old self).by_element.at(element))
+        @has_kept(element, old self)
       }
     }
 
-    @by_element.update(change.key, (edit held) => {
-      adds = joined_adds(adds_of(change.before), adds_of(held), adds_of(change.after), handover)
-      held = if adds.is_empty() { none } else { Member { adds } }
-    })
+    @join_element(change.key, adds_of(change.after), adds_of(change.before), handover)
   }
 }
 
+// Joins just these elements. It leaves out only ones that a join has nothing to do for.
+fn Members.join_elements(
+  edit self,
+  elements: [Element],
+  theirs: Members,
+  base: Members,
+  handover: Handover?,
+) {
+  proved require every element: Element {
+    elements.count_of(element) == 1
+      or (elements.count_of(element) == 0 and @has_nothing_to_undo(element, base, theirs))
+  }
+
+  claim @is_join_of(base, old self, theirs, handover)
+
+  for done, element in elements {
+    invariant every other: Element {
+      if elements[..done].count_of(other) > 0 and base.differs_at(other, theirs) {
+        @has_joined(other, base, old self, theirs, handover)
+      } else {
+        @has_kept(other, old self)
+      }
+    }
+
+    (before, after) = (base.by_element.get(element), theirs.by_element.get(element))
+    if before?.fingerprint() != after?.fingerprint() {
+      @join_element(element, adds_of(after), adds_of(before), handover)
+    }
+  }
+}
+
+fn Members.join_element(
+  edit self,
+  element: Element,
+  theirs: [Add],
+  base: [Add],
+  handover: Handover?,
+) {
+  claim @holds(element) == (@adds(element).size > 0)
+  claim are_joined(@adds(element), base, (old self).adds(element), theirs, handover)
+  claim every other: Element { other == element or @has_kept(other, old self) }
+
+  @allow_for_all(theirs, handover)
+  @by_element.update(element, (edit held) => {
+    adds = joined_adds(base, adds_of(held), theirs, handover)
+    held = if adds.is_empty() { none } else { Member { adds } }
+  })
+}
+
+fn Members.allow_for_all(edit self, theirs: [Add], handover: Handover?) {
+  claim identical(@by_element, old @by_element)
+    and @earliest <= old @earliest
+    and @latest >= old @latest
+  claim every add in theirs { is_unseen(add, handover) or @earliest <= add.time <= @latest }
+  claim if handover is some(stretches) { @earliest <= stretches.time <= @latest }
+
+  if handover is some(stretches) { @allow_for(stretches.time) }
+  for add in theirs {
+    if not (handover is some(stretches) and stretches.covers(add)) { @allow_for(add.time) }
+  }
+}
+
+fn Members.find_earliest(edit self) {
+  claim identical(@by_element, old @by_element)
+
+  var earliest = Int.max_value()
+  entries = @by_element.entries()
+  for done, entry in entries {
+    invariant every seen in entries[..done] {
+      every add in seen.item.adds { earliest <= add.time }
+    }
+
+    earliest = min(earliest, entry.item.adds.map(add => add.time).min() else earliest)
+  }
+
+  @earliest = earliest
+  @spent_on_removed = 0
+}
+
+// Each element that their side has changed is joined, unless that would change none of its adds.
+// Any other is left as it was.
 pub spec fn Members.is_join_of(
   self,
   base: Members,
@@ -97,12 +224,30 @@ pub spec fn Members.is_join_of(
 ) -> Bool {
   opaque
   every element: Element {
-    if base.by_element.shows_change(theirs.by_element, element) {
-      @has_joined(element, base, mine, theirs, handover)
-    } else {
-      identical(@by_element.at(element), mine.by_element.at(element))
-    }
+    is_joined =
+      base.differs_at(element, theirs) and @has_joined(element, base, mine, theirs, handover)
+    may_stay = not base.by_element.shows_change(theirs.by_element, element)
+      or mine.has_nothing_to_undo(element, base, theirs)
+    is_joined or (may_stay and @has_kept(element, mine))
   }
+}
+
+spec fn Members.has_kept(self, element: Element, before: Members) -> Bool {
+  identical(@by_element.at(element), before.by_element.at(element))
+}
+
+spec fn Members.differs_at(self, element: Element, other: Members) -> Bool {
+  @by_element.at(element)?.fingerprint() != other.by_element.at(element)?.fingerprint()
+}
+
+// Their side has no add to bring, and each of this side's survives.
+spec fn Members.has_nothing_to_undo(
+  self,
+  element: Element,
+  base: Members,
+  theirs: Members,
+) -> Bool {
+  not theirs.holds(element) and every add in @adds(element) { not base.adds(element).has(add) }
 }
 
 spec fn Members.has_joined(
@@ -154,6 +299,13 @@ spec fn is_unseen(add: Add, handover: Handover?) -> Bool {
 
 fn joined_adds(base: [Add], mine: [Add], theirs: [Add], handover: Handover?) -> List<Add> {
   claim are_joined(result, base, mine, theirs, handover)
+  claim every add in result {
+    if is_unseen(add, handover) {
+      add.time == handover?.time
+    } else {
+      mine.has(add) or theirs.has(add)
+    }
+  }
 
   var adds = surviving_adds(base, mine, theirs)
   if handover is some(stretches) { combine_unseen(edit adds, stretches) }
@@ -186,12 +338,13 @@ fn combine_unseen(edit adds: List<Add>, handover: Handover) {
   claim every add in adds {
     if is_unseen(add, handover) {
       add.stretch == handover.current
+        and add.time == handover.time
         and any was in old adds { is_unseen(was, handover) and was.id == add.id }
     }
   }
 
   unseen = adds.first_where(add => handover.covers(add)) else return
-  combined = Add { id: unseen.id, stretch: handover.current }
+  combined = Add { id: unseen.id, stretch: handover.current, time: handover.time }
   adds.retain(add => not handover.covers(add))
   adds.push(combined)
 }
