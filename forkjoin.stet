@@ -13,7 +13,7 @@ import ./core/fingerprints { Fingerprint, Source }
 import ./core/keys { Edit, EncodedKey, Value }
 import ./core/leases { Lease }
 import ./core/lists { Items }
-import ./core/sets { Handover, Members }
+import ./core/sets { Handover, Members, Stamp }
 import ./core/sweeps { Schedule }
 import ./core/tallies { LaneId }
 
@@ -47,6 +47,9 @@ pub unique type Revision {
   // Says which lane this revision's amounts go in, under any key.
   lease: Lease,
   sweeps: Schedule = Schedule.new(),
+
+  // The cells as the latest join left them, before any sweep. This takes no memory.
+  last_joined: ProofOnly<Cells> = proof_only(Cells.new()),
 }
 
 // Starts a revision in which no variable has been written.
@@ -172,10 +175,8 @@ spec fn Revision.is_join_from(
     was_alone: theirs.ancestry.is_alone(),
   }
 
-  (any joined: Cells {
-    joined.are_join_of(base, mine.cells, theirs.cells, handover)
-      and @cells.differ_only_in_lanes(joined)
-  })
+  @last_joined.are_join_of(base, mine.cells, theirs.cells, handover)
+    and @cells.differ_only_in_lanes(@last_joined)
     and @cells.add_up(base, mine.cells, theirs.cells)
     and cells.is_report_of(report, base, mine.cells, theirs.cells)
 }
@@ -208,6 +209,7 @@ fn Revision.finish_join(edit self, take other: Revision, base: Cells) -> Report 
   if @ancestry.is_alone() { @lease.start_again() }
   @run_id = @source.next()
   report = @cells.join(other.cells, base, handover)
+  @last_joined = proof_only(@cells)
   @sweep_lanes(other.sweeps)
   report
 }

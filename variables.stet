@@ -83,11 +83,8 @@ pub fn SetVariable.new(name: Str) -> SetVariable<T> {
 
 pub fn SetVariable.add(self, edit revision: Revision, element: T) {
   encoded = encoding.encode_for(@declaration.name, element)
-  (stretch, time) = (revision.stretch, revision.clock)
-  revision.write(
-    @declaration,
-    (edit content, id) => content.as_members().add(encoded, id, stretch, time),
-  )
+  now = Stamp { stretch: revision.stretch, time: revision.clock }
+  revision.write(@declaration, (edit content, id) => content.as_members().add(encoded, id, now))
 }
 
 pub fn SetVariable.remove(self, edit revision: Revision, element: T) {

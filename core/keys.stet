@@ -4,7 +4,7 @@
 import ./cells { Custom }
 import ./fingerprints { Fingerprint }
 import ./lists { Items }
-import ./sets { Handover, Members }
+import ./sets { Handover, Members, Stamp }
 import ./tallies { LaneId, Tally }
 import ./trie { Fingerprinted, Hashed, Trie }
 
@@ -49,7 +49,7 @@ fn Value.apply(edit self, change: Edit, id: Fingerprint, stretch: Fingerprint) {
   match change {
     :add_amount(amount, lane) => @tally.add(amount, id, lane, stretch)
     :append(item, run_id) => @items.append(run_id, item)
-    :add_element(element, time) => @members.add(element, id, stretch, time)
+    :add_element(element, time) => @members.add(element, id, Stamp { stretch, time })
     :remove_element(element) => @members.remove(element)
     :set(encoded, lane) => {
       @tally.add(0, id, lane, stretch)

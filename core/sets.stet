@@ -17,6 +17,9 @@ Element is Hashed {
 // is later than any in that fork's snapshot.
 type Add { id: Fingerprint, stretch: Fingerprint, time: Int }
 
+// When an add is made.
+pub data Stamp { stretch: Fingerprint, time: Int }
+
 // Says that a join ends one stretch, and makes its adds part of another, at that `time`. The rest
 // is for core/tallies.stet. `lane` is the joining revision's. If the joined revision `was_alone`,
 // nobody else has seen the amounts of its earlier stretches either.
@@ -46,8 +49,11 @@ pub type Members {
   claim are_between(@by_element, @earliest, @latest)
 
 spec fn are_between(by_element: Trie<Element, Member>, earliest: Int, latest: Int) -> Bool {
+  opaque
   every element: Element {
-    every add in adds_of(by_element.at(element)) { earliest <= add.time <= latest }
+    if by_element.at(element) is some(member) {
+      every add in member.adds { earliest <= add.time <= latest }
+    }
   }
 }
 
@@ -64,14 +70,15 @@ pub fn Members.size(self) -> Int { @by_element.size() }
 pub fn Members.has(self, element: [u8]) -> Bool { @by_element.has(Element { bytes: element }) }
 
 // The new add replaces the earlier ones, since any removal that sees it will have seen those too.
-pub fn Members.add(edit self, element: [u8], id: Fingerprint, stretch: Fingerprint, time: Int) {
+pub fn Members.add(edit self, element: [u8], id: Fingerprint, now: Stamp) {
   claim every other: Element {
-    @adds(other)
-      == if other.bytes == element { [Add { id, stretch, time }] } else { (old self).adds(other) }
+    added = Add { id, stretch: now.stretch, time: now.time }
+    @adds(other) == if other.bytes == element { [added] } else { (old self).adds(other) }
   }
 
-  @allow_for(time)
-  @by_element.put(Element { bytes: element }, Member { adds: [Add { id, stretch, time }] })
+  @allow_for(now.time)
+  add = Add { id, stretch: now.stretch, time: now.time }
+  @by_element.put(Element { bytes: element }, Member { adds: [add] })
 }
 
 fn Members.allow_for(edit self, time: Int) {
