@@ -1,12 +1,9 @@
 # Notes
 
 ## Open questions about the spec
-- Is it enough that `forget_absent_keys` keeps a key while another revision may have seen a write to
-  it? The ticket says to forget every absent key, but a join with that revision needs the key's
-  record. Without it a removal would be lost, or the forgetting would pass for a write and run a
-  merge, against rules 3, 4, 14 and 15. So such a key isn't forgotten or counted, and a later call
-  gets it. A job that always has a recent fork alive may never get to forget some keys. Freeing
-  those would take a new way for joins to tell who wrote a key.
+- Is a panic enough for a value that can't be read back? The ticket asks for a message that names
+  the variable, but Stet shows a panic's values only in tests and `--dev` builds. A failure could
+  name it in any build, but every program that writes or joins would have to handle or declare it.
 
 ## Rules that must always hold
 1. Nobody sees my writes until they fork from me or join me, and I see nobody else's until then.
@@ -33,13 +30,13 @@
 12. For a fixed number of peers that join each other's forks, a long run's time and memory grow
     roughly in proportion to its rounds, whether they write counters, sets or lists.
 13. Progress reports from many tasks take time roughly in proportion to the number of tasks, in
-    whatever order they report and are joined. README.md lists the exceptions to rules 11 to 13,
-    under Costs.
+    whatever order they report and are joined, and whichever kind of variable they write. README.md
+    lists the exceptions to rules 6, 11 to 13 and 17, under Costs.
 14. Each key of a keyed variable follows these rules as if it were a variable of its own. Writing or
     removing one key never changes another key's value, or runs its merge.
 15. Removing a key undoes just the writes to it that the revision had seen. No write to a key is
     lost unless a removal had seen it, and none is counted twice or undone twice, however many joins
-    and removals reach it.
+    and removals reach it. That covers which writes stand, and not what a custom merge works out.
 16. If a join leaves a custom key absent, no merge runs for it. Nor does one if just one side has
     the key, and that side's value is kept whole. Where the key was absent at the ancestor, the
     merge's base is the initial value.

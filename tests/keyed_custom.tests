@@ -110,3 +110,19 @@ test "nothing is merged for a key that the join leaves absent, though both sides
   root.join(other)
   expect word.keys(root) == []
 }
+
+fn add_both(base: Int, mine: Int, theirs: Int) -> Int { mine + theirs - base }
+
+test "a merge that adds can't tell that a side removed the key, as README.md warns" {
+  owed = KeyedCustom<Text, Int>.new("owed", 0, add_both)
+  var root = Revision.new()
+  owed.set(edit root, "k", 5)
+  var tasks = root.fork_many(2)
+  for edit task in tasks {
+    owed.remove_key(edit task, "k")
+    owed.update(edit task, "k", (edit sum) => { sum += 1 })
+  }
+
+  root.join_all(tasks)
+  expect owed.get(root, "k") == -3
+}
