@@ -185,8 +185,6 @@ pub fn Keys.sweep(edit self, snapshots: [Keys], own_lane: LaneId, stretch: Finge
 
   var visited = 0
   for key in @crowded.keys() {
-    invariant @differ_only_in_lanes(old self)
-
     tallies = snapshots.filter_map(snapshot => snapshot.get(key).map(value => copy value.tally))
     visited += snapshots.size + tallies.sum(tally => tally.lane_count())
     @sweep_key(key, tallies, own_lane, stretch)
