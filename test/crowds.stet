@@ -2,6 +2,7 @@
 
 import forkjoin { Counter, CustomVariable, KeyedCustom, Report, Revision }
 import random
+import /tests/merges { add_both }
 
 const total = Counter.new("c")
 
@@ -38,8 +39,6 @@ fn report_quickly(joining_order: Order) -> Bool {
   Console.print("16,000 tasks that report once, joined {joining_order}: {time.ms()} ms")
   is_right and time < 5s
 }
-
-fn add_both(base: Int, mine: Int, theirs: Int) -> Int { mine + theirs - base }
 
 const tally = CustomVariable<Int>.new("tally", 0, add_both)
 const tallies = KeyedCustom<Int, Int>.new("tallies", 0, add_both)

@@ -2,6 +2,7 @@
 
 import forkjoin { Counter, KeyedCounter, KeyedCustom, KeyedSet, Revision, SetVariable }
 import random
+import /tests/merges { add_both }
 
 const count = KeyedCounter<Text>.new("count")
 const words_seen = SetVariable<Text>.new("words")
@@ -77,8 +78,6 @@ fn forget_among_many_keys() -> Bool {
 
   count.key_count(root) == 100_000
 }
-
-fn add_both(base: Int, mine: Int, theirs: Int) -> Int { mine + theirs - base }
 
 const tally = KeyedCustom<Text, Int>.new("tally", 0, add_both)
 

@@ -3,8 +3,7 @@
 
 import forkjoin { Counter, CustomVariable, ListVariable, Revision, SetVariable }
 import ./timing
-
-fn add_both(base: Int, mine: Int, theirs: Int) -> Int { mine + theirs - base }
+import /tests/merges { add_both }
 
 const total = Counter.new("total")
 const tally = CustomVariable<Int>.new("tally", 0, add_both)

@@ -3,6 +3,7 @@
 import forkjoin { KeyedCounter, KeyedCustom, Revision }
 import random
 import runtime
+import /tests/merges { keep_mine }
 
 const count = KeyedCounter<Int>.new("count")
 const key_count = 100
@@ -141,8 +142,6 @@ fn tangled_rounds_keep_their_size(seed: Int) -> Bool {
   var root = Revision.new()
   keeps_its_size("tangle {seed}", 100, () => tangled_round(edit root, seed))
 }
-
-fn keep_mine(_base: Text, mine: Text, _theirs: Text) -> Text { mine }
 
 const essays = KeyedCustom<Int, Text>.new("essays", "", keep_mine)
 

@@ -6,6 +6,7 @@ import forkjoin {
 }
 import random
 import ./model { Color, History, KeyWrite, Name, Past, Removable, Write }
+import ./merges { add_both }
 
 // A step's numbers choose among the revisions that are alive.
 type Step =
@@ -26,8 +27,6 @@ type World { history: History, twins: List<Twin>, has_dropped_one: Bool = false 
 fn counter(name: Name) -> Counter { Counter.new("counter {name}") }
 fn list(name: Name) -> ListVariable<u8> { ListVariable<u8>.new("list {name}") }
 fn set(name: Name) -> SetVariable<Color> { SetVariable<Color>.new("set {name}") }
-
-fn add_both(base: Int, mine: Int, theirs: Int) -> Int { mine + theirs - base }
 
 // Each value lists the writes behind it. So this can tell for itself that a call was needless, or
 // was given the wrong ancestor, even if its answer is thrown away.

@@ -7,8 +7,7 @@ import forkjoin {
 }
 import random
 import ./work { steps_of }
-
-fn keep_mine(_base: Text, mine: Text, _theirs: Text) -> Text { mine }
+import ./merges { keep_mine }
 
 const total = Counter.new("total")
 const log = ListVariable<Text>.new("log")

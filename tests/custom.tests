@@ -1,8 +1,6 @@
 import bytes { Bytes }
 import forkjoin { CustomVariable, Revision }
-
-// Shows exactly what each merge was given.
-fn spell_out(base: Text, mine: Text, theirs: Text) -> Text { "({base}: {mine} + {theirs})" }
+import ./merges { refuse_a_then_b, spell_out }
 
 const title = CustomVariable<Text>.new("title", "none", spell_out)
 
@@ -59,7 +57,7 @@ test "the merge runs if both sides wrote, even the same value" {
   child = fork_and_set(edit root, "x")
   title.set(edit root, "x")
   root.join(child)
-  expect title.get(root) == "(none: x + x)"
+  expect title.get(root) == "(none:x+x)"
 }
 
 test "a grandchild's ancestor is where it left its parent, once that has been joined" {
@@ -70,7 +68,7 @@ test "a grandchild's ancestor is where it left its parent, once that has been jo
   title.set(edit child, "later")
   root.join(child)
   root.join(grandchild)
-  expect title.get(root) == "(child: later + grandchild)"
+  expect title.get(root) == "(child:later+grandchild)"
 }
 
 test "several latest common ancestors are merged into one" {
@@ -80,10 +78,10 @@ test "several latest common ancestors are merged into one" {
   from_left = left.fork()
   left.join(right.fork())
   right.join(from_left)
-  expect title.get(left) == "(none: l + r)" and title.get(right) == "(none: r + l)"
+  expect title.get(left) == "(none:l+r)" and title.get(right) == "(none:r+l)"
 
   // Two sides that have only merged the same writes have nothing new for each other.
-  expect left.join(right.fork()).merged == [] and title.get(left) == "(none: l + r)"
+  expect left.join(right.fork()).merged == [] and title.get(left) == "(none:l+r)"
 }
 
 test "a criss-cross merge starts from both ancestors' writes" {
@@ -96,12 +94,7 @@ test "a criss-cross merge starts from both ancestors' writes" {
   title.set(edit left, "L")
   title.set(edit right, "R")
   left.join(right)
-  expect title.get(left) == "((none: l + r): L + R)"
-}
-
-fn refuse_a_then_b(_base: Text, mine: Text, theirs: Text) -> Text {
-  if mine == "a" and theirs == "b" { panic("only a merge of the ancestors gets these") }
-  mine + theirs
+  expect title.get(left) == "((none:l+r):L+R)"
 }
 
 test "ancestors aren't merged for a variable that just one side has written since" {
@@ -165,17 +158,15 @@ test "the joining revision's order decides how ancestors are merged, at any dept
   title.set(edit root, "R")
   title.set(edit other, "O")
   root.join(other)
-  expect title.get(root) == "(((none: b + a): x + y): R + O)"
+  expect title.get(root) == "(((none:b+a):x+y):R+O)"
 }
 
 fn forked_twice(edit revision: Revision) -> (Revision, Revision) {
   (revision.fork(), revision.fork())
 }
 
-fn abbreviate(base: Text, mine: Text, theirs: Text) -> Text { "({base}:{mine}+{theirs})" }
-
 test "peers that have swapped forks merge their ancestors in the joining peer's order" {
-  text = CustomVariable<Text>.new("text", "-", abbreviate)
+  text = CustomVariable<Text>.new("text", "-", spell_out)
   var root = Revision.new(), first = root.fork(), second = root.fork(), third = root.fork()
   text.set(edit first, "a")
   text.set(edit second, "b")
@@ -198,7 +189,7 @@ test "peers that have swapped forks merge their ancestors in the joining peer's 
 }
 
 test "a monitor's ancestor with the root is the merge of its tasks' reports" {
-  text = CustomVariable<Text>.new("text", "-", abbreviate)
+  text = CustomVariable<Text>.new("text", "-", spell_out)
   var root = Revision.new(), monitor = root.fork(), a = root.fork(), b = root.fork()
   text.set(edit a, "a")
   monitor.join(a.fork())

@@ -1,7 +1,5 @@
 import forkjoin { KeyedCounter, KeyedCustom, KeyedSet, Revision }
-
-// Shows exactly what each merge was given.
-fn spell_out(base: Text, mine: Text, theirs: Text) -> Text { "({base}:{mine}+{theirs})" }
+import ./merges { spell_out }
 
 const owed = KeyedCounter<Text>.new("owed")
 const paid = KeyedCounter<Text>.new("paid")

@@ -1,7 +1,5 @@
 import forkjoin { KeyedCustom, Revision }
-
-// Shows exactly what each merge was given.
-fn spell_out(base: Text, mine: Text, theirs: Text) -> Text { "({base}:{mine}+{theirs})" }
+import ./merges { add_both, refuse_a_then_b, spell_out }
 
 const text = KeyedCustom<Text, Text>.new("text", "-", spell_out)
 
@@ -61,11 +59,6 @@ test "several ancestors are merged for each key that needs them" {
   expect text.entries(right) == [("j", "(-:r+l)"), ("k", "((-:r+l):R+L)")]
 }
 
-fn refuse_a_then_b(_base: Text, mine: Text, theirs: Text) -> Text {
-  if mine == "a" and theirs == "b" { panic("only a needless merge gets these") }
-  mine + theirs
-}
-
 const word = KeyedCustom<Text, Text>.new("word", "", refuse_a_then_b)
 
 // The two have the ancestors a and b in common, and the root has written k besides.
@@ -110,8 +103,6 @@ test "nothing is merged for a key that the join leaves absent, though both sides
   root.join(other)
   expect word.keys(root) == []
 }
-
-fn add_both(base: Int, mine: Int, theirs: Int) -> Int { mine + theirs - base }
 
 test "a merge that adds can't tell that a side removed the key, as README.md warns" {
   owed = KeyedCustom<Text, Int>.new("owed", 0, add_both)

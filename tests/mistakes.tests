@@ -7,6 +7,7 @@ import forkjoin {
 import runtime
 import sim
 import tasks
+import ./merges { keep_mine }
 
 const names = ListVariable<Text>.new("x")
 
@@ -46,7 +47,6 @@ test "revisions that declared a variable differently can't be joined" {
   })
 }
 
-fn keep_mine(_base: Int, mine: Int, _theirs: Int) -> Int { mine }
 fn keep_theirs(_base: Int, _mine: Int, theirs: Int) -> Int { theirs }
 
 test "a custom variable has one initial value and one merge" {

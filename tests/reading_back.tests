@@ -10,6 +10,7 @@ import random
 import runtime
 import sim
 import tasks
+import ./merges { keep_mine }
 
 fn nested_lists(levels: Size) -> Tree {
   var document: Tree = :list([])
@@ -192,8 +193,6 @@ type KeyRoute =
   | removed_counter_key
   | removed_set_key
   | removed_custom_key
-
-fn keep_mine(_base: Int, mine: Int, _theirs: Int) -> Int { mine }
 
 const tickets = SetVariable<Ticket>.new("tickets")
 const tickets_by_day = KeyedSet<Int, Ticket>.new("tickets by day")

@@ -5,8 +5,7 @@ import forkjoin { KeyedCounter, KeyedCustom, Revision }
 import random
 import runtime
 import tasks
-
-fn add_both(base: Int, mine: Int, theirs: Int) -> Int { mine + theirs - base }
+import ./merges { add_both }
 
 const count = KeyedCounter<Int>.new("count")
 const tally = KeyedCustom<Int, Int>.new("tally", 0, add_both)

@@ -1,7 +1,6 @@
 import forkjoin { Counter, CustomVariable, ListVariable, Revision, SetVariable }
 import tasks
-
-fn spell_out(base: Text, mine: Text, theirs: Text) -> Text { "({base}: {mine} + {theirs})" }
+import ./merges { spell_out }
 
 const total = Counter.new("total")
 const pending = SetVariable<Int>.new("pending")
@@ -37,7 +36,7 @@ test "the result is the same whichever tasks finish first" (pauses: [u8; 6]) {
   reports = root.join_all(teams)
   expect reports.map(report => report.merged.size) == [0, 4]
   expect total.get(root) == 6 and pending.size(root) == 0 and log.get(root) == [0, 1, 2, 3, 4, 5]
-  expect last.get(root) == "(-: (-: (-: 0 + 1) + 2) + (-: (-: 3 + 4) + 5))"
+  expect last.get(root) == "(-:(-:(-:0+1)+2)+(-:(-:3+4)+5))"
 }
 
 test "forking for no tasks changes nothing" {
