@@ -1,12 +1,5 @@
-import forkjoin { Counter, Report, Revision }
-
-const total = Counter.new("total")
-
-fn fork_and_add(edit parent: Revision, amount: Int) -> Revision {
-  var child = parent.fork()
-  total.add(edit child, amount)
-  child
-}
+import forkjoin { Report, Revision }
+import ./counting { fork_and_add, total }
 
 fn cancel_a_job(edit root: Revision, is_helper_first: Bool) {
   var task = root.fork()

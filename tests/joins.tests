@@ -2,14 +2,7 @@
 // times that revision's change was counted.
 
 import forkjoin { Counter, Report, Revision }
-
-const total = Counter.new("total")
-
-fn fork_and_add(edit parent: Revision, amount: Int) -> Revision {
-  var child = parent.fork()
-  total.add(edit child, amount)
-  child
-}
+import ./counting { fork_and_add, total }
 
 test "a fork starts with its parent's values, and then each side is private" {
   var root = Revision.new()

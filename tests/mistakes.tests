@@ -4,10 +4,8 @@ import forkjoin {
   Counter, CustomVariable, KeyedCounter, KeyedCustom, KeyedList, KeyedSet, ListVariable, Revision,
   SetVariable,
 }
-import runtime
-import sim
-import tasks
 import ./merges { keep_mine }
+import ./panics { expect_panic }
 
 const names = ListVariable<Text>.new("x")
 
@@ -18,14 +16,7 @@ fn with_a_name() -> Revision {
 }
 
 fn expect_mismatch(mistake: concurrent fn()) {
-  sim.allow_panics(1)
-  tasks.isolated(() => mistake()) catch _ {
-    expect runtime.last_stop() is some(stop)
-      and stop.message.contains("is declared in two different ways")
-    return
-  }
-
-  expect false
+  expect_panic("is declared in two different ways", mistake)
 }
 
 test "a variable can't be read as another type" {

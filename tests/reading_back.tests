@@ -7,10 +7,8 @@ import forkjoin {
 }
 import json { Json, Tree }
 import random
-import runtime
-import sim
-import tasks
 import ./merges { keep_mine }
+import ./panics { expect_panic }
 
 fn nested_lists(levels: Size) -> Tree {
   var document: Tree = :list([])
@@ -18,15 +16,7 @@ fn nested_lists(levels: Size) -> Tree {
   document
 }
 
-fn is_refused(write: concurrent fn()) -> Bool {
-  sim.allow_panics(1)
-  tasks.isolated(() => write()) catch _ {
-    expect runtime.last_stop() is some(stop) and stop.message.contains("couldn't be read back")
-    return true
-  }
-
-  false
-}
+fn expect_refusal(write: concurrent fn()) { expect_panic("couldn't be read back", write) }
 
 const documents = ListVariable<Tree>.new("documents")
 
@@ -36,7 +26,7 @@ test "a document of 100 nested lists is read back, and the append of a deeper on
   documents.append(edit root, nested_lists(100))
   expect documents.get(root) == [:null, nested_lists(100)]
 
-  expect is_refused(() => {
+  expect_refusal(() => {
     var revision = Revision.new()
     documents.append(edit revision, nested_lists(101))
   })
@@ -101,7 +91,7 @@ fn ValueRoute.expect_back_or_refused<T: Bytes<Anywhere> + Owned + Copy + Equal>(
   if can_be_read(value) {
     expect @has(@store(value), value)
   } else {
-    expect is_refused(() => { _ = @store(value) })
+    expect_refusal(() => { _ = @store(value) })
   }
 }
 
@@ -141,7 +131,7 @@ test "a document is read back or refused, however it's nested and stored" (seed:
 test "100 levels is the limit for every kind of variable, and for a merge's answer" {
   route = each(ValueRoute.all)
   expect route.has(route.store(nested_lists(100)), nested_lists(100))
-  expect is_refused(() => { _ = route.store(nested_lists(101)) })
+  expect_refusal(() => { _ = route.store(nested_lists(101)) })
 }
 
 test "raw JSON has no limit" {
@@ -233,7 +223,7 @@ test "a key or an element is read back or refused" {
   ]
 
   expect listings.flat_map(listing => listing) == [good]
-  expect is_refused(() => {
+  expect_refusal(() => {
     var revision = Revision.new()
     route.write(edit revision, Ticket { seats: [Seat { row: 0 }] })
   })

@@ -1,14 +1,7 @@
 // However long these patterns run, a revision's ancestry stays in proportion to the live revisions.
 
-import forkjoin { Counter, Revision }
-
-const total = Counter.new("total")
-
-fn fork_and_count(edit parent: Revision) -> Revision {
-  var child = parent.fork()
-  total.add(edit child, 1)
-  child
-}
+import forkjoin { Revision }
+import ./counting { fork_and_add, total }
 
 fn count_leaves(edit revision: Revision, depth: Int) {
   if depth == 0 { return total.add(edit revision, 1) }
@@ -26,9 +19,9 @@ test "nothing is kept once every fork has been joined" {
 
 test "a straggler keeps only its own ancestor" {
   var root = Revision.new()
-  straggler = fork_and_count(edit root)
+  straggler = fork_and_add(edit root, 1)
   for _ in 0..500 {
-    root.join(fork_and_count(edit root))
+    root.join(fork_and_add(edit root, 1))
     expect root.ancestry_size() == 1
   }
 
@@ -39,7 +32,7 @@ test "a straggler keeps only its own ancestor" {
 test "a pipeline that always has tasks running doesn't grow" {
   var root = Revision.new(), running = Deque<Revision>()
   for _ in 0..500 {
-    running.push_back(fork_and_count(edit root))
+    running.push_back(fork_and_add(edit root, 1))
     if running.size > 8 and running.pop_front() is some(oldest) { root.join(oldest) }
     expect root.ancestry_size() <= 2 * 8
   }
@@ -90,7 +83,7 @@ test "attempts that are abandoned leave nothing behind" {
   catches_up = each(true, false)
   var root = Revision.new()
   for _ in 0..100 {
-    var attempt = fork_and_count(edit root)
+    var attempt = fork_and_add(edit root, 1)
     count_leaves(edit attempt, 2)
     if catches_up { attempt.join(root.fork()) }
     root.abandon(attempt)
@@ -101,7 +94,7 @@ test "attempts that are abandoned leave nothing behind" {
 test "a relay in which each revision abandons its parent doesn't grow" {
   var runner = Revision.new()
   for _ in 0..100 {
-    var next = fork_and_count(edit runner)
+    var next = fork_and_add(edit runner, 1)
     next.abandon(runner)
     runner = next
   }
@@ -112,8 +105,8 @@ test "a relay in which each revision abandons its parent doesn't grow" {
 test "an abandoned revision's fork can still be joined" {
   var root = Revision.new()
   total.add(edit root, 10)
-  var abandoned = fork_and_count(edit root)
-  heir = fork_and_count(edit abandoned)
+  var abandoned = fork_and_add(edit root, 1)
+  heir = fork_and_add(edit abandoned, 1)
   root.abandon(abandoned)
   root.join(heir)
   expect total.get(root) == 12
@@ -123,7 +116,7 @@ test "a relay in which each revision joins its parent doesn't grow beside slow t
   var runner = Revision.new()
   slow = runner.fork_many(4)
   for _ in 0..100 {
-    var next = fork_and_count(edit runner)
+    var next = fork_and_add(edit runner, 1)
     next.join(runner)
     runner = next
   }
