@@ -1,13 +1,11 @@
 // The script's times are noisy, so its limits are wide. These count the steps of smaller runs.
 
-import /tests/work { steps_of }
+import /tests/work { expect_steady_pace, expect_steady_steps, steps_of }
 
 test "a task that reports once costs about the same among 16 times as many" {
   set_time_limit(120s)
   order = each(Order.all)
-  short = steps_of(() => { expect report_once_each(200, order) })
-  long = steps_of(() => { expect report_once_each(16 * 200, order) })
-  expect long < 2 * 16 * short
+  expect_steady_pace(200, count => { expect report_once_each(count, order) })
 }
 
 // What a task does with a fork of its own. A supervisor passes each report on at once.
@@ -67,17 +65,13 @@ test "a task costs about the same among 16 times as many, however they start, re
   set_time_limit(120s)
   var rng = random.new(each(0..16))
   crowd = random_crowd(edit rng)
-  short = steps_of(() => crowd.run(100))
-  long = steps_of(() => crowd.run(16 * 100))
-  expect long < 2 * 16 * short
+  expect_steady_pace(100, count => crowd.run(count))
 }
 
 test "joining a monitor costs about the same for each of 16 times as many tasks" {
   set_time_limit(120s)
   kind = each(Kind.all)
-  short = steps_of(() => { _ = time_with_a_monitor(kind, 200) })
-  long = steps_of(() => { _ = time_with_a_monitor(kind, 16 * 200) })
-  expect long < 2 * 16 * short
+  expect_steady_pace(200, count => { _ = time_with_a_monitor(kind, count) })
 }
 
 // The tasks report to a monitor in each wave, and end at the root. So the join of those two has a
@@ -134,5 +128,5 @@ test "a join costs about the same for each of 16 times as many ancestors, whatev
   seed = each(0..18)
   var rng = random.new(seed)
   (watch, kind) = (random_watch(edit rng), Kind.all[seed % Kind.all.size])
-  expect watch.run(kind, 16 * 100) < 2 * 16 * watch.run(kind, 100)
+  expect_steady_steps(100, count => watch.run(kind, count))
 }

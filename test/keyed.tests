@@ -1,31 +1,23 @@
 // The script's times are noisy, so its limits are wide. These count the steps of smaller runs.
 
-import /tests/work { steps_of }
-
-fn expect_steady_pace<E>(size: Size, run: fn(Size) -> Bool fails E) fails E {
-  short = steps_of(() => { expect run(size) })
-  long = steps_of(() => { expect run(16 * size) })
-  expect long < 2 * 16 * short
-}
+import /tests/work { expect_steady_pace }
 
 test "a round of reports and a removal costs about the same in a longer run" {
   set_time_limit(120s)
-  expect_steady_pace(25, rounds => report_and_remove(rounds))
+  expect_steady_pace(25, rounds => { expect report_and_remove(rounds) })
 }
 
 test "a task that reports a key once costs about the same among 16 times as many" {
   set_time_limit(120s)
   kind = each(Kind.all)
-  expect_steady_pace(200, task_count => report_once_each(kind, task_count))
+  expect_steady_pace(200, task_count => { expect report_once_each(kind, task_count) })
 }
 
 // The first few rounds have little history to merge, as with a plain custom variable.
 test "a round of peers that write one key costs about the same in a longer run" {
   set_time_limit(120s)
   kind = each(Kind.all)
-  short = steps_of(() => { expect swap_among_eight(kind, 10) })
-  long = steps_of(() => { expect swap_among_eight(kind, 8 * 10) })
-  expect long < 2 * 8 * short
+  expect_steady_pace(10, rounds => { expect swap_among_eight(kind, rounds) }, growth: 8)
 }
 
 // The root has a lane for each of the first crowd, and each of the second undoes them all.
@@ -49,5 +41,5 @@ fn remove_after_a_crowd(task_count: Size) -> Bool {
 
 test "many tasks that remove one key don't each pay for those that added under it" {
   set_time_limit(120s)
-  expect_steady_pace(100, task_count => remove_after_a_crowd(task_count))
+  expect_steady_pace(100, task_count => { expect remove_after_a_crowd(task_count) })
 }

@@ -1,31 +1,25 @@
 // The script's times are noisy, so its limits are wide. These count the steps of smaller runs.
 
-import /tests/work { steps_of }
-
-fn expect_steady_pace(run: fn(Size) -> Duration) {
-  short = steps_of(() => { _ = run(200) })
-  long = steps_of(() => { _ = run(16 * 200) })
-  expect long < 2 * 16 * short
-}
+import /tests/work { expect_steady_pace, steps_of }
 
 test "abandoning a task costs about the same among 16 times as many" {
   set_time_limit(120s)
   are_helpers_first = each(true, false)
-  expect_steady_pace(count => time_canceling(count, are_helpers_first))
+  expect_steady_pace(200, count => { _ = time_canceling(count, are_helpers_first) })
 }
 
 test "a report costs about the same in a run that's 16 times as long" {
   set_time_limit(120s)
   var rng = random.new(each(0..12))
   team = random_team(edit rng)
-  expect_steady_pace(reports => time_reports(team, reports))
+  expect_steady_pace(200, reports => { _ = time_reports(team, reports) })
 }
 
 test "a report costs about the same in a longer run, by however many routes its news arrives" {
   set_time_limit(120s)
   var rng = random.new(each(0..12))
   team = random_tangled_team(edit rng)
-  expect_steady_pace(reports => time_reports(team, reports))
+  expect_steady_pace(200, reports => { _ = time_reports(team, reports) })
 }
 
 // Each worker's news reaches the root directly, and again in the supervisor's next report.
@@ -47,9 +41,7 @@ fn report_by_two_routes(rounds: Size) {
 
 test "reports keep their pace when they reach the root through a supervisor too" {
   set_time_limit(120s)
-  short = steps_of(() => report_by_two_routes(50))
-  long = steps_of(() => report_by_two_routes(16 * 50))
-  expect long < 2 * 16 * short
+  expect_steady_pace(50, rounds => report_by_two_routes(rounds))
 }
 
 // The root joins the reports of the first round and of every second one, and abandons the rest.
@@ -69,9 +61,7 @@ fn abandon_half_of_the_reports(rounds: Size) {
 
 test "reports keep their pace when the root abandons some of them" {
   set_time_limit(120s)
-  short = steps_of(() => abandon_half_of_the_reports(50))
-  long = steps_of(() => abandon_half_of_the_reports(16 * 50))
-  expect long < 2 * 16 * short
+  expect_steady_pace(50, rounds => abandon_half_of_the_reports(rounds))
 }
 
 test "8 workers report for 8,000 rounds to a root that abandons half of the reports" {

@@ -1,6 +1,6 @@
 // The script's times are noisy, so its limits are wide. These count the steps of smaller runs.
 
-import /tests/work { steps_of }
+import /tests/work { expect_steady_steps, steps_of }
 
 fn steps_to_gossip(count: Size, length: Size) -> Int {
   steps_of(() => {
@@ -37,7 +37,7 @@ fn steps_to_swap_through_helpers(length: Size) -> Int {
 
 test "peers keep their pace when short-lived helpers do their joining" {
   set_time_limit(120s)
-  expect steps_to_swap_through_helpers(16 * 25) < 2 * 16 * steps_to_swap_through_helpers(25)
+  expect_steady_steps(25, length => steps_to_swap_through_helpers(length))
 }
 
 // What a peer does with a fork of its own in each round.
@@ -173,5 +173,5 @@ fn steps_to_look_on(length: Size, hears_by_a_fork: Bool) -> Int {
 test "a root keeps its pace when only its abandoned forks have merged ancestors" {
   set_time_limit(120s)
   hears_by_a_fork = each(false, true)
-  expect steps_to_look_on(16 * 25, hears_by_a_fork) < 2 * 16 * steps_to_look_on(25, hears_by_a_fork)
+  expect_steady_steps(25, length => steps_to_look_on(length, hears_by_a_fork))
 }
