@@ -1,11 +1,13 @@
 // The script's times are noisy, so its limits are wide. These count the steps of smaller runs.
 
+import random
+import /tests/counting { total }
 import /tests/work { expect_steady_pace, expect_steady_steps, steps_of }
 
 test "a task that reports once costs about the same among 16 times as many" {
   set_time_limit(120s)
   order = each(Order.all)
-  expect_steady_pace(200, count => { expect report_once_each(count, order) })
+  expect_steady_pace(200, count => { expect report_once_each(:counter, count, order) })
 }
 
 // What a task does with a fork of its own. A supervisor passes each report on at once.
@@ -68,9 +70,11 @@ test "a task costs about the same among 16 times as many, however they start, re
   expect_steady_pace(100, count => crowd.run(count))
 }
 
+const monitored_kinds: List<Kind> = [:counter, :custom, :custom_key]
+
 test "joining a monitor costs about the same for each of 16 times as many tasks" {
   set_time_limit(120s)
-  kind = each(Kind.all)
+  kind = each(monitored_kinds)
   expect_steady_pace(200, count => { _ = time_with_a_monitor(kind, count) })
 }
 
@@ -119,7 +123,7 @@ fn Watch.run(self, kind: Kind, count: Size) -> Int {
   kind.add_one(edit monitor)
   if @monitor_joins { swap(edit root, edit monitor) }
   steps = steps_of(() => { root.join(monitor.fork()) })
-  expect sum_of_all_kinds(root) == @waves.size * count * (2 + Int(@root_writes)) + 1
+  expect kind.has_total(root, @waves.size * count * (2 + Int(@root_writes)) + 1)
   steps
 }
 
@@ -127,6 +131,6 @@ test "a join costs about the same for each of 16 times as many ancestors, whatev
   set_time_limit(120s)
   seed = each(0..18)
   var rng = random.new(seed)
-  (watch, kind) = (random_watch(edit rng), Kind.all[seed % Kind.all.size])
+  (watch, kind) = (random_watch(edit rng), monitored_kinds[seed % monitored_kinds.size])
   expect_steady_steps(100, count => watch.run(kind, count))
 }

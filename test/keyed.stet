@@ -1,8 +1,9 @@
 // Checks the time that keyed variables take in large runs.
 
-import forkjoin { Counter, KeyedCounter, KeyedCustom, KeyedSet, Revision, SetVariable }
+import forkjoin { Counter, KeyedCounter, KeyedSet, Revision, SetVariable }
 import random
-import /tests/merges { add_both }
+import ./timing
+import ./workloads { Kind, report_once_each, swap_forks }
 
 const count = KeyedCounter<Text>.new("count")
 const words_seen = SetVariable<Text>.new("words")
@@ -42,17 +43,14 @@ fn time_of<E>(title: Str, run: fn() -> Bool fails E) -> Duration fails E {
   time
 }
 
-// A busy machine can spoil one measurement, so there are three tries.
 fn keys_are_no_slower() -> Bool {
   var rng = random.new(1)
   words = List.filled_by(1_000_000, _ => "word{rng.below(50_000)}")
-  for _ in 0..3 {
+  timing.passes_in_three_tries(() => {
     by_key = time_of("a million words by key", () => count_by_key(words) == words.size)
     by_hand = time_of("a million words by hand", () => count_by_hand(words) == words.size)
-    if by_key <= by_hand { return true }
-  }
-
-  false
+    by_key <= by_hand
+  })
 }
 
 fn small_tasks_among_many_keys() -> Bool {
@@ -79,25 +77,6 @@ fn forget_among_many_keys() -> Bool {
   count.key_count(root) == 100_000
 }
 
-const tally = KeyedCustom<Text, Int>.new("tally", 0, add_both)
-
-// The kinds of variable whose keys keep track of which writes a removal has undone.
-type Kind = counter | custom
-
-fn Kind.add_one(self, edit revision: Revision) {
-  match self {
-    :counter => count.add(edit revision, "k", 1)
-    :custom => tally.update(edit revision, "k", (edit sum) => { sum += 1 })
-  }
-}
-
-fn Kind.total(self, revision: Revision) -> Int {
-  match self {
-    :counter => count.get(revision, "k")
-    :custom => tally.get(revision, "k")
-  }
-}
-
 fn report_and_remove(rounds: Size) -> Bool {
   var root = Revision.new(), workers = root.fork_many(8)
   for _ in 0..rounds {
@@ -114,33 +93,14 @@ fn report_and_remove(rounds: Size) -> Bool {
   not count.has_key(root, "k") and root.ancestry_size() == 0
 }
 
-fn report_once_each(kind: Kind, task_count: Size) -> Bool {
-  var root = Revision.new(), tasks = root.fork_many(task_count)
-  for edit task in tasks {
-    kind.add_one(edit task)
-    root.join(task.fork())
-    kind.add_one(edit task)
-  }
-
-  root.join_all(tasks)
-  kind.total(root) == 2 * task_count
-}
-
 fn swap_among_eight(kind: Kind, rounds: Size) -> Bool {
   var root = Revision.new(), peers = root.fork_many(8)
   for _ in 0..rounds {
-    var inboxes = List.filled_by(8, _ => List<Revision>())
-    for maker, edit peer in peers {
-      kind.add_one(edit peer)
-      for taker, edit inbox in inboxes {
-        if taker != maker { inbox.push(peer.fork()) }
-      }
-    }
-
-    for taker, inbox in take inboxes { peers[taker].join_all(inbox) }
+    for edit peer in peers { kind.add_one(edit peer) }
+    swap_forks(edit peers)
   }
 
-  peers.all(peer => kind.total(peer) == 8 * rounds)
+  peers.all(peer => kind.has_total(peer, 8 * rounds))
 }
 
 const groups = KeyedSet<Text, Int>.new("groups")
@@ -177,8 +137,11 @@ fn main() -> u8 {
     time_of("10,000 tasks among 100,000 keys", () => small_tasks_among_many_keys()),
     time_of("10,000 keys forgotten among 100,000", () => forget_among_many_keys()),
     time_of("2,000 rounds of reports and removals", () => report_and_remove(2000)),
-    time_of("16,000 tasks that report once", () => report_once_each(:counter, 16_000)),
-    time_of("80 rounds of eight peers", () => swap_among_eight(:counter, 80)),
+    time_of(
+      "16,000 tasks that report once",
+      () => report_once_each(:counter_key, 16_000, :first_to_last),
+    ),
+    time_of("80 rounds of eight peers", () => swap_among_eight(:counter_key, 80)),
   ]
 
   if times.all(time => time < 5s) and keys_are_no_slower() { 0 } else { 1 }

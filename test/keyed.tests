@@ -2,6 +2,8 @@
 
 import /tests/work { expect_steady_pace }
 
+const kinds_with_lanes: List<Kind> = [:counter_key, :custom_key]
+
 test "a round of reports and a removal costs about the same in a longer run" {
   set_time_limit(120s)
   expect_steady_pace(25, rounds => { expect report_and_remove(rounds) })
@@ -9,14 +11,16 @@ test "a round of reports and a removal costs about the same in a longer run" {
 
 test "a task that reports a key once costs about the same among 16 times as many" {
   set_time_limit(120s)
-  kind = each(Kind.all)
-  expect_steady_pace(200, task_count => { expect report_once_each(kind, task_count) })
+  kind = each(kinds_with_lanes)
+  expect_steady_pace(200, task_count => {
+    expect report_once_each(kind, task_count, :first_to_last)
+  })
 }
 
 // The first few rounds have little history to merge, as with a plain custom variable.
 test "a round of peers that write one key costs about the same in a longer run" {
   set_time_limit(120s)
-  kind = each(Kind.all)
+  kind = each(kinds_with_lanes)
   expect_steady_pace(10, rounds => { expect swap_among_eight(kind, rounds) }, growth: 8)
 }
 

@@ -3,22 +3,11 @@
 import forkjoin { Counter, ListVariable, Revision, SetVariable }
 import random
 import runtime
+import ./workloads { swap_forks }
 
 const total = Counter.new("c")
 const log = ListVariable<Int>.new("l")
 const seen = SetVariable<Int>.new("s")
-
-// Each makes a fork for every other, and only then does each join those that it was given.
-fn swap_forks(edit peers: List<Revision>) {
-  var inboxes = List.filled_by(peers.size, _ => List<Revision>())
-  for maker, edit peer in peers {
-    for taker, edit inbox in inboxes {
-      if taker != maker { inbox.push(peer.fork()) }
-    }
-  }
-
-  for taker, inbox in take inboxes { peers[taker].join_all(inbox) }
-}
 
 fn count_and_swap(edit peers: List<Revision>) {
   for edit peer in peers { total.add(edit peer, 1) }
