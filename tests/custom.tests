@@ -202,3 +202,26 @@ test "a monitor's ancestor with the root is the merge of its tasks' reports" {
   root.join(monitor)
   expect text.get(root) == "((-:a+c):(-:b+d)+e)"
 }
+
+// What merging the texts from `letter` and 100 down to `letter` and 1 spells.
+fn merged_from_100_down(letter: Str) -> Text {
+  var merged = "{letter}100"
+  for number in reverse 1..100 { merged = "(-:{merged}+{letter}{number})" }
+  merged
+}
+
+test "a hundred ancestors are merged in the order that the root learned of them" {
+  text = CustomVariable<Text>.new("text", "-", spell_out)
+  var root = Revision.new(), monitor = root.fork(), tasks = root.fork_many(100)
+  for at, edit task in tasks {
+    text.set(edit task, "a{at + 1}")
+    monitor.join(task.fork())
+    text.set(edit task, "b{at + 1}")
+  }
+
+  tasks.reverse()
+  root.join_all(tasks)
+  text.set(edit monitor, "e")
+  root.join(monitor)
+  expect text.get(root) == "({merged_from_100_down("a")}:{merged_from_100_down("b")}+e)"
+}

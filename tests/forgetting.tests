@@ -165,3 +165,17 @@ test "no key is kept for an abandoned task whose forks have ended" {
   root.join_all(idle)
   expect owed.keys(root) == []
 }
+
+// The removal is A's only write to the key since it reported, unless that has been forgotten.
+test "forgetting a removal can spare a later join its merge" {
+  (forgets, expected) = each((true, "(-:b+a)"), (false, "(a:a+(-:b+a))"))
+  var root = Revision.new(), a = root.fork(), b = root.fork()
+  text.set(edit a, "k", "a")
+  text.set(edit b, "k", "b")
+  text.remove_key(edit root, "k")
+  if forgets { expect text.forget_absent_keys(edit root) == 1 }
+
+  b.join(a.fork())
+  a.join_all([root, b])
+  expect text.get(a, "k") == expected
+}

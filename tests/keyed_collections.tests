@@ -60,6 +60,22 @@ test "a join can leave a set's key absent, though both sides have it" {
   expect pages.keys(root) == []
 }
 
+test "tasks that replace a set's key don't undo an unrelated root's adds, whenever it's joined" {
+  var root = Revision.new()
+  for page in 1..=10 { pages.add(edit root, "k", page) }
+  var others = root.fork_many(2)
+  for at, edit task in others {
+    pages.remove_key(edit task, "k")
+    pages.add(edit task, "k", [20, 30][at])
+  }
+
+  var unrelated = Revision.new()
+  for page in [5, 40] { pages.add(edit unrelated, "k", page) }
+  others.insert(each(0..3), unrelated)
+  root.join_all(others)
+  expect pages.get(root, "k") == Set.of([5, 20, 30, 40])
+}
+
 data Square is Bytes { row: Int, column: Text }
 
 test "keys may be records, and their order doesn't depend on the order of the writes" {

@@ -2,7 +2,7 @@
 
 import bytes { Anywhere, Bytes }
 import forkjoin {
-  CustomVariable, KeyedCounter, KeyedCustom, KeyedList, KeyedSet, ListVariable, Revision,
+  CustomVariable, KeyedCounter, KeyedCustom, KeyedList, KeyedSet, ListVariable, Report, Revision,
   SetVariable,
 }
 import json { Json, Tree }
@@ -134,6 +134,16 @@ test "100 levels is the limit for every kind of variable, and for a merge's answ
   expect_refusal(() => { _ = route.store(nested_lists(101)) })
 }
 
+test "an initial value isn't checked, so it may be too deep if nothing reads it" {
+  document = CustomVariable<Tree>.new("document", nested_lists(101), keep_mine)
+  var root = Revision.new()
+  document.set(edit root, :null)
+  var task = root.fork()
+  document.set(edit task, :text("b"))
+  root.join(task)
+  expect document.get(root) == :text("b")
+}
+
 test "raw JSON has no limit" {
   route = each(ValueRoute.all)
   raw = json.encode_raw(nested_lists(300))
@@ -227,4 +237,24 @@ test "a key or an element is read back or refused" {
     var revision = Revision.new()
     route.write(edit revision, Ticket { seats: [Seat { row: 0 }] })
   })
+}
+
+test "a key or an element that couldn't be read back can be looked for, and an element removed" {
+  (taken, unreadable) = (Seat { row: 1 }, Seat { row: 0 })
+  seats = SetVariable<Seat>.new("seats")
+  seats_by_day = KeyedSet<Int, Seat>.new("seats by day")
+  sales = KeyedCounter<Seat>.new("sales")
+  var root = Revision.new()
+  seats.add(edit root, taken)
+  seats_by_day.add(edit root, 0, taken)
+  sales.add(edit root, taken, 5)
+
+  var task = root.fork()
+  expect not seats.has(task, unreadable) and not seats_by_day.has(task, 0, unreadable)
+  expect not sales.has_key(task, unreadable) and sales.get(task, unreadable) == 0
+  seats.remove(edit task, unreadable)
+  seats_by_day.remove(edit task, 0, unreadable)
+
+  expect root.join(task) == Report { merged: [], adopted: ["seats", "seats by day"] }
+  expect seats.get(root) == Set.of([taken]) and seats_by_day.get(root, 0) == Set.of([taken])
 }

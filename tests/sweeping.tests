@@ -1,8 +1,9 @@
 // Lanes are only combined under a key that has many, which the short runs against the full model
 // never reach. So this has long runs, and a model of just one counter's keys.
 
-import forkjoin { KeyedCounter, Revision }
+import forkjoin { KeyedCounter, KeyedCustom, Revision }
 import random
+import ./merges { add_both }
 
 const count = KeyedCounter<Int>.new("count")
 const key_count = 2
@@ -93,4 +94,27 @@ test "a removal undoes just what it had seen, while crowds of tasks come and go"
 
   var last = twins.remove(0)
   for twin in take twins { last.join(twin) }
+}
+
+test "each observer undoes just the batches that it saw, and a custom key's value is kept whole" {
+  tally = KeyedCustom<Int, Int>.new("tally", 0, add_both)
+  var root = Revision.new(), observers = List<Revision>()
+  for number in 1..=200 {
+    var batch = Revision.new()
+    count.add(edit batch, 0, 1)
+    tally.update(edit batch, 0, (edit sum) => { sum += 1 })
+    root.join(batch.fork())
+    root.join(batch)
+    if number is 50 | 200 { observers.push(root.fork()) }
+  }
+
+  for edit observer in observers {
+    count.remove_key(edit observer, 0)
+    tally.remove_key(edit observer, 0)
+  }
+
+  root.join(observers.remove(0))
+  expect count.get(root, 0) == 150 and tally.get(root, 0) == 200
+  root.join(observers.remove(0))
+  expect not count.has_key(root, 0) and not tally.has_key(root, 0)
 }
