@@ -10,10 +10,11 @@ import ./core/ancestry { Ancestry }
 import ./core/cells { Cells, Content, Custom, Declaration, Overlaps, Policy }
 import ./core/encoding
 import ./core/fingerprints { Fingerprint, Source }
+import ./core/handovers { Handover, Stamp }
 import ./core/keys { Edit, EncodedKey, Value }
 import ./core/leases { Lease }
 import ./core/lists { Items }
-import ./core/sets { Handover, Members, Stamp }
+import ./core/sets { Members }
 import ./core/sweeps { Schedule }
 import ./core/tallies { LaneId }
 
@@ -38,11 +39,8 @@ pub unique type Revision {
   // Names the list items that have been appended since the last fork or join.
   run_id: Fingerprint,
 
-  // Names the adds to sets and keys that have been made or joined since the last fork.
-  stretch: Fingerprint,
-
-  // Counts the forks on the longest path to here, which gives each add to a set its time.
-  clock: Int,
+  // The stamp for the adds to sets and keys that are made or joined before the next fork.
+  now: Stamp,
 
   // Says which lane this revision's amounts go in, under any key.
   lease: Lease,
@@ -67,9 +65,8 @@ pub fn Revision.fork(edit self) -> Revision uses nothing {
 
   ancestry = @ancestry.fork(@source.next(), @cells)
   @run_id = @source.next()
-  @stretch = @run_id
-  @clock += 1
-  Revision.start(@cells, ancestry, @source.split(), @lease.lend(), @clock)
+  @now = Stamp { stretch: @run_id, time: @now.time + 1 }
+  Revision.start(@cells, ancestry, @source.split(), @lease.lend(), @now.time)
 }
 
 // Brings in each of the other revision's writes that this one doesn't have yet. Any revision can
@@ -168,11 +165,10 @@ spec fn Revision.is_join_from(
   report: Report,
 ) -> Bool {
   handover = Handover {
-    ended: theirs.stretch,
-    current: mine.stretch,
-    time: max(mine.clock, theirs.clock),
-    lane: mine.lease.lane,
+    ended: theirs.now.stretch,
     was_alone: theirs.ancestry.is_alone(),
+    now: Stamp { stretch: mine.now.stretch, time: max(mine.now.time, theirs.now.time) },
+    lane: mine.lease.lane,
   }
 
   @last_joined.are_join_of(base, mine.cells, theirs.cells, handover)
@@ -186,23 +182,22 @@ fn Revision.start(
   take ancestry: Ancestry,
   take source: Source,
   take lease: Lease,
-  clock: Int,
+  time: Int,
 ) -> Revision {
   run_id = source.next()
-  Revision { cells, ancestry, source, run_id, stretch: run_id, clock, lease }
+  Revision { cells, ancestry, source, run_id, now: Stamp { stretch: run_id, time }, lease }
 }
 
 // Does the rest of a join, once the ancestries are joined and have given the common ancestor.
 fn Revision.finish_join(edit self, take other: Revision, base: Cells) -> Report {
   claim @is_join_from(base, old self, other, result)
 
-  @clock = max(@clock, other.clock)
+  @now.time = max(@now.time, other.now.time)
   handover = Handover {
-    ended: other.stretch,
-    current: @stretch,
-    time: @clock,
-    lane: @lease.lane,
+    ended: other.now.stretch,
     was_alone: other.ancestry.is_alone(),
+    now: @now,
+    lane: @lease.lane,
   }
 
   @lease.take_over(take other.lease, handover)

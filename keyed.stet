@@ -103,7 +103,7 @@ pub fn KeyedSet.new(name: Str) -> KeyedSet<K, T> {
 
 pub fn KeyedSet.add(self, edit revision: Revision, key: K, element: T) {
   encoded = encoding.encode_for(@declaration.name, element)
-  revision.write_key(@declaration, key, :add_element(encoded, revision.clock))
+  revision.write_key(@declaration, key, :add_element(encoded))
 }
 
 pub fn KeyedSet.remove(self, edit revision: Revision, key: K, element: T) {
@@ -246,7 +246,7 @@ fn Revision.keys<K: Bytes<Anywhere> + Owned>(self, declaration: Declaration) -> 
 
 fn Revision.use_lane(edit self) -> LaneId {
   @sweeps.count_write()
-  @lease.use_lane(@stretch)
+  @lease.use_lane(@now.stretch)
 }
 
 // Ends a join or an abandoning. Tasks may leave lanes that no later one reuses, so from time to
@@ -268,7 +268,7 @@ fn Revision.sweep_lanes(edit self, ended: Schedule) {
 
   var lanes = @cells.crowded_lanes(@sweeps.most_lanes())
   if 0 < lanes <= @sweeps.most_lanes() {
-    lanes += @cells.sweep(@ancestry.keep_only_shared(), @lease.use_lane(@stretch), @stretch)
+    lanes += @cells.sweep(@ancestry.keep_only_shared(), @lease.use_lane(@now.stretch), @now.stretch)
   }
 
   @sweeps.put_off(lanes)
@@ -287,8 +287,8 @@ fn Revision.write_key<K: Bytes<Anywhere> + Owned>(
 fn Revision.edit_key(edit self, declaration: Declaration, key: EncodedKey, change: Edit) {
   claim @cells.have_one_edit(old @cells, declaration.name, key, change)
 
-  stretch = @stretch
-  @write(declaration, (edit content, id) => content.as_keys().write(key, change, id, stretch))
+  now = @now
+  @write(declaration, (edit content, id) => content.as_keys().write(key, change, id, now))
 }
 
 fn Revision.forget_absent_keys(edit self, declaration: Declaration) -> Int {

@@ -83,7 +83,7 @@ pub fn SetVariable.new(name: Str) -> SetVariable<T> {
 
 pub fn SetVariable.add(self, edit revision: Revision, element: T) {
   encoded = encoding.encode_for(@declaration.name, element)
-  now = Stamp { stretch: revision.stretch, time: revision.clock }
+  now = revision.now
   revision.write(@declaration, (edit content, id) => content.as_members().add(encoded, id, now))
 }
 

@@ -1,9 +1,10 @@
 // What a revision holds for each variable that it or an ancestor has written.
 
 import ./fingerprints { Fingerprint, wrapped }
+import ./handovers { Handover }
 import ./keys { Edit, EncodedKey, Keys }
 import ./lists { Items }
-import ./sets { Handover, Members }
+import ./sets { Members }
 import ./tallies { LaneId }
 import ./trie { Change, Fingerprinted, Trie, times_listed }
 

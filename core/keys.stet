@@ -3,8 +3,9 @@
 
 import ./cells { Custom }
 import ./fingerprints { Fingerprint }
+import ./handovers { Handover, Stamp }
 import ./lists { Items }
-import ./sets { Handover, Members, Stamp }
+import ./sets { Members }
 import ./tallies { LaneId, Tally }
 import ./trie { Fingerprinted, Hashed, Trie }
 
@@ -38,21 +39,21 @@ fn Value.is_empty(self) -> Bool {
 pub type Edit =
   | add_amount(Int, LaneId)
   | append(List<u8>, Fingerprint)
-  | add_element(List<u8>, Int)
+  | add_element(List<u8>)
   | remove_element(List<u8>)
   | set(Frozen<List<u8>>, LaneId)
   | remove_key
 
-fn Value.apply(edit self, change: Edit, id: Fingerprint, stretch: Fingerprint) {
+fn Value.apply(edit self, change: Edit, id: Fingerprint, now: Stamp) {
   claim @shows(change, old self)
 
   match change {
-    :add_amount(amount, lane) => @tally.add(amount, id, lane, stretch)
+    :add_amount(amount, lane) => @tally.add(amount, id, lane, now.stretch)
     :append(item, run_id) => @items.append(run_id, item)
-    :add_element(element, time) => @members.add(element, id, Stamp { stretch, time })
+    :add_element(element) => @members.add(element, id, now)
     :remove_element(element) => @members.remove(element)
     :set(encoded, lane) => {
-      @tally.add(0, id, lane, stretch)
+      @tally.add(0, id, lane, now.stretch)
       @encoded = encoded
     }
     :remove_key => self = Value {}
@@ -65,7 +66,7 @@ spec fn Value.shows(self, change: Edit, before: Value) -> Bool {
     :add_amount(amount, _) => not @tally.is_empty() and @tally.total == before.tally.total + amount
     :set(encoded, _) => not @tally.is_empty() and identical(@encoded, encoded)
     :remove_key => @is_empty()
-    :append(_, _) | :add_element(_, _) | :remove_element(_) => true
+    :append(_, _) | :add_element(_) | :remove_element(_) => true
   }
 }
 
@@ -127,11 +128,11 @@ pub fn Keys.writes(self, key: EncodedKey) -> Fingerprint {
 }
 
 // Records a write, whose `id` must be new.
-pub fn Keys.write(edit self, key: EncodedKey, change: Edit, id: Fingerprint, stretch: Fingerprint) {
+pub fn Keys.write(edit self, key: EncodedKey, change: Edit, id: Fingerprint, now: Stamp) {
   claim @writes_at(key) == (old self).writes_at(key).plus(id)
   claim @have_one_edit(old self, key, change)
 
-  @update(key, @writes(key).plus(id), (edit value) => value.apply(change, id, stretch))
+  @update(key, @writes(key).plus(id), (edit value) => value.apply(change, id, now))
 }
 
 // No other key has changed.

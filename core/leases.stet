@@ -11,7 +11,7 @@
 // their place in the tree of forks, and the naming starts again whenever just one revision is left.
 
 import ./fingerprints { Fingerprint }
-import ./sets { Handover }
+import ./handovers { Handover }
 import ./tallies { LaneId }
 
 // The right to add to a lane, and to lend out others. Its holder has seen all that's in them.
@@ -64,7 +64,7 @@ pub fn Lease.take_over(edit self, take joined: Lease, handover: Handover) {
   @lender = none
   if joined.first_use is none and not handover.was_alone { return }
 
-  _ = @use_lane(handover.current)
+  _ = @use_lane(handover.now.stretch)
   if handover.was_alone { return }
 
   for spare in take joined.spares.split_off(joined.spares_lent_with) {

@@ -4,6 +4,7 @@
 // it has seen. So an add is never lost to a removal that was made without knowing of it.
 
 import ./fingerprints { Fingerprint }
+import ./handovers { Handover, Stamp }
 import ./trie { Change, Fingerprinted, Hashed, Trie }
 
 type Element { bytes: List<u8> }
@@ -12,24 +13,7 @@ Element is Hashed {
   fn hash(self) -> u64 { trie.hash_bytes(@bytes) }
 }
 
-// A stretch is a revision's life from one of its forks to the next. While it lasts, no other
-// revision has seen its adds. `time` is by the revision's clock, so an add that's made after a fork
-// is later than any in that fork's snapshot.
-type Add { id: Fingerprint, stretch: Fingerprint, time: Int }
-
-// When an add is made.
-pub data Stamp { stretch: Fingerprint, time: Int }
-
-// Says that a join ends one stretch, and makes its adds part of another, at that `time`. The rest
-// is for core/tallies.stet. `lane` is the joining revision's. If the joined revision `was_alone`,
-// nobody else has seen the amounts of its earlier stretches either.
-pub data Handover {
-  ended: Fingerprint,
-  current: Fingerprint,
-  time: Int,
-  lane: Fingerprint,
-  was_alone: Bool,
-}
+type Add { id: Fingerprint, made: Stamp }
 
 // An element that has no adds left is taken out of the set.
 type Member { adds: List<Add> }
@@ -52,7 +36,7 @@ spec fn are_between(by_element: Trie<Element, Member>, earliest: Int, latest: In
   opaque
   every element: Element {
     if by_element.at(element) is some(member) {
-      every add in member.adds { earliest <= add.time <= latest }
+      every add in member.adds { earliest <= add.made.time <= latest }
     }
   }
 }
@@ -72,13 +56,12 @@ pub fn Members.has(self, element: [u8]) -> Bool { @by_element.has(Element { byte
 // The new add replaces the earlier ones, since any removal that sees it will have seen those too.
 pub fn Members.add(edit self, element: [u8], id: Fingerprint, now: Stamp) {
   claim every other: Element {
-    added = Add { id, stretch: now.stretch, time: now.time }
+    added = Add { id, made: now }
     @adds(other) == if other.bytes == element { [added] } else { (old self).adds(other) }
   }
 
   @allow_for(now.time)
-  add = Add { id, stretch: now.stretch, time: now.time }
-  @by_element.put(Element { bytes: element }, Member { adds: [add] })
+  @by_element.put(Element { bytes: element }, Member { adds: [Add { id, made: now }] })
 }
 
 fn Members.allow_for(edit self, time: Int) {
@@ -194,12 +177,15 @@ fn Members.allow_for_all(edit self, theirs: [Add], handover: Handover?) {
   claim identical(@by_element, old @by_element)
     and @earliest <= old @earliest
     and @latest >= old @latest
-  claim every add in theirs { is_unseen(add, handover) or @earliest <= add.time <= @latest }
-  claim if handover is some(stretches) { @earliest <= stretches.time <= @latest }
+  claim every add in theirs {
+    is_unseen(add, handover) or @earliest <= add.made.time <= @latest
+  }
 
-  if handover is some(stretches) { @allow_for(stretches.time) }
+  claim if handover?.now is some(now) { @earliest <= now.time <= @latest }
+
+  if handover?.now is some(now) { @allow_for(now.time) }
   for add in theirs {
-    if not (handover is some(stretches) and stretches.covers(add)) { @allow_for(add.time) }
+    if not add.is_covered_by(handover) { @allow_for(add.made.time) }
   }
 }
 
@@ -210,10 +196,10 @@ fn Members.find_earliest(edit self) {
   entries = @by_element.entries()
   for done, entry in entries {
     invariant every seen in entries[..done] {
-      every add in seen.item.adds { earliest <= add.time }
+      every add in seen.item.adds { earliest <= add.made.time }
     }
 
-    earliest = min(earliest, entry.item.adds.map(add => add.time).min() else earliest)
+    earliest = min(earliest, entry.item.adds.map(add => add.made.time).min() else earliest)
   }
 
   @earliest = earliest
@@ -300,22 +286,21 @@ spec fn survives(add: Add, base: [Add], mine: [Add], theirs: [Add]) -> Bool {
 }
 
 spec fn is_unseen(add: Add, handover: Handover?) -> Bool {
-  handover is some(stretches)
-    and (add.stretch == stretches.ended or add.stretch == stretches.current)
+  add.made.stretch == handover?.ended or add.made.stretch == handover?.now.stretch
 }
 
 fn joined_adds(base: [Add], mine: [Add], theirs: [Add], handover: Handover?) -> List<Add> {
   claim are_joined(result, base, mine, theirs, handover)
   claim every add in result {
     if is_unseen(add, handover) {
-      add.time == handover?.time
+      add.made == handover?.now
     } else {
       mine.has(add) or theirs.has(add)
     }
   }
 
   var adds = surviving_adds(base, mine, theirs)
-  if handover is some(stretches) { combine_unseen(edit adds, stretches) }
+  combine_unseen(edit adds, handover)
   adds
 }
 
@@ -333,7 +318,7 @@ fn surviving_adds(base: [Add], mine: [Add], theirs: [Add]) -> List<Add> {
 
 // Any removal will see all or none of the adds that no other revision has seen yet, so one of them
 // can stand for the rest. Otherwise an element that many tasks add would slow each of their joins.
-fn combine_unseen(edit adds: List<Add>, handover: Handover) {
+fn combine_unseen(edit adds: List<Add>, handover: Handover?) {
   claim every add: Add {
     is_unseen(add, handover) or adds.has(add) == (old adds).has(add)
   }
@@ -344,16 +329,20 @@ fn combine_unseen(edit adds: List<Add>, handover: Handover) {
   // The one that's left has the id of an unseen add, so no earlier removal can undo it.
   claim every add in adds {
     if is_unseen(add, handover) {
-      add.stretch == handover.current
-        and add.time == handover.time
+      add.made == handover?.now
         and any was in old adds { is_unseen(was, handover) and was.id == add.id }
     }
   }
 
-  unseen = adds.first_where(add => handover.covers(add)) else return
-  combined = Add { id: unseen.id, stretch: handover.current, time: handover.time }
-  adds.retain(add => not handover.covers(add))
+  now = handover?.now else return
+  unseen = adds.first_where(add => add.is_covered_by(handover)) else return
+  combined = Add { id: unseen.id, made: now }
+  adds.retain(add => not add.is_covered_by(handover))
   adds.push(combined)
 }
 
-fn Handover.covers(self, add: Add) -> Bool { add.stretch == @ended or add.stretch == @current }
+// Whether the add was made in either side's current stretch.
+fn Add.is_covered_by(self, handover: Handover?) -> Bool {
+  Handover { ended, now, .. } = handover else return false
+  @made.stretch == ended or @made.stretch == now.stretch
+}

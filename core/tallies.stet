@@ -6,7 +6,7 @@
 // Two marks say how long those are.
 
 import ./fingerprints { Fingerprint }
-import ./sets { Handover }
+import ./handovers { Handover }
 import ./trie { Fingerprinted, Trie }
 
 pub type LaneId = Fingerprint
@@ -78,8 +78,8 @@ pub fn Tally.join(edit self, theirs: Tally, base: Tally, handover: Handover?) {
     @set_lane(id, joined_lane(base.lane(id), @lane(id), their_lane))
   }
 
-  if unseen_id is some(id) and handover is some(heir) {
-    @add(unseen_total, id, heir.lane, heir.current)
+  if unseen_id is some(id) and handover is some(Handover { now, lane, .. }) {
+    @add(unseen_total, id, lane, now.stretch)
   }
 }
 
