@@ -84,16 +84,34 @@ pub fn Members.elements(self) -> List<List<u8>> {
   elements
 }
 
-// Makes the adds and removals that `theirs` has made since `base`.
+// Makes the adds and removals that `theirs` has made since `base`. Every route gives the same set,
+// and they differ only in which elements they visit.
 pub fn Members.join(edit self, theirs: Members, base: Members, handover: Handover?) {
   claim @is_join_of(base, old self, theirs, handover)
 
-  // Their side may have removed a whole key in one write, and so may many others after it.
-  if base.size() <= 2 * theirs.size() { return @join_changes(theirs, base, handover) }
-
-  if @earliest > base.latest {
-    return @join_elements(theirs.by_element.keys(), theirs, base, handover)
+  if not theirs.has_lost_most_of(base) {
+    // This is the usual route, which visits just what their side has changed.
+    @join_changes(theirs, base, handover)
+  } else if @is_newer_than(base) {
+    // Their removals have nothing to undo here, as when an earlier join brought the same ones.
+    @join_elements(theirs.by_element.keys(), theirs, base, handover)
+  } else {
+    @join_many_removals(theirs, base, handover)
   }
+}
+
+// A side can remove a whole key in one write, and then its changes include each of the ancestor's
+// elements. Visiting all that it has left is quicker once it has lost more than that, which is sure
+// to be so if the ancestor is over twice its size.
+fn Members.has_lost_most_of(self, base: Members) -> Bool { base.size() > 2 * @size() }
+
+// If this is true, the set has none of the ancestor's adds.
+fn Members.is_newer_than(self, base: Members) -> Bool { @earliest > base.latest }
+
+// An element that their removals undo is both here and in the ancestor, so this looks for those in
+// the smaller of the two.
+fn Members.join_many_removals(edit self, theirs: Members, base: Members, handover: Handover?) {
+  claim @is_join_of(base, old self, theirs, handover)
 
   @spent_on_removed += min(@size(), base.size())
   if @size() < base.size() {
@@ -104,6 +122,8 @@ pub fn Members.join(edit self, theirs: Members, base: Members, handover: Handove
     @join_changes(theirs, base, handover)
   }
 
+  // The old adds may all be gone now, which would let later joins skip this route. Finding out
+  // visits the whole set, so it waits until this route has cost as much.
   if @spent_on_removed >= @size() { @find_earliest() }
 }
 
