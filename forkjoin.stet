@@ -3,7 +3,7 @@
 
 pub module
 
-part keyed, variables
+part keyed, lanes, variables
 
 import bytes { Anywhere, Bytes }
 import ./core/ancestry { Ancestry }
@@ -42,11 +42,13 @@ pub unique type Revision {
   // The stamp for the adds to sets and keys that are made or joined before the next fork.
   now: Stamp,
 
-  // Says which lane this revision's amounts go in, under any key.
+  // These say which lane this revision's amounts go in, and when to sweep. See lanes.stet.
   lease: Lease,
   sweeps: Schedule = Schedule.new(),
 
-  // The cells as the latest join left them, before any sweep. This takes no memory.
+  // The cells as the latest join left them, before any sweep. A join's claim says that it merges
+  // the two sides and then only regroups lanes, so it has to name the cells between those steps.
+  // The prover can't handle `any joined: Cells`, so they're kept here, which takes no memory.
   last_joined: ProofOnly<Cells> = proof_only(Cells.new()),
 }
 
@@ -127,8 +129,7 @@ pub fn Revision.abandon(edit self, take other: Revision) uses nothing {
 
   @ancestry.abandon(other.ancestry)
   @lease.take_back(take other.lease)
-  if @ancestry.is_alone() { @lease.start_again() }
-  @sweep_lanes(other.sweeps)
+  @tidy_lanes(other.sweeps)
 }
 
 // Returns how many past forks this revision keeps a snapshot of, for later joins.
@@ -201,11 +202,10 @@ fn Revision.finish_join(edit self, take other: Revision, base: Cells) -> Report 
   }
 
   @lease.take_over(take other.lease, handover)
-  if @ancestry.is_alone() { @lease.start_again() }
   @run_id = @source.next()
   report = @cells.join(other.cells, base, handover)
   @last_joined = proof_only(@cells)
-  @sweep_lanes(other.sweeps)
+  @tidy_lanes(other.sweeps)
   report
 }
 

@@ -244,36 +244,6 @@ fn Revision.keys<K: Bytes<Anywhere> + Owned>(self, declaration: Declaration) -> 
   decode_keys<K>(content.as_keys().list())
 }
 
-fn Revision.use_lane(edit self) -> LaneId {
-  @sweeps.count_write()
-  @lease.use_lane(@now.stretch)
-}
-
-// Ends a join or an abandoning. Tasks may leave lanes that no later one reuses, so from time to
-// time this combines those that no other revision has seen.
-fn Revision.sweep_lanes(edit self, ended: Schedule) {
-  claim @cells.differ_only_in_lanes(old @cells)
-  claim @ancestry.has_only_forgotten(old @ancestry)
-  claim identical(self, Revision {
-    ..old self,
-    cells: @cells,
-    ancestry: @ancestry,
-    lease: @lease,
-    sweeps: @sweeps,
-  })
-
-  @sweeps.take_over(ended)
-  visits = @ancestry.checkpoint_count() + @cells.size()
-  if not @sweeps.is_due(@ancestry.open_forks(), visits) { return }
-
-  var lanes = @cells.crowded_lanes(@sweeps.most_lanes())
-  if 0 < lanes <= @sweeps.most_lanes() {
-    lanes += @cells.sweep(@ancestry.keep_only_shared(), @lease.use_lane(@now.stretch), @now.stretch)
-  }
-
-  @sweeps.put_off(lanes)
-}
-
 // Even a removal stores its key, which `merged_keys` may read.
 fn Revision.write_key<K: Bytes<Anywhere> + Owned>(
   edit self,
