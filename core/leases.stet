@@ -1,4 +1,5 @@
-// Passes each lane of core/tallies.stet from one revision to the next.
+// Passes each lane of core/tallies.stet from one revision to the next. lanes.stet says how that
+// fits with handing over and sweeping.
 //
 // A task that adds and then forks leaves a lane under its keys, since others may have seen part of
 // it. Whoever joins that task has all of the lane, so one of its own later forks can carry on with
@@ -59,22 +60,38 @@ pub fn Lease.lend(edit self) -> Lease {
   spare
 }
 
-// Keeps a joined revision's lease, unless the join hands all of its amounts over to this lane.
+// Decides what becomes of a joined revision's lease. It's kept as a spare only if the join leaves
+// lanes that a later fork could carry on with.
 pub fn Lease.take_over(edit self, take joined: Lease, handover: Handover) {
   @lender = none
-  if joined.first_use is none and not handover.was_alone { return }
+  was_used = joined.first_use is not none
 
-  _ = @use_lane(handover.now.stretch)
-  if handover.was_alone { return }
+  // Any amounts that the join hands over go in this lane.
+  if was_used or handover.was_alone { _ = @use_lane(handover.now.stretch) }
 
+  // An unused lease has left no lanes, and a revision that was alone hands over all of its own.
+  if was_used and not handover.was_alone {
+    @reclaim_spares(edit joined)
+    if joined.leaves_lanes(handover) and @has_room_for(joined) { @spares.push(joined) }
+  }
+}
+
+// Takes back the leases that this one named, of those that the joined revision has picked up.
+fn Lease.reclaim_spares(edit self, edit joined: Lease) {
   for spare in take joined.spares.split_off(joined.spares_lent_with) {
     if spare.namer == @lane { @spares.push(spare) } else { joined.spares.push(spare) }
   }
+}
 
-  if joined.first_use == handover.ended and joined.spares.is_empty() { return }
+// A lane that was first used in the stretch that has just ended is handed over. An older one may
+// stay, and so may those of its spares.
+fn Lease.leaves_lanes(self, handover: Handover) -> Bool {
+  @first_use != handover.ended or not @spares.is_empty()
+}
 
-  // Each new root brings leases of its own, so those are kept only as far as forks have lacked one.
-  if joined.root == @root or @spares.size < Int(@lanes_named) { @spares.push(joined) }
+// Each new root brings leases of its own, so those are kept only as far as forks have lacked one.
+fn Lease.has_room_for(self, joined: Lease) -> Bool {
+  joined.root == @root or @spares.size < Int(@lanes_named)
 }
 
 // Keeps an abandoned revision's lease, if it's certain that nobody has an amount in its lanes that

@@ -3,7 +3,7 @@
 // Two removals may have seen some of the same amounts, so a total alone can't tell what's left. The
 // amounts are kept in lanes instead. Only one revision at a time adds to a lane, and it has seen
 // all of it. So any other has seen some first part of it, and a removal undoes some first part too.
-// Two marks say how long those are.
+// Two marks say how long those are. lanes.stet says how lanes are kept few.
 
 import ./fingerprints { Fingerprint }
 import ./handovers { Handover }
@@ -55,53 +55,65 @@ pub fn Tally.add(edit self, amount: i128, id: Fingerprint, lane_id: LaneId, stre
   @set_lane(lane_id, lane)
 }
 
-// Makes the adds and removals that `theirs` has made since `base`.
-//
-// Any removal will see all or none of a lane that no other revision has seen yet, so that becomes
-// one amount in this side's lane. Otherwise each task would leave a lane behind.
+// The sum of some lanes that no other revision has seen. Any removal will see all or none of those,
+// so one amount can stand for them. It takes the id of one of their writes, if there are any.
+type Unseen { total: i128 = 0, id: Fingerprint? = none }
+
+fn Unseen.include(edit self, lane: Lane) {
+  @total += total_of(lane)
+  @id = lane.seen.id
+}
+
+fn Tally.add_unseen(edit self, unseen: Unseen, own_lane: LaneId, stretch: Fingerprint) {
+  if unseen.id is some(id) { @add(unseen.total, id, own_lane, stretch) }
+}
+
+// Makes the adds and removals that `theirs` has made since `base`. Those of their lanes that no
+// other revision has seen are handed over, as one amount in this side's lane.
 pub fn Tally.join(edit self, theirs: Tally, base: Tally, handover: Handover?) {
   // A lane that they share with either stays as it is here. If both sides have removed the key, the
   // ancestor may have far more lanes than they do.
   is_base_larger = base.others.size() > @others.size() + theirs.others.size()
   ids = if is_base_larger { @changed_lanes(theirs) } else { base.changed_lanes(theirs) }
 
-  var unseen_total: i128 = 0, unseen_id: Fingerprint? = none
+  var unseen = Unseen {}
   for id in ids {
     var their_lane = theirs.lane(id)
-    if their_lane is some(lane)
-        and (lane.stretch == handover?.ended or handover?.was_alone == true) {
-      unseen_total += total_of(lane)
-      unseen_id = lane.seen.id
+    if their_lane is some(lane) and lane.is_handed_over(handover) {
+      unseen.include(lane)
       their_lane = none
     }
 
     @set_lane(id, joined_lane(base.lane(id), @lane(id), their_lane))
   }
 
-  if unseen_id is some(id) and handover is some(Handover { now, lane, .. }) {
-    @add(unseen_total, id, lane, now.stretch)
-  }
+  if handover is some(Handover { now, lane, .. }) { @add_unseen(unseen, lane, now.stretch) }
+}
+
+// Only for a lane of the joined side's.
+fn Lane.is_handed_over(self, handover: Handover?) -> Bool {
+  Handover { ended, was_alone, .. } = handover else return false
+  was_alone or @stretch == ended
 }
 
 // Makes one amount, in the revision's own lane, of the lanes that none of the snapshots has. No
-// other revision has seen those, so any removal will see all or none of them.
+// other revision has seen those.
 pub fn Tally.sweep(edit self, snapshots: [Tally], own_lane: LaneId, stretch: Fingerprint) {
   claim @total == old @total and (@is_empty() == (old self).is_empty())
 
   shared = Set.of(snapshots.flat_map(snapshot => snapshot.lane_ids()))
-  var unseen_total: i128 = 0, unseen_id: Fingerprint? = none
+  var unseen = Unseen {}
   for id in @lane_ids() {
-    invariant @total + unseen_total == old @total
-    invariant if unseen_id is none { identical(self, old self) } else { not (old self).is_empty() }
+    invariant @total + unseen.total == old @total
+    invariant if unseen.id is none { identical(self, old self) } else { not (old self).is_empty() }
 
     if not shared.has(id) and @lane(id) is some(lane) {
-      unseen_total += total_of(lane)
-      unseen_id = lane.seen.id
+      unseen.include(lane)
       @set_lane(id, none)
     }
   }
 
-  if unseen_id is some(id) { @add(unseen_total, id, own_lane, stretch) }
+  @add_unseen(unseen, own_lane, stretch)
 }
 
 fn Tally.lane_ids(self) -> List<LaneId> {
