@@ -7,7 +7,8 @@ part keyed, lanes, variables
 
 import bytes { Anywhere, Bytes }
 import ./core/ancestry { Ancestry }
-import ./core/cells { Cells, Content, Custom, Declaration, Overlaps, Policy }
+import ./core/cells { Cells, Content, Overlaps }
+import ./core/declarations { Custom, Declaration, Policy }
 import ./core/encoding
 import ./core/fingerprints { Fingerprint, Source }
 import ./core/handovers { Handover, Stamp }

@@ -1,7 +1,7 @@
 // These look at what the package's calls don't show, such as the checkpoints that have no cells.
 
 import random
-import ./cells { Custom, Declaration }
+import ./declarations { Custom, Declaration }
 import ./fingerprints { Source }
 
 // A step's numbers choose among the revisions that are alive.

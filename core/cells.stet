@@ -1,5 +1,6 @@
 // What a revision holds for each variable that it or an ancestor has written.
 
+import ./declarations { Custom, Declaration }
 import ./fingerprints { Fingerprint, wrapped }
 import ./handovers { Handover }
 import ./keys { Edit, EncodedKey, Keys }
@@ -7,15 +8,6 @@ import ./lists { Items }
 import ./sets { Members }
 import ./tallies { LaneId }
 import ./trie { Change, Fingerprinted, Trie, times_listed }
-
-// A number here is the code of the variable's type.
-pub type Policy = counter | list(u64) | set(u64) | custom(u64, Custom)
-
-// `merge` takes the common ancestor's value, the joining side's and the joined side's.
-pub data Custom { initial: List<u8>, merge: fn([u8], [u8], [u8]) -> List<u8> }
-
-// Only a keyed variable has a `key_type`, and then the policy is that of each key.
-pub data Declaration { name: Text, policy: Policy, key_type: u64? = none }
 
 // A total is wider than any amount, so that no order of joins can overflow on the way to its
 // answer. Only `join_without_merging` leaves a custom value `unmerged`.
@@ -440,7 +432,7 @@ fn Cell.join(edit self, theirs: Cell, base: Cell, handover: Handover?) {
     :set(_) => {
       @content.as_members().join(theirs.content.as_members(), base.content.as_members(), handover)
     }
-    :custom(_, custom) => @content = custom.joined(base, self, theirs)
+    :custom(_, custom) => @content = joined_value(custom, base, self, theirs)
   }
 
   proof fingerprints.parts_may_wrap(@writes.number(), theirs.writes.number() - base.writes.number())
@@ -471,7 +463,7 @@ spec fn Cell.is_join_of(self, base: Cell, mine: Cell, theirs: Cell, handover: Ha
   }
 
   if @declaration.policy is :custom(_, custom) {
-    return custom.would_give(@content, base, mine, theirs)
+    return is_joined_value(@content, custom, base, mine, theirs)
   }
 
   match (@content, base.content, mine.content, theirs.content) {
@@ -486,27 +478,35 @@ spec fn Cell.is_join_of(self, base: Cell, mine: Cell, theirs: Cell, handover: Ha
 }
 
 // Unless both sides have written, one side's value is taken as it is, whatever the merge does.
-spec fn Custom.would_give(self, joined: Content, base: Cell, mine: Cell, theirs: Cell) -> Bool {
+spec fn is_joined_value(
+  joined: Content,
+  custom: Custom,
+  base: Cell,
+  mine: Cell,
+  theirs: Cell,
+) -> Bool {
   if mine.writes == base.writes { return identical(joined, theirs.content) }
   if theirs.writes == base.writes { return identical(joined, mine.content) }
   (joined, base.content, mine.content, theirs.content)
       is (:encoded(merged), :encoded(start), :encoded(my_value), :encoded(their_value))
-    and merged.value == @merge(start.value, my_value.value, their_value.value)
+    and merged.value == custom.merge(start.value, my_value.value, their_value.value)
 }
 
-fn Custom.joined(self, base: Cell, mine: Cell, theirs: Cell) -> Content {
-  claim @would_give(result, base, mine, theirs)
+fn joined_value(custom: Custom, base: Cell, mine: Cell, theirs: Cell) -> Content {
+  claim is_joined_value(result, custom, base, mine, theirs)
 
   if not mine.has_writes_since(base) { return theirs.content }
   if not theirs.has_writes_since(base) { return mine.content }
-  @merged(base, mine, theirs)
+  merged_value(custom, base, mine, theirs)
 }
 
 // This is the only place where a plain variable's merge function is called.
-fn Custom.merged(self, base: Cell, mine: Cell, theirs: Cell) -> Content {
+fn merged_value(custom: Custom, base: Cell, mine: Cell, theirs: Cell) -> Content {
   proved require mine.writes != base.writes and theirs.writes != base.writes
 
-  :encoded(Frozen.of(@merge(base.content.bytes(), mine.content.bytes(), theirs.content.bytes())))
+  :encoded(
+    Frozen.of(custom.merge(base.content.bytes(), mine.content.bytes(), theirs.content.bytes()))
+  )
 }
 
 fn Cell.is_custom(self) -> Bool { @declaration.policy is :custom(_, _) }
@@ -514,28 +514,6 @@ fn Cell.is_custom(self) -> Bool { @declaration.policy is :custom(_, _) }
 fn Cell.is_keyed(self) -> Bool { @declaration.key_type is not none }
 
 fn Cell.has_writes_since(self, base: Cell) -> Bool { @writes != base.writes }
-
-// Only a mistake in the program can fail this, and carrying on would misread the cell.
-fn Declaration.check_same_as(self, declaration: Declaration) {
-  if @key_type != declaration.key_type or @policy.conflicts_with(declaration.policy) {
-    panic("the variable {declaration.name} is declared in two different ways")
-  }
-}
-
-// A merge that carries a NaN isn't equal even to itself, so two of those can't be told apart.
-fn Policy.conflicts_with(self, other: Policy) -> Bool {
-  if self == other { return false }
-  :custom(code, mine) = self else return true
-  :custom(other_code, theirs) = other else return true
-  code != other_code or mine.initial != theirs.initial or not (mine.has_nan() and theirs.has_nan())
-}
-
-fn Policy.custom_part(self) -> read Custom? {
-  :custom(_, custom) = self else return none
-  custom
-}
-
-fn Custom.has_nan(self) -> Bool { @merge != @merge }
 
 fn Cell.unwritten(take declaration: Frozen<Declaration>) -> Cell {
   content: Content = match declaration.policy {

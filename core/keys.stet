@@ -1,7 +1,7 @@
 // The contents of a keyed variable. Each key records its own writes and is joined by itself, as a
 // plain variable is.
 
-import ./cells { Custom }
+import ./declarations { Custom }
 import ./fingerprints { Fingerprint }
 import ./handovers { Handover, Stamp }
 import ./lists { Items }
