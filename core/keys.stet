@@ -452,16 +452,20 @@ fn Value.join(
     return
   }
 
-  was_empty = @tally.is_empty()
+  // Only a side that has written the key since the ancestor, and still has it, offers a value.
+  i_offer_one = writes != base.writes and not @tally.is_empty()
+  they_offer_one = theirs.writes != base.writes and not theirs.value.tally.is_empty()
+
   @tally.join(theirs.value.tally, base.value.tally, handover)
   @items.join(theirs.value.items, base.value.items)
   @members.join(theirs.value.members, base.value.members, handover)
 
-  if writes == base.writes or was_empty {
+  // If just this side offers one, its value stays. Even if both do, each may have undone the
+  // other's writes, and then the key is about to be dropped and mustn't be merged.
+  is_still_present = not @tally.is_empty()
+  if not i_offer_one {
     @encoded = theirs.value.encoded
-  } else if not (theirs.writes == base.writes
-      or theirs.value.tally.is_empty()
-      or @tally.is_empty()) {
+  } else if they_offer_one and is_still_present {
     @encoded = if custom is some(merging) { @merged(writes, theirs, base, merging) } else { none }
   }
 }
