@@ -61,7 +61,7 @@ pub fn KeyedList.new(name: Str) -> KeyedList<K, T> {
 }
 
 pub fn KeyedList.append(self, edit revision: Revision, key: K, item: T) {
-  encoded = encoding.encode_for(@declaration.name, item)
+  encoded = encoding.encode_to_store(@declaration.name, item)
   revision.write_key(@declaration, key, :append(encoded, revision.run_id))
 }
 
@@ -102,12 +102,12 @@ pub fn KeyedSet.new(name: Str) -> KeyedSet<K, T> {
 }
 
 pub fn KeyedSet.add(self, edit revision: Revision, key: K, element: T) {
-  encoded = encoding.encode_for(@declaration.name, element)
+  encoded = encoding.encode_to_store(@declaration.name, element)
   revision.write_key(@declaration, key, :add_element(encoded))
 }
 
 pub fn KeyedSet.remove(self, edit revision: Revision, key: K, element: T) {
-  revision.write_key(@declaration, key, :remove_element(bytes.encode(element)))
+  revision.write_key(@declaration, key, :remove_element(encoding.encode_to_find(element)))
 }
 
 // Undoes the adds under the key that this revision has seen, and no others.
@@ -122,7 +122,7 @@ pub fn KeyedSet.forget_absent_keys(self, edit revision: Revision) -> ignorable I
 
 pub fn KeyedSet.has(self, revision: Revision, key: K, element: T) -> Bool {
   value = revision.value_at(@declaration, key) else return false
-  value.members.has(bytes.encode(element))
+  value.members.has(encoding.encode_to_find(element))
 }
 
 pub fn KeyedSet.size(self, revision: Revision, key: K) -> Int {
@@ -173,7 +173,7 @@ pub fn KeyedCustom.get(self, revision: Revision, key: K) -> T {
 }
 
 pub fn KeyedCustom.set(self, edit revision: Revision, key: K, value: T) {
-  encoded = Frozen.of(encoding.encode_for(@declaration.name, value))
+  encoded = Frozen.of(encoding.encode_to_store(@declaration.name, value))
   revision.write_key(@declaration, key, :set(encoded, revision.use_lane()))
 }
 
@@ -220,7 +220,13 @@ fn keyed<K: Bytes<Anywhere>>(name: Str, take policy: Policy) -> Declaration {
   Declaration { name, policy, key_type: encoding.type_code<K> }
 }
 
-fn encode_key<K: Bytes<Anywhere>>(key: K) -> EncodedKey { EncodedKey { bytes: bytes.encode(key) } }
+fn key_to_find<K: Bytes<Anywhere>>(key: K) -> EncodedKey {
+  EncodedKey { bytes: encoding.encode_to_find(key) }
+}
+
+fn key_to_store<K: Bytes<Anywhere> + Owned>(variable: Str, key: K) -> EncodedKey {
+  EncodedKey { bytes: encoding.encode_to_store(variable, key) }
+}
 
 fn decode_keys<K: Bytes<Anywhere> + Owned>(encoded: [EncodedKey]) -> List<K> {
   encoded.map(key => encoding.decode<K>(key.bytes))
@@ -231,7 +237,7 @@ fn Revision.value_at<K: Bytes<Anywhere>>(self, declaration: Declaration, key: K)
   from self
 
   content = try @cells.content(declaration)
-  content.as_keys().get(encode_key(key))
+  content.as_keys().get(key_to_find(key))
 }
 
 fn Revision.key_count(self, declaration: Declaration) -> Int {
@@ -251,7 +257,7 @@ fn Revision.write_key<K: Bytes<Anywhere> + Owned>(
   key: K,
   change: Edit,
 ) {
-  @edit_key(declaration, EncodedKey { bytes: encoding.encode_for(declaration.name, key) }, change)
+  @edit_key(declaration, key_to_store(declaration.name, key), change)
 }
 
 fn Revision.edit_key(edit self, declaration: Declaration, key: EncodedKey, change: Edit) {

@@ -48,7 +48,7 @@ pub fn ListVariable.new(name: Str) -> ListVariable<T> {
 
 pub fn ListVariable.append(self, edit revision: Revision, item: T) {
   run_id = revision.run_id
-  encoded = encoding.encode_for(@declaration.name, item)
+  encoded = encoding.encode_to_store(@declaration.name, item)
   revision.write(@declaration, (edit content, _) => content.as_items().append(run_id, encoded))
 }
 
@@ -82,19 +82,19 @@ pub fn SetVariable.new(name: Str) -> SetVariable<T> {
 }
 
 pub fn SetVariable.add(self, edit revision: Revision, element: T) {
-  encoded = encoding.encode_for(@declaration.name, element)
+  encoded = encoding.encode_to_store(@declaration.name, element)
   now = revision.now
   revision.write(@declaration, (edit content, id) => content.as_members().add(encoded, id, now))
 }
 
 pub fn SetVariable.remove(self, edit revision: Revision, element: T) {
-  encoded = bytes.encode(element)
+  encoded = encoding.encode_to_find(element)
   revision.write(@declaration, (edit content, _) => content.as_members().remove(encoded))
 }
 
 pub fn SetVariable.has(self, revision: Revision, element: T) -> Bool {
   content = revision.cells.content(@declaration) else return false
-  content.as_members().has(bytes.encode(element))
+  content.as_members().has(encoding.encode_to_find(element))
 }
 
 pub fn SetVariable.size(self, revision: Revision) -> Int {
@@ -123,7 +123,11 @@ pub fn CustomVariable.new(
   initial: T,
   take merge: fn(T, T, T) -> T,
 ) -> CustomVariable<T> {
-  custom = Custom { initial: bytes.encode(initial), merge: merge_encoded<T>(_, _, _, name, merge) }
+  custom = Custom {
+    initial: encoding.encode_initial(initial),
+    merge: merge_encoded<T>(_, _, _, name, merge),
+  }
+
   CustomVariable {
     initial: custom.initial,
     declaration: Declaration { name, policy: :custom(encoding.type_code<T>, custom) },
@@ -137,7 +141,7 @@ pub fn CustomVariable.get(self, revision: Revision) -> T {
 }
 
 pub fn CustomVariable.set(self, edit revision: Revision, value: T) {
-  encoded = Frozen.of(encoding.encode_for(@declaration.name, value))
+  encoded = Frozen.of(encoding.encode_to_store(@declaration.name, value))
   revision.write(@declaration, (edit content, _) => { content = :encoded(encoded) })
 }
 
@@ -159,7 +163,7 @@ fn merge_encoded<T: Bytes<Anywhere> + Owned>(
   name: Text,
   merge: fn(T, T, T) -> T,
 ) -> List<u8> {
-  encoding.encode_for(
+  encoding.encode_to_store(
     name,
     merge(encoding.decode<T>(base), encoding.decode<T>(mine), encoding.decode<T>(theirs)),
   )
