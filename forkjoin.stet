@@ -134,7 +134,7 @@ pub fn Revision.abandon(edit self, take other: Revision) uses nothing {
 }
 
 // Returns how many past forks this revision keeps a snapshot of, for later joins.
-pub fn Revision.ancestry_size(self) -> Int { @ancestry.size() }
+pub fn Revision.ancestry_size(self) -> Int { @ancestry.snapshot_count() }
 
 // Drops the snapshots that no join can need again, which changes no result. Joining and abandoning
 // do this from time to time, so call it only to free that memory sooner.

@@ -38,7 +38,7 @@ fn Revision.tidy_lanes(edit self, ended: Schedule) {
   if @ancestry.is_alone() { @lease.start_again() }
 
   @sweeps.take_over(ended)
-  visits = @ancestry.checkpoint_count() + @cells.size()
+  visits = @ancestry.snapshot_and_note_count() + @cells.size()
   if not @sweeps.is_due(@ancestry.open_forks(), visits) { return }
 
   var lanes = @cells.crowded_lanes(@sweeps.most_lanes())

@@ -16,9 +16,9 @@ type Snapshot { cells: Cells, trail: Trail }
 
 fn Snapshot.empty() -> Snapshot { Snapshot { cells: Cells.new(), trail: Trail.new() } }
 
-// What a revision had when it forked. `cells` is none if this revision has only heard of the fork.
-// Among those that have cells, `order` rises as this revision takes in their writes, so an ancestor
-// comes before its descendants.
+// What a revision had when it forked. If this revision has only heard of the fork, `cells` is none,
+// and the checkpoint is a note and not a snapshot. Among the snapshots, `order` rises as this
+// revision takes in their writes, so an ancestor comes before its descendants.
 type Checkpoint {
   fork: ForkId,
   order: Int,
@@ -68,16 +68,16 @@ spec fn are_filed(checkpoints: Trie<ForkId, Checkpoint>) -> Bool {
 pub fn Ancestry.new() -> Ancestry { Ancestry {} }
 
 // Counts the checkpoints that have cells.
-pub fn Ancestry.size(self) -> Int { @trail.size() }
+pub fn Ancestry.snapshot_count(self) -> Int { @trail.size() }
+
+// Counts every checkpoint, as shortening has to visit them all.
+pub fn Ancestry.snapshot_and_note_count(self) -> Int { @checkpoints.size() }
 
 // Whether every other revision that's related to this one has been joined or abandoned.
 pub fn Ancestry.is_alone(self) -> Bool { @open_forks() == 0 }
 
 // Counts the forks that this revision has heard from just one side of.
 pub fn Ancestry.open_forks(self) -> Int { @heard_trail().open_forks }
-
-// Counts the checkpoints that shortening would visit.
-pub fn Ancestry.checkpoint_count(self) -> Int { @checkpoints.size() }
 
 // Records a fork at which the variables hold `cells`, and returns the child's ancestry.
 pub fn Ancestry.fork(edit self, fork: ForkId, cells: Cells) -> Ancestry {

@@ -16,7 +16,7 @@ fn Ancestry.expect_no_strays(self) {
     with_cells += Int(checkpoint.cells is not none)
   }
 
-  expect with_cells == @size()
+  expect with_cells == @snapshot_count()
 }
 
 // Counts the merged snapshots that it keeps.

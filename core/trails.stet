@@ -243,8 +243,18 @@ pub spec fn Trail.shortcut_finds(self, other: Trail, ancestor: Trail?, forks: [F
 // For each trail after the first, returns its meeting points with all those before it taken
 // together. That's quicker than joining them, if they're long and differ throughout.
 pub fn meeting_points_in_turn(trails: [Trail]) -> List<List<ForkId>> {
-  if trails.size > few_trails { return meeting_points_by_search(trails) }
+  if trails.size <= few_trails {
+    meeting_points_by_lookup(trails)
+  } else {
+    meeting_points_by_search(trails)
+  }
+}
 
+// Up to about this many, it's quicker to look for each fork on each trail than to search them.
+const few_trails = 64
+
+// Looks up, on each trail, every fork that could be a meeting point.
+fn meeting_points_by_lookup(trails: [Trail]) -> List<List<ForkId>> {
   (first, later) = (trails[0], trails[1..])
   var found = List.filled(later.size, List<ForkId>())
   for fork in Set.of(later.flat_map(trail => first.as_child.changed_keys(trail.as_child))) {
@@ -260,10 +270,7 @@ pub fn meeting_points_in_turn(trails: [Trail]) -> List<List<ForkId>> {
   found
 }
 
-// Up to about this many, it's quicker to look for each fork on each trail than to search them.
-const few_trails = 64
-
-// The same as `meeting_points_in_turn`, but quick even for thousands of trails. Only the first to
+// The same as `meeting_points_by_lookup`, but quick even for thousands of trails. Only the first to
 // pass a side of a fork matters, so a part that several of them share is read just once.
 fn meeting_points_by_search(trails: [Trail]) -> List<List<ForkId>> {
   var wanted = Trie<ForkId, ForkId>.new()
