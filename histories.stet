@@ -3,6 +3,9 @@
 // A history is a list of forks, oldest first. A *point* in it is the index of a fork, or a higher
 // number for a revision as it is now. A revision can't be copied, so whatever it has done is passed
 // along a single line of joins until that line next forks, or reaches the present.
+//
+// Three laws say that the right ancestors are found, one for each layer of the search. None
+// follows from the others, and each one's comment says what it adds.
 
 part of proved
 
@@ -80,8 +83,9 @@ spec fn are_trails_of(mine: Trail, theirs: Trail, forks: [Fork], me: Int, them: 
   }
 }
 
-// However tasks were forked from other tasks, a join finds just the latest common ancestors.
-// Between them, those have every write that both sides have, and no other.
+// The plain search finds just the latest common ancestors, however tasks were forked from other
+// tasks, and assumes only that the two trails are right. This law alone also says why those are the
+// ones to find: between them, they have every write that both sides have, and no other.
 pub proof fn finds_the_right_ancestors(
   forks: [Fork],
   me: Int,
@@ -115,7 +119,8 @@ pub proof fn finds_the_right_ancestors(
 }
 
 // The shortcut finds the same ancestors, from the trail at any fork that both revisions descend
-// from.
+// from. That one trail is all that it adds to the assumptions. core/abandoning.stet calls the
+// shortcut directly, and not through `latest_common`, so the next law doesn't cover that use.
 pub proof fn the_shortcut_finds_them_too(
   forks: [Fork],
   me: Int,
@@ -153,8 +158,10 @@ pub proof fn the_shortcut_finds_them_too(
   }
 }
 
-// A join finds every latest common ancestor, wherever its search starts. Nothing is assumed of the
-// links between forks, which choose that start.
+// `latest_common`, which is what a join calls, finds them wherever its search starts. It starts the
+// shortcut from a snapshot in my past, which the other revision needn't descend from. So this
+// assumes that the trail of each such snapshot is right, and nothing of the links between forks,
+// which choose that start.
 pub proof fn a_join_finds_every_ancestor(
   forks: [Fork],
   me: Int,

@@ -1,5 +1,5 @@
-// Each test adds a different power of ten in each revision, so a digit of the total says how many
-// times that revision's change was counted.
+// Checks what joins bring and report, by counters. Where a test's amounts are different powers of
+// ten, a digit of the total says how many times that change was counted.
 
 import forkjoin { Counter, Report, Revision }
 import ./counting { fork_and_add, total }

@@ -53,11 +53,13 @@ test "a report's keys have their own type, and the order of the variable's keys"
   expect totals.merged_keys(report).size == 199 and count.merged_keys(report) == []
 }
 
-test "a plain report can still be taken apart and printed as it always could" {
+test "a plain report has just its two fields, and can be taken apart" {
   var root = Revision.new(), child = root.fork()
   Counter.new("total").add(edit child, 1)
   report = root.join(child)
   Report { merged, adopted } = report
   expect merged == [] and adopted == ["total"]
+
+  // Only this project can print a whole report. One that imports the package prints its fields.
   expect "{report}" == `Report { merged: [], adopted: ["total"] }`
 }

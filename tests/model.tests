@@ -56,8 +56,9 @@ pub type Side = parent | child
 
 pub const initial_value = 777
 
-// A `forgotten` write still counts for its variable, but not for its key. Values are worked out as
-// if nothing had been forgotten, since that mustn't change them.
+// A `forgotten` write still counts for its variable, but not for its key. So forgetting changes no
+// value at once, but it can change a later join: a side whose only writes to a custom key have been
+// forgotten takes the other side's value, where it would have merged the two.
 pub data History { events: List<Event> = [], forgotten: Set<Int> = Set() }
 
 fn History.record(edit self, edit past: Past, take action: Action) {
