@@ -32,7 +32,7 @@ There are none.
 11. Whatever a write or a join has stored can be read back. One that would store anything else
     panics instead. The panic shows the variable's name only in tests and `--dev` builds.
 
-README.md lists the exceptions to the last three rules, under Costs.
+docs/costs.md lists the exceptions to the next three rules.
 
 12. Ancestry that no join could need doesn't pile up, whether its revisions were joined or abandoned,
     and shortening it changes no result. When every other revision has been joined or abandoned, the
@@ -53,6 +53,7 @@ README.md lists the exceptions to the last three rules, under Costs.
     key's value is freed once no snapshot needs it.
 
 ## Other rules
+These are the ones that SPEC.md, README.md and its pages in docs/ don't give.
 - A write counts as one even if it leaves the value as it was, as adding 0 does. So does removing an
   element that a key doesn't have.
 - If the closure of a custom variable's `update` fails, nothing is written.
