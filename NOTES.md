@@ -34,9 +34,9 @@ There are none.
 
 docs/costs.md lists the exceptions to the next three rules.
 
-12. Ancestry that no join could need doesn't pile up, whether its revisions were joined or abandoned,
-    and shortening it changes no result. When every other revision has been joined or abandoned, the
-    one that's left keeps no snapshots, without being asked to shorten.
+12. Ancestry that no join could need doesn't pile up, whether its revisions were joined or
+    abandoned, and shortening it changes no result. When every other revision has been joined or
+    abandoned, the one that's left keeps no snapshots, without being asked to shorten.
 13. A run takes time roughly in proportion to its work, with plain variables or keyed ones:
     - A fixed number of workers take time for their progress reports, by however many routes their
       news arrives. That goes for a root that abandons some of the reports too, unless their news

@@ -35,3 +35,4 @@ Look in these before you write a helper. A script can import only the .stet file
 | test/keyed.stet, test/memory.stet | Time large runs with keys, and check that rounds of many kinds of task, and of forgotten keys, don't make memory grow. |
 | test/peers.stet | Limits the time and memory of 16 and 32 peers. Its .tests file counts the steps of random networks of peers. |
 | test/refusals.sh | Checks that the compiler refuses each misuse that these pages say it does. |
+| test/examples.sh | Runs the examples in README.md and docs/keys.md, and compares what they print. |
