@@ -1,5 +1,5 @@
 #!/bin/sh
-# Checks that the build refuses each misuse that README.md says it does, and for the right reason.
+# Checks that the build refuses each misuse that the docs say it does, and for the right reason.
 # Each kind has a correct program too, which has to be accepted.
 
 mkdir -p tmp

@@ -104,7 +104,7 @@ test "nothing is merged for a key that the join leaves absent, though both sides
   expect word.keys(root) == []
 }
 
-test "a merge that adds can't tell that a side removed the key, as README.md warns" {
+test "a merge that adds can't tell that a side removed the key, as docs/keys.md warns" {
   owed = KeyedCustom<Text, Int>.new("owed", 0, add_both)
   var root = Revision.new()
   owed.set(edit root, "k", 5)
