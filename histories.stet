@@ -252,6 +252,8 @@ pub proof fn shortening_keeps_enough(forks: [Fork], at: Int, me: Int, them: Int)
     }
 
     open = last_heard_of(forks, line.next, me, them)
+
+    // Whichever side of the ancestor that fork has passed, they have too.
     reaching_is_transitive(forks, forks[at].parent.next, open, them)
     reaching_is_transitive(forks, forks[at].child.next, open, them)
 
@@ -287,6 +289,7 @@ proof fn ancestors_are_where_they_went_apart(forks: [Fork], at: Int, me: Int, th
   claim is_latest_ancestor(forks, at, me, them) == went_apart(forks, at, me, them)
 
   if forks.get(at) is some(Fork { parent, child, .. }) {
+    // If both had passed one side, the point that it leads to would be a later shared one.
     prove reaches(forks, :writes, parent.next, parent.next)
       and reaches(forks, :writes, child.next, child.next)
     prove if parent.carries(:writes, at) { reaches(forks, :writes, at, parent.next) }
